@@ -1,0 +1,36 @@
+// The settings that a study begins with. None has a default, since each is a scientific choice
+// that the lead has to make before there's any data.
+import json { Json }
+
+pub const max_trial_ms = 3_600_000
+pub const max_trials_per_infant = 100
+pub const max_codings_per_trial = 10
+
+pub type Ms = Int where 0 <= it <= max_trial_ms
+pub type Percent = Int where 0 <= it <= 100
+pub type TrialCount = Int where 1 <= it <= max_trials_per_infant
+pub type CodingCount = Int where 2 <= it <= max_codings_per_trial
+
+// An infant has habituated when mean looking over `window_trials` trials in a row is below
+// `share_percent` of the mean over the first `baseline_trials`.
+pub data HabituationRule {
+  baseline_trials: TrialCount,
+  window_trials: TrialCount,
+  share_percent: Percent,
+}
+
+// The only grounds for excluding a trial.
+pub data Criteria {
+  max_uncodable_percent: Percent,
+  min_test_looking_ms: Ms,
+  max_codings: CodingCount,  // A trial is given up once this many codings have no two that agree.
+}
+
+pub data Protocol {
+  max_glance_ms: Ms,  // A glance away that's this long or shorter doesn't end a look.
+  min_agreement_percent: Percent,
+  habituation: HabituationRule,
+  exclusion: Criteria,
+}
+
+pub Protocol is Json
