@@ -1,9 +1,46 @@
 // Values that several modules' tests share.
-import ./protocol { Criteria, HabituationRule, Protocol }
+import ./looks { Event, Gaze }
+import ./protocol { Criteria, HabituationRule, Ms, Protocol }
 
 pub const usual = Protocol {
   max_glance_ms: 200,
   min_agreement_percent: 90,
   habituation: HabituationRule { baseline_trials: 2, window_trials: 2, share_percent: 50 },
   exclusion: Criteria { max_uncodable_percent: 25, min_test_looking_ms: 1000, max_codings: 3 },
+}
+
+pub fn events(presses: [(Ms, Gaze)]) -> List<Event> {
+  presses.map(((at_ms, gaze)) => Event { at_ms, gaze })
+}
+
+// Generated trials are this short, so that presses often tie or land on an end.
+pub type Tick = Int where 0 <= it <= 24
+pub data Press { at_ms: Tick, gaze: Gaze }
+
+pub fn events_within(presses: [Press], duration_ms: Tick) -> List<Event> {
+  presses.map(press => Event { at_ms: press.at_ms % (duration_ms + 1), gaze: press.gaze })
+}
+
+// A slow model of a timeline, which gives the gaze at each millisecond.
+pub fn gaze_by_ms(presses: [Event], duration_ms: Int, max_glance_ms: Int) -> List<Gaze> {
+  pressed = List.filled_by(duration_ms, now => {
+    var latest = Event { at_ms: 0, gaze: :uncodable }
+    for press in presses {
+      if latest.at_ms <= press.at_ms <= now { latest = press }
+    }
+
+    latest.gaze
+  })
+
+  List.filled_by(duration_ms, now => {
+    if pressed[now] != :away { return pressed[now] }
+    before = pressed[..now].find_last_where(gaze => gaze != :away) else return Gaze.away
+    ahead = pressed[now..].find_where(gaze => gaze != :away) else return Gaze.away
+    is_same_look = pressed[before] == pressed[now + ahead] and pressed[before] != :uncodable
+    if is_same_look and now + ahead - before - 1 <= max_glance_ms {
+      pressed[before]
+    } else {
+      Gaze.away
+    }
+  })
 }
