@@ -1,0 +1,57 @@
+import ./looks { Gaze }
+import ./protocol { max_trial_ms }
+import ./samples { Press, Tick, events, events_within, gaze_by_ms }
+
+// Scores `trials` trials, which the two observers each coded in the same way every time.
+fn score(duration_ms: Ms, first: [(Ms, Gaze)], second: [(Ms, Gaze)], trials: Int = 1) -> Score {
+  (a, b) = (Timeline(events(first), duration_ms, 0), Timeline(events(second), duration_ms, 0))
+  var tally = Tally()
+  for _ in 0..trials { tally.add(a.times(), b.times(), agreed_ms(a, b)) }
+  tally.score()
+}
+
+// They agree on 20 + 15 of 50, where chance would give 25.
+test "percent and kappa match a worked example" {
+  expect score(50, [(0, :left), (25, :away)], [(0, :left), (20, :away), (25, :left), (35, :away)])
+    == Score { compared_ms: 50, agreed_ms: 35, percent: 70.0, kappa: 0.4 }
+}
+
+test "equal totals aren't agreement" {
+  expect score(100, [(0, :left), (50, :right)], [(0, :right), (50, :left)])
+    == Score { compared_ms: 100, agreed_ms: 0, percent: 0.0, kappa: -1.0 }
+}
+
+test "a score that's undefined is left empty" {
+  expect score(100, [(0, :left)], [(0, :left)])
+    == Score { compared_ms: 100, agreed_ms: 100, percent: 100.0, kappa: none }
+  expect Tally().score() == Score { compared_ms: 0, agreed_ms: 0, percent: none, kappa: none }
+}
+
+test "a percent is never rounded up" {
+  expect score(100_000, [(0, :left)], [(0, :left), (89_999, :away)]).percent == 89.99
+}
+
+test "the longest trials of the largest study can be pooled" {
+  halves: List<(Ms, Gaze)> = [(0, :left), (max_trial_ms / 2, :right)]
+  pooled = score(max_trial_ms, halves, halves, trials: 200_000)
+  expect pooled.percent == 100.0 and pooled.kappa == 1.0
+}
+
+test "agreement matches a count of the milliseconds" (
+  first: List<Press>,
+  second: List<Press>,
+  duration_ms: Tick,
+  max_glance_ms: Tick,
+) {
+  (a, b) = (events_within(first, duration_ms), events_within(second, duration_ms))
+  a_gazes = gaze_by_ms(a, duration_ms, max_glance_ms)
+  b_gazes = gaze_by_ms(b, duration_ms, max_glance_ms)
+
+  var expected = 0
+  for now in 0..duration_ms {
+    if a_gazes[now] == b_gazes[now] { expected += 1 }
+  }
+
+  expect agreed_ms(Timeline(a, duration_ms, max_glance_ms), Timeline(b, duration_ms, max_glance_ms))
+    == expected
+}
