@@ -34,3 +34,18 @@ pub data Protocol {
 }
 
 pub Protocol is Json
+
+pub type Picture = new | familiar
+
+// What a trial has on each side. A `repeated` one is for habituation, and the others are tests.
+pub table Shows | on_left: Picture | on_right: Picture {
+  repeated      | :familiar        | :familiar
+  new_left      | :new             | :familiar
+  new_right     | :familiar        | :new
+  new_both      | :new             | :new
+  familiar_both | :familiar        | :familiar
+}
+
+pub Shows is Json
+
+pub fn Shows.is_test(self) -> Bool { self != :repeated }

@@ -1,5 +1,5 @@
 // Values that several modules' tests share.
-import ./looks { Event, Gaze }
+import ./looks { Event, Gaze, Timeline, Times }
 import ./protocol { Criteria, HabituationRule, Ms, Protocol }
 
 pub const usual = Protocol {
@@ -43,4 +43,14 @@ pub fn gaze_by_ms(presses: [Event], duration_ms: Int, max_glance_ms: Int) -> Lis
       Gaze.away
     }
   })
+}
+
+// The times of a trial of 10 seconds. The infant looked away for the rest of it.
+pub fn times(left_ms: Ms, right_ms: Ms = 0, uncodable_ms: Ms = 0) -> Times {
+  presses = events([
+    (uncodable_ms, :left),
+    (uncodable_ms + left_ms, :right),
+    (uncodable_ms + left_ms + right_ms, :away),
+  ])
+  Timeline(presses, 10_000, 0).times()
 }

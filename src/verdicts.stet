@@ -1,0 +1,140 @@
+// Decides whether a trial is included, is excluded or needs another coding. A verdict is never
+// stored. It follows from the protocol and the finished codings, so nobody can set one by hand.
+import json { Json }
+import server/store
+import ./looks { Times }
+import ./protocol { Criteria, Ms, Percent, Protocol, Shows }
+
+// A finished coding, without its key presses. `agreed_ms` has an item for each earlier coding.
+pub data Summary { observer: Text, times: Times, agreed_ms: List<Ms> }
+
+// A trial's finished codings, in the order that they were finished.
+pub type Panel { pub readonly codings: List<Summary> = [] }
+  claim every turn, coding in @codings { coding.agreed_ms.size == turn }
+
+pub Panel is store.Row
+
+pub fn Panel.new() -> Panel { Panel {} }
+
+pub fn Panel.add(edit self, take coding: Summary) {
+  require coding.agreed_ms.size == @codings.size
+  claim @codings == old @codings + [old coding]
+
+  @codings.push(coding)
+}
+
+// Each reason is named for the criterion that the trial failed.
+pub type Reason =
+  | max_uncodable_percent(Uncodable)
+  | min_test_looking_ms(Looking)
+  | max_codings(Disagreement)
+
+pub data Uncodable { uncodable_ms: Ms, duration_ms: Ms, limit: Percent }
+pub data Looking { looking_ms: Ms, limit: Ms }
+pub data Disagreement { min_agreement_percent: Percent, limit: Int }
+pub Reason is Json { tag = :member("criterion") }
+
+// `accepted` is the coding whose times count for the trial. It's none if no two agreed.
+pub type Verdict =
+  | too_few_codings
+  | disputed
+  | included(accepted: Summary)
+  | excluded(accepted: Summary?, reasons: List<Reason>)
+
+// Whether these two codings agree, and came soon enough to count.
+spec fn agree(protocol: Protocol, panel: Panel, earlier: Int, later: Int) -> Bool {
+  0 <= earlier < later < protocol.exclusion.max_codings
+    and panel.codings.get(later) is some(coding)
+    and coding.agreed_ms.get(earlier) is some(agreed_ms)
+    and agreed_ms * 100 >= protocol.min_agreement_percent * coding.times.duration_ms
+}
+
+spec fn has_agreement(protocol: Protocol, panel: Panel) -> Bool {
+  any later in 0..panel.codings.size {
+    any earlier in 0..later { agree(protocol, panel, earlier, later) }
+  }
+}
+
+spec fn meets(criteria: Criteria, shows: Shows, times: Times) -> Bool {
+  times.uncodable_ms * 100 <= criteria.max_uncodable_percent * times.duration_ms
+    and (shows == :repeated or times.left_ms + times.right_ms >= criteria.min_test_looking_ms)
+}
+
+pub fn judge(protocol: Protocol, shows: Shows, panel: Panel) -> Verdict {
+  claim (result is :too_few_codings) == (panel.codings.size < 2)
+  claim (result is :disputed)
+    == (2 <= panel.codings.size < protocol.exclusion.max_codings
+      and not has_agreement(protocol, panel))
+
+  // A trial is included only if two codings agree, and the accepted one meets the criteria.
+  claim if result is :included(coding) {
+    has_agreement(protocol, panel)
+      and panel.codings.has(coding)
+      and meets(protocol.exclusion, shows, coding.times)
+  }
+
+  // It's excluded only if it fails one of them, and always with a reason.
+  claim if result is :excluded(accepted, reasons) {
+    reasons.size > 0 and match accepted {
+      some(coding) =>
+        panel.codings.has(coding) and not meets(protocol.exclusion, shows, coding.times)
+      none =>
+        panel.codings.size >= protocol.exclusion.max_codings and not has_agreement(protocol, panel)
+    }
+  }
+
+  // Losing interest in the repeated picture never gets a trial thrown out.
+  claim if shows == :repeated and result is :excluded(some(coding), _) {
+    coding.times.uncodable_ms > 0
+  }
+
+  if panel.codings.size < 2 { return :too_few_codings }
+  if accepted_turn(protocol, panel) is some(turn) {
+    coding = panel.codings[turn]
+    reasons = failed_criteria(protocol.exclusion, shows, coding.times)
+    return if reasons.is_empty() { :included(coding) } else { :excluded(coding, reasons) }
+  }
+
+  limit = protocol.exclusion.max_codings
+  if panel.codings.size < limit { return :disputed }
+  :excluded(none, [
+    :max_codings(Disagreement { min_agreement_percent: protocol.min_agreement_percent, limit }),
+  ])
+}
+
+// The first coding to agree with an earlier one settles the trial, in favor of the earlier one that
+// it agrees with best. Codings after that change nothing.
+fn accepted_turn(protocol: Protocol, panel: Panel) -> Size? {
+  claim (result is not none) == has_agreement(protocol, panel)
+  claim if result is some(turn) {
+    any later in 0..panel.codings.size { agree(protocol, panel, turn, later) }
+  }
+
+  for coding in panel.codings.first_items(protocol.exclusion.max_codings) {
+    best = coding.agreed_ms.find_max_by(ms => ms) else continue
+    if coding.agreed_ms[best] * 100 >= protocol.min_agreement_percent * coding.times.duration_ms {
+      return best
+    }
+  }
+
+  none
+}
+
+fn failed_criteria(criteria: Criteria, shows: Shows, times: Times) -> List<Reason> {
+  var reasons = List<Reason>()
+  Times { uncodable_ms, duration_ms, .. } = times
+  if uncodable_ms * 100 > criteria.max_uncodable_percent * duration_ms {
+    reasons.push(:max_uncodable_percent(Uncodable {
+      uncodable_ms,
+      duration_ms,
+      limit: criteria.max_uncodable_percent,
+    }))
+  }
+
+  looking_ms = times.looking_ms()
+  if shows.is_test() and looking_ms < criteria.min_test_looking_ms {
+    reasons.push(:min_test_looking_ms(Looking { looking_ms, limit: criteria.min_test_looking_ms }))
+  }
+
+  reasons
+}
