@@ -1,6 +1,7 @@
 // Values that several modules' tests share.
 import ./looks { Event, Gaze, Timeline, Times }
-import ./protocol { Criteria, HabituationRule, Ms, Protocol }
+import ./protocol { Criteria, HabituationRule, Ms, Protocol, Shows }
+import ./verdicts { JudgedTrial, Summary, Uncodable }
 
 pub const usual = Protocol {
   max_glance_ms: 200,
@@ -54,3 +55,17 @@ pub fn times(left_ms: Ms, right_ms: Ms = 0, uncodable_ms: Ms = 0) -> Times {
   ])
   Timeline(presses, 10_000, 0).times()
 }
+
+pub fn included(shows: Shows, left_ms: Ms, right_ms: Ms = 0) -> JudgedTrial {
+  coding = Summary { observer: "ann", times: times(left_ms, right_ms), agreed_ms: [] }
+  JudgedTrial { shows, verdict: :included(coding) }
+}
+
+// The infant looked left for a second, and half of the trial is uncodable.
+pub fn excluded(shows: Shows) -> JudgedTrial {
+  coding = Summary { observer: "ann", times: times(1000, uncodable_ms: 5000), agreed_ms: [] }
+  reason = Uncodable { uncodable_ms: 5000, duration_ms: 10_000, limit: 25 }
+  JudgedTrial { shows, verdict: :excluded(coding, [:max_uncodable_percent(reason)]) }
+}
+
+pub fn disputed(shows: Shows) -> JudgedTrial { JudgedTrial { shows, verdict: :disputed } }

@@ -138,3 +138,8 @@ fn failed_criteria(criteria: Criteria, shows: Shows, times: Times) -> List<Reaso
 
   reasons
 }
+
+pub fn Verdict.needs_coding(self) -> Bool { self is :too_few_codings | :disputed }
+
+// A trial as the analyses see it.
+pub data JudgedTrial { shows: Shows, verdict: Verdict }
