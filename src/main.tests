@@ -15,6 +15,23 @@ fn study_body(name: Str) -> Text {
   json.object().put("name", name).put("protocol", usual).finish()
 }
 
+// A study with its lead and two observers. `path` is the study's own.
+data Lab { path: Text, lead: TestClient, ann: TestClient, bo: TestClient }
+
+fn new_lab(name: Str = "lab") -> Lab {
+  lead = sign_up(name)
+  path = "/studies/{lead.post("/studies", study_body("{name} faces")).text_at("id")}"
+  Lab { path, lead, ann: invite(lead, path, "{name}-ann"), bo: invite(lead, path, "{name}-bo") }
+}
+
+fn invite(lead: TestClient, study_path: Str, name: Str) -> TestClient {
+  observer = sign_up(name)
+  expect lead.put("{study_path}/observers/{name}", "").status() == 204
+  observer
+}
+
+// ## Studies and their people
+
 test "a study is saved once for each idempotency key, even across a crash" with scenarios {
   with_server(() => {
     lead = sign_up("lea").with_header("idempotency-key", "k")
@@ -38,16 +55,60 @@ test "a study needs a name and every setting, each in its range" with scenarios 
   })
 }
 
+test "an observer is in a study from when the lead adds them until the lead removes them"
+    with scenarios {
+  with_server(() => {
+    Lab { path, lead, ann, bo } = new_lab()
+    expect lead.get("{path}/observers").json_at("observers") == `["lab-ann","lab-bo"]`
+    expect lead.get(path).text_at("your_role") == "lead"
+    expect ann.get("/studies").text_at("items.0.your_role") == "observer"
+    expect bo.delete("{path}/observers/lab-ann").status() == 403
+
+    expect lead.delete("{path}/observers/lab-ann").status() == 204
+    expect ann.get(path).status() == 404
+    expect ann.get("/studies").int_at("items.size") == 0
+  })
+}
+
+test "the lead can't be an observer, and nor can someone with no account" with scenarios {
+  with_server(() => {
+    Lab { path, lead, .. } = new_lab()
+    expect lead.put("{path}/observers/lab", "").status() == 409
+    expect lead.delete("{path}/observers/lab").status() == 409
+    expect lead.put("{path}/observers/nobody", "").status() == 404
+  })
+}
+
+test "studies are listed in pages" with scenarios {
+  with_server(() => {
+    lead = sign_up("lea")
+    for name in ["One", "Two"] { _ = lead.post("/studies", study_body(name)) }
+    first = lead.get("/studies?limit=1")
+    second = lead.get("/studies?limit=1&from={first.text_at("next")}")
+    expect first.text_at("items.0.name") == "One" and second.text_at("items.0.name") == "Two"
+    expect second.json_at("next") == "null"
+  })
+}
+
+// ## Every route
+
 // A customer is one study and its people. The tests below find each route by themselves.
 fn set_up_customer(name: Str) -> Customer {
-  lead = sign_up(name)
-  expect lead.post("/studies", study_body("{name} faces")).status() == 201
-  Customer { people: [lead] }
+  Lab { path, lead, ann, bo } = new_lab(name)
+  Customer {
+    people: [lead, ann],
+    leavers: [(bo, lead.new_request("DELETE", "{path}/observers/{name}-bo", ""))],
+    refused: [(ann, "GET PUT DELETE /studies/:study/observers/*")],
+  }
 }
 
 test "each route keeps studies apart" with scenarios {
   set_time_limit(5m)
-  access_test.run(with_server, set_up_customer)
+
+  // Account names are public: a lead may add anyone as an observer, even one from another study.
+  access_test.run(with_server, set_up_customer, [
+    :shared_input("PUT /studies/:study/observers/:name", "name"),
+  ])
 }
 
 test "no sequence of requests breaks a rule" (seed: request_search.Seed) with scenarios {

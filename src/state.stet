@@ -1,5 +1,10 @@
 // The stored data, and the rules that every change has to follow. The tables are private, so routes
-// reach them only through this module.
+// read them through access.stet and change them through changes.stet.
+part access, changes
+
+import error
+import server/http
+import server/members
 import server/saved_state { Tx }
 import server/store
 import ./protocol { Protocol }
@@ -8,7 +13,27 @@ pub type Label = Text where not it.is_blank() and it.size <= 200, "must have 1 t
 
 pub data Study { name: Label, lead_id: Text, protocol: Protocol }
 
-pub type State { studies: store.Table<Text, Study> = store.Table() }
+data StudyIndexes { lead: store.Index<Text> }
+
+StudyIndexes is store.Indexes<Text, Study> {
+  fn add_keys(edit self, _id: Text, study: Study) { @lead.add(study.lead_id) }
+}
+
+// A member's place in a study. Everyone but its lead is an observer.
+data Seat { name: Text }
+
+data SeatIndexes { member: store.Index<Text> }
+
+SeatIndexes is store.Indexes<(Text, Text), Seat> {
+  fn add_keys(edit self, key: (Text, Text), _seat: Seat) { @member.add(key.1) }
+}
+
+pub type State {
+  studies: store.Table<Text, Study, store.InMemory, StudyIndexes> = store.Table(),
+  // by study and member
+  seats: store.Table<(Text, Text), Seat, store.InMemory, SeatIndexes> = store.Table(),
+}
+
 pub State is store.Tables
 
 pub const database = saved_state.Database<State>.new()
@@ -18,7 +43,7 @@ pub State is saved_state.Stored {
 
   fn rules(before: State, after: State, edit tx: Tx) {
     // A new table won't compile until it's listed here.
-    State { studies } = after
+    State { studies, seats } = after
 
     is_preset = studies.all_changes(before.studies, (_, old_study, new_study) => {
       old_study is none and new_study?.lead_id == tx.user_id
@@ -26,12 +51,14 @@ pub State is saved_state.Stored {
 
     kept_preset = tx.keeps_rule("a study is made by its lead, and never changes", is_preset)
     proved require kept_preset
+
+    lead_seats =
+      seats.all_changes(before.seats, ((study_id, _), _, _) => after.leads(tx.user_id, study_id))
+    kept_lead_seats = tx.keeps_rule("only its lead chooses who's in a study", lead_seats)
+    proved require kept_lead_seats
   }
 }
 
-// Returns the new study's id.
-pub fn State.add_study(edit self, edit tx: Tx, name: Label, protocol: Protocol) -> Text {
-  id = tx.new_id()
-  @studies.insert(id, Study { name, lead_id: tx.user_id, protocol })
-  id
+fn State.leads(self, member_id: Str, study_id: Str) -> Bool {
+  @studies.get(study_id)?.lead_id == member_id
 }

@@ -22,3 +22,8 @@ test "a study is made by its lead, and never changes" {
   laxer = Study { ..faces, protocol: Protocol { ..usual, min_agreement_percent: 10 } }
   expect not is_allowed("lea", state => state.studies.put("s", laxer))
 }
+
+test "only its lead chooses who's in a study" {
+  expect is_allowed("lea", state => state.seats.put(("s", "cy"), Seat { name: "cy" }))
+  expect not is_allowed("cy", state => state.seats.put(("s", "cy"), Seat { name: "cy" }))
+}

@@ -1,0 +1,71 @@
+// Who may see what. Routes get every row from these functions, and don't test the caller
+// themselves.
+part of state
+
+pub type Role = lead | observer
+
+// Someone who's in a study. Only this module can make a check, so a route can't skip the test, or
+// ask as someone else.
+pub check Viewer { pub readonly study_id: Text, pub readonly study: Study, id: Text }
+pub check Lead { pub readonly study_id: Text, pub readonly protocol: Protocol }
+
+pub fn State.viewer_for(self, caller: http.SignedIn<Text>, study_id: Str) -> Viewer {
+  claim if succeeds { result.id == caller.id }
+
+  @admit(caller.id, study_id)
+}
+
+// Use this inside a change, so that a proof of the rules knows who it's for.
+pub fn State.writer_for(self, tx: Tx, study_id: Str) -> Viewer {
+  claim if succeeds { result.id == tx.user_id }
+
+  @admit(tx.user_id, study_id)
+}
+
+// An outsider gets 404, as if the study didn't exist.
+fn State.admit(self, member_id: Str, study_id: Str) -> Viewer {
+  claim succeeds == (@studies.has(study_id) and @seats.has((study_id, member_id)))
+  claim if succeeds {
+    result.study_id == study_id and @studies.get(study_id) == some(result.study)
+  }
+
+  if not @seats.has((study_id, member_id)) { fail error.not_found() }
+  Viewer { study_id, study: error.found(@studies.get(study_id)), id: member_id }
+}
+
+pub fn Viewer.role(self) -> Role {
+  if @study.lead_id == @id { :lead } else { :observer }
+}
+
+pub fn Viewer.as_lead(self) -> Lead {
+  claim succeeds == (@id == @study.lead_id)
+
+  if @role() != :lead {
+    fail error.forbidden("only the study's lead may do that", code: "lead_only")
+  }
+
+  Lead { study_id: @study_id, protocol: @study.protocol }
+}
+
+// ## Studies and their people
+
+// One page of the studies that the caller is in.
+pub fn State.studies_of<T: Owned>(
+  self,
+  caller: http.SignedIn<Text>,
+  cursor: Str,
+  limit: Int,
+  to_item: fn(Viewer) -> T,
+) -> store.Page<T> {
+  seats = @seats.all_with_key(it => it.member, caller.id)
+  seats.page(cursor, limit, ((study_id, _), _) => some(to_item(@viewer_for(caller, study_id))))
+}
+
+pub fn State.observer_names(self, lead: Lead) -> List<Text> {
+  var names = List<Text>()
+  for row in @seats.all().under(lead.study_id) {
+    if not @leads(row.key().1, lead.study_id) { names.push(row.value().name) }
+  }
+
+  names.sorted()
+}

@@ -1,0 +1,51 @@
+// Every change that a route can make.
+part of state
+
+const max_studies_per_lead = 1_000
+const max_observers_per_study = 100
+
+fn over_quota(limit: Int, things: Literal) -> error.Error {
+  error.conflict("there can be at most {limit} {things}", code: "over_quota")
+}
+
+// ## Studies and their people
+
+// Returns the new study's id.
+pub fn State.add_study(edit self, edit tx: Tx, name: Label, protocol: Protocol) -> Text {
+  if @studies.count_by(it => it.lead, tx.user_id) >= max_studies_per_lead {
+    fail over_quota(max_studies_per_lead, "studies for one lead")
+  }
+
+  lead = error.found(tx.members.get(tx.user_id))
+  id = tx.new_id()
+  @studies.insert(id, Study { name, lead_id: tx.user_id, protocol })
+  @seats.put((id, tx.user_id), Seat { name: lead.name })
+  id
+}
+
+pub fn State.add_observer(edit self, lead: Lead, member: members.Member) {
+  @refuse_lead_as_observer(lead, member)
+  if @seats.has((lead.study_id, member.id)) { return }
+
+  observer_count = @seats.count_under(lead.study_id) - 1
+  if observer_count >= max_observers_per_study {
+    fail over_quota(max_observers_per_study, "observers in a study")
+  }
+
+  @seats.insert((lead.study_id, member.id), Seat { name: member.name })
+}
+
+// Their finished codings stay, or removing an observer would be a way to drop data.
+pub fn State.remove_observer(edit self, edit tx: Tx, lead: Lead, member: members.Member) {
+  @refuse_lead_as_observer(lead, member)
+  if not @seats.has((lead.study_id, member.id)) { fail error.not_found() }
+
+  @seats.remove((lead.study_id, member.id))
+  tx.withhold_stored_responses(member.id)
+}
+
+fn State.refuse_lead_as_observer(self, lead: Lead, member: members.Member) {
+  if @leads(member.id, lead.study_id) {
+    fail error.conflict("the lead sees every coding, so can't be an observer", code: "is_lead")
+  }
+}
