@@ -69,3 +69,29 @@ pub fn State.observer_names(self, lead: Lead) -> List<Text> {
 
   names.sorted()
 }
+
+// ## Infants and trials
+// Observers aren't told an infant's group, or what a trial shows, since that could sway them.
+
+pub fn State.infants_of(self, lead: Lead) -> store.Iter<(Text, Text), Infant, store.InMemory> {
+  from self
+  claim not result.has_started
+
+  @infants.all().under(lead.study_id)
+}
+
+pub data ListedTrial { infant: Text, trial: Int, duration_ms: Int, shows: Shows? }
+pub ListedTrial is Json
+
+pub fn State.list_trials(self, viewer: Viewer, cursor: Str, limit: Int) -> store.Page<ListedTrial> {
+  @trials.all()
+    .under(viewer.study_id)
+    .page(cursor, limit, (key, trial) => some(@listed(viewer, key, trial)))
+}
+
+fn State.listed(self, viewer: Viewer, key: TrialKey, trial: Trial) -> ListedTrial {
+  claim if viewer.id != viewer.study.lead_id { result.shows is none }
+
+  shows = if viewer.role() == :lead { some(trial.shows) } else { none }
+  ListedTrial { infant: key.1, trial: key.2, duration_ms: trial.duration_ms, shows }
+}

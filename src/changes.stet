@@ -3,6 +3,7 @@ part of state
 
 const max_studies_per_lead = 1_000
 const max_observers_per_study = 100
+const max_infants_per_study = 2_000
 
 fn over_quota(limit: Int, things: Literal) -> error.Error {
   error.conflict("there can be at most {limit} {things}", code: "over_quota")
@@ -48,4 +49,38 @@ fn State.refuse_lead_as_observer(self, lead: Lead, member: members.Member) {
   if @leads(member.id, lead.study_id) {
     fail error.conflict("the lead sees every coding, so can't be an observer", code: "is_lead")
   }
+}
+
+// ## Infants and trials
+
+pub fn State.put_infant(edit self, lead: Lead, code: InfantCode, infant: Infant) {
+  key = (lead.study_id, code)
+  if not @infants.has(key) and @infants.count_under(lead.study_id) >= max_infants_per_study {
+    fail over_quota(max_infants_per_study, "infants in a study")
+  }
+
+  @infants.put(key, infant)
+}
+
+// Adds an infant's next trial, or corrects an earlier one.
+pub fn State.put_trial(edit self, lead: Lead, code: InfantCode, number: TrialCount, trial: Trial) {
+  if not @infants.has((lead.study_id, code)) { fail error.not_found() }
+
+  previous = @trials.get((lead.study_id, code, number - 1))
+  if number > 1 and previous is none {
+    fail error.conflict("trial {number - 1} has to be entered first", code: "trial_skipped")
+  }
+
+  next = @trials.get((lead.study_id, code, number + 1))
+  is_out_of_order = if trial.shows.is_test() {
+    next is some(later) and not later.shows.is_test()
+  } else {
+    previous is some(earlier) and earlier.shows.is_test()
+  }
+
+  if is_out_of_order {
+    fail error.conflict("habituation trials come before test trials", code: "out_of_order")
+  }
+
+  @trials.put((lead.study_id, code, number), trial)
 }

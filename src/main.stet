@@ -14,10 +14,12 @@ import server/saved_state
 import ./accounts
 import ./state { database }
 import ./studies
+import ./trials
 
 fn add_routes(edit router: http.Router<Text>) {
   accounts.add_routes(edit router)
   studies.add_routes(edit router)
+  trials.add_routes(edit router)
   router.health("/healthz", () => true)
 }
 

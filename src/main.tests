@@ -2,7 +2,8 @@
 import json
 import server/access_test { Customer }
 import server/request_search
-import server/scenarios { TestClient, anonymous, as_user, kill, start }
+import server/scenarios { Reply, TestClient, anonymous, as_user, kill, start }
+import ./protocol { Shows }
 import ./samples { usual }
 
 fn with_server(scenario: fn()) { scenarios.run(main, scenario) }
@@ -28,6 +29,19 @@ fn invite(lead: TestClient, study_path: Str, name: Str) -> TestClient {
   observer = sign_up(name)
   expect lead.put("{study_path}/observers/{name}", "").status() == 204
   observer
+}
+
+fn Lab.put_trial(self, infant: Str, number: Int, shows: Shows, duration_ms: Int = 10_000) -> Reply {
+  body = json.object().put("duration_ms", duration_ms).put("shows", shows).finish()
+  @lead.put("{@path}/infants/{infant}/trials/{number}", body)
+}
+
+// Adds an infant whose trials last 10 seconds, and returns each trial's path.
+fn Lab.add_infant(self, infant: Str, group: Str, trials: [Shows]) -> List<Text> {
+  expect @lead.put("{@path}/infants/{infant}", json.object().put("group", group).finish()).status()
+    == 204
+  for at, shows in trials { expect @put_trial(infant, at + 1, shows).status() == 204 }
+  List.filled_by(trials.size, at => "{@path}/infants/{infant}/trials/{at + 1}")
 }
 
 // ## Studies and their people
@@ -90,15 +104,48 @@ test "studies are listed in pages" with scenarios {
   })
 }
 
+// ## Infants and trials
+
+test "observers see the trials, but not what they show or an infant's group" with scenarios {
+  with_server(() => {
+    lab = new_lab()
+    _ = lab.add_infant("B01", "6 months", [:repeated, :new_left])
+    expect lab.lead.get("{lab.path}/trials").text_at("items.1.shows") == "new_left"
+    expect lab.lead.get("{lab.path}/infants").text_at("items.0.group") == "6 months"
+
+    listed = lab.ann.get("{lab.path}/trials")
+    expect listed.int_at("items.1.duration_ms") == 10_000 and not listed.contains("shows")
+    expect lab.ann.get("{lab.path}/infants").status() == 403
+  })
+}
+
+test "trials are entered with no gaps, and habituation trials come first" with scenarios {
+  with_server(() => {
+    lab = new_lab()
+    _ = lab.add_infant("B01", "6 months", [:repeated, :repeated, :new_left])
+    expect lab.put_trial("B02", 1, :repeated).status() == 404
+    expect lab.put_trial("B01", 4, :new_left, duration_ms: 0).status() == 400
+    expect lab.put_trial("B01", 5, :new_left).contains("trial_skipped")
+    expect lab.put_trial("B01", 4, :repeated).contains("out_of_order")
+    expect lab.put_trial("B01", 1, :new_left).contains("out_of_order")
+    expect lab.put_trial("B01", 2, :new_right).status() == 204
+  })
+}
+
 // ## Every route
 
 // A customer is one study and its people. The tests below find each route by themselves.
 fn set_up_customer(name: Str) -> Customer {
-  Lab { path, lead, ann, bo } = new_lab(name)
+  lab = new_lab(name)
+  _ = lab.add_infant("{name}-baby", "{name} group", [:repeated, :new_left])
+  Lab { path, lead, ann, bo } = lab
   Customer {
     people: [lead, ann],
     leavers: [(bo, lead.new_request("DELETE", "{path}/observers/{name}-bo", ""))],
-    refused: [(ann, "GET PUT DELETE /studies/:study/observers/*")],
+    refused: [
+      (ann, "GET PUT DELETE /studies/:study/observers/*"),
+      (ann, "PUT /studies/:study/infants/*"),
+    ],
   }
 }
 

@@ -7,6 +7,7 @@ pub const max_trials_per_infant = 100
 pub const max_codings_per_trial = 10
 
 pub type Ms = Int where 0 <= it <= max_trial_ms
+pub type TrialMs = Int where 1 <= it <= max_trial_ms
 pub type Percent = Int where 0 <= it <= 100
 pub type TrialCount = Int where 1 <= it <= max_trials_per_infant
 pub type CodingCount = Int where 2 <= it <= max_codings_per_trial

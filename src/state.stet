@@ -3,11 +3,12 @@
 part access, changes
 
 import error
+import json { Json }
 import server/http
 import server/members
 import server/saved_state { Tx }
 import server/store
-import ./protocol { Protocol }
+import ./protocol { Protocol, Shows, TrialCount, TrialMs }
 
 pub type Label = Text where not it.is_blank() and it.size <= 200, "must have 1 to 200 bytes of text"
 
@@ -28,10 +29,23 @@ SeatIndexes is store.Indexes<(Text, Text), Seat> {
   fn add_keys(edit self, key: (Text, Text), _seat: Seat) { @member.add(key.1) }
 }
 
+// The lab's own code for an infant. Observers see it, so it shouldn't be a name.
+pub type InfantCode = Text
+  where 1 <= it.size <= 64
+    and it.bytes.all(byte => byte is 'a'..='z' | 'A'..='Z' | '0'..='9' | '-' | '_')
+
+pub data Infant { group: Label }
+pub data Trial { duration_ms: TrialMs, shows: Shows }
+
+// A study's id, an infant's code and the trial's number, which counts from 1 with no gaps.
+type TrialKey = (Text, Text, Int)
+
 pub type State {
   studies: store.Table<Text, Study, store.InMemory, StudyIndexes> = store.Table(),
   // by study and member
   seats: store.Table<(Text, Text), Seat, store.InMemory, SeatIndexes> = store.Table(),
+  infants: store.Table<(Text, Text), Infant> = store.Table(),  // by study and code
+  trials: store.Table<TrialKey, Trial> = store.Table(),
 }
 
 pub State is store.Tables
@@ -43,7 +57,7 @@ pub State is saved_state.Stored {
 
   fn rules(before: State, after: State, edit tx: Tx) {
     // A new table won't compile until it's listed here.
-    State { studies, seats } = after
+    State { studies, seats, infants, trials } = after
 
     is_preset = studies.all_changes(before.studies, (_, old_study, new_study) => {
       old_study is none and new_study?.lead_id == tx.user_id
@@ -56,6 +70,18 @@ pub State is saved_state.Stored {
       seats.all_changes(before.seats, ((study_id, _), _, _) => after.leads(tx.user_id, study_id))
     kept_lead_seats = tx.keeps_rule("only its lead chooses who's in a study", lead_seats)
     proved require kept_lead_seats
+
+    // Removing an infant or a trial would exclude it with no reason.
+    lead_sets_up = infants.all_changes(before.infants, ((study_id, _), _, infant) => {
+      infant is not none and before.leads(tx.user_id, study_id)
+    })
+      and trials.all_changes(before.trials, ((study_id, _, _), _, trial) => {
+        trial is not none and before.leads(tx.user_id, study_id)
+      })
+
+    kept_lead_sets_up =
+      tx.keeps_rule("only the lead enters infants and trials, and nobody removes one", lead_sets_up)
+    proved require kept_lead_sets_up
   }
 }
 
