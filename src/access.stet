@@ -95,3 +95,34 @@ fn State.listed(self, viewer: Viewer, key: TrialKey, trial: Trial) -> ListedTria
   shows = if viewer.role() == :lead { some(trial.shows) } else { none }
   ListedTrial { infant: key.1, trial: key.2, duration_ms: trial.duration_ms, shows }
 }
+
+// ## Codings
+
+// An observer at one trial.
+pub check Coder { id: Text, trial_key: TrialKey, trial: Trial, protocol: Protocol }
+
+pub fn State.coder(self, viewer: Viewer, infant: Str, number: Int) -> Coder {
+  claim if succeeds { result.id == viewer.id and viewer.id != viewer.study.lead_id }
+
+  if viewer.role() != :observer {
+    fail error.forbidden("only an observer codes", code: "observers_only")
+  }
+
+  trial_key: TrialKey = (viewer.study_id, infant, number)
+  Coder {
+    id: viewer.id,
+    trial_key,
+    trial: error.found(@trials.get(trial_key)),
+    protocol: viewer.study.protocol,
+  }
+}
+
+fn Coder.key(self) -> CodingKey { (@trial_key.0, @trial_key.1, @trial_key.2, @id) }
+
+pub fn Coder.timeline(self, events: [Event]) -> Timeline {
+  Timeline(events, @trial.duration_ms, @protocol.max_glance_ms)
+}
+
+pub fn State.own_events(self, coder: Coder) -> List<Event> {
+  error.found(@drafts.get(coder.key())).events
+}

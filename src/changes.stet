@@ -4,6 +4,7 @@ part of state
 const max_studies_per_lead = 1_000
 const max_observers_per_study = 100
 const max_infants_per_study = 2_000
+const max_events_per_coding = 5_000
 
 fn over_quota(limit: Int, things: Literal) -> error.Error {
   error.conflict("there can be at most {limit} {things}", code: "over_quota")
@@ -59,6 +60,7 @@ pub fn State.put_infant(edit self, lead: Lead, code: InfantCode, infant: Infant)
     fail over_quota(max_infants_per_study, "infants in a study")
   }
 
+  if @infants.get(key) != some(infant) and @infant_is_begun(key) { fail coding_has_begun() }
   @infants.put(key, infant)
 }
 
@@ -82,5 +84,37 @@ pub fn State.put_trial(edit self, lead: Lead, code: InfantCode, number: TrialCou
     fail error.conflict("habituation trials come before test trials", code: "out_of_order")
   }
 
-  @trials.put((lead.study_id, code, number), trial)
+  key: TrialKey = (lead.study_id, code, number)
+  if @trials.get(key) != some(trial) and @trial_is_begun(key) { fail coding_has_begun() }
+  @trials.put(key, trial)
+}
+
+// A correction after that could move a trial in or out of the results, once they could be seen.
+fn coding_has_begun() -> error.Error {
+  error.conflict("it can't be changed once its coding has begun", code: "coding_begun")
+}
+
+// ## Coding
+
+pub fn State.add_events(edit self, coder: Coder, events: [Event]) {
+  duration_ms = coder.trial.duration_ms
+  error.check(not events.is_empty(), "there has to be at least one event", code: "no_events")
+  error.check(
+    events.all(event => event.at_ms <= duration_ms),
+    "the trial ends at {duration_ms} ms",
+    code: "after_end",
+  )
+
+  var draft = @drafts.get(coder.key()) else Draft { events: [] }
+  if draft.events.size + events.size > max_events_per_coding {
+    fail over_quota(max_events_per_coding, "events in a coding")
+  }
+
+  draft.events.extend(events)
+  @drafts.put(coder.key(), draft)
+}
+
+pub fn State.discard_draft(edit self, coder: Coder) {
+  if not @drafts.has(coder.key()) { fail error.not_found() }
+  @drafts.remove(coder.key())
 }

@@ -12,6 +12,7 @@ import server/http
 import server/members
 import server/saved_state
 import ./accounts
+import ./codings
 import ./state { database }
 import ./studies
 import ./trials
@@ -20,6 +21,7 @@ fn add_routes(edit router: http.Router<Text>) {
   accounts.add_routes(edit router)
   studies.add_routes(edit router)
   trials.add_routes(edit router)
+  codings.add_routes(edit router)
   router.health("/healthz", () => true)
 }
 

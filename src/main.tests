@@ -1,10 +1,12 @@
 // These tests run the real server on a simulated network, disk and clock.
 import json
+import tasks
 import server/access_test { Customer }
 import server/request_search
 import server/scenarios { Reply, TestClient, anonymous, as_user, kill, start }
-import ./protocol { Shows }
-import ./samples { usual }
+import ./looks { Gaze }
+import ./protocol { Ms, Shows }
+import ./samples { events, usual }
 
 fn with_server(scenario: fn()) { scenarios.run(main, scenario) }
 
@@ -42,6 +44,17 @@ fn Lab.add_infant(self, infant: Str, group: Str, trials: [Shows]) -> List<Text> 
     == 204
   for at, shows in trials { expect @put_trial(infant, at + 1, shows).status() == 204 }
   List.filled_by(trials.size, at => "{@path}/infants/{infant}/trials/{at + 1}")
+}
+
+// A lab with one test trial, and that trial's path.
+fn lab_with_trial() -> (Lab, Text) {
+  lab = new_lab()
+  trials = lab.add_infant("B01", "6 months", [:new_left])
+  (lab, trials[0])
+}
+
+fn press(observer: TestClient, trial: Str, presses: [(Ms, Gaze)]) -> Reply {
+  observer.post("{trial}/coding/events", json.object().put("events", events(presses)).finish())
 }
 
 // ## Studies and their people
@@ -132,13 +145,79 @@ test "trials are entered with no gaps, and habituation trials come first" with s
   })
 }
 
+// ## Coding
+
+test "events from several requests become looks and times" with scenarios {
+  with_server(() => {
+    (lab, trial) = lab_with_trial()
+    expect press(lab.ann, trial, [(4150, :left), (6000, :away), (7000, :right)]).status() == 204
+    expect press(lab.ann, trial, [(500, :left), (4000, :away)]).status() == 204
+
+    coding = lab.ann.get("{trial}/coding")
+    expect coding.json_at("looks")
+      == `[{"side":"left","start_ms":500,"end_ms":6000},{"side":"right","start_ms":7000,"end_ms":10000}]`
+    expect coding.json_at("times")
+      == `{"duration_ms":10000,"left_ms":5500,"right_ms":3000,"away_ms":1000,"uncodable_ms":500}`
+    expect lab.bo.get("{trial}/coding").status() == 404
+  })
+}
+
+test "a request with a bad event saves none of its events" with scenarios {
+  with_server(() => {
+    (lab, trial) = lab_with_trial()
+    expect press(lab.ann, trial, [(0, :left), (10_001, :away)]).contains("after_end")
+    expect press(lab.ann, trial, []).contains("no_events")
+    expect lab.ann.post("{trial}/coding/events", `{"events":[{"at_ms":-1,"gaze":"left"}]}`).status()
+      == 400
+    expect press(lab.lead, trial, [(0, :left)]).status() == 403
+    expect lab.ann.get("{trial}/coding").status() == 404
+  })
+}
+
+test "a trial or a group can be corrected only while nobody is coding it" with scenarios {
+  with_server(() => {
+    (lab, trial) = lab_with_trial()
+    _ = press(lab.ann, trial, [(9000, :left)])
+    expect lab.put_trial("B01", 1, :new_left).status() == 204  // This one changes nothing.
+    expect lab.put_trial("B01", 1, :new_left, duration_ms: 8000).contains("coding_begun")
+    expect lab.lead.put("{lab.path}/infants/B01", `{"group":"other"}`).contains("coding_begun")
+
+    expect lab.ann.delete("{trial}/coding").status() == 204
+    expect lab.put_trial("B01", 1, :new_left, duration_ms: 8000).status() == 204
+    expect lab.lead.put("{lab.path}/infants/B01", `{"group":"other"}`).status() == 204
+  })
+}
+
+test "whatever fails, acknowledged events are kept and a retry doesn't add them twice"
+    with scenarios {
+  with_server(() => {
+    (lab, trial) = lab_with_trial()
+    replies = simulate(() => tasks.map_index(3, i => press_once(lab.ann, trial, i)))
+
+    saved = lab.ann.get("{trial}/coding")
+    for i, reply in replies {
+      if reply.end is :status(204) { expect saved.contains("\"at_ms\":{i},") }
+    }
+
+    expect tasks
+      .map_index(3, i => press_once(lab.ann, trial, i))
+      .all(reply => reply.status() == 204)
+    expect lab.ann.get("{trial}/coding").int_at("events.size") == 3
+  })
+}
+
+fn press_once(observer: TestClient, trial: Str, at_ms: Ms) -> Reply {
+  press(observer.with_header("idempotency-key", "key-{at_ms}"), trial, [(at_ms, :left)])
+}
+
 // ## Every route
 
 // A customer is one study and its people. The tests below find each route by themselves.
 fn set_up_customer(name: Str) -> Customer {
   lab = new_lab(name)
-  _ = lab.add_infant("{name}-baby", "{name} group", [:repeated, :new_left])
+  trials = lab.add_infant("{name}-baby", "{name} group", [:repeated, :new_left])
   Lab { path, lead, ann, bo } = lab
+  expect press(ann, trials[0], [(0, :left)]).status() == 204
   Customer {
     people: [lead, ann],
     leavers: [(bo, lead.new_request("DELETE", "{path}/observers/{name}-bo", ""))],

@@ -8,6 +8,7 @@ import server/http
 import server/members
 import server/saved_state { Tx }
 import server/store
+import ./looks { Event, Timeline }
 import ./protocol { Protocol, Shows, TrialCount, TrialMs }
 
 pub type Label = Text where not it.is_blank() and it.size <= 200, "must have 1 to 200 bytes of text"
@@ -40,12 +41,19 @@ pub data Trial { duration_ms: TrialMs, shows: Shows }
 // A study's id, an infant's code and the trial's number, which counts from 1 with no gaps.
 type TrialKey = (Text, Text, Int)
 
+// The same, and then an observer's id.
+type CodingKey = (Text, Text, Int, Text)
+
+// A coding that isn't finished. Its events are kept as they were posted.
+data Draft { events: List<Event> }
+
 pub type State {
   studies: store.Table<Text, Study, store.InMemory, StudyIndexes> = store.Table(),
   // by study and member
   seats: store.Table<(Text, Text), Seat, store.InMemory, SeatIndexes> = store.Table(),
   infants: store.Table<(Text, Text), Infant> = store.Table(),  // by study and code
   trials: store.Table<TrialKey, Trial> = store.Table(),
+  drafts: store.Table<CodingKey, Draft> = store.Table(),
 }
 
 pub State is store.Tables
@@ -57,7 +65,7 @@ pub State is saved_state.Stored {
 
   fn rules(before: State, after: State, edit tx: Tx) {
     // A new table won't compile until it's listed here.
-    State { studies, seats, infants, trials } = after
+    State { studies, seats, infants, trials, drafts } = after
 
     is_preset = studies.all_changes(before.studies, (_, old_study, new_study) => {
       old_study is none and new_study?.lead_id == tx.user_id
@@ -82,9 +90,33 @@ pub State is saved_state.Stored {
     kept_lead_sets_up =
       tx.keeps_rule("only the lead enters infants and trials, and nobody removes one", lead_sets_up)
     proved require kept_lead_sets_up
+
+    is_fixed = infants.all_changes(
+      before.infants,
+      (key, old_infant, _) => old_infant is none or not before.infant_is_begun(key),
+    )
+      and trials.all_changes(
+        before.trials,
+        (key, old_trial, _) => old_trial is none or not before.trial_is_begun(key),
+      )
+    kept_fixed =
+      tx.keeps_rule("an infant or a trial doesn't change once its coding has begun", is_fixed)
+    proved require kept_fixed
+
+    own_drafts = drafts.all_changes(before.drafts, (key, _, _) => before.may_code(tx.user_id, key))
+    kept_own_drafts = tx.keeps_rule("only an observer codes, and only as themselves", own_drafts)
+    proved require kept_own_drafts
   }
 }
 
 fn State.leads(self, member_id: Str, study_id: Str) -> Bool {
   @studies.get(study_id)?.lead_id == member_id
 }
+
+fn State.may_code(self, member_id: Str, key: CodingKey) -> Bool {
+  (study_id, _, _, observer_id) = key
+  observer_id == member_id and @seats.has((study_id, member_id)) and not @leads(member_id, study_id)
+}
+
+fn State.infant_is_begun(self, key: (Text, Text)) -> Bool { @drafts.count_under(key) > 0 }
+fn State.trial_is_begun(self, key: TrialKey) -> Bool { @drafts.count_under(key) > 0 }
