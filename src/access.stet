@@ -80,7 +80,19 @@ pub fn State.infants_of(self, lead: Lead) -> store.Iter<(Text, Text), Infant, st
   @infants.all().under(lead.study_id)
 }
 
-pub data ListedTrial { infant: Text, trial: Int, duration_ms: Int, shows: Shows? }
+pub type Progress = not_begun | draft | finished
+
+// Only the lead gets `shows`, and only an observer `your_coding`. There's no verdict here, since
+// that would tell an observer something of the others' codings.
+pub data ListedTrial {
+  infant: Text,
+  trial: Int,
+  duration_ms: Int,
+  finished_codings: Int,
+  shows: Shows? = none,
+  your_coding: Progress? = none,
+}
+
 pub ListedTrial is Json
 
 pub fn State.list_trials(self, viewer: Viewer, cursor: Str, limit: Int) -> store.Page<ListedTrial> {
@@ -92,8 +104,20 @@ pub fn State.list_trials(self, viewer: Viewer, cursor: Str, limit: Int) -> store
 fn State.listed(self, viewer: Viewer, key: TrialKey, trial: Trial) -> ListedTrial {
   claim if viewer.id != viewer.study.lead_id { result.shows is none }
 
-  shows = if viewer.role() == :lead { some(trial.shows) } else { none }
-  ListedTrial { infant: key.1, trial: key.2, duration_ms: trial.duration_ms, shows }
+  (study_id, infant, number) = key
+  finished_codings = @codings.count_under(key)
+  listed = ListedTrial { infant, trial: number, duration_ms: trial.duration_ms, finished_codings }
+  match viewer.role() {
+    :lead => ListedTrial { ..listed, shows: trial.shows }
+    :observer => ListedTrial {
+      ..listed,
+      your_coding: @progress((study_id, infant, number, viewer.id)),
+    }
+  }
+}
+
+fn State.progress(self, key: CodingKey) -> Progress {
+  if @codings.has(key) { :finished } else if @drafts.has(key) { :draft } else { :not_begun }
 }
 
 // ## Codings
@@ -123,6 +147,52 @@ pub fn Coder.timeline(self, events: [Event]) -> Timeline {
   Timeline(events, @trial.duration_ms, @protocol.max_glance_ms)
 }
 
-pub fn State.own_events(self, coder: Coder) -> List<Event> {
-  error.found(@drafts.get(coder.key())).events
+pub data OwnCoding { is_finished: Bool, events: List<Event> }
+
+pub fn State.own_coding(self, coder: Coder) -> OwnCoding {
+  claim if succeeds {
+    key = (coder.trial_key.0, coder.trial_key.1, coder.trial_key.2, coder.id)
+    @codings.get(key)?.events == result.events or @drafts.get(key)?.events == result.events
+  }
+
+  if @codings.get(coder.key()) is some(coding) {
+    return OwnCoding { is_finished: true, events: coding.events }
+  }
+
+  OwnCoding { is_finished: false, events: error.found(@drafts.get(coder.key())).events }
+}
+
+pub data FinishedCoding { summary: Summary, events: List<Event>, timeline: Timeline }
+
+// This is the only way for an observer to see another's coding. Nobody sees another's draft.
+pub fn State.finished_codings(
+  self,
+  viewer: Viewer,
+  infant: Str,
+  number: Int,
+) -> List<FinishedCoding> {
+  claim succeeds
+    == (@trials.has((viewer.study_id, infant, number))
+      and (viewer.id == viewer.study.lead_id
+        or @codings.has((viewer.study_id, infant, number, viewer.id))))
+
+  key: TrialKey = (viewer.study_id, infant, number)
+  trial = error.found(@trials.get(key))
+  if viewer.role() == :observer and not @codings.has((viewer.study_id, infant, number, viewer.id)) {
+    fail error.forbidden("finish your own coding of this trial first", code: "finish_first")
+  }
+
+  panel = @panel_of(key)
+  @codings_of(key).map(coding => FinishedCoding {
+    summary: panel.codings[coding.turn],
+    events: coding.events,
+    timeline: Timeline(coding.events, trial.duration_ms, viewer.study.protocol.max_glance_ms),
+  })
+}
+
+// These two don't test who's asking, so they have to stay private.
+fn State.panel_of(self, key: TrialKey) -> Panel { @panels.get(key) else Panel() }
+
+fn State.codings_of(self, key: TrialKey) -> List<Coding> {
+  @codings.all().under(key).values().sorted_by(coding => coding.turn)
 }

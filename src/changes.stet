@@ -97,6 +97,7 @@ fn coding_has_begun() -> error.Error {
 // ## Coding
 
 pub fn State.add_events(edit self, coder: Coder, events: [Event]) {
+  @refuse_if_finished(coder)
   duration_ms = coder.trial.duration_ms
   error.check(not events.is_empty(), "there has to be at least one event", code: "no_events")
   error.check(
@@ -115,6 +116,33 @@ pub fn State.add_events(edit self, coder: Coder, events: [Event]) {
 }
 
 pub fn State.discard_draft(edit self, coder: Coder) {
+  @refuse_if_finished(coder)
   if not @drafts.has(coder.key()) { fail error.not_found() }
   @drafts.remove(coder.key())
+}
+
+pub fn State.finish_coding(edit self, coder: Coder) {
+  @refuse_if_finished(coder)
+  draft =
+    @drafts.get(coder.key()) else fail error.conflict("post its events first", code: "no_events")
+
+  var panel = @panel_of(coder.trial_key)
+  turn = panel.codings.size
+  if turn >= max_codings_per_trial { fail over_quota(max_codings_per_trial, "codings of a trial") }
+
+  timeline = coder.timeline(draft.events)
+  agreed_ms = @codings_of(coder.trial_key)
+    .map(earlier => agreement.agreed_ms(coder.timeline(earlier.events), timeline))
+  seat = error.found(@seats.get((coder.trial_key.0, coder.id)))
+  panel.add(Summary { observer: seat.name, times: timeline.times(), agreed_ms })
+
+  @panels.put(coder.trial_key, panel)
+  @codings.insert(coder.key(), Coding { turn, events: draft.events })
+  @drafts.remove(coder.key())
+}
+
+fn State.refuse_if_finished(self, coder: Coder) {
+  if @codings.has(coder.key()) {
+    fail error.conflict("a finished coding can't be changed", code: "finished")
+  }
 }

@@ -1,14 +1,17 @@
-// The routes by which observers code a trial.
+// The routes by which observers code a trial, and then compare their codings.
 import json { Json }
 import server/http { Request, Response, SignedIn }
 import server/verbs { Verbs }
+import ./agreement { Score, Tally }
 import ./looks { Event, Look, Times }
 import ./protocol { TrialCount }
-import ./state { database, Coder, InfantCode, State }
+import ./state { database, Coder, FinishedCoding, InfantCode, OwnCoding, State }
 
 pub fn add_routes(edit router: http.Router<Text>) {
   router.read("GET /studies/:study/infants/:infant/trials/:trial/coding", show_own)
   router.write("DELETE /studies/:study/infants/:infant/trials/:trial/coding", discard)
+  router.write("POST /studies/:study/infants/:infant/trials/:trial/coding/finish", finish)
+  router.read("GET /studies/:study/infants/:infant/trials/:trial/codings", compare)
 
   // The longest coding fits in one request.
   router.with(http.Options { max_body: 1 << 20 }, group => {
@@ -16,12 +19,17 @@ pub fn add_routes(edit router: http.Router<Text>) {
   })
 }
 
-data OwnCodingReply is Json { events: List<Event>, looks: List<Look>, times: Times }
+data OwnCodingReply is Json {
+  is_finished: Bool,
+  events: List<Event>,
+  looks: List<Look>,
+  times: Times,
+}
 
 fn own_coding_reply(state: State, coder: Coder) -> OwnCodingReply {
-  events = state.own_events(coder)
+  OwnCoding { is_finished, events } = state.own_coding(coder)
   timeline = coder.timeline(events)
-  OwnCodingReply { events, looks: timeline.looks(), times: timeline.times() }
+  OwnCodingReply { is_finished, events, looks: timeline.looks(), times: timeline.times() }
 }
 
 fn show_own(
@@ -63,4 +71,57 @@ fn discard(
     state.discard_draft(state.coder(state.writer_for(tx, study), infant, trial))
     http.empty(204)
   })
+}
+
+fn finish(
+  caller: SignedIn<Text>,
+  request: Request,
+  study: Str,
+  infant: InfantCode,
+  trial: TrialCount,
+) -> Response {
+  database.write(request, caller, (state, tx) => {
+    coder = state.coder(state.writer_for(tx, study), infant, trial)
+    state.finish_coding(coder)
+    http.json_of(200, own_coding_reply(state, coder))
+  })
+}
+
+data CodingReply { observer: Text, events: List<Event>, looks: List<Look>, times: Times }
+data PairReply { first: Text, second: Text, score: Score }
+data CodingsReply is Json { codings: List<CodingReply>, agreement: List<PairReply> }
+
+fn compare(
+  caller: SignedIn<Text>,
+  request: Request,
+  study: Str,
+  infant: InfantCode,
+  trial: TrialCount,
+) -> CodingsReply {
+  database.read(request, state => {
+    finished = state.finished_codings(state.viewer_for(caller, study), infant, trial)
+    codings = finished.map(coding => CodingReply {
+      observer: coding.summary.observer,
+      events: coding.events,
+      looks: coding.timeline.looks(),
+      times: coding.summary.times,
+    })
+
+    CodingsReply { codings, agreement: pairs(finished) }
+  })
+}
+
+fn pairs(codings: [FinishedCoding]) -> List<PairReply> {
+  var found = List<PairReply>()
+  for coding in codings {
+    second = coding.summary
+    for turn, agreed_ms in second.agreed_ms {
+      first = codings[turn].summary
+      var tally = Tally()
+      tally.add(first.times, second.times, agreed_ms)
+      found.push(PairReply { first: first.observer, second: second.observer, score: tally.score() })
+    }
+  }
+
+  found
 }

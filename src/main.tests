@@ -57,6 +57,16 @@ fn press(observer: TestClient, trial: Str, presses: [(Ms, Gaze)]) -> Reply {
   observer.post("{trial}/coding/events", json.object().put("events", events(presses)).finish())
 }
 
+fn finish(observer: TestClient, trial: Str) -> Reply { observer.post("{trial}/coding/finish", "") }
+
+// Posts a whole coding, and finishes it.
+fn code(observer: TestClient, trial: Str, presses: [(Ms, Gaze)]) -> Reply {
+  expect press(observer, trial, presses).status() == 204
+  finished = finish(observer, trial)
+  expect finished.status() == 200
+  finished
+}
+
 // ## Studies and their people
 
 test "a study is saved once for each idempotency key, even across a crash" with scenarios {
@@ -210,13 +220,109 @@ fn press_once(observer: TestClient, trial: Str, at_ms: Ms) -> Reply {
   press(observer.with_header("idempotency-key", "key-{at_ms}"), trial, [(at_ms, :left)])
 }
 
+// ## Finishing and comparing
+
+test "an observer sees the others' codings only after finishing their own" with scenarios {
+  with_server(() => {
+    (lab, trial) = lab_with_trial()
+    _ = code(lab.bo, trial, [(0, :left), (5000, :away)])
+    expect lab.ann.get("{trial}/codings").status() == 403
+    _ = press(lab.ann, trial, [(0, :left), (6000, :away)])
+    expect lab.ann.get("{trial}/codings").status() == 403
+    expect lab.ann.get("{lab.path}/trials").json_at("items.0")
+      == `{"infant":"B01","trial":1,"duration_ms":10000,"finished_codings":1,"your_coding":"draft"}`
+
+    // Ann's draft is hers alone.
+    for other in [lab.lead, lab.bo] {
+      expect other.get("{trial}/codings").int_at("codings.size") == 1
+    }
+
+    _ = finish(lab.ann, trial)
+    expect lab.ann.get("{trial}/codings").json_at("agreement")
+      == `[{"first":"lab-bo","second":"lab-ann","score":{"compared_ms":10000,"agreed_ms":9000,"percent":90,"kappa":0.8}}]`
+  })
+}
+
+// This does by hand what server/two_worlds would, which outgrows its limits on paths with three
+// inputs.
+test "an observer who hasn't finished is sent the same, whatever the others coded" with scenarios {
+  with_server(() => {
+    agreeing = replies_to_third_observer("one", [(0, :left)])
+    expect agreeing == replies_to_third_observer("two", [(0, :right), (700, :away)])
+    expect agreeing == replies_to_third_observer("six", [(0, :uncodable)])
+  })
+}
+
+// Ann and Bo finish a trial. Cy, who has only finished another, then tries the study's routes. The
+// replies have the lab's name and id taken out.
+fn replies_to_third_observer(name: Str, bo_presses: [(Ms, Gaze)]) -> List<Text> {
+  lab = new_lab(name)
+  cy = invite(lab.lead, lab.path, "{name}-cy")
+  trials = lab.add_infant("B01", "6 months", [:repeated, :new_left])
+  _ = code(cy, trials[1], [(0, :left)])
+  _ = code(lab.ann, trials[0], [(0, :left)])
+  _ = code(lab.bo, trials[0], bo_presses)
+
+  var replies: List<Reply> = [
+    cy.get("/studies"),
+    cy.get("{trials[0]}/coding"),
+    press(cy, trials[0], [(0, :left)]),
+  ]
+  for path in ["", "/trials", "/infants"] { replies.push(cy.get("{lab.path}{path}")) }
+  for trial in trials {
+    for path in ["coding", "codings"] { replies.push(cy.get("{trial}/{path}")) }
+  }
+
+  id = lab.path.trim_prefix("/studies/")
+  replies.map(reply => "{reply.status()} {reply.body.replace(id, "").replace(name, "")}")
+}
+
+test "a finished coding is final, even if its observer leaves and comes back" with scenarios {
+  with_server(() => {
+    (lab, trial) = lab_with_trial()
+    expect finish(lab.ann, trial).contains("no_events")
+    finished = code(lab.ann, trial, [(0, :left)])
+    _ = lab.lead.delete("{lab.path}/observers/lab-ann")
+    expect lab.lead.get("{trial}/codings").text_at("codings.0.observer") == "lab-ann"
+    _ = lab.lead.put("{lab.path}/observers/lab-ann", "")
+
+    expect press(lab.ann, trial, [(0, :right)]).status() == 409
+    expect lab.ann.delete("{trial}/coding").status() == 409
+    expect finish(lab.ann, trial).status() == 409
+    expect lab.put_trial("B01", 1, :new_right).status() == 409
+    expect lab.ann.get("{trial}/coding").body == finished.body
+  })
+}
+
+test "observers who finish at the same time are each counted once, whatever fails" with scenarios {
+  with_server(() => {
+    (lab, trial) = lab_with_trial()
+    observers = [lab.ann, lab.bo, lab.ann]
+    _ = press(lab.ann, trial, [(0, :left)])
+    _ = press(lab.bo, trial, [(0, :left), (7000, :away)])
+    replies = simulate(() => tasks.map_index(3, i => finish(observers[i], trial)))
+
+    for i, observer in observers {
+      retry = finish(observer, trial)
+      if replies[i].end is :status(200) { expect retry.status() == 409 }
+    }
+
+    compared = lab.lead.get("{trial}/codings")
+    expect compared.int_at("codings.size") == 2
+      and compared.int_at("agreement.0.score.agreed_ms") == 7000
+  })
+}
+
 // ## Every route
 
 // A customer is one study and its people. The tests below find each route by themselves.
 fn set_up_customer(name: Str) -> Customer {
   lab = new_lab(name)
-  trials = lab.add_infant("{name}-baby", "{name} group", [:repeated, :new_left])
+  trials = lab.add_infant("{name}-baby", "{name} group", Shows.all)
   Lab { path, lead, ann, bo } = lab
+  _ = code(ann, trials[1], [(0, :left)])
+  _ = code(bo, trials[1], [(0, :left)])
+  _ = code(bo, trials[0], [(0, :right)])
   expect press(ann, trials[0], [(0, :left)]).status() == 204
   Customer {
     people: [lead, ann],

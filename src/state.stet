@@ -8,8 +8,10 @@ import server/http
 import server/members
 import server/saved_state { Tx }
 import server/store
+import ./agreement
 import ./looks { Event, Timeline }
-import ./protocol { Protocol, Shows, TrialCount, TrialMs }
+import ./protocol { Protocol, Shows, TrialCount, TrialMs, max_codings_per_trial }
+import ./verdicts { Panel, Summary }
 
 pub type Label = Text where not it.is_blank() and it.size <= 200, "must have 1 to 200 bytes of text"
 
@@ -47,6 +49,9 @@ type CodingKey = (Text, Text, Int, Text)
 // A coding that isn't finished. Its events are kept as they were posted.
 data Draft { events: List<Event> }
 
+// A finished coding. `turn` is the position of its summary in the trial's panel.
+data Coding { turn: Size, events: List<Event> }
+
 pub type State {
   studies: store.Table<Text, Study, store.InMemory, StudyIndexes> = store.Table(),
   // by study and member
@@ -54,6 +59,8 @@ pub type State {
   infants: store.Table<(Text, Text), Infant> = store.Table(),  // by study and code
   trials: store.Table<TrialKey, Trial> = store.Table(),
   drafts: store.Table<CodingKey, Draft> = store.Table(),
+  codings: store.Table<CodingKey, Coding> = store.Table(),
+  panels: store.Table<TrialKey, Panel> = store.Table(),  // so that reports needn't read any events
 }
 
 pub State is store.Tables
@@ -65,7 +72,7 @@ pub State is saved_state.Stored {
 
   fn rules(before: State, after: State, edit tx: Tx) {
     // A new table won't compile until it's listed here.
-    State { studies, seats, infants, trials, drafts } = after
+    State { studies, seats, infants, trials, drafts, codings, panels } = after
 
     is_preset = studies.all_changes(before.studies, (_, old_study, new_study) => {
       old_study is none and new_study?.lead_id == tx.user_id
@@ -106,6 +113,29 @@ pub State is saved_state.Stored {
     own_drafts = drafts.all_changes(before.drafts, (key, _, _) => before.may_code(tx.user_id, key))
     kept_own_drafts = tx.keeps_rule("only an observer codes, and only as themselves", own_drafts)
     proved require kept_own_drafts
+
+    is_final = codings.all_changes(
+      before.codings,
+      (key, old_coding, _) => old_coding is none and before.may_code(tx.user_id, key),
+    )
+    kept_final =
+      tx.keeps_rule("an observer finishes only their own coding, and it never changes", is_final)
+    proved require kept_final
+
+    // Verdicts come from panels, so this keeps anyone from changing one by hand.
+    panels_grow = panels.all_changes(before.panels, (key, old_panel, new_panel) => {
+      own_key: CodingKey = (key.0, key.1, key.2, tx.user_id)
+      codings.has(own_key)
+        and not before.codings.has(own_key)
+        and new_panel is some(panel)
+        and panel.codings.last() is some(added)
+        and panel.codings[..panel.codings.size - 1] == (old_panel else Panel()).codings
+        and trials.get(key)?.duration_ms == added.times.duration_ms
+    })
+
+    kept_panels_grow =
+      tx.keeps_rule("a panel only gains a newly finished coding of the whole trial", panels_grow)
+    proved require kept_panels_grow
   }
 }
 
@@ -118,5 +148,10 @@ fn State.may_code(self, member_id: Str, key: CodingKey) -> Bool {
   observer_id == member_id and @seats.has((study_id, member_id)) and not @leads(member_id, study_id)
 }
 
-fn State.infant_is_begun(self, key: (Text, Text)) -> Bool { @drafts.count_under(key) > 0 }
-fn State.trial_is_begun(self, key: TrialKey) -> Bool { @drafts.count_under(key) > 0 }
+fn State.infant_is_begun(self, key: (Text, Text)) -> Bool {
+  @drafts.count_under(key) > 0 or @codings.count_under(key) > 0
+}
+
+fn State.trial_is_begun(self, key: TrialKey) -> Bool {
+  @drafts.count_under(key) > 0 or @codings.count_under(key) > 0
+}

@@ -1,6 +1,7 @@
 // These tests break each rule in `State.rules` on purpose. The routes never do, so nothing else
 // would notice if a rule were weakened or removed.
-import ./samples { events, usual }
+import ./protocol { Ms }
+import ./samples { events, times, usual }
 
 const faces = Study { name: "Faces", lead_id: "lea", protocol: usual }
 const infant = Infant { group: "6 months" }
@@ -8,7 +9,7 @@ const trial = Trial { duration_ms: 10_000, shows: :new_left }
 const draft = Draft { events: events([(0, :left)]) }
 
 // Returns whether the rules let `user_id` make this edit to a State in which Lea leads study "s",
-// and Ann has begun to code infant B01's trial, but not B09's.
+// and nobody has coded infant B09's trial. Ann has a draft of B01's, and Di has finished it.
 fn is_allowed(user_id: Str, make_edit: fn(edit State)) -> Bool {
   var before = State {}
   before.studies.put("s", faces)
@@ -17,12 +18,27 @@ fn is_allowed(user_id: Str, make_edit: fn(edit State)) -> Bool {
     before.trials.put(("s", code, 1), trial)
   }
 
-  for name in ["lea", "ann", "bo"] { before.seats.put(("s", name), Seat { name }) }
+  for name in ["lea", "ann", "bo", "di"] { before.seats.put(("s", name), Seat { name }) }
   before.drafts.put(("s", "B01", 1, "ann"), draft)
+  finish(edit before, "di", ["di"])
   var after = copy before, tx = saved_state.fake_tx(user_id, Moment.epoch())
   make_edit(edit after)
   saved_state.run_rules(before, after, edit tx)
   tx.broken_rule is none
+}
+
+// Saves a finished coding of B01's trial, and a panel with these observers' codings.
+fn finish(edit state: State, observer_id: Str, panel_names: [Str]) {
+  var panel = Panel()
+  for turn, observer in panel_names {
+    panel.add(Summary { observer, times: times(5000), agreed_ms: List.filled(turn, Ms(0)) })
+  }
+
+  state.panels.put(("s", "B01", 1), panel)
+  state.codings.put(("s", "B01", 1, observer_id), Coding {
+    turn: panel_names.size - 1,
+    events: draft.events,
+  })
 }
 
 test "a study is made by its lead, and never changes" {
@@ -61,4 +77,30 @@ test "only an observer codes, and only as themselves" {
   expect not is_allowed("bo", state => state.drafts.remove(("s", "B01", 1, "ann")))
   expect not is_allowed("lea", state => state.drafts.put(("s", "B01", 1, "lea"), draft))
   expect not is_allowed("eve", state => state.drafts.put(("s", "B01", 1, "eve"), draft))
+}
+
+test "an observer finishes only their own coding, and it never changes" {
+  coding = Coding { turn: 0, events: [] }
+  expect is_allowed("bo", state => state.codings.put(("s", "B01", 1, "bo"), coding))
+  expect not is_allowed("bo", state => state.codings.put(("s", "B01", 1, "ann"), coding))
+  expect not is_allowed("di", state => state.codings.put(("s", "B01", 1, "di"), coding))
+  expect not is_allowed("di", state => state.codings.remove(("s", "B01", 1, "di")))
+}
+
+test "a panel only gains a newly finished coding of the whole trial" {
+  expect is_allowed("ann", state => finish(edit state, "ann", ["di", "ann"]))
+  expect not is_allowed("ann", state => finish(edit state, "ann", ["ann"]))
+  expect not is_allowed("ann", state => finish(edit state, "ann", ["bo", "ann"]))
+  expect not is_allowed("lea", state => state.panels.remove(("s", "B01", 1)))
+  expect not is_allowed("ann", state => {
+    finish(edit state, "ann", ["di", "ann"])
+    state.codings.remove(("s", "B01", 1, "ann"))
+  })
+
+  expect not is_allowed("ann", state => {
+    finish(edit state, "ann", ["di"])
+    var panel = state.panel_of(("s", "B01", 1))
+    panel.add(Summary { observer: "ann", times: Timeline([], 9999, 0).times(), agreed_ms: [0] })
+    state.panels.put(("s", "B01", 1), panel)
+  })
 }
