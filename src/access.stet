@@ -80,6 +80,10 @@ pub fn State.infants_of(self, lead: Lead) -> store.Iter<(Text, Text), Infant, st
   @infants.all().under(lead.study_id)
 }
 
+pub fn State.infant(self, lead: Lead, code: Str) -> Infant {
+  error.found(@infants.get((lead.study_id, code)))
+}
+
 pub type Progress = not_begun | draft | finished
 
 // Only the lead gets `shows`, and only an observer `your_coding`. There's no verdict here, since
@@ -195,4 +199,37 @@ fn State.panel_of(self, key: TrialKey) -> Panel { @panels.get(key) else Panel() 
 
 fn State.codings_of(self, key: TrialKey) -> List<Coding> {
   @codings.all().under(key).values().sorted_by(coding => coding.turn)
+}
+
+// ## Results
+// These come from every observer's codings, so they're for the lead alone.
+
+pub data TrialResult { infant: Text, number: Int, shows: Shows, panel: Panel, verdict: Verdict }
+
+pub fn TrialResult.judged(self) -> JudgedTrial { JudgedTrial { shows: @shows, verdict: @verdict } }
+
+// One infant's results, in order.
+pub fn State.results_of(self, lead: Lead, infant: Str) -> List<TrialResult> {
+  @trials.all()
+    .under((lead.study_id, infant))
+    .to_list()
+    .map(((key, trial)) => @result_of(lead, key, trial))
+}
+
+// One page of the study's results. It leaves out those for which `to_item` returns none.
+pub fn State.results_page<T: Owned>(
+  self,
+  lead: Lead,
+  cursor: Str,
+  limit: Int,
+  to_item: fn(TrialResult) -> T?,
+) -> store.Page<T> {
+  trials = @trials.all().under(lead.study_id)
+  trials.page(cursor, limit, (key, trial) => to_item(@result_of(lead, key, trial)))
+}
+
+fn State.result_of(self, lead: Lead, key: TrialKey, trial: Trial) -> TrialResult {
+  panel = @panel_of(key)
+  verdict = verdicts.judge(lead.protocol, trial.shows, panel)
+  TrialResult { infant: key.1, number: key.2, shows: trial.shows, panel, verdict }
 }

@@ -13,6 +13,7 @@ import server/members
 import server/saved_state
 import ./accounts
 import ./codings
+import ./results
 import ./state { database }
 import ./studies
 import ./trials
@@ -22,6 +23,7 @@ fn add_routes(edit router: http.Router<Text>) {
   studies.add_routes(edit router)
   trials.add_routes(edit router)
   codings.add_routes(edit router)
+  results.add_routes(edit router)
   router.health("/healthz", () => true)
 }
 

@@ -268,7 +268,10 @@ fn replies_to_third_observer(name: Str, bo_presses: [(Ms, Gaze)]) -> List<Text> 
     cy.get("{trials[0]}/coding"),
     press(cy, trials[0], [(0, :left)]),
   ]
-  for path in ["", "/trials", "/infants"] { replies.push(cy.get("{lab.path}{path}")) }
+  for path in ["", "/trials", "/infants", "/infants/B01", "/results", "/needs-coding"] {
+    replies.push(cy.get("{lab.path}{path}"))
+  }
+
   for trial in trials {
     for path in ["coding", "codings"] { replies.push(cy.get("{trial}/{path}")) }
   }
@@ -313,7 +316,83 @@ test "observers who finish at the same time are each counted once, whatever fail
   })
 }
 
+// ## Results
+
+// Ann and Bo both code the trial in this way.
+fn Lab.agree_on(self, trial: Str, presses: [(Ms, Gaze)]) {
+  for observer in [@ann, @bo] { _ = code(observer, trial, presses) }
+}
+
+test "a disputed trial needs coding until a third observer settles it" with scenarios {
+  with_server(() => {
+    (lab, trial) = lab_with_trial()
+    cy = invite(lab.lead, lab.path, "cy")
+    _ = code(lab.ann, trial, [(0, :left), (3000, :away)])
+    expect lab.lead.get("{lab.path}/needs-coding").text_at("items.0.status") == "too_few_codings"
+
+    _ = code(lab.bo, trial, [(0, :left), (6000, :away)])
+    waiting = lab.lead.get("{lab.path}/needs-coding")
+    expect waiting.text_at("items.0.status") == "disputed"
+      and waiting.json_at("items.0.times") == "null"
+    expect waiting.json_at("items.0.coded_by") == `["lab-ann","lab-bo"]`
+    expect waiting.json_at("items.0.agreement.percent") == "70"
+
+    _ = code(cy, trial, [(0, :left), (5800, :away)])
+    expect lab.lead.get("{lab.path}/needs-coding").int_at("items.size") == 0
+    settled = lab.lead.get("{lab.path}/results")
+    expect settled.text_at("items.0.accepted_observer") == "lab-bo"
+    expect settled.int_at("items.0.times.left_ms") == 6000
+  })
+}
+
+test "the lead gets the reason for each exclusion" with scenarios {
+  with_server(() => {
+    lab = new_lab()
+    trials = lab.add_infant("B01", "6 months", [:new_left, :new_left, :new_left, :new_left])
+    lab.agree_on(trials[0], [(0, :left)])
+    lab.agree_on(trials[1], [(3000, :left)])
+    lab.agree_on(trials[2], [(0, :left), (400, :away)])
+    _ = code(lab.ann, trials[3], [(0, :left)])
+    _ = code(lab.bo, trials[3], [(0, :right)])
+    _ = code(invite(lab.lead, lab.path, "cy"), trials[3], [(0, :away)])
+
+    excluded = lab.lead.get("{lab.path}/results?status=excluded")
+    expect excluded.int_at("items.size") == 3
+    expect excluded.json_at("items.0.reasons")
+      == `[{"criterion":"max_uncodable_percent","uncodable_ms":3000,"duration_ms":10000,"limit":25}]`
+    expect excluded.json_at("items.1.reasons")
+      == `[{"criterion":"min_test_looking_ms","looking_ms":400,"limit":1000}]`
+    expect excluded.json_at("items.2.reasons")
+      == `[{"criterion":"max_codings","min_agreement_percent":90,"limit":3}]`
+  })
+}
+
+test "an infant's habituation follows the order of the trials, and not of their coding"
+    with scenarios {
+  with_server(() => {
+    lab = new_lab()
+    trials = lab.add_infant("B01", "6 months", List.filled(11, Shows.repeated))
+    for at in reverse 1..11 {
+      lab.agree_on(trials[at], [(0, :left), (if at < 8 { 8000 } else { 3000 }, :away)])
+    }
+
+    expect lab.lead.get("{lab.path}/infants/B01").json_at("habituation")
+      == `{"status":"waiting_for_coding","trial":1}`
+
+    lab.agree_on(trials[0], [(0, :left), (5000, :right)])
+    expect lab.lead.get("{lab.path}/infants/B01").json_at("habituation")
+      == `{"status":"habituated","trial":10,"baseline_ms":18000,"window_ms":6000}`
+  })
+}
+
 // ## Every route
+
+const observer_routes = [
+  "/studies/:study",
+  "/studies/:study/trials",
+  "/studies/:study/infants/:infant/trials/:trial/coding/*",
+  "/studies/:study/infants/:infant/trials/:trial/codings",
+].join(" ")
 
 // A customer is one study and its people. The tests below find each route by themselves.
 fn set_up_customer(name: Str) -> Customer {
@@ -327,10 +406,8 @@ fn set_up_customer(name: Str) -> Customer {
   Customer {
     people: [lead, ann],
     leavers: [(bo, lead.new_request("DELETE", "{path}/observers/{name}-bo", ""))],
-    refused: [
-      (ann, "GET PUT DELETE /studies/:study/observers/*"),
-      (ann, "PUT /studies/:study/infants/*"),
-    ],
+    // An observer is refused by every route but these, including any that's added later.
+    refused: [(ann, "/studies/:study/* except {observer_routes}")],
   }
 }
 

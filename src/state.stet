@@ -11,7 +11,7 @@ import server/store
 import ./agreement
 import ./looks { Event, Timeline }
 import ./protocol { Protocol, Shows, TrialCount, TrialMs, max_codings_per_trial }
-import ./verdicts { Panel, Summary }
+import ./verdicts { JudgedTrial, Panel, Summary, Verdict }
 
 pub type Label = Text where not it.is_blank() and it.size <= 200, "must have 1 to 200 bytes of text"
 

@@ -2,6 +2,7 @@
 // stored. It follows from the protocol and the finished codings, so nobody can set one by hand.
 import json { Json }
 import server/store
+import ./agreement { Score, Tally }
 import ./looks { Times }
 import ./protocol { Criteria, Ms, Percent, Protocol, Shows }
 
@@ -21,6 +22,15 @@ pub fn Panel.add(edit self, take coding: Summary) {
   claim @codings == old @codings + [old coding]
 
   @codings.push(coding)
+}
+
+// How well the codings at these two positions agree.
+pub fn Panel.score(self, earlier: Size, later: Size) -> Score {
+  require earlier < later < @codings.size
+
+  var tally = Tally()
+  tally.add(@codings[earlier].times, @codings[later].times, @codings[later].agreed_ms[earlier])
+  tally.score()
 }
 
 // Each reason is named for the criterion that the trial failed.
@@ -140,6 +150,14 @@ fn failed_criteria(criteria: Criteria, shows: Shows, times: Times) -> List<Reaso
 }
 
 pub fn Verdict.needs_coding(self) -> Bool { self is :too_few_codings | :disputed }
+
+pub fn Verdict.accepted(self) -> Summary? {
+  match self {
+    :included(coding) => coding
+    :excluded(coding, _) => coding
+    :too_few_codings | :disputed => none
+  }
+}
 
 // A trial as the analyses see it.
 pub data JudgedTrial { shows: Shows, verdict: Verdict }

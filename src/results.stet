@@ -1,0 +1,119 @@
+// The routes by which the lead sees what became of each trial and each infant.
+import json { Json }
+import server/http { Request, Response, SignedIn }
+import server/verbs { Verbs }
+import ./agreement { Score }
+import ./habituation { Habituation }
+import ./looks { Times }
+import ./paging { PageSize }
+import ./protocol { Shows }
+import ./state { database, InfantCode, TrialResult }
+import ./totals { Totals }
+import ./verdicts { Reason }
+
+pub fn add_routes(edit router: http.Router<Text>) {
+  router.read("GET /studies/:study/results", list)
+  router.read("GET /studies/:study/needs-coding", list_unsettled)
+  router.read("GET /studies/:study/infants/:infant", show_infant)
+}
+
+type Status = too_few_codings | disputed | included | excluded
+
+// `agreement` is between the first two codings. `times` are those of `accepted_observer`.
+data ResultReply {
+  infant: Text,
+  trial: Int,
+  shows: Shows,
+  status: Status,
+  coded_by: List<Text>,
+  agreement: Score?,
+  accepted_observer: Text?,
+  times: Times?,
+  reasons: List<Reason>,
+}
+
+ResultReply is Json { writes_null = true }
+
+fn result_reply(outcome: TrialResult) -> ResultReply {
+  claim (result.status == :excluded) == (outcome.verdict is :excluded(_, _))
+  claim if outcome.verdict is :excluded(_, reasons) { result.reasons == reasons }
+
+  accepted = outcome.verdict.accepted()
+  ResultReply {
+    infant: outcome.infant,
+    trial: outcome.number,
+    shows: outcome.shows,
+    status: match outcome.verdict {
+      :too_few_codings => :too_few_codings
+      :disputed => :disputed
+      :included(_) => :included
+      :excluded(_, _) => :excluded
+    },
+    coded_by: outcome.panel.codings.map(coding => coding.observer),
+    agreement: if outcome.panel.codings.size >= 2 { outcome.panel.score(0, 1) } else { none },
+    accepted_observer: accepted?.observer,
+    times: accepted?.times,
+    reasons: if outcome.verdict is :excluded(_, reasons) { reasons } else { [] },
+  }
+}
+
+data Wanted is http.Query {
+  status: Status? = none,
+  from: Text = "",
+  limit: PageSize = paging.usual_size,
+}
+
+fn list(caller: SignedIn<Text>, request: Request, study: Str, wanted: Wanted) -> Response {
+  database.read(request, state => {
+    lead = state.viewer_for(caller, study).as_lead()
+    paging.respond(state.results_page(lead, wanted.from, wanted.limit, outcome => {
+      reply = result_reply(outcome)
+      if wanted.status is none or wanted.status == reply.status { some(reply) } else { none }
+    }))
+  })
+}
+
+fn list_unsettled(
+  caller: SignedIn<Text>,
+  request: Request,
+  study: Str,
+  wanted: paging.Wanted,
+) -> Response {
+  database.read(request, state => {
+    lead = state.viewer_for(caller, study).as_lead()
+    paging.respond(state.results_page(lead, wanted.from, wanted.limit, outcome => {
+      if outcome.verdict.needs_coding() { some(result_reply(outcome)) } else { none }
+    }))
+  })
+}
+
+data InfantReply is Json {
+  infant: Text,
+  group: Text,
+  habituation: Habituation,
+  test_totals: Totals,
+  trials: List<ResultReply>,
+}
+
+fn show_infant(
+  caller: SignedIn<Text>,
+  request: Request,
+  study: Str,
+  infant: InfantCode,
+) -> InfantReply {
+  database.read(request, state => {
+    lead = state.viewer_for(caller, study).as_lead()
+    group = state.infant(lead, infant).group
+    results = state.results_of(lead, infant)
+    trials = results.map(outcome => outcome.judged())
+    var test_totals = Totals {}
+    test_totals.add(trials)
+    InfantReply {
+      infant,
+      group,
+      habituation: habituation.find(lead.protocol.habituation, trials),
+      test_totals,
+      trials: results.map(result_reply),
+    }
+  })
+}
