@@ -16,6 +16,7 @@ import ./codings
 import ./results
 import ./state { database }
 import ./studies
+import ./summaries
 import ./trials
 
 fn add_routes(edit router: http.Router<Text>) {
@@ -24,6 +25,7 @@ fn add_routes(edit router: http.Router<Text>) {
   trials.add_routes(edit router)
   codings.add_routes(edit router)
   results.add_routes(edit router)
+  summaries.add_routes(edit router)
   router.health("/healthz", () => true)
 }
 

@@ -268,7 +268,9 @@ fn replies_to_third_observer(name: Str, bo_presses: [(Ms, Gaze)]) -> List<Text> 
     cy.get("{trials[0]}/coding"),
     press(cy, trials[0], [(0, :left)]),
   ]
-  for path in ["", "/trials", "/infants", "/infants/B01", "/results", "/needs-coding"] {
+  for path in [
+    "", "/trials", "/infants", "/infants/B01", "/results", "/needs-coding", "/agreement", "/totals",
+  ] {
     replies.push(cy.get("{lab.path}{path}"))
   }
 
@@ -382,6 +384,61 @@ test "an infant's habituation follows the order of the trials, and not of their 
     lab.agree_on(trials[0], [(0, :left), (5000, :right)])
     expect lab.lead.get("{lab.path}/infants/B01").json_at("habituation")
       == `{"status":"habituated","trial":10,"baseline_ms":18000,"window_ms":6000}`
+  })
+}
+
+// ## A whole study
+
+test "each group's totals have the included test trials of its own infants" with scenarios {
+  with_server(() => {
+    lab = new_lab()
+    first = lab.add_infant("B1", "young", List.filled(4, Shows.repeated) + [Shows.new_left])
+    for at in 0..4 {
+      lab.agree_on(first[at], [(0, :left), (if at < 2 { 8000 } else { 500 }, :away)])
+    }
+
+    lab.agree_on(first[4], [(0, :left), (6000, :right), (8000, :away)])
+
+    second = lab.add_infant("B10", "young", [:new_right, :new_left, :new_left])
+    lab.agree_on(second[0], [(0, :left), (100, :right), (1100, :away)])
+    lab.agree_on(second[1], [(5000, :left)])
+    _ = code(lab.ann, second[2], [(0, :left)])
+
+    third = lab.add_infant("B2", "old", [:familiar_both])
+    lab.agree_on(third[0], [(0, :right)])
+
+    reply = lab.lead.get("{lab.path}/totals")
+    expect reply.int_at("groups.young.infants") == 2
+      and reply.int_at("groups.young.habituated_infants") == 1
+    expect reply.json_at("groups.young.test_totals")
+      == `{"new_ms":7000,"familiar_ms":2100,"included_trials":2,"excluded_trials":1,"unsettled_trials":1}`
+    expect reply.int_at("groups.old.test_totals.familiar_ms") == 10_000
+    expect reply.int_at("overall.infants") == 3
+      and reply.int_at("overall.test_totals.familiar_ms") == 12_100
+    expect lab.lead.get("{lab.path}/infants/B10").int_at("test_totals.new_ms") == 1000
+  })
+}
+
+test "a study's agreement counts a dispute that was later settled, whoever finished first"
+    with scenarios {
+  with_server(() => {
+    lab = new_lab()
+    expect lab.lead.get("{lab.path}/agreement").json_at("overall.percent") == "null"
+
+    trials = lab.add_infant("B01", "6 months", [:repeated, :repeated, :repeated])
+    ann_presses: List<(Ms, Gaze)> = [(0, :left), (5000, :away)]
+    bo_presses: List<(Ms, Gaze)> = [(0, :left), (8000, :away)]
+    _ = code(lab.ann, trials[0], ann_presses)
+    _ = code(lab.bo, trials[0], bo_presses)
+    _ = code(invite(lab.lead, lab.path, "cy"), trials[0], bo_presses)
+    _ = code(lab.bo, trials[1], bo_presses)
+    _ = code(lab.ann, trials[1], ann_presses)
+    _ = code(lab.ann, trials[2], ann_presses)
+
+    score = `{"compared_ms":20000,"agreed_ms":14000,"percent":70,"kappa":0.4}`
+    reply = lab.lead.get("{lab.path}/agreement")
+    expect reply.json_at("overall") == score and reply.json_at("pairs.0.score") == score
+    expect reply.int_at("pairs.size") == 1 and reply.text_at("pairs.0.first") == "lab-ann"
   })
 }
 

@@ -1,0 +1,79 @@
+// The routes by which the lead sees a whole study's agreement and totals.
+import json { Json }
+import server/http { Request, SignedIn }
+import server/verbs { Verbs }
+import ./agreement { Score, Tally }
+import ./habituation
+import ./state { database, Lead, State }
+import ./totals { Totals }
+import ./verdicts { JudgedTrial }
+
+pub fn add_routes(edit router: http.Router<Text>) {
+  router.read("GET /studies/:study/agreement", show_agreement)
+  router.read("GET /studies/:study/totals", show_totals)
+}
+
+data PairReply { first: Text, second: Text, score: Score }
+data AgreementReply is Json { overall: Score, pairs: List<PairReply> }
+
+fn show_agreement(caller: SignedIn<Text>, request: Request, study: Str) -> AgreementReply {
+  database.read(request, state => agreement_of(state, state.viewer_for(caller, study).as_lead()))
+}
+
+// This pools each trial's first two codings, whatever its verdict. Counting only the pairs that
+// agreed, or only included trials, would flatter the study's reliability.
+fn agreement_of(state: State, lead: Lead) -> AgreementReply {
+  var overall = Tally(), by_pair = Map<(Text, Text), Tally>()
+  for row in state.infants_of(lead) {
+    for outcome in state.results_of(lead, row.key().1) {
+      [earlier, later, ..] = outcome.panel.codings else continue
+
+      // Kappa needs each observer on the same side in every trial, whoever finished first.
+      (first, second) = if earlier.observer < later.observer {
+        (earlier, later)
+      } else {
+        (later, earlier)
+      }
+
+      overall.add(first.times, second.times, later.agreed_ms[0])
+      by_pair.get_or_insert((first.observer, second.observer), Tally())
+        .add(first.times, second.times, later.agreed_ms[0])
+    }
+  }
+
+  pairs = by_pair.map((names, tally) => PairReply {
+    first: names.0,
+    second: names.1,
+    score: tally.score(),
+  })
+
+  AgreementReply {
+    overall: overall.score(),
+    pairs: pairs.sorted_by(pair => (pair.first[..], pair.second[..])),
+  }
+}
+
+data Cohort { infants: Int = 0, habituated_infants: Int = 0, test_totals: Totals = Totals {} }
+data TotalsReply is Json { overall: Cohort, groups: Map<Text, Cohort> }
+
+fn Cohort.add_infant(edit self, trials: [JudgedTrial], has_habituated: Bool) {
+  @infants += 1
+  if has_habituated { @habituated_infants += 1 }
+  @test_totals.add(trials)
+}
+
+fn show_totals(caller: SignedIn<Text>, request: Request, study: Str) -> TotalsReply {
+  database.read(request, state => totals_of(state, state.viewer_for(caller, study).as_lead()))
+}
+
+fn totals_of(state: State, lead: Lead) -> TotalsReply {
+  var overall = Cohort {}, groups = Map<Text, Cohort>()
+  for row in state.infants_of(lead) {
+    trials = state.results_of(lead, row.key().1).map(outcome => outcome.judged())
+    has_habituated = habituation.find(lead.protocol.habituation, trials) is :habituated(_)
+    overall.add_infant(trials, has_habituated)
+    groups.get_or_insert(row.value().group, Cohort {}).add_infant(trials, has_habituated)
+  }
+
+  TotalsReply { overall, groups }
+}
