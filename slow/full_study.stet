@@ -1,0 +1,61 @@
+// Fills a study with the most infants and trials, has two observers code them all, and times each
+// report. It's a million writes, so it takes minutes. Run it in an empty folder.
+import exec
+import json
+import tasks
+import web
+import /test/support/lab { check, write }
+
+const infants = 2000
+const trials = 100
+
+fn main() {
+  server = lab.start()
+  lead = lab.sign_up("lea")
+  study = lab.add_study(lead)
+  observers = [lab.sign_up("ann"), lab.sign_up("bo")]
+  for name in ["ann", "bo"] { _ = write(lead, "PUT", "/studies/{study}/observers/{name}") }
+
+  events = lab.events_body(20, 500)
+  _ = tasks.map_index(infants, 64, number => {
+    infant: Url = "/studies/{study}/infants/B{number}"
+    _ = write(lead, "PUT", infant, json.object().put("group", "group {number}").finish())
+    for trial in 1..=trials {
+      shows = if trial < trials { "repeated" } else { "new_left" }
+      body = json.object().put("duration_ms", 10_000).put("shows", shows).finish()
+      _ = write(lead, "PUT", "{infant}/trials/{trial}", body)
+      for observer in observers {
+        _ = write(observer, "POST", "{infant}/trials/{trial}/coding/events", events)
+        _ = write(observer, "POST", "{infant}/trials/{trial}/coding/finish")
+      }
+    }
+  })
+
+  totals = timed(lead, "/studies/{study}/totals")
+  check(
+    totals.at("overall").at("test_totals").at("new_ms").int() == infants * 5000,
+    "the totals add up",
+  )
+  agreement = timed(lead, "/studies/{study}/agreement")
+  check(
+    agreement.at("overall").at("agreed_ms").int() == infants * trials * 10_000,
+    "every trial is compared",
+  )
+  check(
+    timed(lead, "/studies/{study}/needs-coding").at("items").items().count() == 0,
+    "every trial is settled",
+  )
+  _ = timed(lead, "/studies/{study}/results?status=excluded")
+  _ = timed(lead, "/studies/{study}/results?limit=1000")
+  _ = timed(lead, "/studies/{study}/infants?limit=1000")
+  _ = timed(lead, "/studies/{study}/infants/B0")
+  _ = timed(observers[0], "/studies/{study}/trials?limit=1000")
+  check(exec.stop(server, :term, 60s) is :exited(0), "the server stops cleanly")
+}
+
+fn timed(client: web.Client, path: Url) -> json.Doc {
+  began = Clock.monotonic()
+  response = client.get(path)
+  Console.print("{Clock.monotonic() - began} {Str(path)}")
+  json.parse(response.body)
+}

@@ -1,0 +1,61 @@
+// Fills the built server to each quota, and codes the longest trial with the most events and
+// observers. slow/full_study.stet does the same for the number of trials.
+import exec
+import json
+import tasks
+import ./support/lab { check, check_over_quota, write }
+
+fn main() {
+  var server = lab.start()
+  lead = lab.sign_up("lea")
+  study = lab.add_study(lead)
+  _ = tasks.map_index(999, 16, _ => lab.add_study(lead))
+  check_over_quota(lead, "POST", "/studies", lab.study_body)
+
+  observers = List.filled_by(101, number => lab.sign_up("observer{number}"))
+  for number in 0..100 {
+    _ = write(lead, "PUT", "/studies/{study}/observers/observer{number}")
+  }
+
+  check_over_quota(lead, "PUT", "/studies/{study}/observers/observer100")
+
+  group = `{"group": "6 months"}`
+  _ = tasks.map_index(
+    2000,
+    16,
+    number => write(lead, "PUT", "/studies/{study}/infants/B{number}", group).status,
+  )
+  check_over_quota(lead, "PUT", "/studies/{study}/infants/B2000", group)
+
+  // Each observer presses at their own pace, so no two agree.
+  trial: Url = "/studies/{study}/infants/B0/trials/1"
+  _ = write(lead, "PUT", trial, `{"duration_ms": 3600000, "shows": "new_left"}`)
+  for number, observer in observers[..11] {
+    _ = write(observer, "POST", "{trial}/coding/events", lab.events_body(5000, 720 - 31 * number))
+    check_over_quota(observer, "POST", "{trial}/coding/events", lab.events_body(1, 0))
+  }
+
+  for observer in observers[..10] { _ = write(observer, "POST", "{trial}/coding/finish") }
+  check_over_quota(observers[10], "POST", "{trial}/coding/finish")
+
+  // It's all really on the disk.
+  _ = exec.stop(server, :kill, 0s)
+  server = lab.start()
+  compared = json.parse(lead.get("{trial}/codings").body)
+  check(compared.at("agreement").items().count() == 45, "every pair is compared")
+  check(compared.at("codings").item(0).at("times").at("left_ms").int() == 1_800_000, "half is left")
+
+  reason = json.parse(lead.get("/studies/{study}/results").body)
+    .at("items")
+    .item(0)
+    .at("reasons")
+    .item(0)
+    .at("criterion")
+    .text()
+  check(reason == "max_codings", "the trial is excluded for disagreement")
+  check(
+    json.parse(lead.get("/studies?limit=1000").body).at("items").items().count() == 1000,
+    "every study is kept",
+  )
+  check(exec.stop(server, :term, 10s) is :exited(0), "the server stops cleanly")
+}
