@@ -166,15 +166,12 @@ pub fn State.own_coding(self, coder: Coder) -> OwnCoding {
   OwnCoding { is_finished: false, events: error.found(@drafts.get(coder.key())).events }
 }
 
-pub data FinishedCoding { summary: Summary, events: List<Event>, timeline: Timeline }
+// `codings` are in the same order as the panel's summaries of them.
+pub data FinishedCodings { panel: Panel, codings: List<FinishedCoding> }
+pub data FinishedCoding { events: List<Event>, timeline: Timeline }
 
 // This is the only way for an observer to see another's coding. Nobody sees another's draft.
-pub fn State.finished_codings(
-  self,
-  viewer: Viewer,
-  infant: Str,
-  number: Int,
-) -> List<FinishedCoding> {
+pub fn State.finished_codings(self, viewer: Viewer, infant: Str, number: Int) -> FinishedCodings {
   claim succeeds
     == (@trials.has((viewer.study_id, infant, number))
       and (viewer.id == viewer.study.lead_id
@@ -186,12 +183,12 @@ pub fn State.finished_codings(
     fail error.forbidden("finish your own coding of this trial first", code: "finish_first")
   }
 
-  panel = @panel_of(key)
-  @codings_of(key).map(coding => FinishedCoding {
-    summary: panel.codings[coding.turn],
+  codings = @codings_of(key).map(coding => FinishedCoding {
     events: coding.events,
     timeline: Timeline(coding.events, trial.duration_ms, viewer.study.protocol.max_glance_ms),
   })
+
+  FinishedCodings { panel: @panel_of(key), codings }
 }
 
 // These two don't test who's asking, so they have to stay private.

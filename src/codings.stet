@@ -2,10 +2,11 @@
 import json { Json }
 import server/http { Request, Response, SignedIn }
 import server/verbs { Verbs }
-import ./agreement { Score, Tally }
+import ./agreement { Score }
 import ./looks { Event, Look, Times }
 import ./protocol { TrialCount }
-import ./state { database, Coder, FinishedCoding, InfantCode, OwnCoding, State }
+import ./state { database, Coder, FinishedCodings, InfantCode, OwnCoding, State }
+import ./verdicts { Panel }
 
 pub fn add_routes(edit router: http.Router<Text>) {
   router.read("GET /studies/:study/infants/:infant/trials/:trial/coding", show_own)
@@ -99,27 +100,28 @@ fn compare(
   trial: TrialCount,
 ) -> CodingsReply {
   database.read(request, state => {
-    finished = state.finished_codings(state.viewer_for(caller, study), infant, trial)
-    codings = finished.map(coding => CodingReply {
-      observer: coding.summary.observer,
-      events: coding.events,
-      looks: coding.timeline.looks(),
-      times: coding.summary.times,
+    FinishedCodings { panel, codings } =
+      state.finished_codings(state.viewer_for(caller, study), infant, trial)
+    replies = List.filled_by(codings.size, turn => CodingReply {
+      observer: panel.codings[turn].observer,
+      events: codings[turn].events,
+      looks: codings[turn].timeline.looks(),
+      times: panel.codings[turn].times,
     })
 
-    CodingsReply { codings, agreement: pairs(finished) }
+    CodingsReply { codings: replies, agreement: pairs(panel) }
   })
 }
 
-fn pairs(codings: [FinishedCoding]) -> List<PairReply> {
+fn pairs(panel: Panel) -> List<PairReply> {
   var found = List<PairReply>()
-  for coding in codings {
-    second = coding.summary
-    for turn, agreed_ms in second.agreed_ms {
-      first = codings[turn].summary
-      var tally = Tally()
-      tally.add(first.times, second.times, agreed_ms)
-      found.push(PairReply { first: first.observer, second: second.observer, score: tally.score() })
+  for later, second in panel.codings {
+    for earlier, first in panel.codings[..later] {
+      found.push(PairReply {
+        first: first.observer,
+        second: second.observer,
+        score: panel.score(earlier, later),
+      })
     }
   }
 
