@@ -39,6 +39,9 @@ pub fn Viewer.role(self) -> Role {
 
 pub fn Viewer.as_lead(self) -> Lead {
   claim succeeds == (@id == @study.lead_id)
+  claim if succeeds {
+    result.study_id == @study_id and result.protocol == @study.protocol
+  }
 
   if @role() != :lead {
     fail error.forbidden("only the study's lead may do that", code: "lead_only")
@@ -226,6 +229,8 @@ pub fn State.results_page<T: Owned>(
 }
 
 fn State.result_of(self, lead: Lead, key: TrialKey, trial: Trial) -> TrialResult {
+  claim result.verdict == verdicts.judge(lead.protocol, trial.shows, @panels.get(key) else Panel())
+
   panel = @panel_of(key)
   verdict = verdicts.judge(lead.protocol, trial.shows, panel)
   TrialResult { infant: key.1, number: key.2, shows: trial.shows, panel, verdict }

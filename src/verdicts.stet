@@ -70,26 +70,49 @@ spec fn meets(criteria: Criteria, shows: Shows, times: Times) -> Bool {
     and (shows == :repeated or times.left_ms + times.right_ms >= criteria.min_test_looking_ms)
 }
 
+spec fn is_backed(protocol: Protocol, panel: Panel, coding: Summary) -> Bool {
+  any later in 0..panel.codings.size {
+    any earlier in 0..later {
+      agree(protocol, panel, earlier, later) and panel.codings[earlier] == coding
+    }
+  }
+}
+
+// Whether the trial did fail this criterion, and the reason quotes the right numbers.
+spec fn is_true(reason: Reason, criteria: Criteria, shows: Shows, times: Times) -> Bool {
+  match reason {
+    :max_uncodable_percent(found) => found.limit == criteria.max_uncodable_percent
+      and found.uncodable_ms == times.uncodable_ms
+      and found.duration_ms == times.duration_ms
+      and found.uncodable_ms * 100 > found.limit * found.duration_ms
+    :min_test_looking_ms(found) => shows != :repeated
+      and found.limit == criteria.min_test_looking_ms
+      and found.looking_ms == times.left_ms + times.right_ms
+      and found.looking_ms < found.limit
+    :max_codings(_) => false
+  }
+}
+
 pub fn judge(protocol: Protocol, shows: Shows, panel: Panel) -> Verdict {
   claim (result is :too_few_codings) == (panel.codings.size < 2)
   claim (result is :disputed)
     == (2 <= panel.codings.size < protocol.exclusion.max_codings
       and not has_agreement(protocol, panel))
 
-  // A trial is included only if two codings agree, and the accepted one meets the criteria.
+  // A trial is included only on a coding that another agrees with, and that meets the criteria.
   claim if result is :included(coding) {
-    has_agreement(protocol, panel)
-      and panel.codings.has(coding)
-      and meets(protocol.exclusion, shows, coding.times)
+    is_backed(protocol, panel, coding) and meets(protocol.exclusion, shows, coding.times)
   }
 
-  // It's excluded only if it fails one of them, and always with a reason.
+  // It's excluded only if it fails one of them, and always with a reason that's true.
   claim if result is :excluded(accepted, reasons) {
     reasons.size > 0 and match accepted {
-      some(coding) =>
-        panel.codings.has(coding) and not meets(protocol.exclusion, shows, coding.times)
-      none =>
-        panel.codings.size >= protocol.exclusion.max_codings and not has_agreement(protocol, panel)
+      some(coding) => is_backed(protocol, panel, coding)
+        and not meets(protocol.exclusion, shows, coding.times)
+        and every reason in reasons { is_true(reason, protocol.exclusion, shows, coding.times) }
+      none => panel.codings.size >= protocol.exclusion.max_codings
+        and not has_agreement(protocol, panel)
+        and every reason in reasons { reason is :max_codings(_) }
     }
   }
 
