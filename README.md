@@ -1,3 +1,88 @@
 # Infant Looking Times
 
 An HTTP service that turns two observers' key presses into looking times, measures their agreement and finds when an infant lost interest in a repeated picture.
+
+## Running it
+
+    stet build
+    tmp/main
+
+It listens on `HOST` and `PORT` (127.0.0.1:8080), and keeps its data in the folder `DATA` (data/). Set `HOSTS` to its names when you deploy it.
+
+This enters one trial, has two observers code it, and shows the result:
+
+```sh
+api() { curl -s -X "$2" "127.0.0.1:8080$3" -H "Authorization: Bearer $1" ${4:+--json "$4"}; }
+field() { sed "s/.*\"$1\":\"\([^\"]*\)\".*/\1/"; }
+sign_up() { curl -s 127.0.0.1:8080/join --json "{\"name\": \"$1\", \"password\": \"a long password\"}" | field token; }
+lea=$(sign_up lea) ann=$(sign_up ann) bo=$(sign_up bo)
+
+study=/studies/$(api $lea POST /studies '{"name": "Faces", "protocol": {
+  "max_glance_ms": 200, "min_agreement_percent": 90,
+  "habituation": {"baseline_trials": 3, "window_trials": 3, "share_percent": 50},
+  "exclusion": {"max_uncodable_percent": 25, "min_test_looking_ms": 1000, "max_codings": 3}}}' | field id)
+api $lea PUT $study/observers/ann
+api $lea PUT $study/observers/bo
+api $lea PUT $study/infants/B01 '{"group": "6 months"}'
+trial=$study/infants/B01/trials/1
+api $lea PUT $trial '{"duration_ms": 10000, "shows": "new_left"}'
+
+api $ann POST $trial/coding/events '{"events": [{"at_ms": 0, "gaze": "left"},
+  {"at_ms": 3000, "gaze": "away"}, {"at_ms": 3150, "gaze": "left"}, {"at_ms": 7000, "gaze": "right"}]}'
+api $ann POST $trial/coding/finish
+api $bo POST $trial/coding/events '{"events": [{"at_ms": 100, "gaze": "left"}, {"at_ms": 7200, "gaze": "right"}]}'
+api $bo POST $trial/coding/finish
+
+api $lea GET $study/agreement  # 97 percent
+api $lea GET $study/totals     # 7000 ms on the new picture, and 3000 on the familiar one
+```
+
+## A study's protocol
+Every setting is required, and none can be changed later.
+
+| Setting | Meaning |
+|-|-|
+| `max_glance_ms` | A glance away this long or shorter, between two looks at the same side, is part of the look |
+| `min_agreement_percent` | Two codings agree if they give the same gaze to at least this share of the trial's milliseconds |
+| `habituation` | An infant has habituated when mean looking over `window_trials` in a row is below `share_percent` of the mean over the first `baseline_trials` |
+| `exclusion.max_uncodable_percent` | Excludes a trial with more uncodable time than this. 100 turns it off |
+| `exclusion.min_test_looking_ms` | Excludes a test trial with less looking than this. 0 turns it off |
+| `exclusion.max_codings` | Excludes a trial when no two of its first this many codings agree (2 to 10) |
+
+## Routes
+`POST /join` and `POST /login` take a `name` and a `password`, and return a bearer `token`. `POST /logout` ends it. Whoever creates a study is its lead. Below, STUDY is `/studies/ID`, and TRIAL is `STUDY/infants/CODE/trials/NUMBER`.
+
+| Route | Who | What it does |
+|-|-|-|
+| `POST /studies`, `GET /studies` | anyone signed in | Creates a study, or lists yours |
+| `GET STUDY`, `GET STUDY/trials` | lead, observers | The protocol, and the trials to code |
+| `GET STUDY/observers`, `PUT` or `DELETE STUDY/observers/NAME` | lead | Lists, adds or removes observers |
+| `GET STUDY/infants`, `PUT STUDY/infants/CODE` | lead | Lists infants, or enters one with its `group` |
+| `PUT TRIAL` | lead | Enters a trial. It `shows` `repeated` for habituation, or for a test `new_left`, `new_right` (with the familiar picture opposite), `new_both` or `familiar_both` |
+| `POST TRIAL/coding/events` | observers | Adds events to your draft. A `gaze` is `left`, `right`, `away` or `uncodable`, and `at_ms` counts from the trial's start |
+| `GET` or `DELETE TRIAL/coding` | observers | Shows your looks and times, or discards your draft |
+| `POST TRIAL/coding/finish` | observers | Makes your coding final |
+| `GET TRIAL/codings` | lead, observers who have finished it | The finished codings, and each pair's percent agreement and Cohen's kappa |
+| `GET STUDY/needs-coding` | lead | The trials that need another coding |
+| `GET STUDY/results` | lead | Each trial's times, agreement and reasons for exclusion. `?status=` is `too_few_codings`, `disputed`, `included` or `excluded` |
+| `GET STUDY/infants/CODE` | lead | An infant's habituation, totals and trials |
+| `GET STUDY/agreement` | lead | Agreement overall, and for each pair of observers |
+| `GET STUDY/totals` | lead | Looking at new and familiar pictures, overall and for each group |
+
+A long list has `items` and `next`. Pass `?from=NEXT` for the next page, and `?limit=` for up to 1,000 items. Send an `idempotency-key` header to make a write safe to retry. NOTES.md has the finer rules and the quotas.
+
+## What's proved
+- A trial's finished codings are given only to the lead and to observers who have finished that trial, and the coding shown as your own is yours. That no other route gives one away is only tested.
+- No route can change a study's protocol or a finished coding, remove an infant or a trial, or let the lead or an outsider code.
+- Left, right, away and uncodable milliseconds add up exactly to the trial.
+- Bridging never changes uncodable time, and never takes time from either side. Which glances it bridges, and which gaze each millisecond gets, are tested against a slow model.
+- Given its codings' times and agreement, a trial is excluded only if it fails the study's criteria, and always with a reason that's true. It's included only on a coding that another agrees with and that meets them. Counting the agreed milliseconds is tested against a slow model.
+- Given an infant's judged trials in order, habituation is found at the first window below the set share, counting only included trials and stopping at an unsettled one.
+- Given judged trials, totals count each included test trial's looking once, for the picture on that side, and no other looking.
+
+## What's only tested
+- Percent and kappa, and which of several agreeing codings is accepted.
+- That the reports gather the right trials and groups, and the totals of infants.
+- That a trial or a group can't be corrected once its coding has begun, and that observers see neither a group nor what a trial shows.
+- That studies are kept apart, and that acknowledged writes survive crashes and races. The proofs trust the library's sign-in and store.
+- The quotas, by test/largest.stet. slow/full_study.stet fills the largest study, with 200,000 trials coded twice. That took 90 MB, and the slowest report took 0.2 s.

@@ -1,7 +1,14 @@
 // A service that turns observers' key presses into infants' looking times.
 //
 // What must never happen, and what stops it:
-// - A study's criteria change once it has begun. `State.rules` refuses that.
+// - An observer sees another's coding before finishing their own. The tables are private, and
+//   access.stet gives codings out only through `finished_codings`, or to a `Lead`.
+// - A protocol or a finished coding changes, or a trial is removed. `State.rules` refuses that.
+// - A coding's times don't add up to its trial. `looks.Times` claims that they do.
+// - A trial is excluded by hand, or with no reason. Only `verdicts.judge` excludes one.
+// - Habituation or a total rests on the wrong trials. See the claims on `habituation.find` and
+//   `Totals.add`.
+// - An outsider sees or changes a study. Every read and change of one begins with a `Viewer`.
 
 import cores
 import settings
