@@ -82,7 +82,7 @@ A long list has `items` and `next`. Pass `?from=NEXT` for the next page, and `?l
 
 ## What's only tested
 - Percent and kappa, and which of several agreeing codings is accepted.
-- That the reports gather the right trials and groups, and the totals of infants.
+- That the reports gather the right trials and groups, and count infants rightly.
 - That a trial or a group can't be corrected once its coding has begun, and that observers see neither a group nor what a trial shows.
 - That studies are kept apart, and that acknowledged writes survive crashes and races. The proofs trust the library's sign-in and store.
 - The quotas, by test/largest.stet. slow/full_study.stet fills the largest study, with 200,000 trials coded twice. That took 90 MB, and the slowest report took 0.2 s.
