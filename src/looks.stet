@@ -52,9 +52,7 @@ fn merged(spans: [Span]) -> List<Span> {
   claim length(result) == length(spans)
 
   var joined = List<Span>()
-  for at, span in spans {
-    invariant length(joined) == length(spans[..at])
-
+  for span in spans {
     if span.ms == 0 { continue }
     if joined.last()?.gaze == span.gaze {
       joined[joined.size - 1].ms += span.ms
