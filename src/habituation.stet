@@ -55,6 +55,14 @@ pub fn find(rule: HabituationRule, trials: [JudgedTrial]) -> Habituation {
     :not_habituated => stays_interested(rule, trials, trials.size)
   }
 
+  // The times that it reports are those of the baseline, and of the window that ends at that trial.
+  claim if result is :habituated(drop) {
+    counted = looking_times(trials[..drop.trial])
+    trials[drop.trial - 1].shows == :repeated
+      and drop.baseline_ms == counted[..rule.baseline_trials].sum()
+      and drop.window_ms == counted[counted.size - rule.window_trials..].sum()
+  }
+
   var looking = List<Int>()
   for at, trial in trials {
     invariant looking == looking_times(trials[..at])

@@ -38,6 +38,14 @@ pub fn Totals.add(edit self, trials: [JudgedTrial]) {
     == old @new_ms + old @familiar_ms + trials.sum(trial => test_looking_ms_of(trial))
   claim @trial_count() == (old self).trial_count() + trials.count(trial => trial.shows != :repeated)
 
+  // Each test trial is counted under its own verdict.
+  claim @included_trials
+    == old @included_trials
+      + trials.count(trial => trial.shows != :repeated and trial.verdict is :included(_))
+  claim @excluded_trials
+    == old @excluded_trials
+      + trials.count(trial => trial.shows != :repeated and trial.verdict is :excluded(_, _))
+
   for trial in trials {
     if not trial.shows.is_test() { continue }
     match trial.verdict {

@@ -65,15 +65,35 @@ spec fn has_agreement(protocol: Protocol, panel: Panel) -> Bool {
   }
 }
 
-spec fn meets(criteria: Criteria, shows: Shows, times: Times) -> Bool {
+spec fn is_codable(criteria: Criteria, times: Times) -> Bool {
   times.uncodable_ms * 100 <= criteria.max_uncodable_percent * times.duration_ms
-    and (shows == :repeated or times.left_ms + times.right_ms >= criteria.min_test_looking_ms)
+}
+
+spec fn has_looked_enough(criteria: Criteria, shows: Shows, times: Times) -> Bool {
+  shows == :repeated or times.left_ms + times.right_ms >= criteria.min_test_looking_ms
+}
+
+spec fn meets(criteria: Criteria, shows: Shows, times: Times) -> Bool {
+  is_codable(criteria, times) and has_looked_enough(criteria, shows, times)
+}
+
+// Whether `later` is the first coding to agree with an earlier one, and `earlier` is the one that
+// it's closest to, or the first of those in a tie.
+spec fn settles(protocol: Protocol, panel: Panel, earlier: Int, later: Int) -> Bool {
+  agree(protocol, panel, earlier, later)
+    and every sooner in 0..later {
+      every other in 0..sooner { not agree(protocol, panel, other, sooner) }
+    }
+    and every other, ms in panel.codings[later].agreed_ms {
+      best_ms = panel.codings[later].agreed_ms[earlier]
+      if other < earlier { ms < best_ms } else { ms <= best_ms }
+    }
 }
 
 spec fn is_backed(protocol: Protocol, panel: Panel, coding: Summary) -> Bool {
   any later in 0..panel.codings.size {
     any earlier in 0..later {
-      agree(protocol, panel, earlier, later) and panel.codings[earlier] == coding
+      settles(protocol, panel, earlier, later) and panel.codings[earlier] == coding
     }
   }
 }
@@ -93,6 +113,19 @@ spec fn is_true(reason: Reason, criteria: Criteria, shows: Shows, times: Times) 
   }
 }
 
+// Whether there's one reason for each criterion that the trial failed.
+spec fn gives_each_failure(
+  reasons: [Reason],
+  criteria: Criteria,
+  shows: Shows,
+  times: Times,
+) -> Bool {
+  reasons.count(reason => reason is :max_uncodable_percent(_))
+      == Int(not is_codable(criteria, times))
+    and reasons.count(reason => reason is :min_test_looking_ms(_))
+      == Int(not has_looked_enough(criteria, shows, times))
+}
+
 pub fn judge(protocol: Protocol, shows: Shows, panel: Panel) -> Verdict {
   claim (result is :too_few_codings) == (panel.codings.size < 2)
   claim (result is :disputed)
@@ -110,9 +143,12 @@ pub fn judge(protocol: Protocol, shows: Shows, panel: Panel) -> Verdict {
       some(coding) => is_backed(protocol, panel, coding)
         and not meets(protocol.exclusion, shows, coding.times)
         and every reason in reasons { is_true(reason, protocol.exclusion, shows, coding.times) }
+        and gives_each_failure(reasons, protocol.exclusion, shows, coding.times)
       none => panel.codings.size >= protocol.exclusion.max_codings
         and not has_agreement(protocol, panel)
-        and every reason in reasons { reason is :max_codings(_) }
+        and reasons is [:max_codings(found)]
+        and found.limit == protocol.exclusion.max_codings
+        and found.min_agreement_percent == protocol.min_agreement_percent
     }
   }
 
@@ -140,7 +176,7 @@ pub fn judge(protocol: Protocol, shows: Shows, panel: Panel) -> Verdict {
 fn accepted_turn(protocol: Protocol, panel: Panel) -> Size? {
   claim (result is not none) == has_agreement(protocol, panel)
   claim if result is some(turn) {
-    any later in 0..panel.codings.size { agree(protocol, panel, turn, later) }
+    any later in 0..panel.codings.size { settles(protocol, panel, turn, later) }
   }
 
   for coding in panel.codings.first_items(protocol.exclusion.max_codings) {
