@@ -1,16 +1,46 @@
 // Measures how well two codings of a trial agree, millisecond by millisecond.
 import json { Json }
-import ./looks { Timeline, Times }
+import ./looks { Gaze, Timeline, Times, by_ms, length }
 import ./protocol { Ms }
+
+// How many of the first `count` milliseconds have the same gaze in both.
+pub spec fn ms_alike(first: [Gaze], second: [Gaze], count: Int) -> Int {
+  range_list(0, count).count(now => first.get(now) == second.get(now))
+}
+
+proof fn stretch_alike(first: [Gaze], second: [Gaze], start: Int, end: Int, is_alike: Bool) {
+  require 0 <= start <= end
+  require every now in start..end { (first.get(now) == second.get(now)) == is_alike }
+  claim ms_alike(first, second, end)
+    == ms_alike(first, second, start) + if is_alike { end - start } else { 0 }
+}
 
 // The milliseconds to which both timelines give the same gaze.
 pub fn agreed_ms(first: Timeline, second: Timeline) -> Ms {
   require first.duration_ms == second.duration_ms
+  claim result == ms_alike(by_ms(first.spans), by_ms(second.spans), first.duration_ms)
 
   // Each timeline has a current span, which began at that timeline's `start`.
   var agreed = 0, i = 0, j = 0, first_start = 0, second_start = 0
   while i < first.spans.size and j < second.spans.size {
+    invariant 0 <= i <= first.spans.size and first_start == length(first.spans[..i])
+    invariant 0 <= j <= second.spans.size and second_start == length(second.spans[..j])
+    invariant max(first_start, second_start) <= first.duration_ms
+    invariant if i < first.spans.size { second_start <= first_start + first.spans[i].ms }
+    invariant if j < second.spans.size { first_start <= second_start + second.spans[j].ms }
+    invariant agreed
+      == ms_alike(by_ms(first.spans), by_ms(second.spans), max(first_start, second_start))
+
     (first_end, second_end) = (first_start + first.spans[i].ms, second_start + second.spans[j].ms)
+    proof looks.span_covers(first.spans, i)
+    proof looks.span_covers(second.spans, j)
+    proof stretch_alike(
+      by_ms(first.spans),
+      by_ms(second.spans),
+      max(first_start, second_start),
+      min(first_end, second_end),
+      first.spans[i].gaze == second.spans[j].gaze,
+    )
     if first.spans[i].gaze == second.spans[j].gaze {
       agreed += min(first_end, second_end) - max(first_start, second_start)
     }

@@ -27,6 +27,8 @@ pub fn Panel.add(edit self, take coding: Summary) {
 // How well the codings at these two positions agree.
 pub fn Panel.score(self, earlier: Size, later: Size) -> Score {
   require earlier < later < @codings.size
+  claim result.agreed_ms == @codings[later].agreed_ms[earlier]
+  claim result.compared_ms == @codings[earlier].times.duration_ms
 
   var tally = Tally()
   tally.add(@codings[earlier].times, @codings[later].times, @codings[later].agreed_ms[earlier])

@@ -30,7 +30,7 @@ proof fn last_grows(shorter: [Span], longer: [Span], ms: Int) {
 }
 
 // A span's milliseconds come right after those of the spans before it.
-proof fn span_covers(spans: [Span], at: Int) {
+pub proof fn span_covers(spans: [Span], at: Int) {
   require 0 <= at < spans.size
   claim length(spans[..at + 1]) == length(spans[..at]) + spans[at].ms
   claim 0 <= length(spans[..at]) and length(spans[..at + 1]) <= length(spans)
