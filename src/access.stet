@@ -208,12 +208,48 @@ pub data TrialResult { infant: Text, number: Int, shows: Shows, panel: Panel, ve
 
 pub fn TrialResult.judged(self) -> JudgedTrial { JudgedTrial { shows: @shows, verdict: @verdict } }
 
+// Whether this is the result of the trial that it names, from that trial's own panel.
+pub spec fn State.is_result(self, outcome: TrialResult, lead: Lead) -> Bool {
+  key = (lead.study_id, outcome.infant, outcome.number)
+  @trials.row(key)?.shows == outcome.shows
+    and outcome.panel.codings == @summaries(key)
+    and outcome.verdict == verdicts.judge(lead.protocol, outcome.shows, outcome.panel)
+}
+
+// Whether these are all of the infant's results, with trial 1 first, trial 2 second and so on.
+pub spec fn State.are_results_of(self, results: [TrialResult], lead: Lead, infant: Str) -> Bool {
+  every at, outcome in results {
+    outcome.infant == infant and outcome.number == at + 1 and @is_result(outcome, lead)
+  }
+    and every number: Int {
+      if @trials.row((lead.study_id, infant, number)) is not none { 1 <= number <= results.size }
+    }
+}
+
 // One infant's results, in order.
 pub fn State.results_of(self, lead: Lead, infant: Str) -> List<TrialResult> {
-  @trials.all()
-    .under((lead.study_id, infant))
-    .to_list()
-    .map(((key, trial)) => @result_of(lead, key, trial))
+  claim if @has_no_gaps() { @are_results_of(result, lead, infant) }
+
+  rows = @trials.all().under((lead.study_id, infant)).to_list()
+  prove every (key, trial) in rows {
+    key.0 == lead.study_id and key.1 == infant and @trials.row(key) == some(trial)
+  }
+
+  prove every j in 0..rows.size {
+    every i in 0..j { rows[i].0.2 < rows[j].0.2 }
+  }
+
+  prove every number: Int {
+    if @trials.row((lead.study_id, infant, number)) is not none {
+      any row in rows { row.0.2 == number }
+    }
+  }
+
+  prove if @has_no_gaps() {
+    every at in 0..rows.size { rows[at].0.2 == at + 1 }
+  }
+
+  rows.map(((key, trial)) => @result_of(lead, key, trial))
 }
 
 // One page of the study's results. It leaves out those for which `to_item` returns none.
@@ -230,6 +266,8 @@ pub fn State.results_page<T: Owned>(
 
 fn State.result_of(self, lead: Lead, key: TrialKey, trial: Trial) -> TrialResult {
   claim result.verdict == verdicts.judge(lead.protocol, trial.shows, @panels.get(key) else Panel())
+  claim result.infant == key.1 and result.number == key.2
+  claim if key.0 == lead.study_id and @trials.row(key) == some(trial) { @is_result(result, lead) }
 
   panel = @panel_of(key)
   verdict = verdicts.judge(lead.protocol, trial.shows, panel)

@@ -7,7 +7,7 @@ import ./habituation { Habituation }
 import ./looks { Times }
 import ./paging { PageSize }
 import ./protocol { Shows }
-import ./state { database, InfantCode, TrialResult }
+import ./state { database, InfantCode, Lead, State, TrialResult }
 import ./totals { Totals }
 import ./verdicts { Reason }
 
@@ -37,6 +37,12 @@ ResultReply is Json { writes_null = true }
 fn result_reply(outcome: TrialResult) -> ResultReply {
   claim (result.status == :excluded) == (outcome.verdict is :excluded(_, _))
   claim if outcome.verdict is :excluded(_, reasons) { result.reasons == reasons }
+  claim result.infant == outcome.infant and result.trial == outcome.number
+  claim result.shows == outcome.shows
+  claim (result.status == :included) == (outcome.verdict is :included(_))
+  claim if outcome.verdict is :included(coding) {
+    result.times == coding.times and result.accepted_observer == coding.observer
+  }
 
   accepted = outcome.verdict.accepted()
   ResultReply {
@@ -102,18 +108,38 @@ fn show_infant(
   infant: InfantCode,
 ) -> InfantReply {
   database.read(request, state => {
-    lead = state.viewer_for(caller, study).as_lead()
-    group = state.infant(lead, infant).group
-    results = state.results_of(lead, infant)
-    trials = results.map(outcome => outcome.judged())
-    var test_totals = Totals {}
-    test_totals.add(trials)
-    InfantReply {
-      infant,
-      group,
-      habituation: habituation.find(lead.protocol.habituation, trials),
-      test_totals,
-      trials: results.map(result_reply),
-    }
+    infant_reply(state, state.viewer_for(caller, study).as_lead(), infant)
   })
+}
+
+fn infant_reply(state: State, lead: Lead, infant: Str) -> InfantReply {
+  // The trial that habituation names is the one that was entered with that number.
+  claim if succeeds and state.has_no_gaps() {
+    match result.habituation {
+      :habituated(drop) => result.trials.get(drop.trial - 1) is some(named)
+        and named.trial == drop.trial
+        and named.shows == :repeated
+        and named.status == :included
+      :waiting_for_coding(next) => result.trials.get(next.trial - 1) is some(named)
+        and named.trial == next.trial
+        and named.shows == :repeated
+        and named.status is :too_few_codings | :disputed
+      :not_habituated => every listed in result.trials {
+        listed.shows != :repeated or listed.status is :included | :excluded
+      }
+    }
+  }
+
+  group = state.infant(lead, infant).group
+  results = state.results_of(lead, infant)
+  trials = results.map(outcome => outcome.judged())
+  var test_totals = Totals {}
+  test_totals.add(trials)
+  InfantReply {
+    infant,
+    group,
+    habituation: habituation.find(lead.protocol.habituation, trials),
+    test_totals,
+    trials: results.map(result_reply),
+  }
 }

@@ -1,6 +1,6 @@
 // The stored data, and the rules that every change has to follow. The tables are private, so routes
 // read them through access.stet and change them through changes.stet.
-part access, changes
+part access, changes, valid
 
 import error
 import json { Json }
@@ -10,7 +10,9 @@ import server/saved_state { Tx }
 import server/store
 import ./agreement
 import ./looks { Event, Timeline }
-import ./protocol { Protocol, Shows, TrialCount, TrialMs, max_codings_per_trial }
+import ./protocol {
+  Protocol, Shows, TrialCount, TrialMs, max_codings_per_trial, max_trials_per_infant,
+}
 import ./verdicts { JudgedTrial, Panel, Summary, Verdict }
 
 pub type Label = Text where not it.is_blank() and it.size <= 200, "must have 1 to 200 bytes of text"
@@ -110,6 +112,14 @@ pub State is saved_state.Stored {
       tx.keeps_rule("an infant or a trial doesn't change once its coding has begun", is_fixed)
     proved require kept_fixed
 
+    // Habituation names a trial by its position among the infant's trials.
+    in_sequence = trials.all_changes(before.trials, (key, _, _) => after.is_in_sequence(key))
+    kept_in_sequence = tx.keeps_rule(
+      "an infant's trials count from 1 with no gaps, and habituation trials come first",
+      in_sequence,
+    )
+    proved require kept_in_sequence
+
     own_drafts = drafts.all_changes(before.drafts, (key, _, _) => before.may_code(tx.user_id, key))
     kept_own_drafts = tx.keeps_rule("only an observer codes, and only as themselves", own_drafts)
     proved require kept_own_drafts
@@ -136,6 +146,10 @@ pub State is saved_state.Stored {
     kept_panels_grow =
       tx.keeps_rule("a panel only gains a newly finished coding of the whole trial", panels_grow)
     proved require kept_panels_grow
+
+    if not tx.skips_proof {
+      proved require if before.has_no_gaps() { after.has_no_gaps() }
+    }
   }
 }
 
@@ -146,6 +160,24 @@ fn State.leads(self, member_id: Str, study_id: Str) -> Bool {
 fn State.may_code(self, member_id: Str, key: CodingKey) -> Bool {
   (study_id, _, _, observer_id) = key
   observer_id == member_id and @seats.has((study_id, member_id)) and not @leads(member_id, study_id)
+}
+
+fn State.is_in_sequence(self, key: TrialKey) -> Bool {
+  (study_id, infant, number) = key
+  trial = @trials.get(key) else return false
+  if not (1 <= number <= max_trials_per_infant and @infants.has((study_id, infant))) {
+    return false
+  }
+
+  follows = if @trials.get((study_id, infant, number - 1)) is some(previous) {
+    previous.shows == :repeated or trial.shows != :repeated
+  } else {
+    number == 1
+  }
+
+  follows
+    and (trial.shows == :repeated
+      or @trials.get((study_id, infant, number + 1))?.shows != :repeated)
 }
 
 fn State.infant_is_begun(self, key: (Text, Text)) -> Bool {

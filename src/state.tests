@@ -6,11 +6,13 @@ import ./samples { events, times, usual }
 const faces = Study { name: "Faces", lead_id: "lea", protocol: usual }
 const infant = Infant { group: "6 months" }
 const trial = Trial { duration_ms: 10_000, shows: :new_left }
+const repeated = Trial { ..trial, shows: :repeated }
 const draft = Draft { events: events([(0, :left)]) }
 
-// Returns whether the rules let `user_id` make this edit to a State in which Lea leads study "s",
-// and nobody has coded infant B09's trial. Ann has a draft of B01's, and Di has finished it.
-fn is_allowed(user_id: Str, make_edit: fn(edit State)) -> Bool {
+// Returns the first rule that `user_id` breaks by this edit to a State in which Lea leads study
+// "s", and nobody has coded B05's or B09's trials. Ann has a draft of B01's, and Di has finished
+// it.
+fn broken_rule(user_id: Str, make_edit: fn(edit State)) -> Text? {
   var before = State {}
   before.studies.put("s", faces)
   for code in ["B01", "B09"] {
@@ -18,13 +20,25 @@ fn is_allowed(user_id: Str, make_edit: fn(edit State)) -> Bool {
     before.trials.put(("s", code, 1), trial)
   }
 
+  before.infants.put(("s", "B05"), infant)
+  for number in 1..=2 { before.trials.put(("s", "B05", number), repeated) }
+
   for name in ["lea", "ann", "bo", "di"] { before.seats.put(("s", name), Seat { name }) }
   before.drafts.put(("s", "B01", 1, "ann"), draft)
   finish(edit before, "di", ["di"])
   var after = copy before, tx = saved_state.fake_tx(user_id, Moment.epoch())
   make_edit(edit after)
   saved_state.run_rules(before, after, edit tx)
-  tx.broken_rule is none
+  tx.broken_rule.map(broken => "{broken.text()}")
+}
+
+fn is_allowed(user_id: Str, make_edit: fn(edit State)) -> Bool {
+  broken_rule(user_id, make_edit) is none
+}
+
+// Naming the rule keeps a later one from hiding that it's been weakened.
+fn breaks(rule: Str, user_id: Str, make_edit: fn(edit State)) -> Bool {
+  broken_rule(user_id, make_edit) is some(broken) and broken.contains(rule)
 }
 
 // Saves a finished coding of B01's trial, and a panel with these observers' codings.
@@ -42,62 +56,85 @@ fn finish(edit state: State, observer_id: Str, panel_names: [Str]) {
 }
 
 test "a study is made by its lead, and never changes" {
+  rule = "made by its lead"
   expect is_allowed("lea", state => state.studies.put("t", faces))
-  expect not is_allowed("ann", state => state.studies.put("t", faces))
-  expect not is_allowed("lea", state => state.studies.remove("s"))
+  expect breaks(rule, "ann", state => state.studies.put("t", faces))
+  expect breaks(rule, "lea", state => state.studies.remove("s"))
 
   laxer = Study { ..faces, protocol: Protocol { ..usual, min_agreement_percent: 10 } }
-  expect not is_allowed("lea", state => state.studies.put("s", laxer))
+  expect breaks(rule, "lea", state => state.studies.put("s", laxer))
 }
 
 test "only its lead chooses who's in a study" {
+  rule = "who's in a study"
   expect is_allowed("lea", state => state.seats.put(("s", "cy"), Seat { name: "cy" }))
-  expect not is_allowed("cy", state => state.seats.put(("s", "cy"), Seat { name: "cy" }))
+  expect breaks(rule, "cy", state => state.seats.put(("s", "cy"), Seat { name: "cy" }))
 }
 
 test "only the lead enters infants and trials, and nobody removes one" {
+  rule = "nobody removes one"
   expect is_allowed("lea", state => state.infants.put(("s", "B02"), infant))
   expect is_allowed("lea", state => state.trials.put(("s", "B01", 2), trial))
-  expect not is_allowed("ann", state => state.infants.put(("s", "B02"), infant))
-  expect not is_allowed("ann", state => state.trials.put(("s", "B01", 2), trial))
-  expect not is_allowed("lea", state => state.infants.remove(("s", "B09")))
-  expect not is_allowed("lea", state => state.trials.remove(("s", "B09", 1)))
+  expect breaks(rule, "ann", state => state.infants.put(("s", "B02"), infant))
+  expect breaks(rule, "ann", state => state.trials.put(("s", "B01", 2), trial))
+  expect breaks(rule, "lea", state => state.infants.remove(("s", "B09")))
+  expect breaks(rule, "lea", state => state.trials.remove(("s", "B09", 1)))
 }
 
 test "an infant or a trial doesn't change once its coding has begun" {
-  expect not is_allowed("lea", state => state.infants.put(("s", "B01"), Infant { group: "other" }))
-  expect not is_allowed("lea", state => state.trials.put(("s", "B01", 1), Trial {
+  rule = "coding has begun"
+  expect breaks(rule, "lea", state => state.infants.put(("s", "B01"), Infant { group: "other" }))
+  expect breaks(rule, "lea", state => state.trials.put(("s", "B01", 1), Trial {
     ..trial,
     shows: :new_right,
   }))
 }
 
+test "an infant's trials count from 1 with no gaps, and habituation trials come first" {
+  rule = "no gaps"
+  expect is_allowed("lea", state => state.trials.put(("s", "B09", 1), repeated))
+  expect breaks(rule, "lea", state => state.trials.put(("s", "B09", 3), trial))
+  expect breaks(rule, "lea", state => state.trials.put(("s", "B09", 0), trial))
+  expect breaks(rule, "lea", state => state.trials.put(("s", "B02", 1), trial))
+  expect breaks(rule, "lea", state => state.trials.put(("s", "B09", 2), repeated))
+  expect breaks(rule, "lea", state => state.trials.put(("s", "B05", 1), trial))
+
+  for last in [100, 101] {
+    expect (last == 100) == is_allowed("lea", state => {
+      for number in 2..=last { state.trials.put(("s", "B09", number), trial) }
+    })
+  }
+}
+
 test "only an observer codes, and only as themselves" {
+  rule = "only as themselves"
   expect is_allowed("bo", state => state.drafts.put(("s", "B01", 1, "bo"), draft))
-  expect not is_allowed("bo", state => state.drafts.remove(("s", "B01", 1, "ann")))
-  expect not is_allowed("lea", state => state.drafts.put(("s", "B01", 1, "lea"), draft))
-  expect not is_allowed("eve", state => state.drafts.put(("s", "B01", 1, "eve"), draft))
+  expect breaks(rule, "bo", state => state.drafts.remove(("s", "B01", 1, "ann")))
+  expect breaks(rule, "lea", state => state.drafts.put(("s", "B01", 1, "lea"), draft))
+  expect breaks(rule, "eve", state => state.drafts.put(("s", "B01", 1, "eve"), draft))
 }
 
 test "an observer finishes only their own coding, and it never changes" {
+  rule = "only their own coding"
   coding = Coding { turn: 0, events: [] }
   expect is_allowed("bo", state => state.codings.put(("s", "B01", 1, "bo"), coding))
-  expect not is_allowed("bo", state => state.codings.put(("s", "B01", 1, "ann"), coding))
-  expect not is_allowed("di", state => state.codings.put(("s", "B01", 1, "di"), coding))
-  expect not is_allowed("di", state => state.codings.remove(("s", "B01", 1, "di")))
+  expect breaks(rule, "bo", state => state.codings.put(("s", "B01", 1, "ann"), coding))
+  expect breaks(rule, "di", state => state.codings.put(("s", "B01", 1, "di"), coding))
+  expect breaks(rule, "di", state => state.codings.remove(("s", "B01", 1, "di")))
 }
 
 test "a panel only gains a newly finished coding of the whole trial" {
+  rule = "only gains"
   expect is_allowed("ann", state => finish(edit state, "ann", ["di", "ann"]))
-  expect not is_allowed("ann", state => finish(edit state, "ann", ["ann"]))
-  expect not is_allowed("ann", state => finish(edit state, "ann", ["bo", "ann"]))
-  expect not is_allowed("lea", state => state.panels.remove(("s", "B01", 1)))
-  expect not is_allowed("ann", state => {
+  expect breaks(rule, "ann", state => finish(edit state, "ann", ["ann"]))
+  expect breaks(rule, "ann", state => finish(edit state, "ann", ["bo", "ann"]))
+  expect breaks(rule, "lea", state => state.panels.remove(("s", "B01", 1)))
+  expect breaks(rule, "ann", state => {
     finish(edit state, "ann", ["di", "ann"])
     state.codings.remove(("s", "B01", 1, "ann"))
   })
 
-  expect not is_allowed("ann", state => {
+  expect breaks(rule, "ann", state => {
     finish(edit state, "ann", ["di"])
     var panel = state.panel_of(("s", "B01", 1))
     panel.add(Summary { observer: "ann", times: Timeline([], 9999, 0).times(), agreed_ms: [0] })
