@@ -134,6 +134,11 @@ pub check Coder { id: Text, trial_key: TrialKey, trial: Trial, protocol: Protoco
 
 pub fn State.coder(self, viewer: Viewer, infant: Str, number: Int) -> Coder {
   claim if succeeds { result.id == viewer.id and viewer.id != viewer.study.lead_id }
+  claim if succeeds {
+    result.trial_key == (viewer.study_id, infant, number)
+      and @trials.row(result.trial_key) == some(result.trial)
+      and result.protocol == viewer.study.protocol
+  }
 
   if viewer.role() != :observer {
     fail error.forbidden("only an observer codes", code: "observers_only")
@@ -151,6 +156,9 @@ pub fn State.coder(self, viewer: Viewer, infant: Str, number: Int) -> Coder {
 fn Coder.key(self) -> CodingKey { (@trial_key.0, @trial_key.1, @trial_key.2, @id) }
 
 pub fn Coder.timeline(self, events: [Event]) -> Timeline {
+  claim result.duration_ms == @trial.duration_ms
+  claim by_ms(result.spans) == as_coded(events, @trial.duration_ms, @protocol.max_glance_ms)
+
   Timeline(events, @trial.duration_ms, @protocol.max_glance_ms)
 }
 
@@ -198,7 +206,34 @@ pub fn State.finished_codings(self, viewer: Viewer, infant: Str, number: Int) ->
 fn State.panel_of(self, key: TrialKey) -> Panel { @panels.get(key) else Panel() }
 
 fn State.codings_of(self, key: TrialKey) -> List<Coding> {
-  @codings.all().under(key).values().sorted_by(coding => coding.turn)
+  claim every coding in result {
+    any id: CodingKey { @coding_in(key, id) == some(coding) }
+  }
+
+  claim if @has_coding_for_each_turn(key) { @are_codings_of(result, key) }
+
+  stored = @codings.all().under(key).values()
+  prove stored.size == @codings.count_in(:under(key))
+  prove every coding in stored {
+    any id: CodingKey { @coding_in(key, id) == some(coding) }
+  }
+
+  prove every id: CodingKey {
+    if @coding_in(key, id) is some(coding) { stored.has(coding) }
+  }
+
+  in_turn = stored.sorted_by(coding => coding.turn)
+  prove every id: CodingKey {
+    if @coding_in(key, id) is some(coding) { in_turn.has(coding) }
+  }
+
+  prove if @has_coding_for_each_turn(key) {
+    every at, coding in in_turn { coding.turn == at }
+  } by {
+    turns_are_positions(in_turn)
+  }
+
+  in_turn
 }
 
 // ## Results

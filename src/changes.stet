@@ -122,6 +122,11 @@ pub fn State.discard_draft(edit self, coder: Coder) {
 }
 
 pub fn State.finish_coding(edit self, coder: Coder) {
+  claim if succeeds and (old self).has_true_panels() and (old self).is_current(coder) {
+    @has_true_panels()
+  }
+
+  spec before = self
   @refuse_if_finished(coder)
   draft =
     @drafts.get(coder.key()) else fail error.conflict("post its events first", code: "no_events")
@@ -131,14 +136,37 @@ pub fn State.finish_coding(edit self, coder: Coder) {
   if turn >= max_codings_per_trial { fail over_quota(max_codings_per_trial, "codings of a trial") }
 
   timeline = coder.timeline(draft.events)
-  agreed_ms = @codings_of(coder.trial_key)
-    .map(earlier => agreement.agreed_ms(coder.timeline(earlier.events), timeline))
+  earlier_codings = @codings_of(coder.trial_key)
+  agreed_ms =
+    earlier_codings.map(earlier => agreement.agreed_ms(coder.timeline(earlier.events), timeline))
+  prove every at, earlier in earlier_codings {
+    first = as_coded(earlier.events, coder.trial.duration_ms, coder.protocol.max_glance_ms)
+    agreed_ms[at] == ms_alike(first, by_ms(timeline.spans), coder.trial.duration_ms)
+  }
+
   seat = error.found(@seats.get((coder.trial_key.0, coder.id)))
   panel.add(Summary { observer: seat.name, times: timeline.times(), agreed_ms })
 
   @panels.put(coder.trial_key, panel)
   @codings.insert(coder.key(), Coding { turn, events: draft.events })
   @drafts.remove(coder.key())
+  prove @codings.count_in(:under(coder.trial_key))
+    == before.codings.count_in(:under(coder.trial_key)) + 1
+  prove every key: TrialKey {
+    if key != coder.trial_key {
+      @codings.count_in(:under(key)) == before.codings.count_in(:under(key))
+    }
+  }
+
+  prove every key: TrialKey {
+    if key != coder.trial_key and before.has_true_panel(key) { @has_true_panel(key) }
+  }
+
+  spec is_true = before.has_true_panel(coder.trial_key) and before.is_current(coder)
+  prove @coding_in(coder.trial_key, coder.key())?.turn == turn
+  prove if is_true { @has_coding_for_each_turn(coder.trial_key) }
+  prove if is_true { @has_true_times(coder.trial_key) }
+  prove if is_true { @has_true_agreement(coder.trial_key) }
 }
 
 fn State.refuse_if_finished(self, coder: Coder) {

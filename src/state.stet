@@ -8,8 +8,8 @@ import server/http
 import server/members
 import server/saved_state { Tx }
 import server/store
-import ./agreement
-import ./looks { Event, Timeline }
+import ./agreement { ms_alike }
+import ./looks { Event, Gaze, Timeline, are_times_of, as_coded, by_ms }
 import ./protocol {
   Protocol, Shows, TrialCount, TrialMs, max_codings_per_trial, max_trials_per_infant,
 }
@@ -147,8 +147,17 @@ pub State is saved_state.Stored {
       tx.keeps_rule("a panel only gains a newly finished coding of the whole trial", panels_grow)
     proved require kept_panels_grow
 
+    as_drafted = codings.all_changes(before.codings, (key, _, _) => after.has_filed(before, key))
+    kept_as_drafted = tx.keeps_rule(
+      "a finished coding is its observer's draft, and is next in its panel under their name",
+      as_drafted,
+    )
+    proved require kept_as_drafted
+
+    // Testing these would repeat the work of each change, so they're only proved.
     if not tx.skips_proof {
       proved require if before.has_no_gaps() { after.has_no_gaps() }
+      proved require if before.has_true_panels() { after.has_true_panels() }
     }
   }
 }
@@ -178,6 +187,17 @@ fn State.is_in_sequence(self, key: TrialKey) -> Bool {
   follows
     and (trial.shows == :repeated
       or @trials.get((study_id, infant, number + 1))?.shows != :repeated)
+}
+
+// Whether this coding's draft has become the last coding of its trial.
+fn State.has_filed(self, before: State, key: CodingKey) -> Bool {
+  (study_id, infant, number, observer_id) = key
+  @codings.get(key) is some(coding)
+    and before.drafts.get(key)?.events == coding.events
+    and not @drafts.has(key)
+    and coding.turn == before.panel_of((study_id, infant, number)).codings.size
+    and @panel_of((study_id, infant, number)).codings.get(coding.turn) is some(summary)
+    and before.seats.get((study_id, observer_id))?.name == summary.observer
 }
 
 fn State.infant_is_begun(self, key: (Text, Text)) -> Bool {

@@ -53,6 +53,8 @@ fn finish(edit state: State, observer_id: Str, panel_names: [Str]) {
     turn: panel_names.size - 1,
     events: draft.events,
   })
+
+  state.drafts.remove(("s", "B01", 1, observer_id))
 }
 
 test "a study is made by its lead, and never changes" {
@@ -117,7 +119,7 @@ test "only an observer codes, and only as themselves" {
 test "an observer finishes only their own coding, and it never changes" {
   rule = "only their own coding"
   coding = Coding { turn: 0, events: [] }
-  expect is_allowed("bo", state => state.codings.put(("s", "B01", 1, "bo"), coding))
+  expect is_allowed("ann", state => finish(edit state, "ann", ["di", "ann"]))
   expect breaks(rule, "bo", state => state.codings.put(("s", "B01", 1, "ann"), coding))
   expect breaks(rule, "di", state => state.codings.put(("s", "B01", 1, "di"), coding))
   expect breaks(rule, "di", state => state.codings.remove(("s", "B01", 1, "di")))
@@ -139,5 +141,30 @@ test "a panel only gains a newly finished coding of the whole trial" {
     var panel = state.panel_of(("s", "B01", 1))
     panel.add(Summary { observer: "ann", times: Timeline([], 9999, 0).times(), agreed_ms: [0] })
     state.panels.put(("s", "B01", 1), panel)
+  })
+}
+
+test "a finished coding is its observer's draft, and is next in its panel under their name" {
+  rule = "its observer's draft"
+  key: CodingKey = ("s", "B01", 1, "ann")
+  expect breaks(rule, "ann", state => finish(edit state, "ann", ["di", "bo"]))
+  expect breaks(rule, "bo", state => finish(edit state, "bo", ["di", "bo"]))  // Bo has no draft.
+
+  for coding in [Coding { turn: 1, events: [] }, Coding { turn: 0, events: draft.events }] {
+    expect breaks(rule, "ann", state => {
+      finish(edit state, "ann", ["di", "ann"])
+      state.codings.put(key, coding)
+    })
+  }
+
+  expect breaks(rule, "ann", state => {
+    finish(edit state, "ann", ["di", "ann"])
+    state.drafts.put(key, draft)
+  })
+
+  // This one leaves the panel as it was.
+  expect breaks(rule, "ann", state => {
+    state.codings.put(key, Coding { turn: 1, events: draft.events })
+    state.drafts.remove(key)
   })
 }
