@@ -11,6 +11,9 @@ pub check Lead { pub readonly study_id: Text, pub readonly protocol: Protocol }
 
 pub fn State.viewer_for(self, caller: http.SignedIn<Text>, study_id: Str) -> Viewer {
   claim if succeeds { result.id == caller.id }
+  claim if succeeds {
+    result.study_id == study_id and @studies.row(study_id) == some(result.study)
+  }
 
   @admit(caller.id, study_id)
 }
@@ -130,7 +133,7 @@ fn State.progress(self, key: CodingKey) -> Progress {
 // ## Codings
 
 // An observer at one trial.
-pub check Coder { id: Text, trial_key: TrialKey, trial: Trial, protocol: Protocol }
+pub check Coder { id: Text, pub readonly trial_key: TrialKey, trial: Trial, protocol: Protocol }
 
 pub fn State.coder(self, viewer: Viewer, infant: Str, number: Int) -> Coder {
   claim if succeeds { result.id == viewer.id and viewer.id != viewer.study.lead_id }
@@ -181,12 +184,41 @@ pub fn State.own_coding(self, coder: Coder) -> OwnCoding {
 pub data FinishedCodings { panel: Panel, codings: List<FinishedCoding> }
 pub data FinishedCoding { events: List<Event>, timeline: Timeline }
 
+pub spec fn State.is_finished_in(self, key: TrialKey, events: [Event]) -> Bool {
+  any id: CodingKey {
+    @coding_in(key, id) is some(coding) and coding.events == events
+  }
+}
+
+// Whether these are the key presses of the coding that was finished at this turn.
+pub spec fn State.is_turn_of(self, key: TrialKey, turn: Int, events: [Event]) -> Bool {
+  any id: CodingKey {
+    @coding_in(key, id) is some(coding) and coding.turn == turn and coding.events == events
+  }
+}
+
 // This is the only way for an observer to see another's coding. Nobody sees another's draft.
 pub fn State.finished_codings(self, viewer: Viewer, infant: Str, number: Int) -> FinishedCodings {
   claim succeeds
     == (@trials.has((viewer.study_id, infant, number))
       and (viewer.id == viewer.study.lead_id
         or @codings.has((viewer.study_id, infant, number, viewer.id))))
+
+  // What it returns is all from the trial that was asked for.
+  claim if succeeds {
+    asked: TrialKey = (viewer.study_id, infant, number)
+    result.panel.codings == @summaries(asked)
+      and every coding in result.codings { @is_finished_in(asked, coding.events) }
+  }
+
+  claim if succeeds and @has_true_panels() and @is_in(viewer) {
+    asked: TrialKey = (viewer.study_id, infant, number)
+    result.codings.size == result.panel.codings.size and every turn, coding in result.codings {
+      @is_turn_of(asked, turn, coding.events)
+        and by_ms(coding.timeline.spans) == @gazes(asked, coding.events)
+        and are_times_of(result.panel.codings[turn].times, @gazes(asked, coding.events))
+    }
+  }
 
   key: TrialKey = (viewer.study_id, infant, number)
   trial = error.found(@trials.get(key))

@@ -3,7 +3,7 @@ import json { Json }
 import server/http { Request, Response, SignedIn }
 import server/verbs { Verbs }
 import ./agreement { Score }
-import ./looks { Event, Look, Times }
+import ./looks { Event, Look, Times, are_looks_of, are_times_of }
 import ./protocol { TrialCount }
 import ./state { database, Coder, FinishedCodings, InfantCode, OwnCoding, State }
 import ./verdicts { Panel }
@@ -28,6 +28,11 @@ data OwnCodingReply is Json {
 }
 
 fn own_coding_reply(state: State, coder: Coder) -> OwnCodingReply {
+  claim if succeeds and state.is_current(coder) {
+    gazes = state.gazes(coder.trial_key, result.events)
+    are_looks_of(result.looks, gazes) and are_times_of(result.times, gazes)
+  }
+
   OwnCoding { is_finished, events } = state.own_coding(coder)
   timeline = coder.timeline(events)
   OwnCodingReply { is_finished, events, looks: timeline.looks(), times: timeline.times() }
@@ -99,18 +104,37 @@ fn compare(
   infant: InfantCode,
   trial: TrialCount,
 ) -> CodingsReply {
-  database.read(request, state => {
-    FinishedCodings { panel, codings } =
-      state.finished_codings(state.viewer_for(caller, study), infant, trial)
-    replies = List.filled_by(codings.size, turn => CodingReply {
-      observer: panel.codings[turn].observer,
-      events: codings[turn].events,
-      looks: codings[turn].timeline.looks(),
-      times: panel.codings[turn].times,
-    })
+  database.read(request, state => codings_reply(state, caller, study, infant, trial))
+}
 
-    CodingsReply { codings: replies, agreement: pairs(panel) }
+fn codings_reply(
+  state: State,
+  caller: SignedIn<Text>,
+  study: Str,
+  infant: Str,
+  trial: Int,
+) -> CodingsReply {
+  // Each coding that's shown is this trial's, with the looks and times that its key presses give.
+  claim if succeeds and state.has_true_panels() {
+    key: (Text, Text, Int) = (study, infant, trial)
+    result.codings.size == state.summaries(key).size and every turn, shown in result.codings {
+      state.is_turn_of(key, turn, shown.events)
+        and shown.observer == state.summaries(key)[turn].observer
+        and are_looks_of(shown.looks, state.gazes(key, shown.events))
+        and are_times_of(shown.times, state.gazes(key, shown.events))
+    }
+  }
+
+  FinishedCodings { panel, codings } =
+    state.finished_codings(state.viewer_for(caller, study), infant, trial)
+  replies = List.filled_by(codings.size, turn => CodingReply {
+    observer: panel.codings[turn].observer,
+    events: codings[turn].events,
+    looks: codings[turn].timeline.looks(),
+    times: panel.codings[turn].times,
   })
+
+  CodingsReply { codings: replies, agreement: pairs(panel) }
 }
 
 fn pairs(panel: Panel) -> List<PairReply> {

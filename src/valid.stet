@@ -10,7 +10,7 @@ pub spec fn State.has_no_gaps(self) -> Bool {
   }
 }
 
-spec fn State.summaries(self, key: TrialKey) -> [Summary] {
+pub spec fn State.summaries(self, key: TrialKey) -> [Summary] {
   panel = @panels.row(key) else return []
   panel.codings
 }
@@ -111,4 +111,8 @@ pub proof fn new_state_is_valid() { claim State {}.has_no_gaps() and State {}.ha
 pub spec fn State.is_current(self, coder: Coder) -> Bool {
   @trials.row(coder.trial_key) == some(coder.trial)
     and @studies.row(coder.trial_key.0)?.protocol == coder.protocol
+}
+
+pub spec fn State.is_in(self, viewer: Viewer) -> Bool {
+  @studies.row(viewer.study_id) == some(viewer.study)
 }
