@@ -113,6 +113,13 @@ pub fn State.list_trials(self, viewer: Viewer, cursor: Str, limit: Int) -> store
 
 fn State.listed(self, viewer: Viewer, key: TrialKey, trial: Trial) -> ListedTrial {
   claim if viewer.id != viewer.study.lead_id { result.shows is none }
+  claim result.infant == key.1 and result.trial == key.2 and result.duration_ms == trial.duration_ms
+  claim result.finished_codings == @codings.count_in(:under(key))
+  claim if viewer.id == viewer.study.lead_id {
+    result.shows == trial.shows and result.your_coding is none
+  } else {
+    result.your_coding == @progress((key.0, key.1, key.2, viewer.id))
+  }
 
   (study_id, infant, number) = key
   finished_codings = @codings.count_under(key)
@@ -339,4 +346,42 @@ fn State.result_of(self, lead: Lead, key: TrialKey, trial: Trial) -> TrialResult
   panel = @panel_of(key)
   verdict = verdicts.judge(lead.protocol, trial.shows, panel)
   TrialResult { infant: key.1, number: key.2, shows: trial.shows, panel, verdict }
+}
+
+// ## What's hidden
+
+// Whether two states differ only in what this member mustn't learn. That's anyone else's drafts,
+// and for an observer, what's in the codings of a trial that they haven't finished. How many there
+// are isn't a secret. blindness.stet proves that they're sent the same in both.
+pub spec fn State.differs_only_in_secrets(self, other: State, member_id: Text) -> Bool {
+  identical(@studies, other.studies)
+    and identical(@seats, other.seats)
+    and identical(@infants, other.infants)
+    and identical(@trials, other.trials)
+    and every id: CodingKey {
+      if id.3 == member_id {
+        @drafts.row(id) == other.drafts.row(id) and @codings.row(id) == other.codings.row(id)
+      }
+    }
+    and every key: TrialKey {
+      is_open = @studies.row(key.0)?.lead_id == member_id
+        or @codings.row((key.0, key.1, key.2, member_id)) is not none
+      @codings.count_in(:under(key)) == other.codings.count_in(:under(key))
+        and if is_open {
+          identical(@panels.row(key), other.panels.row(key))
+            and every id: CodingKey { @coding_in(key, id) == other.coding_in(key, id) }
+        }
+    }
+}
+
+// A proof can't compare two pages, so for the list of trials this compares each item.
+pub proof fn listed_trial_is_blind(
+  one: State,
+  other: State,
+  viewer: Viewer,
+  key: TrialKey,
+  trial: Trial,
+) {
+  require one.differs_only_in_secrets(other, viewer.id)
+  claim one.listed(viewer, key, trial) == other.listed(viewer, key, trial)
 }

@@ -20,14 +20,14 @@ pub fn add_routes(edit router: http.Router<Text>) {
   })
 }
 
-data OwnCodingReply is Json {
+pub data OwnCodingReply is Json {
   is_finished: Bool,
   events: List<Event>,
   looks: List<Look>,
   times: Times,
 }
 
-fn own_coding_reply(state: State, coder: Coder) -> OwnCodingReply {
+pub fn own_coding_reply(state: State, coder: Coder) -> OwnCodingReply {
   claim if succeeds and state.is_current(coder) {
     gazes = state.gazes(coder.trial_key, result.events)
     are_looks_of(result.looks, gazes) and are_times_of(result.times, gazes)
@@ -45,9 +45,17 @@ fn show_own(
   infant: InfantCode,
   trial: TrialCount,
 ) -> OwnCodingReply {
-  database.read(request, state => {
-    own_coding_reply(state, state.coder(state.viewer_for(caller, study), infant, trial))
-  })
+  database.read(request, state => own_reply(state, caller, study, infant, trial))
+}
+
+pub fn own_reply(
+  state: State,
+  caller: SignedIn<Text>,
+  study: Str,
+  infant: Str,
+  trial: Int,
+) -> OwnCodingReply {
+  own_coding_reply(state, state.coder(state.viewer_for(caller, study), infant, trial))
 }
 
 data NewEvents is Json { events: List<Event> }
@@ -93,9 +101,9 @@ fn finish(
   })
 }
 
-data CodingReply { observer: Text, events: List<Event>, looks: List<Look>, times: Times }
-data PairReply { first: Text, second: Text, score: Score }
-data CodingsReply is Json { codings: List<CodingReply>, agreement: List<PairReply> }
+pub data CodingReply { observer: Text, events: List<Event>, looks: List<Look>, times: Times }
+pub data PairReply { first: Text, second: Text, score: Score }
+pub data CodingsReply is Json { codings: List<CodingReply>, agreement: List<PairReply> }
 
 fn compare(
   caller: SignedIn<Text>,
@@ -107,7 +115,7 @@ fn compare(
   database.read(request, state => codings_reply(state, caller, study, infant, trial))
 }
 
-fn codings_reply(
+pub fn codings_reply(
   state: State,
   caller: SignedIn<Text>,
   study: Str,

@@ -19,6 +19,7 @@ import server/http
 import server/members
 import server/saved_state
 import ./accounts
+import ./blindness
 import ./codings
 import ./results
 import ./state { database }
