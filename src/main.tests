@@ -3,7 +3,7 @@ import json
 import tasks
 import server/access_test { Customer }
 import server/request_search
-import server/scenarios { Reply, TestClient, anonymous, as_user, kill, start }
+import server/scenarios { Reply, TestClient, anonymous, as_user, kill, served_routes, start }
 import ./looks { Gaze }
 import ./protocol { Ms, Shows }
 import ./samples { events, usual }
@@ -243,45 +243,6 @@ test "an observer sees the others' codings only after finishing their own" with 
   })
 }
 
-// This does by hand what server/two_worlds would, which outgrows its limits on paths with three
-// inputs.
-test "an observer who hasn't finished is sent the same, whatever the others coded" with scenarios {
-  with_server(() => {
-    agreeing = replies_to_third_observer("one", [(0, :left)])
-    expect agreeing == replies_to_third_observer("two", [(0, :right), (700, :away)])
-    expect agreeing == replies_to_third_observer("six", [(0, :uncodable)])
-  })
-}
-
-// Ann and Bo finish a trial. Cy, who has only finished another, then tries the study's routes. The
-// replies have the lab's name and id taken out.
-fn replies_to_third_observer(name: Str, bo_presses: [(Ms, Gaze)]) -> List<Text> {
-  lab = new_lab(name)
-  cy = invite(lab.lead, lab.path, "{name}-cy")
-  trials = lab.add_infant("B01", "6 months", [:repeated, :new_left])
-  _ = code(cy, trials[1], [(0, :left)])
-  _ = code(lab.ann, trials[0], [(0, :left)])
-  _ = code(lab.bo, trials[0], bo_presses)
-
-  var replies: List<Reply> = [
-    cy.get("/studies"),
-    cy.get("{trials[0]}/coding"),
-    press(cy, trials[0], [(0, :left)]),
-  ]
-  for path in [
-    "", "/trials", "/infants", "/infants/B01", "/results", "/needs-coding", "/agreement", "/totals",
-  ] {
-    replies.push(cy.get("{lab.path}{path}"))
-  }
-
-  for trial in trials {
-    for path in ["coding", "codings"] { replies.push(cy.get("{trial}/{path}")) }
-  }
-
-  id = lab.path.trim_prefix("/studies/")
-  replies.map(reply => "{reply.status()} {reply.body.replace(id, "").replace(name, "")}")
-}
-
 test "a finished coding is final, even if its observer leaves and comes back" with scenarios {
   with_server(() => {
     (lab, trial) = lab_with_trial()
@@ -479,4 +440,126 @@ test "each route keeps studies apart" with scenarios {
 
 test "no sequence of requests breaks a rule" (seed: request_search.Seed) with scenarios {
   request_search.run(with_server, seed, set_up_customer)
+}
+
+// ## Blindness, on every route
+// These do by hand what server/two_worlds would, which outgrows its limits on paths with three
+// inputs. Each sets up labs that differ only in a secret, and compares what someone is sent. They
+// find the routes by themselves.
+
+// Ann and Bo have finished trial 1 of infant B1, and Di may have a draft of each trial. Cy has
+// finished all the others, whose keys are as close to it as can be.
+data Secrets { ann: List<(Ms, Gaze)>, bo: List<(Ms, Gaze)>, di_draft: List<(Ms, Gaze)> }
+
+const plain = Secrets { ann: [(0, :left)], bo: [(0, :left)], di_draft: [] }
+
+// Returns the lab, and Cy.
+fn lab_with_secrets(name: Str, secrets: Secrets) -> (Lab, TestClient) {
+  lab = new_lab(name)
+  (cy, di) = (invite(lab.lead, lab.path, "{name}-cy"), invite(lab.lead, lab.path, "{name}-di"))
+  trials = lab.add_infant("B1", "6 months", [:repeated, :new_left])
+    + lab.add_infant("B10", "6 months", [:new_left])
+  for trial in trials[1..] { _ = code(cy, trial, [(0, :left)]) }
+  _ = code(lab.ann, trials[0], secrets.ann)
+  _ = code(lab.bo, trials[0], secrets.bo)
+  if not secrets.di_draft.is_empty() {
+    for trial in trials { expect press(di, trial, secrets.di_draft).status() == 204 }
+  }
+
+  (lab, cy)
+}
+
+// Every path of this lab that a route matches.
+fn Lab.paths(self, name: Str, pattern: Str) -> List<Text> {
+  var paths: List<Text> = [""]
+  for segment in pattern[1..].split('/') {
+    values: List<Text> = match segment {
+      ":study" => [@id()]
+      ":infant" => ["B1", "B10"]
+      ":trial" => ["1", "2"]
+      ":name" => ["{name}-bo", "{name}-di"]
+      else => [segment]
+    }
+
+    expect not values[0].starts_with(":") and not values[0].has('*')  // A new input needs values.
+    paths = paths.flat_map(path => values.map(value => "{path}/{value}"))
+  }
+
+  paths
+}
+
+fn Lab.id(self) -> Text { @path.trim_prefix("/studies/") }
+
+// Sends the request to each of the route's paths. Each line has the lab's name and id taken out.
+fn Lab.try_route(
+  self,
+  name: Str,
+  caller: TestClient,
+  route: (Text, Text),
+  body: Str,
+) -> List<Text> {
+  (method, pattern) = route
+  @paths(name, pattern).map(path => {
+    reply = caller.call(method, path, body)
+    "{method} {path} {reply.status()} {reply.body}".replace(@id(), "").replace(name, "")
+  })
+}
+
+fn Lab.read_everything(self, name: Str, caller: TestClient) -> List<Text> {
+  reads = served_routes().filter(route => route.0 == "GET")
+  reads.flat_map(route => @try_route(name, caller, route, ""))
+}
+
+// Cy reads everything, and again after trying each write to the study. Finishing comes last, since
+// after that there's no secret.
+fn sent_to_unfinished(name: Str, secrets: Secrets) -> List<Text> {
+  (lab, cy) = lab_with_secrets(name, secrets)
+  writes = served_routes().filter(route => route.0 != "GET" and route.1.starts_with("/studies/"))
+  body = json.object().put("events", events([(0, :right)])).finish()
+
+  var sent = lab.read_everything(name, cy)
+  for route in writes.filter(route => not route.1.ends_with("/finish")) {
+    _ = press(cy, "{lab.path}/infants/B1/trials/1", [(0, :left)])
+    for each in [body, ""] { sent += lab.try_route(name, cy, route, each) }
+    sent += lab.read_everything(name, cy)
+  }
+
+  sent + [code(cy, "{lab.path}/infants/B1/trials/1", [(0, :left)]).body]
+}
+
+fn expect_same(first: [Text], second: [Text]) {
+  expect first.size == second.size
+  for at, line in first { expect line == second[at] }
+}
+
+test "an observer who hasn't finished is sent the same, whatever the others coded" with scenarios {
+  with_server(() => {
+    agreeing = sent_to_unfinished("lab1", plain)
+    expect agreeing.any(line => line.starts_with("GET /studies//infants/B10/trials/1/codings 200"))
+
+    disputed = Secrets { ..plain, bo: [(0, :right), (700, :away)] }
+    expect_same(agreeing, sent_to_unfinished("lab2", disputed))
+    unseen = Secrets { ..plain, bo: [(0, :uncodable)] }
+    expect_same(agreeing, sent_to_unfinished("lab3", unseen))
+    excluded = Secrets { ..unseen, ann: [(0, :uncodable)] }
+    expect_same(agreeing, sent_to_unfinished("lab4", excluded))
+    drafted = Secrets { ..plain, di_draft: [(0, :right), (700, :away)] }
+    expect_same(agreeing, sent_to_unfinished("lab5", drafted))
+  })
+}
+
+// What the lead and an observer who has finished the trial can read.
+fn sent_to_finished(name: Str, secrets: Secrets) -> List<Text> {
+  (lab, _) = lab_with_secrets(name, secrets)
+  lab.read_everything(name, lab.lead) + lab.read_everything(name, lab.ann)
+}
+
+test "nobody else is sent anything that depends on a draft" with scenarios {
+  with_server(() => {
+    undrafted = sent_to_finished("lab1", plain)
+    expect_same(undrafted, sent_to_finished("lab2", Secrets { ..plain, di_draft: [(0, :right)] }))
+
+    // They can tell when a finished coding differs, so the comparison does notice.
+    expect undrafted != sent_to_finished("lab3", Secrets { ..plain, bo: [(0, :right)] })
+  })
 }
