@@ -5,8 +5,9 @@ import server/access_test { Customer }
 import server/request_search
 import server/scenarios { Reply, TestClient, anonymous, as_user, kill, served_routes, start }
 import ./looks { Gaze }
-import ./protocol { Ms, Shows }
-import ./samples { events, usual }
+import ./model
+import ./protocol { Criteria, HabituationRule, Ms, Percent, Protocol, Shows }
+import ./samples { Press, events, events_within, usual }
 
 fn with_server(scenario: fn()) { scenarios.run(main, scenario) }
 
@@ -14,8 +15,8 @@ fn sign_up(name: Str) -> TestClient {
   as_user(name).with_login(anonymous().post("/join", "name={name}&password={name}+password", :form))
 }
 
-fn study_body(name: Str) -> Text {
-  json.object().put("name", name).put("protocol", usual).finish()
+fn study_body(name: Str, protocol: Protocol = usual) -> Text {
+  json.object().put("name", name).put("protocol", protocol).finish()
 }
 
 // A study with its lead and two observers. `path` is the study's own.
@@ -36,6 +37,16 @@ fn invite(lead: TestClient, study_path: Str, name: Str) -> TestClient {
 fn Lab.put_trial(self, infant: Str, number: Int, shows: Shows, duration_ms: Int = 10_000) -> Reply {
   body = json.object().put("duration_ms", duration_ms).put("shows", shows).finish()
   @lead.put("{@path}/infants/{infant}/trials/{number}", body)
+}
+
+// Another study with the same people.
+fn Lab.with_new_study(self, protocol: Protocol) -> Lab {
+  path = "/studies/{@lead.post("/studies", study_body("Another", protocol)).text_at("id")}"
+  for observer in ["ann", "bo"] {
+    expect @lead.put("{path}/observers/lab-{observer}", "").status() == 204
+  }
+
+  Lab { ..self, path }
 }
 
 // Adds an infant whose trials last 10 seconds, and returns each trial's path.
@@ -401,6 +412,217 @@ test "a study's agreement counts a dispute that was later settled, whoever finis
     expect reply.json_at("overall") == score and reply.json_at("pairs.0.score") == score
     expect reply.int_at("pairs.size") == 1 and reply.text_at("pairs.0.first") == "lab-ann"
   })
+}
+
+// ## Other protocols
+
+test "every route bridges by its own study's limit" with scenarios {
+  with_server(() => {
+    // The glances away last 50, 300 and 1000 ms.
+    presses: List<(Ms, Gaze)> = [
+      (0, :left),
+      (1000, :away),
+      (1050, :left),
+      (2000, :away),
+      (2300, :left),
+      (3000, :away),
+      (4000, :left),
+    ]
+
+    // The limit, and the looks and the time away that it leaves.
+    cases: List<(Ms, Int, Int)> = [(0, 4, 1350), (299, 3, 1300), (300, 2, 1000), (1000, 1, 0)]
+    first = new_lab()
+    labs = cases.map(case => first.with_new_study(Protocol { ..usual, max_glance_ms: case.0 }))
+    for at, lab in labs {
+      (_, looks, away_ms) = cases[at]
+      trial = lab.add_infant("B01", "6 months", [:new_left])[0]
+      expect press(lab.ann, trial, presses).status() == 204
+      for own in [lab.ann.get("{trial}/coding"), finish(lab.ann, trial)] {
+        expect own.int_at("looks.size") == looks and own.int_at("times.away_ms") == away_ms
+      }
+
+      _ = code(lab.bo, trial, [(0, :left)])
+      compared = lab.bo.get("{trial}/codings")
+      expect compared.int_at("codings.0.looks.size") == looks
+      expect compared.int_at("codings.0.times.away_ms") == away_ms
+      expect compared.int_at("agreement.0.score.agreed_ms") == 10_000 - away_ms
+    }
+  })
+}
+
+// A generated study is tiny, so that limits are met exactly, and codings often tie or agree.
+type Few = Int where 1 <= it <= 2
+type Short = Int where 0 <= it <= 6
+type Length = Int where 1 <= it <= 24
+type Seat = Int where 0 <= it <= 3
+type Tries = Int where 2 <= it <= 4
+
+data Settings {
+  max_glance_ms: Short,
+  min_agreement_percent: Percent,
+  baseline_trials: Few,
+  window_trials: Few,
+  share_percent: Percent,
+  max_uncodable_percent: Percent,
+  min_test_looking_ms: Short,
+  max_codings: Tries,
+}
+
+fn Settings.protocol(self) -> Protocol {
+  Protocol {
+    max_glance_ms: @max_glance_ms,
+    min_agreement_percent: @min_agreement_percent,
+    habituation: HabituationRule {
+      baseline_trials: @baseline_trials,
+      window_trials: @window_trials,
+      share_percent: @share_percent,
+    },
+    exclusion: Criteria {
+      max_uncodable_percent: @max_uncodable_percent,
+      min_test_looking_ms: @min_test_looking_ms,
+      max_codings: @max_codings,
+    },
+  }
+}
+
+// Each observer presses what they all saw, and then one key of their own. Of those who don't
+// finish, the first keeps a draft.
+data TrialPlan {
+  duration_ms: Length,
+  seen: [Press; 5],
+  own: [Press; 4],
+  first: Seat,
+  finishers: Finishers,
+}
+
+table Finishers | count: Int {
+  two           | 2
+  three         | 3
+  four          | 4
+  two_again     | 2
+  one           | 1
+  nobody        | 0
+}
+
+data InfantPlan { is_older: Bool, repeated: [TrialPlan; 4], tests: [(TrialPlan, Shows); 2] }
+data StudyPlan { settings: Settings, infants: [InfantPlan; 3] }
+
+const infant_codes: List<Text> = ["B1", "B10", "B2"]
+const observer_names: List<Text> = ["lab-ann", "lab-bo", "lab-cy", "lab-di"]
+
+fn InfantPlan.group(self) -> Text {
+  if @is_older { "9 months" } else { "6 months" }
+}
+
+fn InfantPlan.trials(self) -> List<(TrialPlan, Shows)> {
+  (@repeated.map(trial => (trial, Shows.repeated)) + @tests[..]).sorted_by(
+    trial => trial.1 != :repeated
+  )
+}
+
+test "two studies with the same people and any protocols report what the model does" (
+  plans: [StudyPlan; 2],
+) with scenarios {
+  set_time_limit(5m)
+  with_server(() => {
+    first = new_lab()
+    observers = [first.ann, first.bo, sign_up("lab-cy"), sign_up("lab-di")]
+    labs = plans.map(plan => first.with_new_study(plan.settings.protocol()))
+    coded = List.filled_by(2, at => labs[at].carry_out(plans[at], observers))
+    for at, lab in labs { lab.expect_reports(plans[at], coded[at]) }
+  })
+}
+
+// Returns each infant's trials, as the model has them.
+fn Lab.carry_out(self, plan: StudyPlan, observers: [TestClient]) -> List<List<model.Trial>> {
+  for name in observer_names {
+    expect @lead.put("{@path}/observers/{name}", "").status() == 204
+  }
+
+  var infants = List<List<model.Trial>>()
+  for at, infant in infant_codes {
+    _ = @add_infant(infant, plan.infants[at].group(), [])
+    var trials = List<model.Trial>()
+    for (trial, shows) in plan.infants[at].trials() {
+      number = trials.size + 1
+      expect @put_trial(infant, number, shows, trial.duration_ms).status() == 204
+      path = "{@path}/infants/{infant}/trials/{number}"
+      codings = code_as_planned(path, trial, plan.settings.protocol(), observers)
+      trials.push(model.Trial { infant, number, shows, codings })
+    }
+
+    infants.push(trials)
+  }
+
+  infants
+}
+
+fn code_as_planned(
+  path: Str,
+  plan: TrialPlan,
+  protocol: Protocol,
+  observers: [TestClient],
+) -> List<model.Coding> {
+  var codings = List<model.Coding>()
+  for turn, own in plan.own {
+    seat = (plan.first + turn) % observers.size
+    pressed = events_within(plan.seen[..] + [own], plan.duration_ms)
+    expect press(observers[seat], path, pressed.map(event => (event.at_ms, event.gaze))).status()
+      == 204
+    if turn == plan.finishers.count { break }
+
+    coding = model.coding(protocol, plan.duration_ms, observer_names[seat], pressed)
+    expect_coding(finish(observers[seat], path), "", coding)
+    codings.push(coding)
+  }
+
+  codings
+}
+
+fn expect_coding(reply: Reply, prefix: Str, coding: model.Coding) {
+  expect reply.json_at("{prefix}events") == json.encode(coding.events)
+  expect reply.json_at("{prefix}looks") == json.encode(coding.looks())
+  expect reply.json_at("{prefix}times") == json.encode(coding.times())
+}
+
+fn Lab.expect_reports(self, plan: StudyPlan, infants: [List<model.Trial>]) {
+  (protocol, trials) = (plan.settings.protocol(), infants.flat_map(each => each))
+  for trial in trials {
+    reply = @lead.get("{@path}/infants/{trial.infant}/trials/{trial.number}/codings")
+    expect reply.int_at("codings.size") == trial.codings.size
+    expect reply.json_at("agreement") == json.encode(trial.pairs())
+    for turn, coding in trial.codings {
+      expect reply.text_at("codings.{turn}.observer") == coding.observer
+      expect_coding(reply, "codings.{turn}.", coding)
+    }
+  }
+
+  results = trials.map(trial => trial.result(protocol))
+  expect @lead.get("{@path}/results").json_at("items") == json.encode(results)
+  expect @lead.get("{@path}/needs-coding").json_at("items")
+    == json.encode(results.filter(each => each.needs_coding()))
+  for status in ["too_few_codings", "disputed", "included", "excluded"] {
+    expect @lead.get("{@path}/results?status={status}").json_at("items")
+      == json.encode(results.filter(each => each.status == status))
+  }
+
+  expect @lead.get("{@path}/agreement").body == json.encode(model.agreement_of(trials))
+
+  by_infant = infant_codes.map(infant => results.filter(each => each.infant == infant))
+  var groups = Map<Text, List<List<model.Result>>>()
+  for at, own in by_infant {
+    reply = @lead.get("{@path}/infants/{infant_codes[at]}")
+    expect reply.json_at("trials") == json.encode(own)
+    expect reply.json_at("habituation") == json.encode(model.habituation_of(protocol, own))
+    expect reply.json_at("test_totals") == json.encode(model.totals_of(own))
+    groups.get_or_insert(plan.infants[at].group(), []).push(own)
+  }
+
+  totals = @lead.get("{@path}/totals")
+  expect totals.json_at("overall") == json.encode(model.cohort_of(protocol, by_infant))
+  expect totals.json_at("groups") == json.encode(
+    Map.of_pairs(groups.map((group, own) => (group, model.cohort_of(protocol, own))))
+  )
 }
 
 // ## Every route

@@ -1,0 +1,230 @@
+// A slow model of what a study reports, written from README.md and NOTES.md. It borrows the
+// replies' types, and none of the server's code. main.tests compares the two.
+import json { Json }
+import ./agreement { Score }
+import ./habituation { Drop, Habituation, Unsettled }
+import ./looks { Event, Gaze, Look }
+import ./protocol { Protocol, Shows }
+import ./samples { gaze_by_ms }
+import ./totals { Totals }
+import ./verdicts { Disagreement, Looking, Reason, Uncodable }
+
+pub data Times is Json {
+  duration_ms: Int,
+  left_ms: Int,
+  right_ms: Int,
+  away_ms: Int,
+  uncodable_ms: Int,
+}
+
+pub data Coding { observer: Text, events: List<Event>, gazes: List<Gaze> }
+pub data Trial { infant: Text, number: Int, shows: Shows, codings: List<Coding> }
+
+pub fn coding(protocol: Protocol, duration_ms: Int, observer: Str, events: [Event]) -> Coding {
+  Coding { observer, events, gazes: gaze_by_ms(events, duration_ms, protocol.max_glance_ms) }
+}
+
+fn time_on(gazes: [Gaze], gaze: Gaze) -> Int { gazes.count(each => each == gaze) }
+
+pub fn Coding.times(self) -> Times {
+  Times {
+    duration_ms: @gazes.size,
+    left_ms: time_on(@gazes, :left),
+    right_ms: time_on(@gazes, :right),
+    away_ms: time_on(@gazes, :away),
+    uncodable_ms: time_on(@gazes, :uncodable),
+  }
+}
+
+pub fn Coding.looks(self) -> List<Look> {
+  var looks = List<Look>()
+  for now, side in @gazes {
+    if side is :away | :uncodable { continue }
+    if @gazes.get(now - 1) != side { looks.push(Look { side, start_ms: now, end_ms: now }) }
+    looks[looks.size - 1].end_ms += 1
+  }
+
+  looks
+}
+
+pub fn score(first: [Gaze], second: [Gaze]) -> Score {
+  size = first.size
+  agreed_ms = List.filled_by(size, now => Int(first[now] == second[now])).sum()
+  by_chance = Gaze.all.sum(gaze => time_on(first, gaze) * time_on(second, gaze))
+  var score = Score { compared_ms: size, agreed_ms, percent: none, kappa: none }
+  if size > 0 { score.percent = F64(agreed_ms * 10_000 / size) / 100.0 }
+  if by_chance != size * size {
+    score.kappa = F64(agreed_ms * size - by_chance) / F64(size * size - by_chance)
+  }
+
+  score
+}
+
+pub data Pair is Json { first: Text, second: Text, score: Score }
+
+pub fn Trial.pairs(self) -> List<Pair> {
+  var pairs = List<Pair>()
+  for turn, later in @codings {
+    for earlier in @codings[..turn] {
+      score_of_pair = score(earlier.gazes, later.gazes)
+      pairs.push(Pair { first: earlier.observer, second: later.observer, score: score_of_pair })
+    }
+  }
+
+  pairs
+}
+
+pub data Result {
+  infant: Text,
+  trial: Int,
+  shows: Shows,
+  status: Text,
+  coded_by: List<Text>,
+  agreement: Score?,
+  accepted_observer: Text?,
+  times: Times?,
+  reasons: List<Reason>,
+}
+
+pub Result is Json { writes_null = true }
+
+pub fn Result.needs_coding(self) -> Bool { @status == "too_few_codings" or @status == "disputed" }
+
+fn Trial.accepted(self, protocol: Protocol) -> Coding? {
+  for turn, later in @codings.first_items(protocol.exclusion.max_codings) {
+    var closest: Coding? = none, most_ms = -1
+    for earlier in @codings[..turn] {
+      agreed_ms = score(earlier.gazes, later.gazes).agreed_ms
+      if agreed_ms > most_ms
+          and agreed_ms * 100 >= protocol.min_agreement_percent * later.gazes.size {
+        closest = earlier
+        most_ms = agreed_ms
+      }
+    }
+
+    if closest is not none { return closest }
+  }
+
+  none
+}
+
+pub fn Trial.result(self, protocol: Protocol) -> Result {
+  (accepted, criteria) = (@accepted(protocol), protocol.exclusion)
+  var reasons = List<Reason>()
+  if accepted is some(chosen) {
+    Times { duration_ms, left_ms, right_ms, uncodable_ms, .. } = chosen.times()
+    limit = criteria.max_uncodable_percent
+    if uncodable_ms * 100 > limit * duration_ms {
+      reasons.push(:max_uncodable_percent(Uncodable { uncodable_ms, duration_ms, limit }))
+    }
+
+    looking = Looking { looking_ms: left_ms + right_ms, limit: criteria.min_test_looking_ms }
+    if @shows != :repeated and looking.looking_ms < looking.limit {
+      reasons.push(:min_test_looking_ms(looking))
+    }
+  } else if @codings.size >= criteria.max_codings {
+    reasons.push(:max_codings(Disagreement {
+      min_agreement_percent: protocol.min_agreement_percent,
+      limit: criteria.max_codings,
+    }))
+  }
+
+  status = if not reasons.is_empty() {
+    "excluded"
+  } else if accepted is not none {
+    "included"
+  } else if @codings.size < 2 {
+    "too_few_codings"
+  } else {
+    "disputed"
+  }
+
+  Result {
+    infant: @infant,
+    trial: @number,
+    shows: @shows,
+    status,
+    coded_by: @codings.map(each => each.observer),
+    agreement: @pairs().first()?.score,
+    accepted_observer: accepted?.observer,
+    times: accepted.map(chosen => chosen.times()),
+    reasons,
+  }
+}
+
+// `results` are one infant's.
+pub fn habituation_of(protocol: Protocol, results: [Result]) -> Habituation {
+  rule = protocol.habituation
+  var looking = List<Int>()
+  for outcome in results.filter(each => each.shows == :repeated) {
+    if outcome.needs_coding() {
+      return :waiting_for_coding(Unsettled { trial: outcome.trial })
+    }
+
+    if outcome.status == "included" and outcome.times is some(times) {
+      looking.push(times.left_ms + times.right_ms)
+    }
+
+    baseline_ms = looking.first_items(rule.baseline_trials).sum()
+    window_ms = looking.last_items(rule.window_trials).sum()
+    if looking.size >= rule.baseline_trials + rule.window_trials
+        and 100 * window_ms * rule.baseline_trials
+          < rule.share_percent * baseline_ms * rule.window_trials {
+      return :habituated(Drop { trial: outcome.trial, baseline_ms, window_ms })
+    }
+  }
+
+  :not_habituated
+}
+
+pub fn totals_of(results: [Result]) -> Totals {
+  tests = results.filter(each => each.shows != :repeated)
+  var totals = Totals {
+    included_trials: tests.count(each => each.status == "included"),
+    excluded_trials: tests.count(each => each.status == "excluded"),
+    unsettled_trials: tests.count(each => each.needs_coding()),
+  }
+
+  for outcome in tests.filter(each => each.status == "included") {
+    times = outcome.times else panic("an included trial has times")
+    new_ms = Int(outcome.shows is :new_left | :new_both) * times.left_ms
+      + Int(outcome.shows is :new_right | :new_both) * times.right_ms
+    totals.new_ms += new_ms
+    totals.familiar_ms += times.left_ms + times.right_ms - new_ms
+  }
+
+  totals
+}
+
+pub data Cohort is Json { infants: Int, habituated_infants: Int, test_totals: Totals }
+
+// Each list has one infant's results.
+pub fn cohort_of(protocol: Protocol, infants: [List<Result>]) -> Cohort {
+  Cohort {
+    infants: infants.size,
+    habituated_infants: infants.count(each => habituation_of(protocol, each) is :habituated(_)),
+    test_totals: totals_of(infants.flat_map(each => each)),
+  }
+}
+
+pub data Agreement is Json { overall: Score, pairs: List<Pair> }
+
+// Lays the first two codings of every trial end to end, in the order of their observers' names.
+pub fn agreement_of(trials: [Trial]) -> Agreement {
+  twos = trials
+    .filter(trial => trial.codings.size >= 2)
+    .map(trial => trial.codings[..2].sorted_by(each => each.observer[..]))
+  var names = twos.map(two => (two[0].observer, two[1].observer)).sorted()
+  names.dedup()
+  pairs = names.map(((first, second)) => Pair {
+    first,
+    second,
+    score: pooled(twos.filter(two => two[0].observer == first and two[1].observer == second)),
+  })
+
+  Agreement { overall: pooled(twos), pairs }
+}
+
+fn pooled(twos: [List<Coding>]) -> Score {
+  score(twos.flat_map(two => two[0].gazes), twos.flat_map(two => two[1].gazes))
+}
