@@ -740,6 +740,7 @@ fn sent_to_unfinished(name: Str, secrets: Secrets) -> List<Text> {
   body = json.object().put("events", events([(0, :right)])).finish()
 
   var sent = lab.read_everything(name, cy)
+  for route in writes { sent += lab.try_route(name, cy, route, "") }  // Cy has no draft yet.
   for route in writes.filter(route => not route.1.ends_with("/finish")) {
     _ = press(cy, "{lab.path}/infants/B1/trials/1", [(0, :left)])
     for each in [body, ""] { sent += lab.try_route(name, cy, route, each) }
