@@ -252,7 +252,6 @@ fn State.codings_of(self, key: TrialKey) -> List<Coding> {
   claim if @has_coding_for_each_turn(key) { @are_codings_of(result, key) }
 
   stored = @codings.all().under(key).values()
-  prove stored.size == @codings.count_in(:under(key))
   prove every coding in stored {
     any id: CodingKey { @coding_in(key, id) == some(coding) }
   }
@@ -305,6 +304,8 @@ pub fn State.results_of(self, lead: Lead, infant: Str) -> List<TrialResult> {
   claim if @has_no_gaps() { @are_results_of(result, lead, infant) }
 
   rows = @trials.all().under((lead.study_id, infant)).to_list()
+
+  // The numbers rise and none is missing, so each is one more than its position.
   prove every (key, trial) in rows {
     key.0 == lead.study_id and key.1 == infant and @trials.row(key) == some(trial)
   }

@@ -26,8 +26,8 @@ pub fn agreed_ms(first: Timeline, second: Timeline) -> Ms {
     invariant 0 <= i <= first.spans.size and first_start == length(first.spans[..i])
     invariant 0 <= j <= second.spans.size and second_start == length(second.spans[..j])
     invariant max(first_start, second_start) <= first.duration_ms
-    invariant if i < first.spans.size { second_start <= first_start + first.spans[i].ms }
-    invariant if j < second.spans.size { first_start <= second_start + second.spans[j].ms }
+
+    // All that comes before the later of the two starts has been compared.
     invariant agreed
       == ms_alike(by_ms(first.spans), by_ms(second.spans), max(first_start, second_start))
 

@@ -150,6 +150,8 @@ pub fn State.finish_coding(edit self, coder: Coder) {
   @panels.put(coder.trial_key, panel)
   @codings.insert(coder.key(), Coding { turn, events: draft.events })
   @drafts.remove(coder.key())
+
+  // This trial has gained one coding and its summary, and no other trial has changed.
   prove @codings.count_in(:under(coder.trial_key))
     == before.codings.count_in(:under(coder.trial_key)) + 1
   prove every key: TrialKey {

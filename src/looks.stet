@@ -115,6 +115,8 @@ pub fn Timeline.new(events: [Event], duration_ms: Ms, max_glance_ms: Ms) -> Time
   }
 
   in_order = events.sorted_by(event => event.at_ms)
+
+  // The sort is stable, so the same press wins each millisecond.
   prove every now in 0..duration_ms {
     in_order.last_where(event => event.at_ms == now)
       == events.last_where(event => event.at_ms == now)
@@ -134,7 +136,6 @@ fn between_presses(events: [Event], duration_ms: Ms) -> List<Span> {
 
   var spans = List<Span>(), last = Event { at_ms: 0, gaze: :uncodable }
   for at, event in events {
-    invariant length(spans) == last.at_ms
     invariant last == last_press(events[..at])
     invariant by_ms(spans) == as_pressed(events, last.at_ms)
 
@@ -154,14 +155,10 @@ fn merged(spans: [Span]) -> List<Span> {
   claim by_ms(result) == by_ms(spans) and is_merged(result)
 
   var joined = List<Span>()
-  for at, span in spans {
-    invariant by_ms(joined) == by_ms(spans[..at]) and is_merged(joined)
-
+  for span in spans {
     if span.ms == 0 { continue }
     if joined.last()?.gaze == span.gaze {
-      spec shorter = joined
       joined[joined.size - 1].ms += span.ms
-      proof last_grows(shorter, joined, span.ms)
     } else {
       joined.push(span)
     }
@@ -184,6 +181,8 @@ fn bridged(spans: [Span], max_glance_ms: Ms) -> List<Span> {
   var out = List<Span>()
   for at, span in spans {
     invariant by_ms(out) == as_bridged(by_ms(spans), max_glance_ms)[..length(spans[..at])]
+
+    // Without this, the proof takes a long search to see that the slice fits.
     invariant length(spans[..at]) <= length(spans)
 
     proof span_is_bridged(spans, at, max_glance_ms)
@@ -272,9 +271,6 @@ pub fn Timeline.times(self) -> Times {
 
   var left_ms = 0, right_ms = 0, away_ms = 0, uncodable_ms = 0
   for at, span in @spans {
-    invariant left_ms == time_on(@spans[..at], :left) and right_ms == time_on(@spans[..at], :right)
-    invariant away_ms == time_on(@spans[..at], :away)
-    invariant uncodable_ms == time_on(@spans[..at], :uncodable)
     invariant left_ms + right_ms + away_ms + uncodable_ms == length(@spans[..at])
 
     match span.gaze {

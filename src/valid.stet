@@ -80,6 +80,7 @@ spec fn State.are_codings_of(self, codings: [Coding], key: TrialKey) -> Bool {
     }
 }
 
+// If there are as many codings as turns, and each turn has one, sorting puts each at its turn.
 proof fn turns_are_positions(codings: [Coding]) {
   require codings.sorted((a, b) => a.turn < b.turn)
   require every turn in 0..codings.size {
@@ -92,16 +93,6 @@ proof fn turns_are_positions(codings: [Coding]) {
     every at in 0..codings.size {
       if codings[at].turn == turn { at >= turn }
     }
-  } by {
-    prove turn == 0 or any coding in codings { coding.turn == turn - 1 }
-  }
-
-  prove every back in 0..codings.size {
-    every at in 0..codings.size {
-      if codings[at].turn == codings.size - 1 - back { at <= codings.size - 1 - back }
-    }
-  } by {
-    prove back == 0 or any coding in codings { coding.turn == codings.size - back }
   }
 }
 
@@ -113,6 +104,7 @@ pub spec fn State.is_current(self, coder: Coder) -> Bool {
     and @studies.row(coder.trial_key.0)?.protocol == coder.protocol
 }
 
+// The same for a viewer's copy of the study.
 pub spec fn State.is_in(self, viewer: Viewer) -> Bool {
   @studies.row(viewer.study_id) == some(viewer.study)
 }

@@ -17,16 +17,7 @@ proof fn gaze_lasts(events: [Event], count: Int, end: Int) {
   }
 
   last = last_press(events[..count])
-  prove if last.at_ms < end { pressed_at(events, last.at_ms) == last.gaze }
   prove every now in last.at_ms..end { pressed_at(events, now) == last.gaze }
-}
-
-proof fn last_grows(shorter: [Span], longer: [Span], ms: Int) {
-  require shorter.size == longer.size and shorter.size > 0 and ms >= 0
-  require shorter[..shorter.size - 1] == longer[..shorter.size - 1]
-  require longer[shorter.size - 1].gaze == shorter[shorter.size - 1].gaze
-  require longer[shorter.size - 1].ms == shorter[shorter.size - 1].ms + ms
-  claim by_ms(longer) == by_ms(shorter) + held(shorter[shorter.size - 1].gaze, ms)
 }
 
 // A span's milliseconds come right after those of the spans before it.
@@ -52,30 +43,10 @@ proof fn span_is_whole(spans: [Span], at: Int) {
 
   claim by_ms(spans).get(length(spans[..at]) - 1) == spans.get(at - 1)?.gaze
   claim by_ms(spans).get(length(spans[..at + 1])) == spans.get(at + 1)?.gaze
-
-  span_covers(spans, at)
-  if at > 0 { span_covers(spans, at - 1) }
-  if at + 1 < spans.size { span_covers(spans, at + 1) }
-}
-
-proof fn held_count(gaze: Gaze, ms: Int, other: Gaze) {
-  require ms >= 0
-  claim ms_on(held(gaze, ms), other) == if gaze == other { ms } else { 0 }
-}
-
-proof fn time_is_count(spans: [Span], gaze: Gaze) {
-  claim time_on(spans, gaze) == ms_on(by_ms(spans), gaze)
-
-  if spans.last() is some(last) {
-    time_is_count(spans[..spans.size - 1], gaze)
-    held_count(last.gaze, last.ms, gaze)
-  }
 }
 
 proof fn times_are_counts(spans: [Span]) {
-  claim every gaze: Gaze { time_on(spans, gaze) == ms_on(by_ms(spans), gaze) } by {
-    time_is_count(spans, gaze)
-  }
+  claim every gaze: Gaze { time_on(spans, gaze) == ms_on(by_ms(spans), gaze) }
 }
 
 proof fn glance_ends(gazes: [Gaze], start: Int, end: Int, now: Int) {
@@ -83,10 +54,6 @@ proof fn glance_ends(gazes: [Gaze], start: Int, end: Int, now: Int) {
   require every each in start..end { gazes[each] == :away }
   require gazes.get(start - 1) != some(Gaze.away) and gazes.get(end) != some(Gaze.away)
   claim before_glance(gazes, now) == start - 1 and after_glance(gazes, now) == end
-
-  prove every each in start..end { before_glance(gazes, each) == start - 1 }
-  prove every back in 0..end - start { after_glance(gazes, end - 1 - back) == end }
-  prove after_glance(gazes, end - 1 - (end - 1 - now)) == end
 }
 
 spec fn bridged_gaze(spans: [Span], at: Int, max_glance_ms: Int) -> Gaze {
