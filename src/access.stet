@@ -174,11 +174,13 @@ pub fn Coder.timeline(self, events: [Event]) -> Timeline {
 
 pub data OwnCoding { is_finished: Bool, events: List<Event> }
 
+pub spec fn State.is_own(self, key: TrialKey, observer_id: Text, events: [Event]) -> Bool {
+  id = (key.0, key.1, key.2, observer_id)
+  @codings.row(id)?.events == events or @drafts.row(id)?.events == events
+}
+
 pub fn State.own_coding(self, coder: Coder) -> OwnCoding {
-  claim if succeeds {
-    key = (coder.trial_key.0, coder.trial_key.1, coder.trial_key.2, coder.id)
-    @codings.get(key)?.events == result.events or @drafts.get(key)?.events == result.events
-  }
+  claim if succeeds { @is_own(coder.trial_key, coder.id, result.events) }
 
   if @codings.get(coder.key()) is some(coding) {
     return OwnCoding { is_finished: true, events: coding.events }

@@ -28,6 +28,7 @@ pub data OwnCodingReply is Json {
 }
 
 pub fn own_coding_reply(state: State, coder: Coder) -> OwnCodingReply {
+  claim if succeeds { result.events == state.own_coding(coder).events }
   claim if succeeds and state.is_current(coder) {
     gazes = state.gazes(coder.trial_key, result.events)
     are_looks_of(result.looks, gazes) and are_times_of(result.times, gazes)
@@ -55,6 +56,13 @@ pub fn own_reply(
   infant: Str,
   trial: Int,
 ) -> OwnCodingReply {
+  claim if succeeds {
+    key: (Text, Text, Int) = (study, infant, trial)
+    state.is_own(key, caller.id, result.events)
+      and are_looks_of(result.looks, state.gazes(key, result.events))
+      and are_times_of(result.times, state.gazes(key, result.events))
+  }
+
   own_coding_reply(state, state.coder(state.viewer_for(caller, study), infant, trial))
 }
 
