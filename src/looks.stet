@@ -182,9 +182,6 @@ fn bridged(spans: [Span], max_glance_ms: Ms) -> List<Span> {
   for at, span in spans {
     invariant by_ms(out) == as_bridged(by_ms(spans), max_glance_ms)[..length(spans[..at])]
 
-    // Without this, the proof takes a long search to see that the slice fits.
-    invariant length(spans[..at]) <= length(spans)
-
     proof span_is_bridged(spans, at, max_glance_ms)
     is_brief_glance = span.gaze == :away and span.ms <= max_glance_ms
     side = if is_brief_glance { side_around(spans, at) } else { none }
