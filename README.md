@@ -72,17 +72,33 @@ Every setting is required, and none can be changed later.
 A long list has `items` and `next`. Pass `?from=NEXT` for the next page, and `?limit=` for up to 1,000 items. Send an `idempotency-key` header to make a write safe to retry. NOTES.md has the finer rules and the quotas.
 
 ## What's proved
-- A trial's finished codings are given only to the lead and to observers who have finished that trial, and the coding shown as your own is yours. That no other route gives one away is only tested.
-- No route can change a study's protocol or a finished coding, remove an infant or a trial, or let the lead or an outsider code.
+The proofs trust the library's sign-in, store and JSON. Those about a reply start from the caller and the path that its handler passes on, and say nothing of timing or of a request that panics.
+
+Blindness
+- A trial's finished codings are given to the lead and to observers who have finished that trial, and to nobody else. What's given is all of that trial's codings, and no other's. The coding shown as your own is yours.
+- No reply or refusal of the five coding routes, and no item in the list of trials, depends on someone else's draft. For an observer, none depends on what's in the codings of a trial that they haven't finished. They can tell how many there are. The proof repeats the calls of the three handlers that write, so it wouldn't see a leak added to a handler itself. That, and every other route, is only tested.
+
+Looks and times
+- Each millisecond gets the gaze of the latest key press, and a glance away is bridged exactly when it's within the study's limit and between two looks at the same side. Bridging never changes uncodable time, and never takes time from either side.
 - Left, right, away and uncodable milliseconds add up exactly to the trial.
-- Bridging never changes uncodable time, and never takes time from either side. Which glances it bridges, and which gaze each millisecond gets, are tested against a slow model.
-- Given its codings' times and agreement, a trial is excluded only if it fails the study's criteria, and always with a reason that's true. It's included only on a coding that another agrees with and that meets them. Counting the agreed milliseconds is tested against a slow model.
-- Given an infant's judged trials in order, habituation is found at the first window below the set share, counting only included trials and stopping at an unsettled one.
-- Given judged trials, totals count each included test trial's looking once, for the picture on that side, and no other looking.
+- The looks and times in `GET TRIAL/coding` and `GET TRIAL/codings` are those that the coding's key presses give, by its own study's limit.
+
+Stored data, for every route
+- No route can change a study's protocol or a finished coding, remove an infant or a trial, change one whose coding has begun, or let the lead or an outsider code.
+- A finished coding is its observer's draft, and is filed under the name that they have in the study.
+- An infant's trials are numbered from 1 with no gaps, and habituation trials come first.
+- The times and agreed milliseconds that verdicts and totals rest on are those that the stored key presses give.
+
+The first three of those are also checked at each write. The last isn't, and is proved of a store that began empty. So it doesn't cover data that was saved by a build with other rules for looks.
+
+Verdicts and reports
+- A trial is excluded only if it fails the study's criteria. It has one reason for each that it failed, and every number in a reason is true. It's included only on a coding that meets them, and that's the one that NOTES.md says is accepted.
+- An infant's results are gathered from all of their trials, in order. Habituation is found at the first window below the set share, counting only included trials and stopping at an unsettled one. The trial that it names has that number, and `baseline_ms` and `window_ms` are the totals of those trials.
+- Given judged trials, totals count each included test trial's looking once, for the picture on that side, and no other looking. Each test trial is counted as included, excluded or unsettled by its verdict.
 
 ## What's only tested
-- Percent and kappa, and which of several agreeing codings is accepted.
-- That the reports gather the right trials and groups, and count infants rightly.
-- That a trial or a group can't be corrected once its coding has begun, and that observers see neither a group nor what a trial shows.
-- That studies are kept apart, and that acknowledged writes survive crashes and races. The proofs trust the library's sign-in and store.
-- The quotas, by test/largest.stet. slow/full_study.stet fills the largest study, with 200,000 trials coded twice. That took 90 MB, and the slowest report took 0.2 s.
+- That the reports pass the right protocol and trials to those proved functions, and gather the right groups, pairs and pages. Also percent, kappa and the counts of infants. The whole server is compared with a slow model of these, on two studies with generated protocols.
+- Blindness on the other routes. The test finds each route by itself, and compares its replies as others' codings and drafts vary. It sends no query strings, and no body but events.
+- That observers see neither a group nor what a trial shows. It's proved only that the list of trials leaves out the second.
+- That valid requests are accepted, that studies are kept apart, and that acknowledged writes survive crashes and races.
+- The quotas, by test/largest.stet. slow/full_study.stet fills the largest study, with 200,000 trials coded twice. That took 90 MB, and the slowest report took 0.2 to 0.3 s.

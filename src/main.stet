@@ -2,12 +2,15 @@
 //
 // What must never happen, and what stops it:
 // - An observer sees another's coding before finishing their own. The tables are private, and
-//   access.stet gives codings out only through `finished_codings`, or to a `Lead`.
+//   access.stet gives codings out only through `finished_codings`, or to a `Lead`. blindness.stet
+//   proves that the coding routes' replies don't depend on one.
 // - A protocol or a finished coding changes, or a trial is removed. `State.rules` refuses that.
 // - A coding's times don't add up to its trial. `looks.Times` claims that they do.
+// - A time or an agreement isn't what the key presses give. See the claims on `Timeline.new`, and
+//   `has_true_panels` in valid.stet.
 // - A trial is excluded by hand, or with no reason. Only `verdicts.judge` excludes one.
 // - Habituation or a total rests on the wrong trials. See the claims on `habituation.find` and
-//   `Totals.add`.
+//   `Totals.add`, and on `results_of`, which relies on the rule that trials have no gaps.
 // - An outsider sees or changes a study. Every read and change of one begins with a `Viewer`.
 
 import cores
