@@ -127,6 +127,18 @@ test "the lead can't be an observer, and nor can someone with no account" with s
   })
 }
 
+fn try_to_join(name: Str) -> Reply {
+  login = json.object().put("name", name).put("password", "a long password").finish()
+  anonymous().post("/join", login)
+}
+
+test "nobody gets an account under an email address, which no lead could add" with scenarios {
+  with_server(() => {
+    refused = try_to_join("ann@lab.example")
+    expect refused.status() == 400 and refused.text_at("error") == "bad_name"
+  })
+}
+
 test "studies are listed in pages" with scenarios {
   with_server(() => {
     lead = sign_up("lea")
