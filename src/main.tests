@@ -139,6 +139,36 @@ test "nobody gets an account under an email address, which no lead could add" wi
   })
 }
 
+// Each printable ASCII character that isn't a letter or a digit, and some from other scripts.
+fn odd_characters() -> List<Text> {
+  ascii = List.filled_by(95, at => u8(32 + at))
+  others: List<Text> = ["É", "李", "＠"]
+  ascii.filter(byte => not byte.is_letter() and not byte.is_digit()).map(byte => "{Char(byte)}")
+    + others
+}
+
+test "whoever gets an account can be added to a study by its name, and removed" with scenarios {
+  with_server(() => {
+    Lab { path, lead, .. } = new_lab()
+    var refused = List<Text>()
+    for name in odd_characters().flat_map(odd => [odd, "{odd}a", "a{odd}", "a{odd}b.c"]) {
+      joined = try_to_join(name)
+      if joined.status() == 400 {
+        refused.push(name)
+        continue
+      }
+
+      observer = as_user(name).with_login(joined)
+      seat = "{path}/observers/{name.percent_encode()}"
+      expect lead.put(seat, "").status() == 204 and observer.get(path).status() == 200
+      expect lead.delete(seat).status() == 204 and observer.get(path).status() == 404
+    }
+
+    // Refusing every name would pass the rest of this test.
+    expect refused == [" ", " a", "a ", ".", "/", "/a", "a/", "a/b.c", "a@", "a@b.c"]
+  })
+}
+
 test "studies are listed in pages" with scenarios {
   with_server(() => {
     lead = sign_up("lea")
