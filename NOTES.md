@@ -43,5 +43,6 @@ Setting up
 - An infant's trials are numbered from 1 with no gaps, and habituation trials come before test trials.
 - A trial or an infant's group can be corrected by another PUT while it has no draft and no finished coding.
 - Anyone may sign up, and a lead may add any account by its name. Accounts, studies, infants and trials can't be deleted.
+- A new account's name can't be an email address, or have an @ after its first character. Nothing here could confirm whose address it is.
 - An infant's code has 1 to 64 ASCII letters, digits, hyphens and underscores. A study's or a group's name has up to 200 bytes.
 - The quotas are 1,000 studies for a lead, 100 observers and 2,000 infants in a study, 10 finished codings of a trial and 5,000 events in a coding. Past one, a write gets 409 `over_quota`. An infant has up to 100 trials, each up to an hour.

@@ -1,4 +1,5 @@
 // Signing up and logging in. Accounts can't be deleted, since a study's record names its observers.
+import error
 import server/http { Anyone, NoLimit, Request, Response, SignedIn }
 import server/members
 import server/verbs { Verbs }
@@ -16,7 +17,11 @@ pub fn add_routes(edit router: http.Router<Text>) {
 
 // server/members limits these two itself.
 fn join(_: Anyone<NoLimit>, request: Request) -> Response {
-  members.sign_up_by_name(request, database)
+  members.sign_up_and_log_in(request, members.login_in(request, "name"), database, (_, member) => {
+    // No lead could add them, since `by_name` skips an email address that isn't confirmed.
+    error.check(not member.unconfirmed, "choose a name with no @ in it", code: "bad_name")
+    member.to_member().to_response()
+  })
 }
 
 fn log_in(_: Anyone<NoLimit>, request: Request) -> Response {
