@@ -456,6 +456,24 @@ test "a study's agreement counts a dispute that was later settled, whoever finis
   })
 }
 
+test "two pairs of observers with the same kappa give the study that kappa" with scenarios {
+  with_server(() => {
+    lab = new_lab()
+    trials = lab.add_infant("B01", "6 months", [:repeated, :repeated])
+
+    // Bo's name comes after one partner's, and before the other's.
+    for at, partner in [lab.ann, invite(lab.lead, lab.path, "lab-cy")] {
+      _ = code(partner, trials[at], [(0, :left), (9000, :away)])
+      _ = code(lab.bo, trials[at], [(0, :left), (5000, :away)])
+    }
+
+    reply = lab.lead.get("{lab.path}/agreement")
+    for score in ["pairs.0.score", "pairs.1.score", "overall"] {
+      expect reply.json_at("{score}.kappa") == "0.2"
+    }
+  })
+}
+
 // ## Other protocols
 
 test "every route bridges by its own study's limit" with scenarios {
