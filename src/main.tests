@@ -593,6 +593,26 @@ test "two studies with the same people and any protocols report what the model d
   })
 }
 
+type Shift = Int where 1 <= it <= 3
+
+test "a study's overall numbers are the same whatever its observers are called" (
+  plan: StudyPlan,
+  shift: Shift,
+) with scenarios {
+  set_time_limit(5m)
+  with_server(() => {
+    first = new_lab()
+    observers = [first.ann, first.bo, sign_up("lab-cy"), sign_up("lab-di")]
+    labs = List.filled_by(2, _ => first.with_new_study(plan.settings.protocol()))
+    _ = labs[0].carry_out(plan, observers)
+    _ = labs[1].carry_out(plan, observers[shift..] + observers[..shift])
+    for report in ["agreement", "totals"] {
+      replies = labs.map(lab => lab.lead.get("{lab.path}/{report}"))
+      expect replies[0].json_at("overall") == replies[1].json_at("overall")
+    }
+  })
+}
+
 // Returns each infant's trials, as the model has them.
 fn Lab.carry_out(self, plan: StudyPlan, observers: [TestClient]) -> List<List<model.Trial>> {
   for name in observer_names {
