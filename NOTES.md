@@ -4,6 +4,7 @@
 SPEC.md is a brief, so these were decided without the lab. Each could change a published number.
 
 - **Whose times count when two observers agree?** Those of the one who finished first, as with a lab's primary coder. They aren't averaged.
+- **How is the overall kappa pooled when there are more than two observers?** Chance agreement is worked out for each pair, and averaged by the time that each pair coded. So it lies between the pairs' kappas, and with one pair it's Cohen's.
 - **Is a glance away bridged when the infant comes back to the other side?** No. It's bridged only between two looks at the same side.
 - **Can a habituation trial be excluded for too little looking?** No, only a test trial can. Little looking is what habituation measures, so dropping those trials would hide it.
 - **Do infants who never habituated count in the group totals?** Yes. Leaving them out would exclude trials by something other than the preset criteria. The totals say how many habituated.

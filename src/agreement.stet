@@ -62,7 +62,7 @@ pub fn agreed_ms(first: Timeline, second: Timeline) -> Ms {
 pub data Score { compared_ms: Int, agreed_ms: Int, percent: F64?, kappa: F64? }
 pub Score is Json { writes_null = true }
 
-// Pools the comparisons of any number of trials.
+// Pools one pair of observers' comparisons, over any number of trials.
 pub type Tally {
   agreed_ms: Int = 0,
   first_ms: [Int; 4] = [0; 4],  // Each observer's time on each gaze.
@@ -81,25 +81,43 @@ fn by_gaze(times: Times) -> [Int; 4] {
   [times.left_ms, times.right_ms, times.away_ms, times.uncodable_ms]
 }
 
+fn Tally.compared_ms(self) -> Int { @first_ms.sum() }
+
 pub fn Tally.score(self) -> Score {
-  compared_ms = @first_ms.sum()
-  percent = if compared_ms > 0 {
-    some(F64(@agreed_ms * 10_000 / compared_ms) / 100.0)
-  } else {
-    none
+  claim result.compared_ms == @compared_ms() and result.agreed_ms == @agreed_ms
+
+  overall_score([self])
+}
+
+// Chance is worked out within each pair, from those two observers' own times. Pooling the times of
+// several pairs would make kappa depend on which of each was called the first.
+pub fn overall_score(pairs: [Tally]) -> Score {
+  compared_ms = pairs.sum(pair => pair.compared_ms())
+  agreed_ms = pairs.sum(pair => pair.agreed_ms)
+  if compared_ms == 0 {
+    return Score { compared_ms, agreed_ms, percent: none, kappa: none }
   }
 
-  // These three shares are scaled by the square of the time, which a large study takes past an Int.
-  whole = i128(compared_ms) * i128(compared_ms)
-  observed = i128(@agreed_ms) * i128(compared_ms)
-  var by_chance = i128(0)
-  for gaze, ms in @first_ms { by_chance += i128(ms) * i128(@second_ms[gaze]) }
+  // The agreement that there was beyond chance, and the most that there could have been.
+  var achieved = 0.0, possible = 0.0
+  for pair in pairs {
+    // These three shares are scaled by the square of the pair's time, which can overflow an Int.
+    whole = i128(pair.compared_ms()) * i128(pair.compared_ms())
+    observed = i128(pair.agreed_ms) * i128(pair.compared_ms())
+    var by_chance = i128(0)
+    for gaze, ms in pair.first_ms { by_chance += i128(ms) * i128(pair.second_ms[gaze]) }
+    if by_chance == whole { continue }
 
-  kappa = if by_chance < whole {
-    some(F64(observed - by_chance) / F64(whole - by_chance))
-  } else {
-    none
+    // This makes each pair count in proportion to its time, and not to the square.
+    weight = F64(compared_ms) / F64(pair.compared_ms())
+    achieved += weight * F64(observed - by_chance)
+    possible += weight * F64(whole - by_chance)
   }
 
-  Score { compared_ms, agreed_ms: @agreed_ms, percent, kappa }
+  Score {
+    compared_ms,
+    agreed_ms,
+    percent: F64(agreed_ms * 10_000 / compared_ms) / 100.0,
+    kappa: if possible > 0.0 { some(achieved / possible) } else { none },
+  }
 }

@@ -2,18 +2,33 @@ import ./looks { Gaze }
 import ./protocol { max_trial_ms }
 import ./samples { Press, Tick, events, events_within, gaze_by_ms }
 
-// Scores `trials` trials, which the two observers each coded in the same way every time.
-fn score(duration_ms: Ms, first: [(Ms, Gaze)], second: [(Ms, Gaze)], trials: Int = 1) -> Score {
+// Tallies `trials` trials, which the two observers each coded in the same way every time.
+fn tally_of(duration_ms: Ms, first: [(Ms, Gaze)], second: [(Ms, Gaze)], trials: Int = 1) -> Tally {
   (a, b) = (Timeline(events(first), duration_ms, 0), Timeline(events(second), duration_ms, 0))
   var tally = Tally()
   for _ in 0..trials { tally.add(a.times(), b.times(), agreed_ms(a, b)) }
-  tally.score()
+  tally
+}
+
+fn score(duration_ms: Ms, first: [(Ms, Gaze)], second: [(Ms, Gaze)]) -> Score {
+  tally_of(duration_ms, first, second).score()
 }
 
 // They agree on 20 + 15 of 50, where chance would give 25.
 test "percent and kappa match a worked example" {
   expect score(50, [(0, :left), (25, :away)], [(0, :left), (20, :away), (25, :left), (35, :away)])
     == Score { compared_ms: 50, agreed_ms: 35, percent: 70.0, kappa: 0.4 }
+}
+
+// They agree on 300 + 0 + 50 of 450, where chance would give 150 + 50 + 50.
+test "several pairs' percent and kappa match a worked example" {
+  halves: List<(Ms, Gaze)> = [(0, :left), (50, :right)]
+  alike = tally_of(100, halves, halves, trials: 3)
+  opposite = tally_of(100, halves, [(0, :right), (50, :left)])
+  one_gaze = tally_of(50, [(0, :away)], [(0, :away)])
+  expect overall_score([alike, opposite, one_gaze])
+    == Score { compared_ms: 450, agreed_ms: 350, percent: 77.77, kappa: 0.5 }
+  expect overall_score([one_gaze, tally_of(50, [(0, :left)], [(0, :left)])]).kappa is none
 }
 
 test "equal totals aren't agreement" {
@@ -33,7 +48,7 @@ test "a percent is never rounded up" {
 
 test "the longest trials of the largest study can be pooled" {
   halves: List<(Ms, Gaze)> = [(0, :left), (max_trial_ms / 2, :right)]
-  pooled = score(max_trial_ms, halves, halves, trials: 200_000)
+  pooled = tally_of(max_trial_ms, halves, halves, trials: 200_000).score()
   expect pooled.percent == 100.0 and pooled.kappa == 1.0
 }
 

@@ -209,22 +209,44 @@ pub fn cohort_of(protocol: Protocol, infants: [List<Result>]) -> Cohort {
 
 pub data Agreement is Json { overall: Score, pairs: List<Pair> }
 
-// Lays the first two codings of every trial end to end, in the order of their observers' names.
+// Lays each pair's codings end to end. Only the first two of a trial count.
 pub fn agreement_of(trials: [Trial]) -> Agreement {
   twos = trials
     .filter(trial => trial.codings.size >= 2)
     .map(trial => trial.codings[..2].sorted_by(each => each.observer[..]))
-  var names = twos.map(two => (two[0].observer, two[1].observer)).sorted()
-  names.dedup()
-  pairs = names.map(((first, second)) => Pair {
-    first,
-    second,
-    score: pooled(twos.filter(two => two[0].observer == first and two[1].observer == second)),
+  names = Set.of(twos.map(two => (two[0].observer, two[1].observer))).keys()
+  by_pair = names.map(((first, second)) => {
+    end_to_end(twos.filter(two => two[0].observer == first and two[1].observer == second))
   })
 
-  Agreement { overall: pooled(twos), pairs }
+  pairs = List.filled_by(names.size, at => Pair {
+    first: names[at].0,
+    second: names[at].1,
+    score: score(by_pair[at].0, by_pair[at].1),
+  })
+
+  (firsts, seconds) = end_to_end(twos)
+  Agreement {
+    overall: Score { ..score(firsts, seconds), kappa: overall_kappa(by_pair) },
+    pairs: pairs.sorted_by(pair => (pair.first[..], pair.second[..])),
+  }
 }
 
-fn pooled(twos: [List<Coding>]) -> Score {
-  score(twos.flat_map(two => two[0].gazes), twos.flat_map(two => two[1].gazes))
+fn end_to_end(twos: [List<Coding>]) -> (List<Gaze>, List<Gaze>) {
+  (twos.flat_map(two => two[0].gazes), twos.flat_map(two => two[1].gazes))
+}
+
+// For chance, this matches each millisecond of one observer with each of their partner's.
+fn overall_kappa(by_pair: [(List<Gaze>, List<Gaze>)]) -> F64? {
+  total_ms = by_pair.sum(pair => pair.0.size)
+  var beyond_chance = 0.0, missed_by_chance = 0.0
+  for (first, second) in by_pair {
+    missed_ms = first.size - score(first, second).agreed_ms
+    mismatches = first.sum(gaze => second.count(other => other != gaze))
+    scale = F64(total_ms) / F64(first.size)
+    beyond_chance += scale * F64(mismatches - missed_ms * first.size)
+    missed_by_chance += scale * F64(mismatches)
+  }
+
+  if missed_by_chance == 0.0 { none } else { beyond_chance / missed_by_chance }
 }

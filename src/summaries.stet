@@ -23,7 +23,7 @@ fn show_agreement(caller: SignedIn<Text>, request: Request, study: Str) -> Agree
 // This pools each trial's first two codings, whatever its verdict. Counting only the pairs that
 // agreed, or only included trials, would flatter the study's reliability.
 fn agreement_of(state: State, lead: Lead) -> AgreementReply {
-  var overall = Tally(), by_pair = Map<(Text, Text), Tally>()
+  var by_pair = Map<(Text, Text), Tally>()
   for row in state.infants_of(lead) {
     for outcome in state.results_of(lead, row.key().1) {
       [earlier, later, ..] = outcome.panel.codings else continue
@@ -35,7 +35,6 @@ fn agreement_of(state: State, lead: Lead) -> AgreementReply {
         (later, earlier)
       }
 
-      overall.add(first.times, second.times, later.agreed_ms[0])
       by_pair.get_or_insert((first.observer, second.observer), Tally())
         .add(first.times, second.times, later.agreed_ms[0])
     }
@@ -48,7 +47,7 @@ fn agreement_of(state: State, lead: Lead) -> AgreementReply {
   })
 
   AgreementReply {
-    overall: overall.score(),
+    overall: agreement.overall_score(by_pair.values()),
     pairs: pairs.sorted_by(pair => (pair.first[..], pair.second[..])),
   }
 }
