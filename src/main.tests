@@ -309,6 +309,7 @@ test "a finished coding is final, even if its observer leaves and comes back" wi
     expect lab.ann.delete("{trial}/coding").status() == 409
     expect finish(lab.ann, trial).status() == 409
     expect lab.put_trial("B01", 1, :new_right).status() == 409
+    expect lab.lead.put("{lab.path}/infants/B01", `{"group":"other"}`).contains("coding_begun")
     expect lab.ann.get("{trial}/coding").body == finished.body
   })
 }

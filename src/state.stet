@@ -200,10 +200,23 @@ fn State.has_filed(self, before: State, key: CodingKey) -> Bool {
     and before.seats.get((study_id, observer_id))?.name == summary.observer
 }
 
+// The rules and the routes both rely on these two, so a slip in one needs a claim to catch it.
 fn State.infant_is_begun(self, key: (Text, Text)) -> Bool {
+  claim every id: CodingKey {
+    if (id.0, id.1) == key and @has_presses(id) { result }
+  }
+
   @drafts.count_under(key) > 0 or @codings.count_under(key) > 0
 }
 
 fn State.trial_is_begun(self, key: TrialKey) -> Bool {
+  claim every id: CodingKey {
+    if (id.0, id.1, id.2) == key and @has_presses(id) { result }
+  }
+
   @drafts.count_under(key) > 0 or @codings.count_under(key) > 0
+}
+
+spec fn State.has_presses(self, id: CodingKey) -> Bool {
+  @drafts.row(id) is not none or @codings.row(id) is not none
 }
