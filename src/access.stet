@@ -181,6 +181,9 @@ pub spec fn State.is_own(self, key: TrialKey, observer_id: Text, events: [Event]
 
 pub fn State.own_coding(self, coder: Coder) -> OwnCoding {
   claim if succeeds { @is_own(coder.trial_key, coder.id, result.events) }
+  claim if succeeds {
+    result.is_finished == (@codings.row(coder.key()) is not none)
+  }
 
   if @codings.get(coder.key()) is some(coding) {
     return OwnCoding { is_finished: true, events: coding.events }

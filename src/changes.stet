@@ -96,7 +96,17 @@ fn coding_has_begun() -> error.Error {
 
 // ## Coding
 
+spec fn State.drafted(self, key: CodingKey) -> [Event] {
+  draft = @drafts.row(key) else return []
+  draft.events
+}
+
 pub fn State.add_events(edit self, coder: Coder, events: [Event]) {
+  // The order matters, since the later of two presses at one millisecond wins.
+  claim if succeeds {
+    @drafted(coder.key()) == (old self).drafted(coder.key()) + events
+  }
+
   @refuse_if_finished(coder)
   duration_ms = coder.trial.duration_ms
   error.check(not events.is_empty(), "there has to be at least one event", code: "no_events")

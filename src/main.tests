@@ -225,6 +225,29 @@ test "events from several requests become looks and times" with scenarios {
   })
 }
 
+test "of two presses at one millisecond, the one in the later request wins" with scenarios {
+  with_server(() => {
+    (lab, trial) = lab_with_trial()
+    _ = press(lab.ann, trial, [(0, :left)])
+    expect code(lab.ann, trial, [(0, :right)]).int_at("times.right_ms") == 10_000
+  })
+}
+
+test "an observer is told whether their own coding is begun or finished" with scenarios {
+  with_server(() => {
+    (lab, trial) = lab_with_trial()
+    expect lab.ann.get("{lab.path}/trials").text_at("items.0.your_coding") == "not_begun"
+
+    _ = press(lab.ann, trial, [(0, :left)])
+    expect lab.ann.get("{lab.path}/trials").text_at("items.0.your_coding") == "draft"
+    expect lab.ann.get("{trial}/coding").json_at("is_finished") == "false"
+
+    _ = finish(lab.ann, trial)
+    expect lab.ann.get("{lab.path}/trials").text_at("items.0.your_coding") == "finished"
+    expect lab.ann.get("{trial}/coding").json_at("is_finished") == "true"
+  })
+}
+
 test "a request with a bad event saves none of its events" with scenarios {
   with_server(() => {
     (lab, trial) = lab_with_trial()
