@@ -337,6 +337,18 @@ test "a finished coding is final, even if its observer leaves and comes back" wi
   })
 }
 
+test "a removed observer can't get their coding back by repeating a request" with scenarios {
+  with_server(() => {
+    (lab, trial) = lab_with_trial()
+    _ = press(lab.ann, trial, [(0, :left)])
+    ann = lab.ann.with_header("idempotency-key", "k")
+    expect finish(ann, trial).body == finish(ann, trial).body
+
+    _ = lab.lead.delete("{lab.path}/observers/lab-ann")
+    expect finish(ann, trial).text_at("error") == "already_done"
+  })
+}
+
 test "observers who finish at the same time are each counted once, whatever fails" with scenarios {
   with_server(() => {
     (lab, trial) = lab_with_trial()
@@ -422,6 +434,36 @@ test "an infant's habituation follows the order of the trials, and not of their 
     lab.agree_on(trials[0], [(0, :left), (5000, :right)])
     expect lab.lead.get("{lab.path}/infants/B01").json_at("habituation")
       == `{"status":"habituated","trial":10,"baseline_ms":18000,"window_ms":6000}`
+  })
+}
+
+// Follows `next` to the list's end, two items at a time. `list` is a path and its query.
+fn paged_items(reader: TestClient, list: Str) -> List<Text> {
+  var items = List<Text>(), from = ""
+  loop {
+    page = reader.get("{list}&limit=2&from={from}")
+    expect page.int_at("items.size") <= 2
+    for at in 0..page.int_at("items.size") { items.push(page.json_at("items.{at}")) }
+    if page.json_at("next") == "null" { return items }
+
+    expect page.text_at("next") != from
+    from = page.text_at("next")
+  }
+}
+
+test "each list's pages add up to the whole of it" with scenarios {
+  with_server(() => {
+    lab = new_lab()
+    for infant in infant_codes {
+      trials = lab.add_infant(infant, "6 months", [:repeated, :new_left])
+      lab.agree_on(trials[0], [(0, :left)])
+    }
+
+    for list in ["infants?", "trials?", "results?", "results?status=included", "needs-coding?"] {
+      items = paged_items(lab.lead, "{lab.path}/{list}")
+      expect items.size > 2
+      expect "[{items.join(",")}]" == lab.lead.get("{lab.path}/{list}").json_at("items")
+    }
   })
 }
 
