@@ -16,6 +16,7 @@ proof fn gaze_lasts(events: [Event], count: Int, end: Int) {
     }
   }
 
+  // No press comes before `end`, so the last one's gaze holds until then.
   last = last_press(events[..count])
   prove every now in last.at_ms..end { pressed_at(events, now) == last.gaze }
 }
