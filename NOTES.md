@@ -11,6 +11,17 @@ SPEC.md is a brief, so these were decided without the lab. Each could change a p
 - **Can a trial that was entered wrongly be corrected after it's been coded?** No. Changing what it shows could move it in or out of the totals once its result is known.
 - **Does an infant's family need a way to withdraw their data?** There's none, since it would be an exclusion outside the criteria. The service holds only a code and a group for each infant.
 - **May the lead also code?** No, since the lead sees every finished coding. Nothing can stop one person from holding two accounts.
+- **Should habituation allow for a trial's length, or its uncodable time?** It doesn't. An infant who never looks away is called habituated if the trials shrink from 20 s to 9 s, at a share of 50%.
+- **Is percent agreement enough to settle a trial?** It is. Two observers who saw one second of looking in ten, on opposite sides, agree 90%, and the first one's side counts.
+- **Should time that both found uncodable count as agreement?** It does. One unseen trial beside one with a kappa of 0.2 gives the study 0.68.
+- **Should the totals count the infants whose habituation is waiting for a coding?** They don't, so those look like infants who never habituated.
+- **Are "6 months", "6 Months" and "6 months " one group?** No. Groups and infants' codes are compared exactly, and a mistyped group can't be mended once coding has begun.
+
+These are about running the service.
+
+- **Who may sign up?** Anyone who can reach it. A stranger could fill its memory with codings, which can't be deleted, and then everyone's writes are refused. They could also add anyone to a study, with no way to leave.
+- **Should a removed observer's draft still lock its trial?** It does, and locks the infant's group too. The lead can't see whose it is, or discard it.
+- **What if a password is lost or stolen?** It can't be reset or changed, and a study can't get a new lead.
 
 ## Rules that must always hold
 1. I never see another observer's coding of a trial before I've finished my own.
@@ -27,10 +38,10 @@ Coding
 - Events may be posted in any order. Of two at the same millisecond, the one posted later wins. An event after the trial's end is refused, along with the rest of its request.
 - A coding needs at least one event to be finished, so a stray request can't finish an empty one. For a trial that can't be seen, post `uncodable` at 0.
 - Only its observer sees a draft. Observers see how many codings of a trial are finished, but no verdict, so the lead tells them when one needs another.
-- Any observer may code any trial, even a settled one. Removing an observer keeps their codings and drafts.
+- Any observer may code any trial, even a settled one. Removing an observer keeps their codings and drafts. If they then repeat an earlier write under its `idempotency-key`, in any study, they get 409 `already_done`.
 
 Agreement and verdicts
-- Agreement is measured after bridging, over all four gazes. A percent is rounded down to two places, and kappa is null when both observers used the same single gaze.
+- Agreement is measured after bridging, over all four gazes. A percent is rounded down to two places, and kappa is null when both observers used the same single gaze. The overall kappa is null when every pair's is.
 - The first coding to agree with an earlier one settles the trial, in favor of the earlier one that it's closest to, or the first of those in a tie. Later codings change nothing.
 - The criteria are applied to that accepted coding alone. A trial exactly at a limit is kept.
 - A trial's `agreement`, and the study's, use its first two codings, whether or not they agreed or the trial was excluded.

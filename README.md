@@ -50,7 +50,7 @@ Every setting is required, and none can be changed later.
 | `exclusion.max_codings` | Excludes a trial when no two of its first this many codings agree (2 to 10) |
 
 ## Routes
-`POST /join` and `POST /login` take a `name` and a `password`, and return a bearer `token`. `POST /logout` ends it. Whoever creates a study is its lead. Below, STUDY is `/studies/ID`, and TRIAL is `STUDY/infants/CODE/trials/NUMBER`.
+`POST /join` and `POST /login` take a `name` (not an email address) and a `password`, and return a bearer `token`. `POST /logout` ends it. Whoever creates a study is its lead. Below, STUDY is `/studies/ID`, and TRIAL is `STUDY/infants/CODE/trials/NUMBER`.
 
 | Route | Who | What it does |
 |-|-|-|
@@ -79,6 +79,7 @@ Blindness
 - No reply or refusal of the five coding routes, and no item in the list of trials, depends on someone else's draft. For an observer, none depends on what's in the codings of a trial that they haven't finished. They can tell how many there are. The proof repeats the calls of the three handlers that write, so it wouldn't see a leak added to a handler itself. That, and every other route, is only tested.
 
 Looks and times
+- A request's key presses are added to the end of the draft, and none is lost.
 - Each millisecond gets the gaze of the latest key press, and a glance away is bridged exactly when it's within the study's limit and between two looks at the same side. Bridging never changes uncodable time, and never takes time from either side.
 - Left, right, away and uncodable milliseconds add up exactly to the trial.
 - The looks and times in `GET TRIAL/coding` and `GET TRIAL/codings` are those that the coding's key presses give, by its own study's limit.
@@ -97,8 +98,9 @@ Verdicts and reports
 - Given judged trials, totals count each included test trial's looking once, for the picture on that side, and no other looking. Each test trial is counted as included, excluded or unsettled by its verdict.
 
 ## What's only tested
-- That the reports pass the right protocol and trials to those proved functions, and gather the right groups, pairs and pages. Also percent, kappa and the counts of infants. The whole server is compared with a slow model of these, on two studies with generated protocols.
+- That the reports pass the right protocol and trials to those proved functions, and gather the right groups and pairs. Also percent, kappa and the counts of infants. The whole server is compared with a slow model of these, on two studies with generated protocols.
+- That the overall numbers don't depend on the observers' names, and that a list's pages add up to the whole of it.
 - Blindness on the other routes. The test finds each route by itself, and compares its replies as others' codings and drafts vary. It sends no query strings, and no body but events.
 - That observers see neither a group nor what a trial shows. It's proved only that the list of trials leaves out the second.
-- That valid requests are accepted, that studies are kept apart, and that acknowledged writes survive crashes and races.
-- The quotas, by test/largest.stet. slow/full_study.stet fills the largest study, with 200,000 trials coded twice. That took 90 MB, and the slowest report took 0.2 to 0.3 s.
+- That valid requests are accepted, that any new account can be added to a study, that studies are kept apart, and that acknowledged writes survive crashes and races.
+- The quotas, by test/largest.stet. slow/full_study.stet fills a study with 200,000 trials, each coded twice with 20 key presses. That took 90 MB, and the slowest report took 0.2 to 0.3 s. The quotas allow far more than fits in memory.
