@@ -79,7 +79,7 @@ Blindness
 - No reply or refusal of the five coding routes, and no item in the list of trials, depends on someone else's draft. For an observer, none depends on what's in the codings of a trial that they haven't finished. They can tell how many there are. The proof repeats the calls of the three handlers that write, so it wouldn't see a leak added to a handler itself. That, and every other route, is only tested.
 
 Looks and times
-- A request's key presses are added to the end of the draft, and none is lost.
+- Accepted key presses go at the end of the draft, in order. That the handler passes on all of a request's is only tested.
 - Each millisecond gets the gaze of the latest key press, and a glance away is bridged exactly when it's within the study's limit and between two looks at the same side. Bridging never changes uncodable time, and never takes time from either side.
 - Left, right, away and uncodable milliseconds add up exactly to the trial.
 - The looks and times in `GET TRIAL/coding` and `GET TRIAL/codings` are those that the coding's key presses give, by its own study's limit.
