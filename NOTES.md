@@ -1,27 +1,8 @@
 # Notes
 
 ## Open questions
-SPEC.md is a brief, so these were decided without the lab. Each could change a published number.
-
-- **Whose times count when two observers agree?** Those of the one who finished first, as with a lab's primary coder. They aren't averaged.
-- **How is the overall kappa pooled when there are more than two observers?** Chance agreement is worked out for each pair, and averaged by the time that each pair coded. So it lies between the pairs' kappas, and with one pair it's Cohen's.
-- **Is a glance away bridged when the infant comes back to the other side?** No. It's bridged only between two looks at the same side.
-- **Can a habituation trial be excluded for too little looking?** No, only a test trial can. Little looking is what habituation measures, so dropping those trials would hide it.
-- **Do infants who never habituated count in the group totals?** Yes. Leaving them out would exclude trials by something other than the preset criteria. The totals say how many habituated.
-- **Can a trial that was entered wrongly be corrected after it's been coded?** No. Changing what it shows could move it in or out of the totals once its result is known.
-- **Does an infant's family need a way to withdraw their data?** There's none, since it would be an exclusion outside the criteria. The service holds only a code and a group for each infant.
-- **May the lead also code?** No, since the lead sees every finished coding. Nothing can stop one person from holding two accounts.
-- **Should habituation allow for a trial's length, or its uncodable time?** It doesn't. An infant who never looks away is called habituated if the trials shrink from 20 s to 9 s, at a share of 50%.
-- **Is percent agreement enough to settle a trial?** It is. Two observers who saw one second of looking in ten, on opposite sides, agree 90%, and the first one's side counts.
-- **Should time that both found uncodable count as agreement?** It does. One unseen trial beside one with a kappa of 0.2 gives the study 0.68.
-- **Should the totals count the infants whose habituation is waiting for a coding?** They don't, so those look like infants who never habituated.
-- **Are "6 months", "6 Months" and "6 months " one group?** No. Groups and infants' codes are compared exactly, and a mistyped group can't be mended once coding has begun.
-
-These are about running the service.
-
-- **Who may sign up?** Anyone who can reach it. A stranger could fill its memory with codings, which can't be deleted, and then everyone's writes are refused. They could also add anyone to a study, with no way to leave.
-- **Should a removed observer's draft still lock its trial?** It does, and locks the infant's group too. The lead can't see whose it is, or discard it.
-- **What if a password is lost or stolen?** It can't be reset or changed, and a study can't get a new lead.
+- **Should wrong join codes be slowed down?** They aren't, since the ticket gives no limit. So a short code can be guessed, and README.md asks for a long one.
+- **Should the upgrade discard the drafts of observers who were removed before it?** It doesn't, since they were promised their drafts back. Such a draft still locks its trial, until the lead adds that observer and removes them again.
 
 ## Rules that must always hold
 1. I never see another observer's coding of a trial before I've finished my own.
@@ -31,30 +12,41 @@ These are about running the service.
 5. An infant is called habituated at the first trial where looking has fallen below the set share, and never on the strength of a trial that's excluded or still unsettled.
 6. Group totals count each included test trial once, for the picture that was on that side, and count nothing else.
 7. Nobody outside a study can see it or change it.
+8. A trial is never included on a coding unless another meets both of the study's minimums with it.
+9. A saved study keeps every verdict, habituation trial and looking total through an upgrade, and gets the same scores as if it had been coded today.
+10. Removing an observer loses no finished coding, and nobody else's draft.
 
 ## Other rules
 Coding
-- Time before an observer's first event is uncodable, and uncodable time is never bridged.
+- Time before an observer's first event is uncodable, and uncodable time is never bridged. Nor is a glance away that ends at the other side.
+- The lead can't code, since they see every finished coding. Nothing stops one person from holding two accounts.
 - Events may be posted in any order. Of two at the same millisecond, the one posted later wins. An event after the trial's end is refused, along with the rest of its request.
 - A coding needs at least one event to be finished, so a stray request can't finish an empty one. For a trial that can't be seen, post `uncodable` at 0.
 - Only its observer sees a draft. Observers see how many codings of a trial are finished, but no verdict, so the lead tells them when one needs another.
-- Any observer may code any trial, even a settled one. Removing an observer keeps their codings and drafts. If they then repeat an earlier write under its `idempotency-key`, in any study, they get 409 `already_done`.
+- Any observer may code any trial, even a settled one.
+- Removing an observer discards their drafts in that study. Their finished codings stay, as do their drafts in other studies. If they then repeat an earlier write under its `idempotency-key`, in any study, they get 409 `already_done`.
 
 Agreement and verdicts
-- Agreement is measured after bridging, over all four gazes. A percent is rounded down to two places, and kappa is null when both observers used the same single gaze. The overall kappa is null when every pair's is.
-- The first coding to agree with an earlier one settles the trial, in favor of the earlier one that it's closest to, or the first of those in a tie. Later codings change nothing.
-- The criteria are applied to that accepted coding alone. A trial exactly at a limit is kept.
+- Agreement is measured after bridging. `percent` is over all four gazes. `look_percent` is the milliseconds that both codings give to the same side, as a share of those that either gives to left or right, and is null if neither saw a look. Both pool milliseconds over trials and pairs, and are rounded down to two places.
+- Two codings agree only if they meet both `min_agreement_percent` and `min_look_agreement_percent`. Exactly at a limit meets it, and having no look in either meets the second.
+- Kappa leaves out the milliseconds that both found uncodable, but not those that only one did. It's null if nothing is left, or if both used the same single gaze in what is.
+- For the overall kappa, chance agreement is worked out for each pair, and averaged by the time that's left of that pair's. So with one pair it's Cohen's, and it's null when every pair's is.
+- The first coding to agree with an earlier one settles the trial. Of the earlier ones that it agrees with, the accepted one is the closest by agreed milliseconds, or the first of those in a tie. Times aren't averaged, and later codings change nothing.
+- The criteria are applied to that accepted coding alone. A trial exactly at a limit is kept. Only a test trial can be excluded for too little looking, since that's what habituation measures.
 - A trial's `agreement`, and the study's, use its first two codings, whether or not they agreed or the trial was excluded.
 
 Habituation and totals
-- Looking is left plus right, in milliseconds, and isn't scaled by the trial's length.
+- Looking is left plus right, in milliseconds, and isn't scaled by the trial's length or its uncodable time. So shorter trials can pass for habituation.
 - The window slides a trial at a time, and never overlaps the baseline. Both skip excluded trials. If there's no looking in the baseline, the infant never habituates.
-- Totals cover test trials only.
+- Totals cover test trials only, including those of infants who never habituated. `waiting_infants` counts those whose habituation is `waiting_for_coding`.
 
 Setting up
 - An infant's trials are numbered from 1 with no gaps, and habituation trials come before test trials.
-- A trial or an infant's group can be corrected by another PUT while it has no draft and no finished coding.
-- Anyone may sign up, and a lead may add any account by its name. Accounts, studies, infants and trials can't be deleted.
+- A trial or an infant's group can be corrected by another PUT while it has no draft and no finished coding. After that it can't, even if it was entered wrongly.
+- A group that differs from another infant's in the study only by ASCII case, or by spaces at either end, gets 409 `similar_group`, with the existing spelling in the message. That never refuses a spelling that another infant has exactly, or a PUT that changes nothing. `over_quota` and `coding_begun` come first. Otherwise groups and infants' codes are compared exactly, so groups that were already split stay so.
+- If the server starts with a non-empty `JOIN_CODE`, signing up needs a `join_code` equal to it. Any other sign-up gets 403 `bad_join_code`, whatever its name and password, and saves nothing. Without the setting, anyone may sign up.
+- A lead may add any account by its name. Accounts, studies, infants and trials can't be deleted, so a family can't withdraw an infant's data.
+- A password can't be reset or changed, and a study can't get a new lead.
 - A new account's name can't be an email address, or have an @ after its first character. Nothing here could confirm whose address it is.
 - An infant's code has 1 to 64 ASCII letters, digits, hyphens and underscores. A study's or a group's name has up to 200 bytes.
 - The quotas are 1,000 studies for a lead, 100 observers and 2,000 infants in a study, 10 finished codings of a trial and 5,000 events in a coding. Past one, a write gets 409 `over_quota`. An infant has up to 100 trials, each up to an hour.
