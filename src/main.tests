@@ -771,6 +771,144 @@ fn Lab.expect_reports(self, plan: StudyPlan, infants: [List<model.Trial>]) {
   )
 }
 
+// ## Data that an earlier build saved
+
+// The data folder that `enter_samples` left in a scene at commit 15cfa90, before there was any look
+// agreement. No later build can make it, so neither it nor the samples may change.
+const saved_v1 = embed "../test/saved_v1/"
+
+data Samples { unseen: Lab, opposite: Lab, under_way: Lab }
+
+const readme_protocol = Protocol {
+  ..usual,
+  habituation: HabituationRule { baseline_trials: 3, window_trials: 3, share_percent: 50 },
+}
+
+// The observers agree on 60% of one trial, and neither could see the other.
+fn Lab.code_with_unseen_trial(self) {
+  trials = @add_infant("B01", "6 months", [:new_left, :new_left])
+  _ = code(@ann, trials[0], [(0, :left), (5000, :right)])
+  _ = code(@bo, trials[0], [(0, :left), (3000, :right), (8000, :left)])
+  @agree_on(trials[1], [(0, :uncodable)])
+}
+
+// The observers saw one second of looking, on opposite sides. Returns the trial's path.
+fn Lab.code_opposite_sides(self) -> Text {
+  trial = @add_infant("B01", "6 months", [:new_left])[0]
+  _ = code(@ann, trial, [(0, :left), (1000, :away)])
+  _ = code(@bo, trial, [(0, :right), (1000, :away)])
+  trial
+}
+
+// This has bridged glances, habituation, a dispute that's settled and one that isn't, and a trial
+// with one coding. Cy leaves with a draft. `second_group` is B02's.
+fn Lab.code_under_way(self, cy: TestClient, second_group: Str) {
+  expect @lead.put("{@path}/observers/lab-cy", "").status() == 204
+  first = @add_infant("B01", "6 months", List.filled(6, Shows.repeated) + [:new_right, :new_left])
+  for at in 0..6 {
+    end: Ms = if at < 3 { 8000 } else { 3000 }
+    _ = code(@bo, first[at], [(500, :left), (1000, :away), (1150, :left), (end, :away)])
+    _ = code(@ann, first[at], [(300, :left), (end + 100, :away)])
+  }
+
+  _ = code(cy, first[6], [(0, :left), (2000, :right)])
+  _ = code(@bo, first[6], [(400, :left), (6000, :right)])
+  _ = code(@ann, first[6], [(200, :left), (5800, :right)])
+  for at, observer in [@ann, @bo, cy] { _ = code(observer, first[7], [(0, Gaze.all[at])]) }
+
+  second = @add_infant("B02", second_group, [:new_left, :new_left])
+  _ = code(@ann, second[0], [(1000, :left), (5000, :away)])
+  expect press(cy, second[1], [(0, :left)]).status() == 204
+  expect @lead.delete("{@path}/observers/lab-cy").status() == 204
+}
+
+// The saved ones have "6 Months" as their `second_group`.
+fn enter_samples(people: Lab, cy: TestClient, second_group: Str) -> Samples {
+  labs = List.filled_by(3, _ => people.with_new_study(readme_protocol))
+  labs[0].code_with_unseen_trial()
+  _ = labs[1].code_opposite_sides()
+  labs[2].code_under_way(cy, second_group)
+  Samples { unseen: labs[0], opposite: labs[1], under_way: labs[2] }
+}
+
+fn log_in(name: Str) -> TestClient {
+  as_user(name)
+    .with_login(anonymous().post("/login", "name={name}&password={name}+password", :form))
+}
+
+// Puts the saved data on the disk, and doesn't start the server.
+fn with_saved_data(scenario: fn()) {
+  scenarios.run(main, autostart: false, () => {
+    for (name, bytes) in saved_v1 { scenarios.write_file("data/{name}", bytes) }
+    scenario()
+  })
+}
+
+fn saved_samples() -> Samples {
+  (lead, ann, bo) = (log_in("lab"), log_in("lab-ann"), log_in("lab-bo"))
+  listed = lead.get("/studies")  // The first is `new_lab`'s own.
+  labs = List.filled_by(4, at => Lab {
+    path: "/studies/{listed.text_at("items.{at}.id")}",
+    lead,
+    ann,
+    bo,
+  })
+
+  Samples { unseen: labs[1], opposite: labs[2], under_way: labs[3] }
+}
+
+// Every report that rests on the panels, apart from the names of groups.
+fn Samples.reports(self) -> List<Text> {
+  var reports = List<Text>()
+  for lab in [@unseen, @opposite, @under_way] {
+    for report in ["results", "needs-coding", "agreement", "infants/B01"] {
+      reply = lab.lead.get("{lab.path}/{report}")
+      expect reply.status() == 200
+      reports.push(reply.body)
+    }
+
+    reports.push(lab.lead.get("{lab.path}/totals").json_at("overall"))
+    listed = lab.lead.get("{lab.path}/trials")
+    for at in 0..listed.int_at("items.size") {
+      trial = "{listed.text_at("items.{at}.infant")}/trials/{listed.int_at("items.{at}.trial")}"
+      reports.push(lab.lead.get("{lab.path}/infants/{trial}/codings").body)
+    }
+  }
+
+  reports
+}
+
+fn Samples.expect_as_if_coded_today(self) {
+  expect_same(@reports(), enter_samples(@unseen, log_in("lab-cy"), "9 months").reports())
+}
+
+test "saved studies report what they would if they were coded today" with scenarios {
+  with_saved_data(() => {
+    start([])
+    saved_samples().expect_as_if_coded_today()
+  })
+}
+
+// These are the answers of the build that saved it.
+test "a saved study keeps its verdicts, its habituation trial and its looking totals"
+    with scenarios {
+  with_saved_data(() => {
+    start([])
+    Lab { path, lead, .. } = saved_samples().under_way
+    results = lead.get("{path}/results")
+    for at in 0..7 {
+      expect results.text_at("items.{at}.status") == "included"
+      expect results.text_at("items.{at}.accepted_observer") == "lab-bo"
+    }
+
+    expect results.text_at("items.7.reasons.0.criterion") == "max_codings"
+    expect lead.get("{path}/infants/B01").json_at("habituation")
+      == `{"status":"habituated","trial":6,"baseline_ms":22500,"window_ms":7500}`
+    expect lead.get("{path}/totals").json_at("overall.test_totals")
+      == `{"new_ms":4000,"familiar_ms":5600,"included_trials":1,"excluded_trials":1,"unsettled_trials":2}`
+  })
+}
+
 // ## Every route
 
 const observer_routes = [
