@@ -67,7 +67,7 @@ Every setting is required, and none can be changed later.
 | `GET STUDY/results` | lead | Each trial's times, agreement and reasons for exclusion. `?status=` is `too_few_codings`, `disputed`, `included` or `excluded` |
 | `GET STUDY/infants/CODE` | lead | An infant's habituation, totals and trials |
 | `GET STUDY/agreement` | lead | Agreement overall, and for each pair of observers |
-| `GET STUDY/totals` | lead | Looking at new and familiar pictures, overall and for each group |
+| `GET STUDY/totals` | lead | Looking at new and familiar pictures, and how many infants have habituated or are waiting for a coding, overall and for each group |
 
 A long list has `items` and `next`. Pass `?from=NEXT` for the next page, and `?limit=` for up to 1,000 items. Send an `idempotency-key` header to make a write safe to retry. NOTES.md has the finer rules and the quotas.
 

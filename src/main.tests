@@ -499,6 +499,26 @@ test "each group's totals have the included test trials of its own infants" with
   })
 }
 
+test "the totals count the infants whose habituation is waiting for a coding" with scenarios {
+  with_server(() => {
+    lab = new_lab()
+    trial = lab.add_infant("B01", "young", [:repeated])[0]
+    waiting = lab.lead.get("{lab.path}/totals")
+    for cohort in ["overall", "groups.young"] {
+      expect waiting.int_at("{cohort}.infants") == 1
+      expect waiting.int_at("{cohort}.habituated_infants") == 0
+      expect waiting.int_at("{cohort}.waiting_infants") == 1
+    }
+
+    // A test trial that needs coding doesn't hold up habituation.
+    _ = lab.add_infant("B02", "old", [:new_left])
+    expect lab.lead.get("{lab.path}/totals").int_at("groups.old.waiting_infants") == 0
+
+    lab.agree_on(trial, [(0, :left)])
+    expect lab.lead.get("{lab.path}/totals").int_at("overall.waiting_infants") == 0
+  })
+}
+
 test "a study's agreement counts a dispute that was later settled, whoever finished first"
     with scenarios {
   with_server(() => {

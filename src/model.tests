@@ -196,13 +196,21 @@ pub fn totals_of(results: [Result]) -> Totals {
   totals
 }
 
-pub data Cohort is Json { infants: Int, habituated_infants: Int, test_totals: Totals }
+pub data Cohort is Json {
+  infants: Int,
+  habituated_infants: Int,
+  waiting_infants: Int,
+  test_totals: Totals,
+}
 
 // Each list has one infant's results.
 pub fn cohort_of(protocol: Protocol, infants: [List<Result>]) -> Cohort {
   Cohort {
     infants: infants.size,
     habituated_infants: infants.count(each => habituation_of(protocol, each) is :habituated(_)),
+    waiting_infants: infants.count(
+      each => habituation_of(protocol, each) is :waiting_for_coding(_)
+    ),
     test_totals: totals_of(infants.flat_map(each => each)),
   }
 }

@@ -3,7 +3,7 @@ import json { Json }
 import server/http { Request, SignedIn }
 import server/verbs { Verbs }
 import ./agreement { Score, Tally }
-import ./habituation
+import ./habituation { Habituation }
 import ./state { database, Lead, State }
 import ./totals { Totals }
 import ./verdicts { JudgedTrial }
@@ -52,12 +52,23 @@ fn agreement_of(state: State, lead: Lead) -> AgreementReply {
   }
 }
 
-data Cohort { infants: Int = 0, habituated_infants: Int = 0, test_totals: Totals = Totals {} }
+data Cohort {
+  infants: Int = 0,
+  habituated_infants: Int = 0,
+  waiting_infants: Int = 0,
+  test_totals: Totals = Totals {},
+}
+
 data TotalsReply is Json { overall: Cohort, groups: Map<Text, Cohort> }
 
-fn Cohort.add_infant(edit self, trials: [JudgedTrial], has_habituated: Bool) {
+fn Cohort.add_infant(edit self, trials: [JudgedTrial], found: Habituation) {
   @infants += 1
-  if has_habituated { @habituated_infants += 1 }
+  match found {
+    :habituated(_) => @habituated_infants += 1
+    :waiting_for_coding(_) => @waiting_infants += 1
+    :not_habituated => {}
+  }
+
   @test_totals.add(trials)
 }
 
@@ -69,9 +80,9 @@ fn totals_of(state: State, lead: Lead) -> TotalsReply {
   var overall = Cohort {}, groups = Map<Text, Cohort>()
   for row in state.infants_of(lead) {
     trials = state.results_of(lead, row.key().1).map(outcome => outcome.judged())
-    has_habituated = habituation.find(lead.protocol.habituation, trials) is :habituated(_)
-    overall.add_infant(trials, has_habituated)
-    groups.get_or_insert(row.value().group, Cohort {}).add_infant(trials, has_habituated)
+    found = habituation.find(lead.protocol.habituation, trials)
+    overall.add_infant(trials, found)
+    groups.get_or_insert(row.value().group, Cohort {}).add_infant(trials, found)
   }
 
   TotalsReply { overall, groups }
