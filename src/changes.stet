@@ -54,14 +54,35 @@ fn State.refuse_lead_as_observer(self, lead: Lead, member: members.Member) {
 
 // ## Infants and trials
 
+// It has the spelling that the study already uses, which an `error.Error`'s message can't hold.
+pub data SimilarGroup { existing: Text }
+
 pub fn State.put_infant(edit self, lead: Lead, code: InfantCode, infant: Infant) {
   key = (lead.study_id, code)
   if not @infants.has(key) and @infants.count_under(lead.study_id) >= max_infants_per_study {
     fail over_quota(max_infants_per_study, "infants in a study")
   }
 
-  if @infants.get(key) != some(infant) and @infant_is_begun(key) { fail coding_has_begun() }
+  if @infants.get(key) == some(infant) { return }
+  if @infant_is_begun(key) { fail coding_has_begun() }
+  if @similar_group(lead, code, infant.group) is some(existing) { fail SimilarGroup { existing } }
   @infants.put(key, infant)
+}
+
+// Another infant's group that this looks like a slip for. A study that an earlier build saved may
+// have several spellings of one group, and each of those is still accepted.
+fn State.similar_group(self, lead: Lead, code: Str, group: Str) -> Text? {
+  var similar: Text? = none
+  for row in @infants_of(lead) {
+    if row.key().1 == code { continue }
+    other = row.value().group
+    if other == group { return none }
+    if similar is none and other.trim_chars(" ").equals_no_case_ascii(group.trim_chars(" ")) {
+      similar = other
+    }
+  }
+
+  similar
 }
 
 // Adds an infant's next trial, or corrects an earlier one.

@@ -49,10 +49,13 @@ fn Lab.with_new_study(self, protocol: Protocol) -> Lab {
   Lab { ..self, path }
 }
 
+fn Lab.put_infant(self, infant: Str, group: Str) -> Reply {
+  @lead.put("{@path}/infants/{infant}", json.object().put("group", group).finish())
+}
+
 // Adds an infant whose trials last 10 seconds, and returns each trial's path.
 fn Lab.add_infant(self, infant: Str, group: Str, trials: [Shows]) -> List<Text> {
-  expect @lead.put("{@path}/infants/{infant}", json.object().put("group", group).finish()).status()
-    == 204
+  expect @put_infant(infant, group).status() == 204
   for at, shows in trials { expect @put_trial(infant, at + 1, shows).status() == 204 }
   List.filled_by(trials.size, at => "{@path}/infants/{infant}/trials/{at + 1}")
 }
@@ -205,6 +208,43 @@ test "trials are entered with no gaps, and habituation trials come first" with s
     expect lab.put_trial("B01", 4, :repeated).contains("out_of_order")
     expect lab.put_trial("B01", 1, :new_left).contains("out_of_order")
     expect lab.put_trial("B01", 2, :new_right).status() == 204
+  })
+}
+
+test "a group that differs from another infant's only by case or outer spaces is refused"
+    with scenarios {
+  with_server(() => {
+    lab = new_lab()
+    _ = lab.add_infant("B01", "6 months", [])
+    for slip in ["6 Months", "6 months ", "  6 MONTHS "] {
+      refused = lab.put_infant("B02", slip)
+      expect refused.status() == 409 and refused.text_at("error") == "similar_group"
+      expect refused.text_at("message").contains(`"6 months"`)
+    }
+
+    expect lab.lead.get("{lab.path}/infants").int_at("items.size") == 1
+
+    // The only infant in a group can respell it, and another study has its own groups.
+    expect lab.put_infant("B01", "6 Months").status() == 204
+    expect lab.with_new_study(usual).put_infant("B02", "6 months").status() == 204
+    expect lab.put_infant("B02", "6 Months").status() == 204
+    expect lab.put_infant("B01", "6 months").contains("similar_group")
+
+    for at, group in ["6  Months", "6Months", "6 Months\t", "été", "ÉTÉ", " old "] {
+      expect lab.put_infant("C{at}", group).status() == 204
+    }
+
+    expect lab.put_infant("B03", "old").text_at("message").contains(`" old "`)
+  })
+}
+
+test "of several spellings that are entered at the same time, one is accepted" with scenarios {
+  with_server(() => {
+    lab = new_lab()
+    spellings = ["6 months", "6 Months", "6 months "]
+    replies =
+      simulate(only: [], () => tasks.map_index(3, i => lab.put_infant("B{i}", spellings[i])))
+    expect replies.map(reply => Int(reply.status())).sorted() == [204, 409, 409]
   })
 }
 
@@ -926,6 +966,17 @@ test "a saved study keeps its verdicts, its habituation trial and its looking to
       == `{"status":"habituated","trial":6,"baseline_ms":22500,"window_ms":7500}`
     expect lead.get("{path}/totals").json_at("overall.test_totals")
       == `{"new_ms":4000,"familiar_ms":5600,"included_trials":1,"excluded_trials":1,"unsettled_trials":2}`
+  })
+}
+
+test "each spelling of a group that was already split is still accepted" with scenarios {
+  with_saved_data(() => {
+    start([])
+    lab = saved_samples().under_way
+    expect lab.put_infant("B02", "6 Months").status() == 204  // This one changes nothing.
+    expect lab.put_infant("B02", "6 MONTHS").contains("coding_begun")
+    expect lab.put_infant("B03", "6 MONTHS").contains("similar_group")
+    for group in ["6 Months", "6 months"] { expect lab.put_infant("B03", group).status() == 204 }
   })
 }
 

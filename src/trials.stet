@@ -4,7 +4,7 @@ import server/http { Request, Response, SignedIn }
 import server/verbs { Verbs }
 import ./paging
 import ./protocol { Shows, TrialCount, TrialMs }
-import ./state { database, Infant, InfantCode, Label, Trial }
+import ./state { database, Infant, InfantCode, Label, SimilarGroup, Trial }
 
 pub fn add_routes(edit router: http.Router<Text>) {
   router.write("PUT /studies/:study/infants/:infant", put_infant)
@@ -15,6 +15,7 @@ pub fn add_routes(edit router: http.Router<Text>) {
 
 data NewInfant is Json { group: Label }
 data InfantReply is Json { infant: Text, group: Text }
+data Refusal is Json { error: Text, message: Text }  // as `http.coded_errors` writes one
 
 fn put_infant(
   caller: SignedIn<Text>,
@@ -24,7 +25,12 @@ fn put_infant(
   new: NewInfant,
 ) -> Response {
   database.write(request, caller, (state, tx) => {
-    state.put_infant(state.writer_for(tx, study).as_lead(), infant, Infant { group: new.group })
+    lead = state.writer_for(tx, study).as_lead()
+    state.put_infant(lead, infant, Infant { group: new.group }) catch SimilarGroup(similar) {
+      message = "this study already has the group \"{similar.existing}\""
+      return http.json(409, json.encode(Refusal { error: "similar_group", message }))
+    }
+
     http.empty(204)
   })
 }
