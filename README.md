@@ -56,7 +56,7 @@ Every setting is required, and none can be changed later.
 |-|-|-|
 | `POST /studies`, `GET /studies` | anyone signed in | Creates a study, or lists yours |
 | `GET STUDY`, `GET STUDY/trials` | lead, observers | The protocol, and the trials to code |
-| `GET STUDY/observers`, `PUT` or `DELETE STUDY/observers/NAME` | lead | Lists, adds or removes observers |
+| `GET STUDY/observers`, `PUT` or `DELETE STUDY/observers/NAME` | lead | Lists, adds or removes observers. Removing one discards their drafts in the study |
 | `GET STUDY/infants`, `PUT STUDY/infants/CODE` | lead | Lists infants, or enters one with its `group`. One that differs from another infant's only by case or outer spaces gets 409 `similar_group` |
 | `PUT TRIAL` | lead | Enters a trial. It `shows` `repeated` for habituation, or for a test `new_left`, `new_right` (with the familiar picture opposite), `new_both` or `familiar_both` |
 | `POST TRIAL/coding/events` | observers | Adds events to your draft. A `gaze` is `left`, `right`, `away` or `uncodable`, and `at_ms` counts from the trial's start |

@@ -37,12 +37,17 @@ pub fn State.add_observer(edit self, lead: Lead, member: members.Member) {
   @seats.insert((lead.study_id, member.id), Seat { name: member.name })
 }
 
-// Their finished codings stay, or removing an observer would be a way to drop data.
+// Their drafts go, since those would lock trials that they can't finish. Their finished codings
+// stay, or removing an observer would be a way to drop data.
 pub fn State.remove_observer(edit self, edit tx: Tx, lead: Lead, member: members.Member) {
   @refuse_lead_as_observer(lead, member)
   if not @seats.has((lead.study_id, member.id)) { fail error.not_found() }
 
   @seats.remove((lead.study_id, member.id))
+  for key in @drafts.all_with_key(it => it.seat, (lead.study_id, member.id)).keys() {
+    @drafts.remove(key)
+  }
+
   tx.withhold_stored_responses(member.id)
 }
 

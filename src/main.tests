@@ -377,6 +377,53 @@ test "a finished coding is final, even if its observer leaves and comes back" wi
   })
 }
 
+test "removing an observer discards their drafts in that study, and nothing else" with scenarios {
+  with_server(() => {
+    (lab, finished) = lab_with_trial()
+    drafted = lab.add_infant("B02", "6 months", [:new_left])[0]
+    by_both = lab.add_infant("B03", "6 months", [:new_left])[0]
+    elsewhere = lab.with_new_study(usual).add_infant("B02", "6 months", [:new_left])[0]
+    coding = code(lab.ann, finished, [(0, :left)])
+    for trial in [drafted, by_both, elsewhere] { _ = press(lab.ann, trial, [(0, :left)]) }
+    _ = press(lab.bo, by_both, [(0, :right)])
+
+    expect lab.lead.delete("{lab.path}/observers/lab-ann").status() == 204
+    expect lab.put_trial("B02", 1, :new_left, duration_ms: 8000).status() == 204
+    expect lab.put_infant("B02", "9 months").status() == 204
+    for infant in ["B01", "B03"] {
+      locked = lab.put_trial(infant, 1, :new_left, duration_ms: 8000)
+      expect locked.status() == 409 and locked.text_at("error") == "coding_begun"
+    }
+
+    expect lab.lead.put("{lab.path}/observers/lab-ann", "").status() == 204
+    for trial in [drafted, by_both] { expect lab.ann.get("{trial}/coding").status() == 404 }
+    expect lab.ann.get("{finished}/coding").body == coding.body
+    expect lab.ann.get("{elsewhere}/coding").int_at("times.left_ms") == 10_000
+    expect lab.bo.get("{by_both}/coding").int_at("times.right_ms") == 10_000
+  })
+}
+
+test "an observer who's removed as they code leaves no draft, and keeps what they finished"
+    with scenarios {
+  with_server(() => {
+    lab = new_lab()
+    trials = lab.add_infant("B01", "6 months", [:new_left, :new_left])
+    _ = press(lab.ann, trials[0], [(0, :left)])
+    replies = simulate(only: [], () => tasks.map_index(3, i => match i {
+      0 => finish(lab.ann, trials[0])
+      1 => press(lab.ann, trials[1], [(0, :left)])
+      else => lab.lead.delete("{lab.path}/observers/lab-ann")
+    }))
+
+    expect replies[2].status() == 204
+    _ = lab.lead.put("{lab.path}/observers/lab-ann", "")
+    listed = lab.ann.get("{lab.path}/trials")
+    expect listed.text_at("items.0.your_coding")
+      == if replies[0].status() == 200 { "finished" } else { "not_begun" }
+    expect listed.text_at("items.1.your_coding") == "not_begun"
+  })
+}
+
 test "a removed observer can't get their coding back by repeating a request" with scenarios {
   with_server(() => {
     (lab, trial) = lab_with_trial()
@@ -977,6 +1024,18 @@ test "each spelling of a group that was already split is still accepted" with sc
     expect lab.put_infant("B02", "6 MONTHS").contains("coding_begun")
     expect lab.put_infant("B03", "6 MONTHS").contains("similar_group")
     for group in ["6 Months", "6 months"] { expect lab.put_infant("B03", group).status() == 204 }
+  })
+}
+
+test "a draft that outlasted its observer goes when they're added and removed again"
+    with scenarios {
+  with_saved_data(() => {
+    start([])
+    lab = saved_samples().under_way
+    expect lab.put_trial("B02", 2, :new_right).contains("coding_begun")
+    expect lab.lead.put("{lab.path}/observers/lab-cy", "").status() == 204
+    expect lab.lead.delete("{lab.path}/observers/lab-cy").status() == 204
+    expect lab.put_trial("B02", 2, :new_right).status() == 204
   })
 }
 

@@ -51,6 +51,12 @@ type CodingKey = (Text, Text, Int, Text)
 // A coding that isn't finished. Its events are kept as they were posted.
 data Draft { events: List<Event> }
 
+data DraftIndexes { seat: store.Index<(Text, Text)> }
+
+DraftIndexes is store.Indexes<CodingKey, Draft> {
+  fn add_keys(edit self, key: CodingKey, _draft: Draft) { @seat.add((key.0, key.3)) }
+}
+
 // A finished coding. `turn` is the position of its summary in the trial's panel.
 data Coding { turn: Size, events: List<Event> }
 
@@ -60,7 +66,7 @@ pub type State {
   seats: store.Table<(Text, Text), Seat, store.InMemory, SeatIndexes> = store.Table(),
   infants: store.Table<(Text, Text), Infant> = store.Table(),  // by study and code
   trials: store.Table<TrialKey, Trial> = store.Table(),
-  drafts: store.Table<CodingKey, Draft> = store.Table(),
+  drafts: store.Table<CodingKey, Draft, store.InMemory, DraftIndexes> = store.Table(),
   codings: store.Table<CodingKey, Coding> = store.Table(),
   panels: store.Table<TrialKey, Panel> = store.Table(),  // so that reports needn't read any events
 }
@@ -120,8 +126,16 @@ pub State is saved_state.Stored {
     )
     proved require kept_in_sequence
 
-    own_drafts = drafts.all_changes(before.drafts, (key, _, _) => before.may_code(tx.user_id, key))
-    kept_own_drafts = tx.keeps_rule("only an observer codes, and only as themselves", own_drafts)
+    own_drafts = drafts.all_changes(before.drafts, (key, _, draft) => {
+      seat = (key.0, key.3)
+      before.may_code(tx.user_id, key)
+        or (draft is none and before.seats.has(seat) and not seats.has(seat))
+    })
+
+    kept_own_drafts = tx.keeps_rule(
+      "only an observer codes, and only as themselves, but their drafts may leave with them",
+      own_drafts,
+    )
     proved require kept_own_drafts
 
     is_final = codings.all_changes(

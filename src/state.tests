@@ -116,6 +116,23 @@ test "only an observer codes, and only as themselves" {
   expect breaks(rule, "eve", state => state.drafts.put(("s", "B01", 1, "eve"), draft))
 }
 
+test "a draft may leave with its own observer, and with nobody else" {
+  rule = "may leave with them"
+  key: CodingKey = ("s", "B01", 1, "ann")
+  expect breaks(rule, "lea", state => state.drafts.remove(key))
+  for leaver in ["ann", "bo"] {
+    expect (leaver == "ann") == is_allowed("lea", state => {
+      state.seats.remove(("s", leaver))
+      state.drafts.remove(key)
+    })
+  }
+
+  expect breaks(rule, "lea", state => {
+    state.seats.remove(("s", "ann"))
+    state.drafts.put(key, Draft { events: [] })
+  })
+}
+
 test "an observer finishes only their own coding, and it never changes" {
   rule = "only their own coding"
   coding = Coding { turn: 0, events: [] }
