@@ -9,7 +9,9 @@ An HTTP service that turns two observers' key presses into looking times, measur
 
 It listens on `HOST` and `PORT` (127.0.0.1:8080), and keeps its data in the folder `DATA` (data/). Set `HOSTS` to its names when you deploy it.
 
-This enters one trial, has two observers code it, and shows the result:
+**A lab should set `JOIN_CODE`,** and give it only to its own people. Without it, anyone who can reach the server can sign up and fill its memory for good. Choose a long one, such as several random words, since wrong guesses aren't slowed down. Changing it doesn't affect existing accounts.
+
+On a server with no join code, this enters one trial, has two observers code it, and shows the result:
 
 ```sh
 api() { curl -s -X "$2" "127.0.0.1:8080$3" -H "Authorization: Bearer $1" ${4:+--json "$4"}; }
@@ -50,7 +52,7 @@ Every setting is required, and none can be changed later.
 | `exclusion.max_codings` | Excludes a trial when no two of its first this many codings agree (2 to 10) |
 
 ## Routes
-`POST /join` and `POST /login` take a `name` (not an email address) and a `password`, and return a bearer `token`. `POST /logout` ends it. Whoever creates a study is its lead. Below, STUDY is `/studies/ID`, and TRIAL is `STUDY/infants/CODE/trials/NUMBER`.
+`POST /join` and `POST /login` take a `name` (not an email address) and a `password`, and return a bearer `token`. If `JOIN_CODE` is set, `/join` also needs a `join_code` equal to it, or answers 403 `bad_join_code`. `POST /logout` ends it. Whoever creates a study is its lead. Below, STUDY is `/studies/ID`, and TRIAL is `STUDY/infants/CODE/trials/NUMBER`.
 
 | Route | Who | What it does |
 |-|-|-|

@@ -12,6 +12,7 @@
 // - Habituation or a total rests on the wrong trials. See the claims on `habituation.find` and
 //   `Totals.add`, and on `results_of`, which relies on the rule that trials have no gaps.
 // - An outsider sees or changes a study. Every read and change of one begins with a `Viewer`.
+// - A stranger signs up without the join code. See the claim on `accounts.join`.
 
 import cores
 import settings
@@ -44,16 +45,18 @@ fn sign_in(request: http.SignInRequest) -> auth.SignIn<Text> {
   members.identify_caller(request, database.members())
 }
 
-// HOSTS lists the names that the server answers to, and DATA is the folder for its data.
+// HOSTS lists the names that the server answers to, DATA is the folder for its data, and JOIN_CODE
+// is what signing up needs.
 fn main() {
   system.private_file_modes()  // so that this machine's other users can't read what it saves
   host = settings.host("HOST") else "127.0.0.1"
   port = settings.port("PORT") else 8080
+  join_code = accounts.JoinCode.from_env()
   http_config = http.Config { max_body: 65_536 }
 
   // Check the settings first, since opening the data may upgrade it, and that can't be undone.
   http_config.validate(host)
-  with saved_state.Store = database.open() {
+  with settings.Given = settings.give(join_code), saved_state.Store = database.open() {
     cores.each(config.core_count(port), _ => {
       http.serve(
         host,

@@ -15,6 +15,11 @@ fn sign_up(name: Str) -> TestClient {
   as_user(name).with_login(anonymous().post("/join", "name={name}&password={name}+password", :form))
 }
 
+fn log_in(name: Str) -> TestClient {
+  as_user(name)
+    .with_login(anonymous().post("/login", "name={name}&password={name}+password", :form))
+}
+
 fn study_body(name: Str, protocol: Protocol = usual) -> Text {
   json.object().put("name", name).put("protocol", protocol).finish()
 }
@@ -130,9 +135,45 @@ test "the lead can't be an observer, and nor can someone with no account" with s
   })
 }
 
-fn try_to_join(name: Str) -> Reply {
-  login = json.object().put("name", name).put("password", "a long password").finish()
-  anonymous().post("/join", login)
+// `more` is any other members of the JSON body, each after a comma.
+fn try_to_join(name: Str, more: Str = "") -> Reply {
+  anonymous()
+    .post("/join", "\{\"name\": {json.quote(name)}, \"password\": \"a long password\"{more}}")
+}
+
+test "a server with a join code signs up only those who send it" with scenarios {
+  with_server(() => {
+    _ = sign_up("ann")
+    start(["JOIN_CODE=blue giraffe"])
+    saved = scenarios.stored_rows()
+    wrong = [`"Blue giraffe"`, `"blue giraffe "`, `"blue"`, `""`, `"\u0000"`, "null", "7", "[]"]
+    for more in wrong.map(sent => ", \"join_code\": {sent}") + [""] {
+      for name in ["dee", "ann", "dee@lab.example"] {
+        refused = try_to_join(name, more)
+        expect refused.status() == 403 and refused.text_at("error") == "bad_join_code"
+      }
+    }
+
+    expect scenarios.stored_rows() == saved
+
+    right = `, "join_code": "blue giraffe"`
+    expect as_user("dee").with_login(try_to_join("dee", right)).get("/studies").status() == 200
+    expect try_to_join("ann", right).status() == 409
+    expect anonymous()
+      .post("/join", "name=eve&password=eve+password&join_code=blue+giraffe", :form)
+      .contains("token")
+    expect log_in("ann").get("/studies").status() == 200
+    expect scenarios.count_writes_containing("blue giraffe") == 0
+  })
+}
+
+test "a server with no join code, or an empty one, ignores any that's sent" with scenarios {
+  with_server(() => {
+    expect try_to_join("ann", `, "join_code": 7`).contains("token")
+    start(["JOIN_CODE="])
+    expect try_to_join("bo").contains("token")
+    expect try_to_join("cy", `, "join_code": "blue giraffe"`).contains("token")
+  })
 }
 
 test "nobody gets an account under an email address, which no lead could add" with scenarios {
@@ -936,11 +977,6 @@ fn enter_samples(people: Lab, cy: TestClient, second_group: Str) -> Samples {
   _ = labs[1].code_opposite_sides()
   labs[2].code_under_way(cy, second_group)
   Samples { unseen: labs[0], opposite: labs[1], under_way: labs[2] }
-}
-
-fn log_in(name: Str) -> TestClient {
-  as_user(name)
-    .with_login(anonymous().post("/login", "name={name}&password={name}+password", :form))
 }
 
 // Puts the saved data on the disk, and doesn't start the server.
