@@ -3,47 +3,100 @@ import json { Json }
 import ./looks { Gaze, Timeline, Times, by_ms, length }
 import ./protocol { Ms }
 
-// How many of the first `count` milliseconds have the same gaze in both.
-pub spec fn ms_alike(first: [Gaze], second: [Gaze], count: Int) -> Int {
-  range_list(0, count).count(now => first.get(now) == second.get(now))
+// How two codings of a trial line up.
+pub data Overlap {
+  agreed_ms: Ms,       // Both give the same gaze.
+  same_side_ms: Ms,    // Both give left, or both give right.
+  either_side_ms: Ms,  // At least one gives left or right.
+  both_uncodable_ms: Ms,
 }
 
-proof fn stretch_alike(first: [Gaze], second: [Gaze], start: Int, end: Int, is_alike: Bool) {
+type Measure = agreed | same_side | either_side | both_uncodable
+
+// Whether a millisecond with these two gazes counts for the measure.
+spec fn counts(measure: Measure, first: Gaze?, second: Gaze?) -> Bool {
+  match measure {
+    :agreed => first == second
+    :same_side => (first, second) is (some(:left), some(:left)) | (some(:right), some(:right))
+    :either_side => first is some(:left | :right) or second is some(:left | :right)
+    :both_uncodable => first is some(:uncodable) and second is some(:uncodable)
+  }
+}
+
+// How many of the milliseconds before `end` count for the measure.
+spec fn measured(measure: Measure, first: [Gaze], second: [Gaze], end: Int) -> Int {
+  range_list(0, end).count(now => counts(measure, first.get(now), second.get(now)))
+}
+
+// Whether this is the overlap of the milliseconds before `end`.
+pub spec fn is_overlap_of(overlap: Overlap, first: [Gaze], second: [Gaze], end: Int) -> Bool {
+  overlap.agreed_ms == measured(:agreed, first, second, end)
+    and overlap.same_side_ms == measured(:same_side, first, second, end)
+    and overlap.either_side_ms == measured(:either_side, first, second, end)
+    and overlap.both_uncodable_ms == measured(:both_uncodable, first, second, end)
+}
+
+// While neither gaze changes, every millisecond counts for the same measures.
+proof fn steady_stretch(first: [Gaze], second: [Gaze], start: Int, end: Int, gazes: (Gaze, Gaze)) {
   require 0 <= start <= end
-  require every now in start..end { (first.get(now) == second.get(now)) == is_alike }
-  claim ms_alike(first, second, end)
-    == ms_alike(first, second, start) + if is_alike { end - start } else { 0 }
+  require every now in start..end {
+    first.get(now) == some(gazes.0) and second.get(now) == some(gazes.1)
+  }
+
+  claim every measure: Measure {
+    measured(measure, first, second, end)
+      == measured(measure, first, second, start)
+        + if counts(measure, gazes.0, gazes.1) { end - start } else { 0 }
+  }
 }
 
-// The milliseconds to which both timelines give the same gaze.
-pub fn agreed_ms(first: Timeline, second: Timeline) -> Ms {
+pub fn Overlap.new() -> Overlap {
+  Overlap { agreed_ms: 0, same_side_ms: 0, either_side_ms: 0, both_uncodable_ms: 0 }
+}
+
+fn Overlap.add(edit self, first: Gaze, second: Gaze, ms: Int) {
+  if first is :left | :right or second is :left | :right { @either_side_ms += ms }
+  if first != second { return }
+
+  @agreed_ms += ms
+  match first {
+    :left | :right => @same_side_ms += ms
+    :uncodable => @both_uncodable_ms += ms
+    :away => {}
+  }
+}
+
+pub fn overlap_of(first: Timeline, second: Timeline) -> Overlap {
   require first.duration_ms == second.duration_ms
-  claim result == ms_alike(by_ms(first.spans), by_ms(second.spans), first.duration_ms)
+  claim is_overlap_of(result, by_ms(first.spans), by_ms(second.spans), first.duration_ms)
 
   // Each timeline has a current span, which began at that timeline's `start`.
-  var agreed = 0, i = 0, j = 0, first_start = 0, second_start = 0
+  var overlap = Overlap(), i = 0, j = 0, first_start = 0, second_start = 0
   while i < first.spans.size and j < second.spans.size {
     invariant 0 <= i <= first.spans.size and first_start == length(first.spans[..i])
     invariant 0 <= j <= second.spans.size and second_start == length(second.spans[..j])
     invariant max(first_start, second_start) <= first.duration_ms
 
     // All that comes before the later of the two starts has been compared.
-    invariant agreed
-      == ms_alike(by_ms(first.spans), by_ms(second.spans), max(first_start, second_start))
+    invariant is_overlap_of(
+      overlap,
+      by_ms(first.spans),
+      by_ms(second.spans),
+      max(first_start, second_start),
+    )
 
     (first_end, second_end) = (first_start + first.spans[i].ms, second_start + second.spans[j].ms)
     proof looks.span_covers(first.spans, i)
     proof looks.span_covers(second.spans, j)
-    proof stretch_alike(
+    proof steady_stretch(
       by_ms(first.spans),
       by_ms(second.spans),
       max(first_start, second_start),
       min(first_end, second_end),
-      first.spans[i].gaze == second.spans[j].gaze,
+      (first.spans[i].gaze, second.spans[j].gaze),
     )
-    if first.spans[i].gaze == second.spans[j].gaze {
-      agreed += min(first_end, second_end) - max(first_start, second_start)
-    }
+    shared_ms = min(first_end, second_end) - max(first_start, second_start)
+    overlap.add(first.spans[i].gaze, second.spans[j].gaze, shared_ms)
 
     if first_end <= second_end {
       first_start = first_end
@@ -54,7 +107,7 @@ pub fn agreed_ms(first: Timeline, second: Timeline) -> Ms {
     }
   }
 
-  agreed
+  overlap
 }
 
 // `percent` is rounded down, so one that fell short of a study's minimum never appears to meet it.
@@ -71,8 +124,8 @@ pub type Tally {
 
 pub fn Tally.new() -> Tally { Tally {} }
 
-pub fn Tally.add(edit self, first: Times, second: Times, agreed: Ms) {
-  @agreed_ms += agreed
+pub fn Tally.add(edit self, first: Times, second: Times, overlap: Overlap) {
+  @agreed_ms += overlap.agreed_ms
   for gaze, ms in by_gaze(first) { @first_ms[gaze] += ms }
   for gaze, ms in by_gaze(second) { @second_ms[gaze] += ms }
 }

@@ -6,7 +6,7 @@ import ./samples { Press, Tick, events, events_within, gaze_by_ms }
 fn tally_of(duration_ms: Ms, first: [(Ms, Gaze)], second: [(Ms, Gaze)], trials: Int = 1) -> Tally {
   (a, b) = (Timeline(events(first), duration_ms, 0), Timeline(events(second), duration_ms, 0))
   var tally = Tally()
-  for _ in 0..trials { tally.add(a.times(), b.times(), agreed_ms(a, b)) }
+  for _ in 0..trials { tally.add(a.times(), b.times(), overlap_of(a, b)) }
   tally
 }
 
@@ -52,7 +52,7 @@ test "the longest trials of the largest study can be pooled" {
   expect pooled.percent == 100.0 and pooled.kappa == 1.0
 }
 
-test "agreement matches a count of the milliseconds" (
+test "an overlap matches a count of the milliseconds" (
   first: List<Press>,
   second: List<Press>,
   duration_ms: Tick,
@@ -62,11 +62,16 @@ test "agreement matches a count of the milliseconds" (
   a_gazes = gaze_by_ms(a, duration_ms, max_glance_ms)
   b_gazes = gaze_by_ms(b, duration_ms, max_glance_ms)
 
-  var expected = 0
-  for now in 0..duration_ms {
-    if a_gazes[now] == b_gazes[now] { expected += 1 }
+  both = List.filled_by(duration_ms, now => (a_gazes[now], b_gazes[now]))
+  expected = Overlap {
+    agreed_ms: both.count(two => two.0 == two.1),
+    same_side_ms: both.count(two => two is (:left, :left) | (:right, :right)),
+    either_side_ms: both.count(two => two is not (:away | :uncodable, :away | :uncodable)),
+    both_uncodable_ms: both.count(two => two is (:uncodable, :uncodable)),
   }
 
-  expect agreed_ms(Timeline(a, duration_ms, max_glance_ms), Timeline(b, duration_ms, max_glance_ms))
-    == expected
+  expect overlap_of(
+    Timeline(a, duration_ms, max_glance_ms),
+    Timeline(b, duration_ms, max_glance_ms),
+  ) == expected
 }

@@ -173,15 +173,15 @@ pub fn State.finish_coding(edit self, coder: Coder) {
 
   timeline = coder.timeline(draft.events)
   earlier_codings = @codings_of(coder.trial_key)
-  agreed_ms =
-    earlier_codings.map(earlier => agreement.agreed_ms(coder.timeline(earlier.events), timeline))
+  overlaps =
+    earlier_codings.map(earlier => agreement.overlap_of(coder.timeline(earlier.events), timeline))
   prove every at, earlier in earlier_codings {
     first = as_coded(earlier.events, coder.trial.duration_ms, coder.protocol.max_glance_ms)
-    agreed_ms[at] == ms_alike(first, by_ms(timeline.spans), coder.trial.duration_ms)
+    is_overlap_of(overlaps[at], first, by_ms(timeline.spans), coder.trial.duration_ms)
   }
 
   seat = error.found(@seats.get((coder.trial_key.0, coder.id)))
-  panel.add(Summary { observer: seat.name, times: timeline.times(), agreed_ms })
+  panel.add(Summary { observer: seat.name, times: timeline.times(), overlaps })
 
   @panels.put(coder.trial_key, panel)
   @codings.insert(coder.key(), Coding { turn, events: draft.events })

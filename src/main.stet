@@ -7,7 +7,7 @@
 // - A protocol or a finished coding changes, or a trial is removed. `State.rules` refuses that.
 // - A coding's times don't add up to its trial. `looks.Times` claims that they do.
 // - A time or an agreement isn't what the key presses give. See the claims on `Timeline.new`, and
-//   `has_true_panels` in valid.stet.
+//   `has_true_panels` in valid.stet. upgrade.stet works out again what an earlier build saved.
 // - A trial is excluded by hand, or with no reason. Only `verdicts.judge` excludes one.
 // - Habituation or a total rests on the wrong trials. See the claims on `habituation.find` and
 //   `Totals.add`, and on `results_of`, which relies on the rule that trials have no gaps.
@@ -57,6 +57,7 @@ fn main() {
   // Check the settings first, since opening the data may upgrade it, and that can't be undone.
   http_config.validate(host)
   with settings.Given = settings.give(join_code), saved_state.Store = database.open() {
+    state.rework_stale_panels()
     cores.each(config.core_count(port), _ => {
       http.serve(
         host,

@@ -1021,14 +1021,24 @@ fn Samples.reports(self) -> List<Text> {
   reports
 }
 
-fn Samples.expect_as_if_coded_today(self) {
-  expect_same(@reports(), enter_samples(@unseen, log_in("lab-cy"), "9 months").reports())
-}
-
 test "saved studies report what they would if they were coded today" with scenarios {
   with_saved_data(() => {
     start([])
-    saved_samples().expect_as_if_coded_today()
+    saved = saved_samples()
+    expect_same(
+      saved.reports(),
+      enter_samples(saved.unseen, log_in("lab-cy"), "9 months").reports(),
+    )
+  })
+}
+
+test "an upgrade that's cut short is finished by the next start" with scenarios {
+  with_saved_data(() => {
+    simulate(() => start([]))
+    start([])
+    panels = scenarios.stored_rows("panels")
+    expect panels.size == 12 and panels.all(row => not row.value.contains(`"is_stale":true`))
+    expect panels[0].value.contains(`"same_side_ms":6000`)
   })
 }
 

@@ -55,7 +55,7 @@ fn result_reply(outcome: TrialResult) -> ResultReply {
       :included(_) => :included
       :excluded(_, _) => :excluded
     },
-    coded_by: outcome.panel.codings.map(coding => coding.observer),
+    coded_by: outcome.panel.observers(),
     agreement: if outcome.panel.codings.size >= 2 { outcome.panel.score(0, 1) } else { none },
     accepted_observer: accepted?.observer,
     times: accepted?.times,

@@ -1,4 +1,5 @@
 // Values that several modules' tests share.
+import ./agreement { Overlap }
 import ./looks { Event, Gaze, Timeline, Times }
 import ./protocol { Criteria, HabituationRule, Ms, Protocol, Shows }
 import ./verdicts { JudgedTrial, Summary, Uncodable }
@@ -56,14 +57,19 @@ pub fn times(left_ms: Ms, right_ms: Ms = 0, uncodable_ms: Ms = 0) -> Times {
   Timeline(presses, 10_000, 0).times()
 }
 
+// Two codings in which every millisecond of 10 seconds is a look.
+pub fn overlap(agreed_ms: Ms) -> Overlap {
+  Overlap { agreed_ms, same_side_ms: agreed_ms, either_side_ms: 10_000, both_uncodable_ms: 0 }
+}
+
 pub fn included(shows: Shows, left_ms: Ms, right_ms: Ms = 0) -> JudgedTrial {
-  coding = Summary { observer: "ann", times: times(left_ms, right_ms), agreed_ms: [] }
+  coding = Summary { observer: "ann", times: times(left_ms, right_ms), overlaps: [] }
   JudgedTrial { shows, verdict: :included(coding) }
 }
 
 // The infant looked left for a second, and half of the trial is uncodable.
 pub fn excluded(shows: Shows) -> JudgedTrial {
-  coding = Summary { observer: "ann", times: times(1000, uncodable_ms: 5000), agreed_ms: [] }
+  coding = Summary { observer: "ann", times: times(1000, uncodable_ms: 5000), overlaps: [] }
   reason = Uncodable { uncodable_ms: 5000, duration_ms: 10_000, limit: 25 }
   JudgedTrial { shows, verdict: :excluded(coding, [:max_uncodable_percent(reason)]) }
 }

@@ -1,14 +1,15 @@
 // The stored data, and the rules that every change has to follow. The tables are private, so routes
 // read them through access.stet and change them through changes.stet.
-part access, changes, valid
+part access, changes, upgrade, valid
 
 import error
 import json { Json }
 import server/http
 import server/members
+import server/rules
 import server/saved_state { Tx }
 import server/store
-import ./agreement { ms_alike }
+import ./agreement { is_overlap_of }
 import ./looks { Event, Gaze, Timeline, are_times_of, as_coded, by_ms }
 import ./protocol {
   Protocol, Shows, TrialCount, TrialMs, max_codings_per_trial, max_trials_per_infant,
@@ -148,17 +149,27 @@ pub State is saved_state.Stored {
 
     // Verdicts come from panels, so this keeps anyone from changing one by hand.
     panels_grow = panels.all_changes(before.panels, (key, old_panel, new_panel) => {
+      if old_panel is some(stale)
+          and stale.is_stale
+          and new_panel is some(reworked)
+          and not reworked.is_stale {
+        return reworked.observers() == stale.observers()
+      }
+
       own_key: CodingKey = (key.0, key.1, key.2, tx.user_id)
       codings.has(own_key)
         and not before.codings.has(own_key)
         and new_panel is some(panel)
+        and panel.is_stale == (old_panel else Panel()).is_stale
         and panel.codings.last() is some(added)
         and panel.codings[..panel.codings.size - 1] == (old_panel else Panel()).codings
         and trials.get(key)?.duration_ms == added.times.duration_ms
     })
 
-    kept_panels_grow =
-      tx.keeps_rule("a panel only gains a newly finished coding of the whole trial", panels_grow)
+    kept_panels_grow = tx.keeps_rule(
+      "a panel only gains a newly finished coding of the whole trial, unless it's stale",
+      panels_grow,
+    )
     proved require kept_panels_grow
 
     as_drafted = codings.all_changes(before.codings, (key, _, _) => after.has_filed(before, key))

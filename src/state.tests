@@ -1,7 +1,6 @@
 // These tests break each rule in `State.rules` on purpose. The routes never do, so nothing else
 // would notice if a rule were weakened or removed.
-import ./protocol { Ms }
-import ./samples { events, times, usual }
+import ./samples { events, overlap, times, usual }
 
 const faces = Study { name: "Faces", lead_id: "lea", protocol: usual }
 const infant = Infant { group: "6 months" }
@@ -11,8 +10,8 @@ const draft = Draft { events: events([(0, :left)]) }
 
 // Returns the first rule that `user_id` breaks by this edit to a State in which Lea leads study
 // "s", and nobody has coded B05's or B09's trials. Ann has a draft of B01's, and Di has finished
-// it.
-fn broken_rule(user_id: Str, make_edit: fn(edit State)) -> Text? {
+// it. `is_stale` says whether its panel is.
+fn broken_rule(user_id: Str, make_edit: fn(edit State), is_stale: Bool = false) -> Text? {
   var before = State {}
   before.studies.put("s", faces)
   for code in ["B01", "B09"] {
@@ -26,10 +25,16 @@ fn broken_rule(user_id: Str, make_edit: fn(edit State)) -> Text? {
   for name in ["lea", "ann", "bo", "di"] { before.seats.put(("s", name), Seat { name }) }
   before.drafts.put(("s", "B01", 1, "ann"), draft)
   finish(edit before, "di", ["di"])
+  if is_stale { mark_stale(edit before) }
   var after = copy before, tx = saved_state.fake_tx(user_id, Moment.epoch())
   make_edit(edit after)
   saved_state.run_rules(before, after, edit tx)
   tx.broken_rule.map(broken => "{broken.text()}")
+}
+
+fn mark_stale(edit state: State) {
+  key: TrialKey = ("s", "B01", 1)
+  state.panels.put(key, state.panel_of(key).as_stale())
 }
 
 fn is_allowed(user_id: Str, make_edit: fn(edit State)) -> Bool {
@@ -45,7 +50,7 @@ fn breaks(rule: Str, user_id: Str, make_edit: fn(edit State)) -> Bool {
 fn finish(edit state: State, observer_id: Str, panel_names: [Str]) {
   var panel = Panel()
   for turn, observer in panel_names {
-    panel.add(Summary { observer, times: times(5000), agreed_ms: List.filled(turn, Ms(0)) })
+    panel.add(Summary { observer, times: times(5000), overlaps: List.filled(turn, overlap(0)) })
   }
 
   state.panels.put(("s", "B01", 1), panel)
@@ -156,8 +161,33 @@ test "a panel only gains a newly finished coding of the whole trial" {
   expect breaks(rule, "ann", state => {
     finish(edit state, "ann", ["di"])
     var panel = state.panel_of(("s", "B01", 1))
-    panel.add(Summary { observer: "ann", times: Timeline([], 9999, 0).times(), agreed_ms: [0] })
+    panel.add(Summary {
+      observer: "ann",
+      times: Timeline([], 9999, 0).times(),
+      overlaps: [overlap(0)],
+    })
+
     state.panels.put(("s", "B01", 1), panel)
+  })
+}
+
+test "only a stale panel is worked out again, and it keeps its observers" {
+  rule = "unless it's stale"
+  key: TrialKey = ("s", "B01", 1)
+  expect broken_rule("", state => state.rework_panel(key), is_stale: true) is none
+  expect broken_rule("", state => state.panels.put(key, Panel()), is_stale: true) is some(broken)
+    and broken.contains(rule)
+
+  // A panel can't be made stale, as a way to change it.
+  expect breaks(rule, "lea", state => mark_stale(edit state))
+  expect breaks(rule, "lea", state => {
+    mark_stale(edit state)
+    state.rework_panel(key)
+  })
+
+  expect breaks(rule, "ann", state => {
+    finish(edit state, "ann", ["di", "ann"])
+    mark_stale(edit state)
   })
 }
 

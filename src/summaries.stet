@@ -36,7 +36,7 @@ fn agreement_of(state: State, lead: Lead) -> AgreementReply {
       }
 
       by_pair.get_or_insert((first.observer, second.observer), Tally())
-        .add(first.times, second.times, later.agreed_ms[0])
+        .add(first.times, second.times, later.overlaps[0])
     }
   }
 

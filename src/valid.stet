@@ -61,8 +61,8 @@ spec fn State.has_true_agreement(self, key: TrialKey) -> Bool {
           and earlier.turn < later.turn {
         (first, second) = (@gazes(key, earlier.events), @gazes(key, later.events))
         @summaries(key).get(later.turn) is some(summary)
-          and summary.agreed_ms.get(earlier.turn) is some(agreed_ms)
-          and agreed_ms == ms_alike(first, second, first.size)
+          and summary.overlaps.get(earlier.turn) is some(overlap)
+          and is_overlap_of(overlap, first, second, first.size)
       }
     }
   }

@@ -2,36 +2,61 @@
 // stored. It follows from the protocol and the finished codings, so nobody can set one by hand.
 import json { Json }
 import server/store
-import ./agreement { Score, Tally }
+import ./agreement { Overlap, Score, Tally }
 import ./looks { Times }
 import ./protocol { Criteria, Ms, Percent, Protocol, Shows }
 
-// A finished coding, without its key presses. `agreed_ms` has an item for each earlier coding.
-pub data Summary { observer: Text, times: Times, agreed_ms: List<Ms> }
+// A finished coding, without its key presses. `overlaps` has an item for each earlier coding.
+pub data Summary { observer: Text, times: Times, overlaps: List<Overlap> }
 
-// A trial's finished codings, in the order that they were finished.
-pub type Panel { pub readonly codings: List<Summary> = [] }
+// A trial's finished codings, in the order that they were finished. A stale panel is one that an
+// earlier build saved. upgrade.stet works it out again before any request is served.
+pub type Panel { pub readonly codings: List<Summary> = [], pub readonly is_stale: Bool = false }
+  claim every turn, coding in @codings { coding.overlaps.size == turn }
+
+pub Panel is store.Row {
+  version = 2
+
+  // The figures that a PanelV1 lacks take the key presses, which are in another table.
+  fn upgrade(take old: PanelV1) -> Panel {
+    codings = old.codings.map(coding => Summary {
+      observer: coding.observer,
+      times: coding.times,
+      overlaps: coding.agreed_ms.map(agreed_ms => Overlap { ..Overlap(), agreed_ms }),
+    })
+
+    Panel { codings }.as_stale()
+  }
+}
+
+data SummaryV1 { observer: Text, times: Times, agreed_ms: List<Ms> }
+
+type PanelV1 { codings: List<SummaryV1> = [] }
   claim every turn, coding in @codings { coding.agreed_ms.size == turn }
 
-pub Panel is store.Row
+pub PanelV1 is store.Row
 
 pub fn Panel.new() -> Panel { Panel {} }
 
+pub fn Panel.as_stale(take self) -> Panel { Panel { codings: @codings, is_stale: true } }
+
 pub fn Panel.add(edit self, take coding: Summary) {
-  require coding.agreed_ms.size == @codings.size
-  claim @codings == old @codings + [old coding]
+  require coding.overlaps.size == @codings.size
+  claim @codings == old @codings + [old coding] and @is_stale == old @is_stale
 
   @codings.push(coding)
 }
 
+pub fn Panel.observers(self) -> List<Text> { @codings.map(coding => coding.observer) }
+
 // How well the codings at these two positions agree.
 pub fn Panel.score(self, earlier: Size, later: Size) -> Score {
   require earlier < later < @codings.size
-  claim result.agreed_ms == @codings[later].agreed_ms[earlier]
+  claim result.agreed_ms == @codings[later].overlaps[earlier].agreed_ms
   claim result.compared_ms == @codings[earlier].times.duration_ms
 
   var tally = Tally()
-  tally.add(@codings[earlier].times, @codings[later].times, @codings[later].agreed_ms[earlier])
+  tally.add(@codings[earlier].times, @codings[later].times, @codings[later].overlaps[earlier])
   tally.score()
 }
 
@@ -57,8 +82,8 @@ pub type Verdict =
 spec fn agree(protocol: Protocol, panel: Panel, earlier: Int, later: Int) -> Bool {
   0 <= earlier < later < protocol.exclusion.max_codings
     and panel.codings.get(later) is some(coding)
-    and coding.agreed_ms.get(earlier) is some(agreed_ms)
-    and agreed_ms * 100 >= protocol.min_agreement_percent * coding.times.duration_ms
+    and coding.overlaps.get(earlier) is some(overlap)
+    and overlap.agreed_ms * 100 >= protocol.min_agreement_percent * coding.times.duration_ms
 }
 
 spec fn has_agreement(protocol: Protocol, panel: Panel) -> Bool {
@@ -86,9 +111,9 @@ spec fn settles(protocol: Protocol, panel: Panel, earlier: Int, later: Int) -> B
     and every sooner in 0..later {
       every other in 0..sooner { not agree(protocol, panel, other, sooner) }
     }
-    and every other, ms in panel.codings[later].agreed_ms {
-      best_ms = panel.codings[later].agreed_ms[earlier]
-      if other < earlier { ms < best_ms } else { ms <= best_ms }
+    and every other, overlap in panel.codings[later].overlaps {
+      best_ms = panel.codings[later].overlaps[earlier].agreed_ms
+      if other < earlier { overlap.agreed_ms < best_ms } else { overlap.agreed_ms <= best_ms }
     }
 }
 
@@ -182,8 +207,9 @@ fn accepted_turn(protocol: Protocol, panel: Panel) -> Size? {
   }
 
   for coding in panel.codings.first_items(protocol.exclusion.max_codings) {
-    best = coding.agreed_ms.find_max_by(ms => ms) else continue
-    if coding.agreed_ms[best] * 100 >= protocol.min_agreement_percent * coding.times.duration_ms {
+    best = coding.overlaps.find_max_by(overlap => overlap.agreed_ms) else continue
+    if coding.overlaps[best].agreed_ms * 100
+        >= protocol.min_agreement_percent * coding.times.duration_ms {
       return best
     }
   }

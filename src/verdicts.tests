@@ -1,4 +1,4 @@
-import ./samples { times, usual }
+import ./samples { overlap, times, usual }
 
 const observers: List<Text> = ["ann", "bo", "cy", "di"]
 
@@ -6,7 +6,7 @@ const observers: List<Text> = ["ann", "bo", "cy", "di"]
 fn panel_of(agreements: [List<Ms>], coded: Times = times(5000)) -> Panel {
   var panel = Panel()
   for turn, agreed_ms in agreements {
-    panel.add(Summary { observer: observers[turn], times: coded, agreed_ms })
+    panel.add(Summary { observer: observers[turn], times: coded, overlaps: agreed_ms.map(overlap) })
   }
 
   panel
