@@ -64,12 +64,14 @@ Every setting is required, and none can be changed later.
 | `POST TRIAL/coding/events` | observers | Adds events to your draft. A `gaze` is `left`, `right`, `away` or `uncodable`, and `at_ms` counts from the trial's start |
 | `GET` or `DELETE TRIAL/coding` | observers | Shows your looks and times, or discards your draft |
 | `POST TRIAL/coding/finish` | observers | Makes your coding final |
-| `GET TRIAL/codings` | lead, observers who have finished it | The finished codings, and each pair's percent agreement and Cohen's kappa |
+| `GET TRIAL/codings` | lead, observers who have finished it | The finished codings, and each pair's score |
 | `GET STUDY/needs-coding` | lead | The trials that need another coding |
 | `GET STUDY/results` | lead | Each trial's times, agreement and reasons for exclusion. `?status=` is `too_few_codings`, `disputed`, `included` or `excluded` |
 | `GET STUDY/infants/CODE` | lead | An infant's habituation, totals and trials |
 | `GET STUDY/agreement` | lead | Agreement overall, and for each pair of observers |
 | `GET STUDY/totals` | lead | Looking at new and familiar pictures, and how many infants have habituated or are waiting for a coding, overall and for each group |
+
+A score has `percent` (agreement over the whole trial), `look_percent` (look agreement, or null if neither saw a look) and Cohen's `kappa`. Look agreement is the milliseconds that both codings give to the same side, as a share of those that either gives to left or right.
 
 A long list has `items` and `next`. Pass `?from=NEXT` for the next page, and `?limit=` for up to 1,000 items. Send an `idempotency-key` header to make a write safe to retry. NOTES.md has the finer rules and the quotas.
 

@@ -110,14 +110,16 @@ pub fn overlap_of(first: Timeline, second: Timeline) -> Overlap {
   overlap
 }
 
-// `percent` is rounded down, so one that fell short of a study's minimum never appears to meet it.
+// `look_percent` is the share of either one's looking that both gave to the same side.
 // `kappa` is Cohen's, and is none if both observers used one and the same gaze throughout.
-pub data Score { compared_ms: Int, agreed_ms: Int, percent: F64?, kappa: F64? }
+pub data Score { compared_ms: Int, agreed_ms: Int, percent: F64?, look_percent: F64?, kappa: F64? }
 pub Score is Json { writes_null = true }
 
 // Pools one pair of observers' comparisons, over any number of trials.
 pub type Tally {
   agreed_ms: Int = 0,
+  same_side_ms: Int = 0,
+  either_side_ms: Int = 0,
   first_ms: [Int; 4] = [0; 4],  // Each observer's time on each gaze.
   second_ms: [Int; 4] = [0; 4],
 }
@@ -126,6 +128,8 @@ pub fn Tally.new() -> Tally { Tally {} }
 
 pub fn Tally.add(edit self, first: Times, second: Times, overlap: Overlap) {
   @agreed_ms += overlap.agreed_ms
+  @same_side_ms += overlap.same_side_ms
+  @either_side_ms += overlap.either_side_ms
   for gaze, ms in by_gaze(first) { @first_ms[gaze] += ms }
   for gaze, ms in by_gaze(second) { @second_ms[gaze] += ms }
 }
@@ -142,14 +146,31 @@ pub fn Tally.score(self) -> Score {
   overall_score([self])
 }
 
-// Chance is worked out within each pair, from those two observers' own times. Pooling the times of
-// several pairs would make kappa depend on which of each was called the first.
 pub fn overall_score(pairs: [Tally]) -> Score {
   compared_ms = pairs.sum(pair => pair.compared_ms())
   agreed_ms = pairs.sum(pair => pair.agreed_ms)
-  if compared_ms == 0 {
-    return Score { compared_ms, agreed_ms, percent: none, kappa: none }
+  Score {
+    compared_ms,
+    agreed_ms,
+    percent: percent_of(agreed_ms, compared_ms),
+    look_percent: percent_of(
+      pairs.sum(pair => pair.same_side_ms),
+      pairs.sum(pair => pair.either_side_ms),
+    ),
+    kappa: kappa_of(pairs),
   }
+}
+
+// This rounds down, so a share that fell short of a study's minimum never appears to meet it.
+fn percent_of(part_ms: Int, whole_ms: Int) -> F64? {
+  if whole_ms == 0 { return none }
+  F64(part_ms * 10_000 / whole_ms) / 100.0
+}
+
+// Chance is worked out within each pair, from those two observers' own times. Pooling the times of
+// several pairs would make kappa depend on which of each was called the first.
+fn kappa_of(pairs: [Tally]) -> F64? {
+  compared_ms = pairs.sum(pair => pair.compared_ms())
 
   // The agreement that there was beyond chance, and the most that there could have been.
   var achieved = 0.0, possible = 0.0
@@ -167,10 +188,5 @@ pub fn overall_score(pairs: [Tally]) -> Score {
     possible += weight * F64(whole - by_chance)
   }
 
-  Score {
-    compared_ms,
-    agreed_ms,
-    percent: F64(agreed_ms * 10_000 / compared_ms) / 100.0,
-    kappa: if possible > 0.0 { some(achieved / possible) } else { none },
-  }
+  if possible > 0.0 { some(achieved / possible) } else { none }
 }

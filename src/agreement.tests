@@ -17,7 +17,7 @@ fn score(duration_ms: Ms, first: [(Ms, Gaze)], second: [(Ms, Gaze)]) -> Score {
 // They agree on 20 + 15 of 50, where chance would give 25.
 test "percent and kappa match a worked example" {
   expect score(50, [(0, :left), (25, :away)], [(0, :left), (20, :away), (25, :left), (35, :away)])
-    == Score { compared_ms: 50, agreed_ms: 35, percent: 70.0, kappa: 0.4 }
+    == Score { compared_ms: 50, agreed_ms: 35, percent: 70.0, look_percent: 57.14, kappa: 0.4 }
 }
 
 // They agree on 300 + 0 + 50 of 450, where chance would give 150 + 50 + 50.
@@ -27,29 +27,38 @@ test "several pairs' percent and kappa match a worked example" {
   opposite = tally_of(100, halves, [(0, :right), (50, :left)])
   one_gaze = tally_of(50, [(0, :away)], [(0, :away)])
   expect overall_score([alike, opposite, one_gaze])
-    == Score { compared_ms: 450, agreed_ms: 350, percent: 77.77, kappa: 0.5 }
+    == Score { compared_ms: 450, agreed_ms: 350, percent: 77.77, look_percent: 75.0, kappa: 0.5 }
   expect overall_score([one_gaze, tally_of(50, [(0, :left)], [(0, :left)])]).kappa is none
 }
 
 test "equal totals aren't agreement" {
   expect score(100, [(0, :left), (50, :right)], [(0, :right), (50, :left)])
-    == Score { compared_ms: 100, agreed_ms: 0, percent: 0.0, kappa: -1.0 }
+    == Score { compared_ms: 100, agreed_ms: 0, percent: 0.0, look_percent: 0.0, kappa: -1.0 }
 }
 
 test "a score that's undefined is left empty" {
   expect score(100, [(0, :left)], [(0, :left)])
-    == Score { compared_ms: 100, agreed_ms: 100, percent: 100.0, kappa: none }
-  expect Tally().score() == Score { compared_ms: 0, agreed_ms: 0, percent: none, kappa: none }
+    == Score { compared_ms: 100, agreed_ms: 100, percent: 100.0, look_percent: 100.0, kappa: none }
+  expect Tally().score()
+    == Score { compared_ms: 0, agreed_ms: 0, percent: none, look_percent: none, kappa: none }
 }
 
 test "a percent is never rounded up" {
-  expect score(100_000, [(0, :left)], [(0, :left), (89_999, :away)]).percent == 89.99
+  nearly = score(100_000, [(0, :left)], [(0, :left), (89_999, :away)])
+  expect nearly.percent == 89.99 and nearly.look_percent == 89.99
+}
+
+test "look agreement counts only the time in which either saw a look" {
+  opposite = score(100, [(0, :left), (10, :away)], [(0, :right), (10, :away)])
+  expect opposite.percent == 90.0 and opposite.look_percent == 0.0
+  expect score(100, [(0, :left), (40, :away)], [(0, :left), (10, :uncodable)]).look_percent == 25.0
+  expect score(100, [(0, :away)], [(50, :away)]).look_percent is none
 }
 
 test "the longest trials of the largest study can be pooled" {
   halves: List<(Ms, Gaze)> = [(0, :left), (max_trial_ms / 2, :right)]
   pooled = tally_of(max_trial_ms, halves, halves, trials: 200_000).score()
-  expect pooled.percent == 100.0 and pooled.kappa == 1.0
+  expect pooled.percent == 100.0 and pooled.look_percent == 100.0 and pooled.kappa == 1.0
 }
 
 test "an overlap matches a count of the milliseconds" (

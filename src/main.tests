@@ -396,7 +396,7 @@ test "an observer sees the others' codings only after finishing their own" with 
 
     _ = finish(lab.ann, trial)
     expect lab.ann.get("{trial}/codings").json_at("agreement")
-      == `[{"first":"lab-bo","second":"lab-ann","score":{"compared_ms":10000,"agreed_ms":9000,"percent":90,"kappa":0.8}}]`
+      == `[{"first":"lab-bo","second":"lab-ann","score":{"compared_ms":10000,"agreed_ms":9000,"percent":90,"look_percent":83.33,"kappa":0.8}}]`
   })
 }
 
@@ -663,7 +663,7 @@ test "a study's agreement counts a dispute that was later settled, whoever finis
     _ = code(lab.ann, trials[1], ann_presses)
     _ = code(lab.ann, trials[2], ann_presses)
 
-    score = `{"compared_ms":20000,"agreed_ms":14000,"percent":70,"kappa":0.4}`
+    score = `{"compared_ms":20000,"agreed_ms":14000,"percent":70,"look_percent":62.5,"kappa":0.4}`
     reply = lab.lead.get("{lab.path}/agreement")
     expect reply.json_at("overall") == score and reply.json_at("pairs.0.score") == score
     expect reply.int_at("pairs.size") == 1 and reply.text_at("pairs.0.first") == "lab-ann"

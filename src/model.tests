@@ -47,12 +47,25 @@ pub fn Coding.looks(self) -> List<Look> {
   looks
 }
 
+// The milliseconds that both give to the same side, and those that either gives to a side.
+fn look_ms(first: [Gaze], second: [Gaze]) -> (Int, Int) {
+  seen = List
+    .filled_by(first.size, now => [first[now], second[now]])
+    .filter(two => two.has(:left) or two.has(:right))
+  (seen.count(two => two[0] == two[1]), seen.size)
+}
+
 pub fn score(first: [Gaze], second: [Gaze]) -> Score {
   size = first.size
   agreed_ms = List.filled_by(size, now => Int(first[now] == second[now])).sum()
   by_chance = Gaze.all.sum(gaze => time_on(first, gaze) * time_on(second, gaze))
-  var score = Score { compared_ms: size, agreed_ms, percent: none, kappa: none }
+  var score = Score { compared_ms: size, agreed_ms, percent: none, look_percent: none, kappa: none }
   if size > 0 { score.percent = F64(agreed_ms * 10_000 / size) / 100.0 }
+  (same_ms, either_ms) = look_ms(first, second)
+  if either_ms > 0 {
+    score.look_percent = F64(same_ms * 10_000 / either_ms) / 100.0
+  }
+
   if by_chance != size * size {
     score.kappa = F64(agreed_ms * size - by_chance) / F64(size * size - by_chance)
   }
