@@ -71,7 +71,7 @@ Every setting is required, and none can be changed later.
 | `GET STUDY/agreement` | lead | Agreement overall, and for each pair of observers |
 | `GET STUDY/totals` | lead | Looking at new and familiar pictures, and how many infants have habituated or are waiting for a coding, overall and for each group |
 
-A score has `percent` (agreement over the whole trial), `look_percent` (look agreement, or null if neither saw a look) and Cohen's `kappa`. Look agreement is the milliseconds that both codings give to the same side, as a share of those that either gives to left or right.
+A score has `percent` (agreement over the whole trial), `look_percent` (look agreement, or null if neither saw a look) and Cohen's `kappa`, which leaves out time that both found uncodable. Look agreement is the milliseconds that both codings give to the same side, as a share of those that either gives to left or right.
 
 A long list has `items` and `next`. Pass `?from=NEXT` for the next page, and `?limit=` for up to 1,000 items. Send an `idempotency-key` header to make a write safe to retry. NOTES.md has the finer rules and the quotas.
 

@@ -111,7 +111,8 @@ pub fn overlap_of(first: Timeline, second: Timeline) -> Overlap {
 }
 
 // `look_percent` is the share of either one's looking that both gave to the same side.
-// `kappa` is Cohen's, and is none if both observers used one and the same gaze throughout.
+// `kappa` is Cohen's, without the time that both found uncodable. It's none if that leaves nothing,
+// or if both observers used one and the same gaze in all that it leaves.
 pub data Score { compared_ms: Int, agreed_ms: Int, percent: F64?, look_percent: F64?, kappa: F64? }
 pub Score is Json { writes_null = true }
 
@@ -120,6 +121,7 @@ pub type Tally {
   agreed_ms: Int = 0,
   same_side_ms: Int = 0,
   either_side_ms: Int = 0,
+  both_uncodable_ms: Int = 0,
   first_ms: [Int; 4] = [0; 4],  // Each observer's time on each gaze.
   second_ms: [Int; 4] = [0; 4],
 }
@@ -130,15 +132,25 @@ pub fn Tally.add(edit self, first: Times, second: Times, overlap: Overlap) {
   @agreed_ms += overlap.agreed_ms
   @same_side_ms += overlap.same_side_ms
   @either_side_ms += overlap.either_side_ms
+  @both_uncodable_ms += overlap.both_uncodable_ms
   for gaze, ms in by_gaze(first) { @first_ms[gaze] += ms }
   for gaze, ms in by_gaze(second) { @second_ms[gaze] += ms }
 }
 
+// These are in the order of `Gaze`.
 fn by_gaze(times: Times) -> [Int; 4] {
   [times.left_ms, times.right_ms, times.away_ms, times.uncodable_ms]
 }
 
 fn Tally.compared_ms(self) -> Int { @first_ms.sum() }
+
+// What the tally would be if the milliseconds that both found uncodable weren't there.
+fn Tally.without_unseen(self) -> Tally {
+  var seen = Tally { ..self, agreed_ms: @agreed_ms - @both_uncodable_ms, both_uncodable_ms: 0 }
+  seen.first_ms[Int(Gaze.uncodable)] -= @both_uncodable_ms
+  seen.second_ms[Int(Gaze.uncodable)] -= @both_uncodable_ms
+  seen
+}
 
 pub fn Tally.score(self) -> Score {
   claim result.compared_ms == @compared_ms() and result.agreed_ms == @agreed_ms
@@ -157,7 +169,7 @@ pub fn overall_score(pairs: [Tally]) -> Score {
       pairs.sum(pair => pair.same_side_ms),
       pairs.sum(pair => pair.either_side_ms),
     ),
-    kappa: kappa_of(pairs),
+    kappa: kappa_of(pairs.map(pair => pair.without_unseen())),
   }
 }
 

@@ -31,6 +31,36 @@ test "several pairs' percent and kappa match a worked example" {
   expect overall_score([one_gaze, tally_of(50, [(0, :left)], [(0, :left)])]).kappa is none
 }
 
+test "time that only one observer found uncodable still counts for kappa" {
+  // The last 50 ms are cut. Of the rest they agree on 50, where chance would give 25.
+  expect score(
+    150,
+    [(0, :left), (50, :uncodable)],
+    [(0, :left), (50, :right), (100, :uncodable)],
+  ).kappa == 1.0 / 3.0
+  expect score(100, [(0, :uncodable)], [(0, :uncodable)]).kappa is none
+  expect score(100, [(50, :left)], [(50, :left)]).kappa is none
+}
+
+test "time that nobody could see changes no kappa, and no pair's weight" (
+  codings: [(List<Press>, List<Press>); 2],
+  unseen_ms: Tick,
+) {
+  pairs = codings.map(((first, second)) => {
+    tally_of(
+      24,
+      first.map(press => (Ms(press.at_ms), press.gaze)),
+      second.map(press => (Ms(press.at_ms), press.gaze)),
+    )
+  })
+
+  var padded = pairs[0]
+  unseen = Timeline([], unseen_ms, 0)
+  padded.add(unseen.times(), unseen.times(), overlap_of(unseen, unseen))
+  expect padded.score().kappa == pairs[0].score().kappa
+  expect overall_score([padded, pairs[1]]).kappa == overall_score(pairs).kappa
+}
+
 test "equal totals aren't agreement" {
   expect score(100, [(0, :left), (50, :right)], [(0, :right), (50, :left)])
     == Score { compared_ms: 100, agreed_ms: 0, percent: 0.0, look_percent: 0.0, kappa: -1.0 }

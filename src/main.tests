@@ -688,6 +688,50 @@ test "two pairs of observers with the same kappa give the study that kappa" with
   })
 }
 
+// ## Look agreement, and time that nobody could see
+
+const readme_protocol = Protocol {
+  ..usual,
+  habituation: HabituationRule { baseline_trials: 3, window_trials: 3, share_percent: 50 },
+}
+
+// The observers agree on 60% of one trial, and neither could see the other.
+fn Lab.code_with_unseen_trial(self) {
+  trials = @add_infant("B01", "6 months", [:new_left, :new_left])
+  _ = code(@ann, trials[0], [(0, :left), (5000, :right)])
+  _ = code(@bo, trials[0], [(0, :left), (3000, :right), (8000, :left)])
+  @agree_on(trials[1], [(0, :uncodable)])
+}
+
+// The observers saw one second of looking, on opposite sides. Returns the trial's path.
+fn Lab.code_opposite_sides(self) -> Text {
+  trial = @add_infant("B01", "6 months", [:new_left])[0]
+  _ = code(@ann, trial, [(0, :left), (1000, :away)])
+  _ = code(@bo, trial, [(0, :right), (1000, :away)])
+  trial
+}
+
+fn Lab.expect_unseen_trial_reports(self) {
+  score = `{"compared_ms":20000,"agreed_ms":16000,"percent":80,"look_percent":60,"kappa":0.2}`
+  agreement = @lead.get("{@path}/agreement")
+  expect agreement.json_at("overall") == score and agreement.json_at("pairs.0.score") == score
+
+  results = @lead.get("{@path}/results")
+  expect results.json_at("items.1.agreement")
+    == `{"compared_ms":10000,"agreed_ms":10000,"percent":100,"look_percent":null,"kappa":null}`
+  expect results.text_at("items.1.status") == "excluded"
+  expect results.text_at("items.1.reasons.0.criterion") == "max_uncodable_percent"
+  expect results.text_at("items.1.reasons.1.criterion") == "min_test_looking_ms"
+}
+
+test "a trial that nobody could see doesn't raise the study's kappa" with scenarios {
+  with_server(() => {
+    lab = new_lab().with_new_study(readme_protocol)
+    lab.code_with_unseen_trial()
+    lab.expect_unseen_trial_reports()
+  })
+}
+
 // ## Other protocols
 
 test "every route bridges by its own study's limit" with scenarios {
@@ -926,27 +970,6 @@ fn Lab.expect_reports(self, plan: StudyPlan, infants: [List<model.Trial>]) {
 const saved_v1 = embed "../test/saved_v1/"
 
 data Samples { unseen: Lab, opposite: Lab, under_way: Lab }
-
-const readme_protocol = Protocol {
-  ..usual,
-  habituation: HabituationRule { baseline_trials: 3, window_trials: 3, share_percent: 50 },
-}
-
-// The observers agree on 60% of one trial, and neither could see the other.
-fn Lab.code_with_unseen_trial(self) {
-  trials = @add_infant("B01", "6 months", [:new_left, :new_left])
-  _ = code(@ann, trials[0], [(0, :left), (5000, :right)])
-  _ = code(@bo, trials[0], [(0, :left), (3000, :right), (8000, :left)])
-  @agree_on(trials[1], [(0, :uncodable)])
-}
-
-// The observers saw one second of looking, on opposite sides. Returns the trial's path.
-fn Lab.code_opposite_sides(self) -> Text {
-  trial = @add_infant("B01", "6 months", [:new_left])[0]
-  _ = code(@ann, trial, [(0, :left), (1000, :away)])
-  _ = code(@bo, trial, [(0, :right), (1000, :away)])
-  trial
-}
 
 // This has bridged glances, habituation, a dispute that's settled and one that isn't, and a trial
 // with one coding. Cy leaves with a draft. `second_group` is B02's.

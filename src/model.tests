@@ -57,8 +57,7 @@ fn look_ms(first: [Gaze], second: [Gaze]) -> (Int, Int) {
 
 pub fn score(first: [Gaze], second: [Gaze]) -> Score {
   size = first.size
-  agreed_ms = List.filled_by(size, now => Int(first[now] == second[now])).sum()
-  by_chance = Gaze.all.sum(gaze => time_on(first, gaze) * time_on(second, gaze))
+  agreed_ms = alike_ms(first, second)
   var score = Score { compared_ms: size, agreed_ms, percent: none, look_percent: none, kappa: none }
   if size > 0 { score.percent = F64(agreed_ms * 10_000 / size) / 100.0 }
   (same_ms, either_ms) = look_ms(first, second)
@@ -66,11 +65,28 @@ pub fn score(first: [Gaze], second: [Gaze]) -> Score {
     score.look_percent = F64(same_ms * 10_000 / either_ms) / 100.0
   }
 
-  if by_chance != size * size {
-    score.kappa = F64(agreed_ms * size - by_chance) / F64(size * size - by_chance)
-  }
-
+  score.kappa = kappa(seen_by_either(first, second))
   score
+}
+
+fn alike_ms(first: [Gaze], second: [Gaze]) -> Int {
+  List.filled_by(first.size, now => Int(first[now] == second[now])).sum()
+}
+
+// Cuts out the milliseconds that both found uncodable.
+fn seen_by_either(first: [Gaze], second: [Gaze]) -> (List<Gaze>, List<Gaze>) {
+  kept = List
+    .filled_by(first.size, now => now)
+    .filter(now => first[now] != :uncodable or second[now] != :uncodable)
+  (kept.map(now => first[now]), kept.map(now => second[now]))
+}
+
+fn kappa(pair: (List<Gaze>, List<Gaze>)) -> F64? {
+  (first, second) = pair
+  size = first.size
+  by_chance = Gaze.all.sum(gaze => time_on(first, gaze) * time_on(second, gaze))
+  if by_chance == size * size { return none }
+  F64(alike_ms(first, second) * size - by_chance) / F64(size * size - by_chance)
 }
 
 pub data Pair is Json { first: Text, second: Text, score: Score }
@@ -246,9 +262,10 @@ pub fn agreement_of(trials: [Trial]) -> Agreement {
     score: score(by_pair[at].0, by_pair[at].1),
   })
 
+  seen = by_pair.map(pair => seen_by_either(pair.0, pair.1)).filter(pair => pair.0.size > 0)
   (firsts, seconds) = end_to_end(twos)
   Agreement {
-    overall: Score { ..score(firsts, seconds), kappa: overall_kappa(by_pair) },
+    overall: Score { ..score(firsts, seconds), kappa: overall_kappa(seen) },
     pairs: pairs.sorted_by(pair => (pair.first[..], pair.second[..])),
   }
 }
@@ -262,7 +279,7 @@ fn overall_kappa(by_pair: [(List<Gaze>, List<Gaze>)]) -> F64? {
   total_ms = by_pair.sum(pair => pair.0.size)
   var beyond_chance = 0.0, missed_by_chance = 0.0
   for (first, second) in by_pair {
-    missed_ms = first.size - score(first, second).agreed_ms
+    missed_ms = first.size - alike_ms(first, second)
     mismatches = first.sum(gaze => second.count(other => other != gaze))
     scale = F64(total_ms) / F64(first.size)
     beyond_chance += scale * F64(mismatches - missed_ms * first.size)
