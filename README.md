@@ -40,12 +40,13 @@ api $lea GET $study/totals     # 7000 ms on the new picture, and 3000 on the fam
 ```
 
 ## A study's protocol
-Every setting is required, and none can be changed later.
+Every setting but `min_look_agreement_percent` is required, and none can be changed later.
 
 | Setting | Meaning |
 |-|-|
 | `max_glance_ms` | A glance away this long or shorter, between two looks at the same side, is part of the look |
-| `min_agreement_percent` | Two codings agree if they give the same gaze to at least this share of the trial's milliseconds |
+| `min_agreement_percent` | Two codings agree only if they give the same gaze to at least this share of the trial's milliseconds |
+| `min_look_agreement_percent` | They also need at least this much look agreement, unless neither saw a look. It's 0 if it's left out, which lets brief looks at opposite sides agree |
 | `habituation` | An infant has habituated when mean looking over `window_trials` in a row is below `share_percent` of the mean over the first `baseline_trials` |
 | `exclusion.max_uncodable_percent` | Excludes a trial with more uncodable time than this. 100 turns it off |
 | `exclusion.min_test_looking_ms` | Excludes a test trial with less looking than this. 0 turns it off |

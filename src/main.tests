@@ -111,6 +111,22 @@ test "a study needs a name and every setting, each in its range" with scenarios 
   })
 }
 
+test "a study's minimum look agreement is 0 to 100, and is 0 if it's left out" with scenarios {
+  with_server(() => {
+    (lead, setting) = (sign_up("lea"), `"min_look_agreement_percent":`)
+    body = study_body("Faces")
+    cases: List<(Text, Int)> = [("", 0), ("{setting}100,", 100)]
+    for (sent, shown) in cases {
+      created = lead.post("/studies", body.replace("{setting}0,", sent))
+      expect created.int_at("protocol.min_look_agreement_percent") == shown
+    }
+
+    for bad in ["-1", "101", "70.5"] {
+      expect lead.post("/studies", body.replace("{setting}0", "{setting}{bad}")).status() == 400
+    }
+  })
+}
+
 test "an observer is in a study from when the lead adds them until the lead removes them"
     with scenarios {
   with_server(() => {
@@ -543,7 +559,7 @@ test "the lead gets the reason for each exclusion" with scenarios {
     expect excluded.json_at("items.1.reasons")
       == `[{"criterion":"min_test_looking_ms","looking_ms":400,"limit":1000}]`
     expect excluded.json_at("items.2.reasons")
-      == `[{"criterion":"max_codings","min_agreement_percent":90,"limit":3}]`
+      == `[{"criterion":"max_codings","min_agreement_percent":90,"min_look_agreement_percent":0,"limit":3}]`
   })
 }
 
@@ -711,12 +727,100 @@ fn Lab.code_opposite_sides(self) -> Text {
   trial
 }
 
+// A study that asks for 70% look agreement, and its third observer.
+fn strict_lab() -> (Lab, TestClient) {
+  lab = new_lab().with_new_study(Protocol { ..readme_protocol, min_look_agreement_percent: 70 })
+  (lab, invite(lab.lead, lab.path, "lab-cy"))
+}
+
+fn Lab.results(self) -> Reply { @lead.get("{@path}/results") }
+
+fn Lab.expect_opposite_sides_included(self) {
+  expect @lead.get(@path).int_at("protocol.min_look_agreement_percent") == 0
+  results = @results()
+  expect results.text_at("items.0.status") == "included"
+  expect results.text_at("items.0.accepted_observer") == "lab-ann"
+  expect results.json_at("items.0.agreement.look_percent") == "0"
+}
+
+test "opposite sides don't pass for agreement, if the study asks for look agreement"
+    with scenarios {
+  with_server(() => {
+    (lab, cy) = strict_lab()
+    trial = lab.code_opposite_sides()
+    disputed = lab.results()
+    expect disputed.text_at("items.0.status") == "disputed"
+    expect disputed.json_at("items.0.agreement.percent") == "90"
+    expect disputed.json_at("items.0.agreement.look_percent") == "0"
+
+    _ = code(cy, trial, [(0, :right), (1100, :away)])
+    expect lab.results().text_at("items.0.status") == "included"
+    expect lab.results().text_at("items.0.accepted_observer") == "lab-bo"
+    totals = lab.lead.get("{lab.path}/totals")
+    expect totals.int_at("overall.test_totals.new_ms") == 0
+    expect totals.int_at("overall.test_totals.familiar_ms") == 1000
+
+    lax = lab.with_new_study(readme_protocol)
+    _ = lax.code_opposite_sides()
+    lax.expect_opposite_sides_included()
+  })
+}
+
+test "look agreement is met exactly at its limit, and by seeing no look" with scenarios {
+  with_server(() => {
+    (lab, cy) = strict_lab()
+    trials = lab.add_infant("B01", "6 months", [:new_left, :new_left, :new_left])
+    for trial in trials[..2] { _ = code(lab.ann, trial, [(0, :left), (2000, :away)]) }
+    _ = code(lab.bo, trials[0], [(0, :left), (1400, :away)])
+    _ = code(lab.bo, trials[1], [(0, :left), (1399, :away)])
+    lab.agree_on(trials[2], [(0, :away)])
+
+    results = lab.results()
+    for at, (status, look_percent) in [
+      ("included", "70"),
+      ("disputed", "69.95"),
+      ("excluded", "null"),
+    ] {
+      expect results.text_at("items.{at}.status") == status
+      expect results.json_at("items.{at}.agreement.look_percent") == look_percent
+    }
+
+    expect results.json_at("items.2.reasons")
+      == `[{"criterion":"min_test_looking_ms","looking_ms":0,"limit":1000}]`
+
+    _ = code(cy, trials[1], [(0, :right)])
+    expect lab.results().json_at("items.1.reasons")
+      == `[{"criterion":"max_codings","min_agreement_percent":90,"min_look_agreement_percent":70,"limit":3}]`
+  })
+}
+
+test "the accepted coding is the closest of only those that the later one agrees with"
+    with scenarios {
+  with_server(() => {
+    (lab, cy) = strict_lab()
+    trial = lab.add_infant("B01", "6 months", [:new_left])[0]
+    _ = code(lab.ann, trial, [(0, :left), (650, :away)])
+    _ = code(lab.bo, trial, [(0, :left), (1400, :away)])
+    _ = code(cy, trial, [(0, :left), (1000, :away)])
+
+    compared = lab.lead.get("{trial}/codings")
+    expect compared.int_at("agreement.1.score.agreed_ms") == 9650
+    expect compared.json_at("agreement.1.score.look_percent") == "65"
+    expect compared.int_at("agreement.2.score.agreed_ms") == 9600
+
+    results = lab.results()
+    expect results.text_at("items.0.status") == "included"
+    expect results.text_at("items.0.accepted_observer") == "lab-bo"
+    expect results.int_at("items.0.times.left_ms") == 1400
+  })
+}
+
 fn Lab.expect_unseen_trial_reports(self) {
   score = `{"compared_ms":20000,"agreed_ms":16000,"percent":80,"look_percent":60,"kappa":0.2}`
   agreement = @lead.get("{@path}/agreement")
   expect agreement.json_at("overall") == score and agreement.json_at("pairs.0.score") == score
 
-  results = @lead.get("{@path}/results")
+  results = @results()
   expect results.json_at("items.1.agreement")
     == `{"compared_ms":10000,"agreed_ms":10000,"percent":100,"look_percent":null,"kappa":null}`
   expect results.text_at("items.1.status") == "excluded"
@@ -778,6 +882,7 @@ type Tries = Int where 2 <= it <= 4
 data Settings {
   max_glance_ms: Short,
   min_agreement_percent: Percent,
+  min_look_agreement_percent: Percent?,  // Leaving it out keeps settled trials common.
   baseline_trials: Few,
   window_trials: Few,
   share_percent: Percent,
@@ -790,6 +895,7 @@ fn Settings.protocol(self) -> Protocol {
   Protocol {
     max_glance_ms: @max_glance_ms,
     min_agreement_percent: @min_agreement_percent,
+    min_look_agreement_percent: @min_look_agreement_percent else 0,
     habituation: HabituationRule {
       baseline_trials: @baseline_trials,
       window_trials: @window_trials,
@@ -1042,6 +1148,17 @@ fn Samples.reports(self) -> List<Text> {
   }
 
   reports
+}
+
+test "saved studies get the new scores, and ask for no look agreement" with scenarios {
+  with_saved_data(() => {
+    for _ in 0..2 {
+      start([])
+      saved = saved_samples()
+      saved.unseen.expect_unseen_trial_reports()
+      saved.opposite.expect_opposite_sides_included()
+    }
+  })
 }
 
 test "saved studies report what they would if they were coded today" with scenarios {

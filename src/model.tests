@@ -124,7 +124,9 @@ fn Trial.accepted(self, protocol: Protocol) -> Coding? {
     var closest: Coding? = none, most_ms = -1
     for earlier in @codings[..turn] {
       agreed_ms = score(earlier.gazes, later.gazes).agreed_ms
+      (same_ms, either_ms) = look_ms(earlier.gazes, later.gazes)
       if agreed_ms > most_ms
+          and (either_ms == 0 or same_ms * 100 / either_ms >= protocol.min_look_agreement_percent)
           and agreed_ms * 100 >= protocol.min_agreement_percent * later.gazes.size {
         closest = earlier
         most_ms = agreed_ms
@@ -154,6 +156,7 @@ pub fn Trial.result(self, protocol: Protocol) -> Result {
   } else if @codings.size >= criteria.max_codings {
     reasons.push(:max_codings(Disagreement {
       min_agreement_percent: protocol.min_agreement_percent,
+      min_look_agreement_percent: protocol.min_look_agreement_percent,
       limit: criteria.max_codings,
     }))
   }

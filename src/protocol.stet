@@ -1,5 +1,5 @@
-// The settings that a study begins with. None has a default, since each is a scientific choice
-// that the lead has to make before there's any data.
+// The settings that a study begins with. Each is a scientific choice that the lead has to make
+// before there's any data, so the only default is for one that older studies didn't have.
 import json { Json }
 
 pub const max_trial_ms = 3_600_000
@@ -30,6 +30,7 @@ pub data Criteria {
 pub data Protocol {
   max_glance_ms: Ms,  // A glance away that's this long or shorter doesn't end a look.
   min_agreement_percent: Percent,
+  min_look_agreement_percent: Percent = 0,
   habituation: HabituationRule,
   exclusion: Criteria,
 }

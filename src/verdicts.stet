@@ -68,7 +68,13 @@ pub type Reason =
 
 pub data Uncodable { uncodable_ms: Ms, duration_ms: Ms, limit: Percent }
 pub data Looking { looking_ms: Ms, limit: Ms }
-pub data Disagreement { min_agreement_percent: Percent, limit: Int }
+
+pub data Disagreement {
+  min_agreement_percent: Percent,
+  min_look_agreement_percent: Percent,
+  limit: Int,
+}
+
 pub Reason is Json { tag = :member("criterion") }
 
 // `accepted` is the coding whose times count for the trial. It's none if no two agreed.
@@ -84,6 +90,8 @@ spec fn agree(protocol: Protocol, panel: Panel, earlier: Int, later: Int) -> Boo
     and panel.codings.get(later) is some(coding)
     and coding.overlaps.get(earlier) is some(overlap)
     and overlap.agreed_ms * 100 >= protocol.min_agreement_percent * coding.times.duration_ms
+    and (overlap.either_side_ms == 0
+      or overlap.same_side_ms * 100 >= protocol.min_look_agreement_percent * overlap.either_side_ms)
 }
 
 spec fn has_agreement(protocol: Protocol, panel: Panel) -> Bool {
@@ -104,8 +112,8 @@ spec fn meets(criteria: Criteria, shows: Shows, times: Times) -> Bool {
   is_codable(criteria, times) and has_looked_enough(criteria, shows, times)
 }
 
-// Whether `later` is the first coding to agree with an earlier one, and `earlier` is the one that
-// it's closest to, or the first of those in a tie.
+// Whether `later` is the first coding to agree with an earlier one, and `earlier` is the closest of
+// those that it agrees with, or the first of those in a tie.
 spec fn settles(protocol: Protocol, panel: Panel, earlier: Int, later: Int) -> Bool {
   agree(protocol, panel, earlier, later)
     and every sooner in 0..later {
@@ -113,7 +121,9 @@ spec fn settles(protocol: Protocol, panel: Panel, earlier: Int, later: Int) -> B
     }
     and every other, overlap in panel.codings[later].overlaps {
       best_ms = panel.codings[later].overlaps[earlier].agreed_ms
-      if other < earlier { overlap.agreed_ms < best_ms } else { overlap.agreed_ms <= best_ms }
+      if agree(protocol, panel, other, later) {
+        if other < earlier { overlap.agreed_ms < best_ms } else { overlap.agreed_ms <= best_ms }
+      }
     }
 }
 
@@ -176,6 +186,7 @@ pub fn judge(protocol: Protocol, shows: Shows, panel: Panel) -> Verdict {
         and reasons is [:max_codings(found)]
         and found.limit == protocol.exclusion.max_codings
         and found.min_agreement_percent == protocol.min_agreement_percent
+        and found.min_look_agreement_percent == protocol.min_look_agreement_percent
     }
   }
 
@@ -194,12 +205,16 @@ pub fn judge(protocol: Protocol, shows: Shows, panel: Panel) -> Verdict {
   limit = protocol.exclusion.max_codings
   if panel.codings.size < limit { return :disputed }
   :excluded(none, [
-    :max_codings(Disagreement { min_agreement_percent: protocol.min_agreement_percent, limit }),
+    :max_codings(Disagreement {
+      min_agreement_percent: protocol.min_agreement_percent,
+      min_look_agreement_percent: protocol.min_look_agreement_percent,
+      limit,
+    }),
   ])
 }
 
-// The first coding to agree with an earlier one settles the trial, in favor of the earlier one that
-// it agrees with best. Codings after that change nothing.
+// The first coding to agree with an earlier one settles the trial, in favor of the closest of
+// those that it agrees with. Codings after that change nothing.
 fn accepted_turn(protocol: Protocol, panel: Panel) -> Size? {
   claim (result is not none) == has_agreement(protocol, panel)
   claim if result is some(turn) {
@@ -207,14 +222,30 @@ fn accepted_turn(protocol: Protocol, panel: Panel) -> Size? {
   }
 
   for coding in panel.codings.first_items(protocol.exclusion.max_codings) {
-    best = coding.overlaps.find_max_by(overlap => overlap.agreed_ms) else continue
-    if coding.overlaps[best].agreed_ms * 100
-        >= protocol.min_agreement_percent * coding.times.duration_ms {
-      return best
-    }
+    if closest_agreeing(protocol, coding) is some(turn) { return turn }
   }
 
   none
+}
+
+fn closest_agreeing(protocol: Protocol, coding: Summary) -> Size? {
+  var best: Size? = none
+  for turn, overlap in coding.overlaps {
+    if not meets_minimums(protocol, overlap, coding.times.duration_ms) { continue }
+    if best is some(closest) and coding.overlaps[closest].agreed_ms >= overlap.agreed_ms {
+      continue
+    }
+
+    best = turn
+  }
+
+  best
+}
+
+// If neither saw a look, the second test is 0 >= 0.
+fn meets_minimums(protocol: Protocol, overlap: Overlap, duration_ms: Ms) -> Bool {
+  overlap.agreed_ms * 100 >= protocol.min_agreement_percent * duration_ms
+    and overlap.same_side_ms * 100 >= protocol.min_look_agreement_percent * overlap.either_side_ms
 }
 
 fn failed_criteria(criteria: Criteria, shows: Shows, times: Times) -> List<Reason> {

@@ -36,8 +36,13 @@ test "a third coding settles a dispute for the one that it's closer to, or the f
 }
 
 test "a trial is excluded when its codings run out with no two in agreement" {
-  expect judge(usual, :repeated, panel_of([[], [8000], [8000, 8000]]))
-    == :excluded(none, [:max_codings(Disagreement { min_agreement_percent: 90, limit: 3 })])
+  expect judge(usual, :repeated, panel_of([[], [8000], [8000, 8000]])) == :excluded(none, [
+    :max_codings(Disagreement {
+      min_agreement_percent: 90,
+      min_look_agreement_percent: 0,
+      limit: 3,
+    }),
+  ])
 }
 
 test "a trial that's exactly at a limit is kept" {
