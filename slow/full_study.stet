@@ -1,5 +1,6 @@
 // Fills a study with the most infants and trials, has two observers code them all, and times each
-// report. It's a million writes, so it takes minutes. Run it in an empty folder.
+// report. A third has a draft of every trial, and is removed. It's over a million writes, so it
+// takes minutes. Run it in an empty folder.
 import exec
 import json
 import tasks
@@ -14,7 +15,8 @@ fn main() {
   lead = lab.sign_up("lea")
   study = lab.add_study(lead)
   observers = [lab.sign_up("ann"), lab.sign_up("bo")]
-  for name in ["ann", "bo"] { _ = write(lead, "PUT", "/studies/{study}/observers/{name}") }
+  leaver = lab.sign_up("cy")
+  for name in ["ann", "bo", "cy"] { _ = write(lead, "PUT", "/studies/{study}/observers/{name}") }
 
   events = lab.events_body(20, 500)
   _ = tasks.map_index(infants, 64, number => {
@@ -24,6 +26,7 @@ fn main() {
       shows = if trial < trials { "repeated" } else { "new_left" }
       body = json.object().put("duration_ms", 10_000).put("shows", shows).finish()
       _ = write(lead, "PUT", "{infant}/trials/{trial}", body)
+      _ = write(leaver, "POST", "{infant}/trials/{trial}/coding/events", events)
       for observer in observers {
         _ = write(observer, "POST", "{infant}/trials/{trial}/coding/events", events)
         _ = write(observer, "POST", "{infant}/trials/{trial}/coding/finish")
@@ -50,6 +53,13 @@ fn main() {
   _ = timed(lead, "/studies/{study}/infants?limit=1000")
   _ = timed(lead, "/studies/{study}/infants/B0")
   _ = timed(observers[0], "/studies/{study}/trials?limit=1000")
+
+  began = Clock.monotonic()
+  _ = write(lead, "DELETE", "/studies/{study}/observers/cy")
+  Console.print("{Clock.monotonic() - began} removing an observer")
+  _ = write(lead, "PUT", "/studies/{study}/observers/cy")
+  listed = leaver.get("/studies/{study}/trials?limit=1000")
+  check(not listed.body.contains(`"draft"`), "their drafts are gone")
   check(exec.stop(server, :term, 60s) is :exited(0), "the server stops cleanly")
 }
 

@@ -13,7 +13,11 @@ pub fn add_routes(edit router: http.Router<Text>) {
   router.read("GET /studies/:study", show)
   router.read("GET /studies/:study/observers", list_observers)
   router.write("PUT /studies/:study/observers/:name", add_observer)
-  router.write("DELETE /studies/:study/observers/:name", remove_observer)
+
+  // Their drafts go in the same change, and they may have one of every trial, which takes seconds.
+  router.with(http.Options { cpu: 30s }, group => {
+    group.write("DELETE /studies/:study/observers/:name", remove_observer)
+  })
 }
 
 data NewStudy is Json { name: Label, protocol: Protocol }
