@@ -40,11 +40,26 @@ pub fn State.add_observer(edit self, lead: Lead, member: members.Member) {
 // Their drafts go, since those would lock trials that they can't finish. Their finished codings
 // stay, or removing an observer would be a way to drop data.
 pub fn State.remove_observer(edit self, edit tx: Tx, lead: Lead, member: members.Member) {
+  claim identical(@codings, old @codings) and identical(@panels, old @panels)
+  claim every key: CodingKey {
+    if succeeds and key.0 == lead.study_id and key.3 == member.id {
+      @drafts.row(key) is none
+    } else {
+      @drafts.row(key) == (old @drafts).row(key)
+    }
+  }
+
   @refuse_lead_as_observer(lead, member)
   if not @seats.has((lead.study_id, member.id)) { fail error.not_found() }
 
   @seats.remove((lead.study_id, member.id))
-  for key in @drafts.all_with_key(it => it.seat, (lead.study_id, member.id)).keys() {
+  theirs = @drafts.all_with_key(it => it.seat, (lead.study_id, member.id)).keys()
+  prove every key in theirs { key.0 == lead.study_id and key.3 == member.id }
+  for done, key in theirs {
+    invariant every id: CodingKey {
+      @drafts.row(id) == if theirs[..done].has(id) { none } else { (old @drafts).row(id) }
+    }
+
     @drafts.remove(key)
   }
 

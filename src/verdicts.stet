@@ -84,14 +84,19 @@ pub type Verdict =
   | included(accepted: Summary)
   | excluded(accepted: Summary?, reasons: List<Reason>)
 
+// Whether two codings that overlap like this meet both of the study's minimums.
+spec fn is_enough(protocol: Protocol, overlap: Overlap, duration_ms: Int) -> Bool {
+  overlap.agreed_ms * 100 >= protocol.min_agreement_percent * duration_ms
+    and (overlap.either_side_ms == 0
+      or overlap.same_side_ms * 100 >= protocol.min_look_agreement_percent * overlap.either_side_ms)
+}
+
 // Whether these two codings agree, and came soon enough to count.
 spec fn agree(protocol: Protocol, panel: Panel, earlier: Int, later: Int) -> Bool {
   0 <= earlier < later < protocol.exclusion.max_codings
     and panel.codings.get(later) is some(coding)
     and coding.overlaps.get(earlier) is some(overlap)
-    and overlap.agreed_ms * 100 >= protocol.min_agreement_percent * coding.times.duration_ms
-    and (overlap.either_side_ms == 0
-      or overlap.same_side_ms * 100 >= protocol.min_look_agreement_percent * overlap.either_side_ms)
+    and is_enough(protocol, overlap, coding.times.duration_ms)
 }
 
 spec fn has_agreement(protocol: Protocol, panel: Panel) -> Bool {
@@ -174,6 +179,14 @@ pub fn judge(protocol: Protocol, shows: Shows, panel: Panel) -> Verdict {
     is_backed(protocol, panel, coding) and meets(protocol.exclusion, shows, coding.times)
   }
 
+  // If the study asks for any look agreement, codings that saw looks but never on the same side at
+  // the same time can't get a trial included.
+  claim if result is :included(_) and protocol.min_look_agreement_percent > 0 {
+    any coding in panel.codings {
+      any overlap in coding.overlaps { overlap.same_side_ms > 0 or overlap.either_side_ms == 0 }
+    }
+  }
+
   // It's excluded only if it fails one of them, and always with a reason that's true.
   claim if result is :excluded(accepted, reasons) {
     reasons.size > 0 and match accepted {
@@ -228,9 +241,35 @@ fn accepted_turn(protocol: Protocol, panel: Panel) -> Size? {
   none
 }
 
+// Whether `best` is the closest that agrees among the first `count`, or none if none of them does.
+spec fn is_closest(protocol: Protocol, coding: Summary, count: Int, best: Size?) -> Bool {
+  duration_ms = coding.times.duration_ms
+  match best {
+    some(turn) => turn < count
+      and coding.overlaps.get(turn) is some(closest)
+      and is_enough(protocol, closest, duration_ms)
+      and every other, overlap in coding.overlaps {
+        if other < count and is_enough(protocol, overlap, duration_ms) {
+          if other < turn {
+            overlap.agreed_ms < closest.agreed_ms
+          } else {
+            overlap.agreed_ms <= closest.agreed_ms
+          }
+        }
+      }
+    none => every other, overlap in coding.overlaps {
+      other >= count or not is_enough(protocol, overlap, duration_ms)
+    }
+  }
+}
+
 fn closest_agreeing(protocol: Protocol, coding: Summary) -> Size? {
+  claim is_closest(protocol, coding, coding.overlaps.size, result)
+
   var best: Size? = none
   for turn, overlap in coding.overlaps {
+    invariant is_closest(protocol, coding, turn, best)
+
     if not meets_minimums(protocol, overlap, coding.times.duration_ms) { continue }
     if best is some(closest) and coding.overlaps[closest].agreed_ms >= overlap.agreed_ms {
       continue
