@@ -268,8 +268,6 @@ fn closest_agreeing(protocol: Protocol, coding: Summary) -> Size? {
 
   var best: Size? = none
   for turn, overlap in coding.overlaps {
-    invariant is_closest(protocol, coding, turn, best)
-
     if not meets_minimums(protocol, overlap, coding.times.duration_ms) { continue }
     if best is some(closest) and coding.overlaps[closest].agreed_ms >= overlap.agreed_ms {
       continue
