@@ -11,6 +11,8 @@ It listens on `HOST` and `PORT` (127.0.0.1:8080), and keeps its data in the fold
 
 **A lab should set `JOIN_CODE`,** and give it only to its own people. Without it, anyone who can reach the server can sign up and fill its memory for good. Choose a long one, such as several random words, since wrong guesses aren't slowed down. Changing it doesn't affect existing accounts.
 
+The first start on data from an earlier build works out its stored scores again from the key presses, before it listens. That added 4 s for 200,000 trials, and is safe to interrupt. Earlier builds can't open the data afterward, so back it up first. Fetch any kappa again, since older builds counted time that both observers found uncodable.
+
 On a server with no join code, this enters one trial, has two observers code it, and shows the result:
 
 ```sh
@@ -93,19 +95,25 @@ Stored data, for every route
 - No route can change a study's protocol or a finished coding, remove an infant or a trial, change one whose coding has begun, or let the lead or an outsider code.
 - A finished coding is its observer's draft, and is filed under the name that they have in the study.
 - An infant's trials are numbered from 1 with no gaps, and habituation trials come first.
-- The times and agreed milliseconds that verdicts and totals rest on are those that the stored key presses give.
+- Only its observer changes a draft, unless it's discarded as they're removed from the study.
+- The milliseconds that verdicts, scores and totals rest on are those that the stored key presses give. They're each coding's times, and for each pair, the time that they agreed on, gave to the same side, gave to any side, and both found uncodable.
 
-The first three of those are also checked at each write. The last isn't, and is proved of a store that began empty. So it doesn't cover data that was saved by a build with other rules for looks.
+The first four of those are also checked at each write. The last isn't, and is proved of a store that began empty. For an earlier build's data, it's proved that every trial that's marked as stale is found, and that working one out again gives those same figures under the same observers, if each of its codings was saved in its turn. That old trials are marked, and worked out before the server listens, is only tested.
+
+Removing an observer
+- It discards all of their drafts in that study. It changes no other draft, and no finished coding.
 
 Verdicts and reports
-- A trial is excluded only if it fails the study's criteria. It has one reason for each that it failed, and every number in a reason is true. It's included only on a coding that meets them, and that's the one that NOTES.md says is accepted.
+- A trial is excluded only if it fails the study's criteria. It has one reason for each that it failed, and every number in a reason is true. It's included only on a coding that meets them, and that another coding meets both of the study's minimums with. That coding is the one that NOTES.md says is accepted.
 - An infant's results are gathered from all of their trials, in order. Habituation is found at the first window below the set share, counting only included trials and stopping at an unsettled one. The trial that it names has that number, and `baseline_ms` and `window_ms` are the totals of those trials.
 - Given judged trials, totals count each included test trial's looking once, for the picture on that side, and no other looking. Each test trial is counted as included, excluded or unsettled by its verdict.
 
 ## What's only tested
-- That the reports pass the right protocol and trials to those proved functions, and gather the right groups and pairs. Also percent, kappa and the counts of infants. The whole server is compared with a slow model of these, on two studies with generated protocols.
+- That the reports pass the right protocol and trials to those proved functions, and gather the right groups and pairs. Also `percent`, `look_percent`, kappa and the counts of infants. The whole server is compared with a slow model of these, on two studies with generated protocols.
 - That the overall numbers don't depend on the observers' names, and that a list's pages add up to the whole of it.
+- That saved studies keep their verdicts, habituation and totals, and report what they would if they were coded today. test/saved_v1 is a data folder from before look agreement, which is opened with and without faults.
+- The refusal of similar groups, and the comparison of join codes. It's proved only that `/join` makes no account unless that comparison has passed.
 - Blindness on the other routes. The test finds each route by itself, and compares its replies as others' codings and drafts vary. It sends no query strings, and no body but events.
 - That observers see neither a group nor what a trial shows. It's proved only that the list of trials leaves out the second.
 - That valid requests are accepted, that any new account can be added to a study, that studies are kept apart, and that acknowledged writes survive crashes and races.
-- The quotas, by test/largest.stet. slow/full_study.stet fills a study with 200,000 trials, each coded twice with 20 key presses. That took 90 MB, and the slowest report took 0.2 to 0.3 s. The quotas allow far more than fits in memory.
+- The quotas, by test/largest.stet. slow/full_study.stet fills a study with 200,000 trials, each coded twice with 20 key presses. With a third observer's draft of each, that took about 110 MB, and the slowest report took 0.2 to 0.3 s. Removing that observer took 2.5 s and 150 to 210 MB more, and other writes wait for it. The quotas allow far more than fits in memory.

@@ -9,6 +9,9 @@
 // - A time or an agreement isn't what the key presses give. See the claims on `Timeline.new`, and
 //   `has_true_panels` in valid.stet. upgrade.stet works out again what an earlier build saved.
 // - A trial is excluded by hand, or with no reason. Only `verdicts.judge` excludes one.
+// - A trial is included on a coding that no other meets both minimums with. See the claims on
+//   `judge`.
+// - Removing an observer loses a finished coding or another's draft. `State.rules` refuses that.
 // - Habituation or a total rests on the wrong trials. See the claims on `habituation.find` and
 //   `Totals.add`, and on `results_of`, which relies on the rule that trials have no gaps.
 // - An outsider sees or changes a study. Every read and change of one begins with a `Viewer`.
