@@ -1,8 +1,7 @@
 # Notes
 
 ## Open questions
-- **Should wrong join codes be slowed down?** They aren't, since the ticket gives no limit. So a short code can be guessed, and README.md asks for a long one.
-- **Should the upgrade discard the drafts of observers who were removed before it?** It doesn't, since they were promised their drafts back. Such a draft still locks its trial, until the lead adds that observer and removes them again.
+- **Should the lead be able to withdraw a trial that was entered by mistake?** They can't, since no trial can be deleted. Until it's coded, its infant is `unsettled` and out of the group's mean, with no criterion behind that. Two observers can settle it by posting `uncodable` at 0.
 
 ## Rules that must always hold
 1. I never see another observer's coding of a trial before I've finished my own.
@@ -15,6 +14,9 @@
 8. A trial is never included on a coding unless another meets both of the study's minimums with it.
 9. A saved study keeps every verdict, habituation trial and looking total through an upgrade, and gets the same scores as if it had been coded today.
 10. Removing an observer loses no finished coding, and nobody else's draft.
+11. An infant is excluded only by the criteria that the study began with, never while one of their trials needs coding, and with a true reason for each one failed.
+12. A group's preference counts each included infant who has one exactly once, however long they looked, and nobody else.
+13. The export, the infants' reports and the totals never disagree.
 
 ## Other rules
 Coding
@@ -25,6 +27,7 @@ Coding
 - Only its observer sees a draft. Observers see how many codings of a trial are finished, but no verdict, so the lead tells them when one needs another.
 - Any observer may code any trial, even a settled one.
 - Removing an observer discards their drafts in that study. Their finished codings stay, as do their drafts in other studies. If they then repeat an earlier write under its `idempotency-key`, in any study, they get 409 `already_done`.
+- The drafts of observers whom an earlier build removed are kept. Such a draft locks its trial, until the lead adds that observer and removes them again.
 
 Agreement and verdicts
 - Agreement is measured after bridging. `percent` is over all four gazes. `look_percent` is the milliseconds that both codings give to the same side, as a share of those that either gives to left or right, and is null if neither saw a look. Both pool milliseconds over trials and pairs, and are rounded down to two places.
@@ -38,13 +41,19 @@ Agreement and verdicts
 Habituation and totals
 - Looking is left plus right, in milliseconds, and isn't scaled by the trial's length or its uncodable time. So shorter trials can pass for habituation.
 - The window slides a trial at a time, and never overlaps the baseline. Both skip excluded trials. If there's no looking in the baseline, the infant never habituates.
-- Totals cover test trials only, including those of infants who never habituated. `waiting_infants` counts those whose habituation is `waiting_for_coding`.
+- `test_totals` cover test trials only, including those of infants who never habituated, or are excluded or unsettled. `waiting_infants` counts those whose habituation is `waiting_for_coding`.
+
+Infants' outcomes and the export
+- An outcome is true of the trials entered so far. So an infant with no trials yet fails `must_habituate` and any `min_test_trials` above 0, and a new trial makes even an excluded infant `unsettled`.
+- An infant exactly at a limit passes it, and one with no looking passes `max_side_percent`. Excluding an infant changes no trial's verdict and no agreement score.
+- An unsettled infant's row in the export has their habituation trial, if they've habituated, and the times and counts of the test trials that are included so far.
+- The export has a group just as the lead spelled it, even one that a spreadsheet would run as a formula.
 
 Setting up
 - An infant's trials are numbered from 1 with no gaps, and habituation trials come before test trials.
 - A trial or an infant's group can be corrected by another PUT while it has no draft and no finished coding. After that it can't, even if it was entered wrongly.
 - A group that differs from another infant's in the study only by ASCII case, or by spaces at either end, gets 409 `similar_group`, with the existing spelling in the message. That never refuses a spelling that another infant has exactly, or a PUT that changes nothing. `over_quota` and `coding_begun` come first. Otherwise groups and infants' codes are compared exactly, so groups that were already split stay so.
-- If the server starts with a non-empty `JOIN_CODE`, signing up needs a `join_code` equal to it. Any other sign-up gets 403 `bad_join_code`, whatever its name and password, and saves nothing. Without the setting, anyone may sign up.
+- If the server starts with a non-empty `JOIN_CODE`, signing up needs a `join_code` equal to it. Any other sign-up gets 403 `bad_join_code`, whatever its name and password, and saves nothing. Wrong codes aren't slowed down. Without the setting, anyone may sign up.
 - A lead may add any account by its name. Accounts, studies, infants and trials can't be deleted, so a family can't withdraw an infant's data.
 - A password can't be reset or changed, and a study can't get a new lead.
 - A new account's name can't be an email address, or have an @ after its first character. Nothing here could confirm whose address it is.
