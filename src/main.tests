@@ -836,6 +836,29 @@ test "a trial that nobody could see doesn't raise the study's kappa" with scenar
   })
 }
 
+// ## Infants' outcomes
+
+const brief_protocol = Protocol {
+  ..usual,
+  habituation: HabituationRule { baseline_trials: 1, window_trials: 1, share_percent: 50 },
+}
+
+// What a trial shows, and how long the infant looks left and then right. The rest is away.
+type Looked = (Shows, Ms, Ms)
+
+const side_biased: List<Looked> = [
+  (:repeated, 5000, 0),
+  (:repeated, 4000, 0),
+  (:new_left, 4500, 500),
+]
+
+fn Lab.add_coded_infant(self, infant: Str, group: Str, trials: [Looked]) {
+  for at, path in @add_infant(infant, group, trials.map(trial => trial.0)) {
+    (_, left_ms, right_ms) = trials[at]
+    @agree_on(path, [(0, :left), (left_ms, :right), (left_ms + right_ms, :away)])
+  }
+}
+
 // ## Other protocols
 
 test "every route bridges by its own study's limit" with scenarios {
@@ -1109,9 +1132,9 @@ fn enter_samples(people: Lab, cy: TestClient, second_group: Str) -> Samples {
 }
 
 // Puts the saved data on the disk, and doesn't start the server.
-fn with_saved_data(scenario: fn()) {
+fn with_saved_data(folder: [(Str, [u8])], scenario: fn()) {
   scenarios.run(main, autostart: false, () => {
-    for (name, bytes) in saved_v1 { scenarios.write_file("data/{name}", bytes) }
+    for (name, bytes) in folder { scenarios.write_file("data/{name}", bytes) }
     scenario()
   })
 }
@@ -1151,7 +1174,7 @@ fn Samples.reports(self) -> List<Text> {
 }
 
 test "saved studies get the new scores, and ask for no look agreement" with scenarios {
-  with_saved_data(() => {
+  with_saved_data(saved_v1, () => {
     for _ in 0..2 {
       start([])
       saved = saved_samples()
@@ -1162,7 +1185,7 @@ test "saved studies get the new scores, and ask for no look agreement" with scen
 }
 
 test "saved studies report what they would if they were coded today" with scenarios {
-  with_saved_data(() => {
+  with_saved_data(saved_v1, () => {
     start([])
     saved = saved_samples()
     expect_same(
@@ -1173,7 +1196,7 @@ test "saved studies report what they would if they were coded today" with scenar
 }
 
 test "an upgrade that's cut short is finished by the next start" with scenarios {
-  with_saved_data(() => {
+  with_saved_data(saved_v1, () => {
     simulate(() => start([]))
     start([])
     panels = scenarios.stored_rows("panels")
@@ -1185,7 +1208,7 @@ test "an upgrade that's cut short is finished by the next start" with scenarios 
 // These are the answers of the build that saved it.
 test "a saved study keeps its verdicts, its habituation trial and its looking totals"
     with scenarios {
-  with_saved_data(() => {
+  with_saved_data(saved_v1, () => {
     start([])
     Lab { path, lead, .. } = saved_samples().under_way
     results = lead.get("{path}/results")
@@ -1203,7 +1226,7 @@ test "a saved study keeps its verdicts, its habituation trial and its looking to
 }
 
 test "each spelling of a group that was already split is still accepted" with scenarios {
-  with_saved_data(() => {
+  with_saved_data(saved_v1, () => {
     start([])
     lab = saved_samples().under_way
     expect lab.put_infant("B02", "6 Months").status() == 204  // This one changes nothing.
@@ -1215,13 +1238,47 @@ test "each spelling of a group that was already split is still accepted" with sc
 
 test "a draft that outlasted its observer goes when they're added and removed again"
     with scenarios {
-  with_saved_data(() => {
+  with_saved_data(saved_v1, () => {
     start([])
     lab = saved_samples().under_way
     expect lab.put_trial("B02", 2, :new_right).contains("coding_begun")
     expect lab.lead.put("{lab.path}/observers/lab-cy", "").status() == 204
     expect lab.lead.delete("{lab.path}/observers/lab-cy").status() == 204
     expect lab.put_trial("B02", 2, :new_right).status() == 204
+  })
+}
+
+// The data folder that a scene left at commit 941e46d, before any infant could be excluded. Its
+// second study has `brief_protocol`, and C1 with the trials of `side_biased`. No later build can
+// make it.
+const saved_v2 = embed "../test/saved_v2/"
+
+// These are the answers of the build that saved it.
+test "a study from before infants had criteria keeps every figure" with scenarios {
+  with_saved_data(saved_v2, () => {
+    start([])
+    lead = log_in("lab")
+    path = "/studies/{lead.get("/studies").text_at("items.1.id")}"
+    (infant, totals) = (lead.get("{path}/infants/C1"), lead.get("{path}/totals"))
+    expect infant.json_at("trials") == lead.get("{path}/results").json_at("items")
+    for at, (_, left_ms, right_ms) in side_biased {
+      expect infant.text_at("trials.{at}.status") == "included"
+      expect infant.int_at("trials.{at}.times.left_ms") == left_ms
+      expect infant.int_at("trials.{at}.times.right_ms") == right_ms
+    }
+
+    test_totals = `{"new_ms":4500,"familiar_ms":500,"included_trials":1,"excluded_trials":0,"unsettled_trials":0}`
+    expect infant.json_at("habituation") == `{"status":"not_habituated"}`
+    expect infant.json_at("test_totals") == test_totals
+    for cohort in ["overall", "groups.9 months"] {
+      expect totals.int_at("{cohort}.infants") == 1
+      expect totals.int_at("{cohort}.habituated_infants") == 0
+      expect totals.int_at("{cohort}.waiting_infants") == 0
+      expect totals.json_at("{cohort}.test_totals") == test_totals
+    }
+
+    expect lead.get("{path}/agreement").json_at("overall")
+      == `{"compared_ms":30000,"agreed_ms":30000,"percent":100,"look_percent":100,"kappa":1}`
   })
 }
 

@@ -1,0 +1,2 @@
+
+1078693165 11272 30 2 4884
