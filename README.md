@@ -42,7 +42,7 @@ api $lea GET $study/totals     # 7000 ms on the new picture, and 3000 on the fam
 ```
 
 ## A study's protocol
-Every setting but `min_look_agreement_percent` is required, and none can be changed later.
+Every setting is required, apart from `min_look_agreement_percent` and those in `infant_exclusion`, and none can be changed later.
 
 | Setting | Meaning |
 |-|-|
@@ -53,6 +53,9 @@ Every setting but `min_look_agreement_percent` is required, and none can be chan
 | `exclusion.max_uncodable_percent` | Excludes a trial with more uncodable time than this. 100 turns it off |
 | `exclusion.min_test_looking_ms` | Excludes a test trial with less looking than this. 0 turns it off |
 | `exclusion.max_codings` | Excludes a trial when no two of its first this many codings agree (2 to 10) |
+| `infant_exclusion.must_habituate` | Excludes an infant who hasn't habituated. It's false if it's left out |
+| `infant_exclusion.min_test_trials` | Excludes an infant with fewer included test trials than this (0 to 100). It's 0 if it's left out |
+| `infant_exclusion.max_side_percent` | Excludes an infant if more than this share of their looking, over all their included trials, went to one side (50 to 100). It's 100 if it's left out |
 
 ## Routes
 `POST /join` and `POST /login` take a `name` (not an email address) and a `password`, and return a bearer `token`. If `JOIN_CODE` is set, `/join` also needs a `join_code` equal to it, or answers 403 `bad_join_code`. `POST /logout` ends it. Whoever creates a study is its lead. Below, STUDY is `/studies/ID`, and TRIAL is `STUDY/infants/CODE/trials/NUMBER`.
@@ -70,11 +73,13 @@ Every setting but `min_look_agreement_percent` is required, and none can be chan
 | `GET TRIAL/codings` | lead, observers who have finished it | The finished codings, and each pair's score |
 | `GET STUDY/needs-coding` | lead | The trials that need another coding |
 | `GET STUDY/results` | lead | Each trial's times, agreement and reasons for exclusion. `?status=` is `too_few_codings`, `disputed`, `included` or `excluded` |
-| `GET STUDY/infants/CODE` | lead | An infant's habituation, totals and trials |
+| `GET STUDY/infants/CODE` | lead | An infant's outcome, habituation, totals and trials |
 | `GET STUDY/agreement` | lead | Agreement overall, and for each pair of observers |
 | `GET STUDY/totals` | lead | Looking at new and familiar pictures, and how many infants have habituated or are waiting for a coding, overall and for each group |
 
 A score has `percent` (agreement over the whole trial), `look_percent` (look agreement, or null if neither saw a look) and Cohen's `kappa`, which leaves out time that both found uncodable. Look agreement is the milliseconds that both codings give to the same side, as a share of those that either gives to left or right.
+
+An infant's `status` is `unsettled` while any of their trials needs coding. Otherwise it's `included`, or `excluded` with `reasons` that name each criterion failed.
 
 A long list has `items` and `next`. Pass `?from=NEXT` for the next page, and `?limit=` for up to 1,000 items. Send an `idempotency-key` header to make a write safe to retry. NOTES.md has the finer rules and the quotas.
 

@@ -6,7 +6,9 @@ import server/request_search
 import server/scenarios { Reply, TestClient, anonymous, as_user, kill, served_routes, start }
 import ./looks { Gaze }
 import ./model
-import ./protocol { Criteria, HabituationRule, Ms, Percent, Protocol, Shows }
+import ./protocol {
+  Criteria, HabituationRule, InfantCriteria, Ms, Percent, Protocol, Shows, SidePercent,
+}
 import ./samples { Press, events, events_within, usual }
 
 fn with_server(scenario: fn()) { scenarios.run(main, scenario) }
@@ -123,6 +125,37 @@ test "a study's minimum look agreement is 0 to 100, and is 0 if it's left out" w
 
     for bad in ["-1", "101", "70.5"] {
       expect lead.post("/studies", body.replace("{setting}0", "{setting}{bad}")).status() == 400
+    }
+  })
+}
+
+test "each criterion for infants is optional, and has its range" with scenarios {
+  with_server(() => {
+    (lead, body) = (sign_up("lea"), study_body("Faces"))
+    defaults = `{"must_habituate":false,"min_test_trials":0,"max_side_percent":100}`
+    for bad in [
+      `{"max_side_percent":49}`,
+      `{"max_side_percent":101}`,
+      `{"min_test_trials":-1}`,
+      `{"min_test_trials":101}`,
+      `{"must_habituate":1}`,
+    ] {
+      expect lead.post("/studies", body.replace(defaults, bad)).status() == 400
+    }
+
+    expect lead.get("/studies").int_at("items.size") == 0
+
+    strictest = `{"must_habituate":true,"min_test_trials":100,"max_side_percent":50}`
+    cases: List<(Text, Text)> = [
+      (body.replace(",\"infant_exclusion\":{defaults}", ""), defaults),
+      (body.replace(defaults, `{}`), defaults),
+      (body.replace(defaults, `{"max_side_percent":90}`), defaults.replace("100", "90")),
+      (body.replace(defaults, strictest), strictest),
+    ]
+
+    for (sent, shown) in cases {
+      expect sent != body
+      expect lead.post("/studies", sent).json_at("protocol.infant_exclusion") == shown
     }
   })
 }
@@ -859,6 +892,49 @@ fn Lab.add_coded_infant(self, infant: Str, group: Str, trials: [Looked]) {
   }
 }
 
+fn Lab.with_criteria(self, infant_exclusion: InfantCriteria) -> Lab {
+  @with_new_study(Protocol { ..brief_protocol, infant_exclusion })
+}
+
+const every_criterion = InfantCriteria {
+  must_habituate: true,
+  min_test_trials: 2,
+  max_side_percent: 90,
+}
+
+fn Lab.infant(self, infant: Str) -> Reply { @lead.get("{@path}/infants/{infant}") }
+
+test "an excluded infant has a reason for each criterion failed, and keeps their trials"
+    with scenarios {
+  with_server(() => {
+    lab = new_lab().with_criteria(every_criterion)
+    lab.add_coded_infant("C1", "9 months", side_biased)
+    report = lab.infant("C1")
+    expect report.text_at("status") == "excluded" and report.int_at("reasons.size") == 3
+    expect report.json_at("reasons.0") == `{"criterion":"must_habituate"}`
+    expect report.json_at("reasons.1")
+      == `{"criterion":"min_test_trials","included_trials":1,"limit":2}`
+    expect report.json_at("reasons.2")
+      == `{"criterion":"max_side_percent","left_ms":13500,"right_ms":500,"limit":90}`
+    for at in 0..3 { expect report.text_at("trials.{at}.status") == "included" }
+  })
+}
+
+test "a study that limits only side bias keeps an infant who's exactly at the limit"
+    with scenarios {
+  with_server(() => {
+    lab = new_lab().with_criteria(InfantCriteria { max_side_percent: 90 })
+    lab.add_coded_infant("E1", "6 months", [(:repeated, 500, 4500), (:new_left, 500, 4500)])
+    lab.add_coded_infant("E2", "6 months", [(:repeated, 500, 4501), (:new_left, 500, 4500)])
+    lab.add_coded_infant("E3", "6 months", [(:new_both, 2000, 2000)])
+    lab.add_coded_infant("E4", "6 months", [])
+    for infant in ["E1", "E3", "E4"] { expect lab.infant(infant).text_at("status") == "included" }
+    expect lab.infant("E2").text_at("status") == "excluded"
+    expect lab.infant("E2").json_at("reasons")
+      == `[{"criterion":"max_side_percent","left_ms":1000,"right_ms":9001,"limit":90}]`
+  })
+}
+
 // ## Other protocols
 
 test "every route bridges by its own study's limit" with scenarios {
@@ -901,6 +977,7 @@ type Short = Int where 0 <= it <= 6
 type Length = Int where 1 <= it <= 24
 type Seat = Int where 0 <= it <= 3
 type Tries = Int where 2 <= it <= 4
+type TestCount = Int where 0 <= it <= 2
 
 data Settings {
   max_glance_ms: Short,
@@ -912,6 +989,9 @@ data Settings {
   max_uncodable_percent: Percent,
   min_test_looking_ms: Short,
   max_codings: Tries,
+  must_habituate: Bool,
+  min_test_trials: TestCount,
+  max_side_percent: SidePercent?,
 }
 
 fn Settings.protocol(self) -> Protocol {
@@ -928,6 +1008,11 @@ fn Settings.protocol(self) -> Protocol {
       max_uncodable_percent: @max_uncodable_percent,
       min_test_looking_ms: @min_test_looking_ms,
       max_codings: @max_codings,
+    },
+    infant_exclusion: InfantCriteria {
+      must_habituate: @must_habituate,
+      min_test_trials: @min_test_trials,
+      max_side_percent: @max_side_percent else 100,
     },
   }
 }
@@ -1082,6 +1167,9 @@ fn Lab.expect_reports(self, plan: StudyPlan, infants: [List<model.Trial>]) {
     expect reply.json_at("trials") == json.encode(own)
     expect reply.json_at("habituation") == json.encode(model.habituation_of(protocol, own))
     expect reply.json_at("test_totals") == json.encode(model.totals_of(own))
+    infant = model.infant_of(protocol, own)
+    expect reply.text_at("status") == infant.status
+    expect reply.json_at("reasons") == json.encode(infant.reasons)
     groups.get_or_insert(plan.infants[at].group(), []).push(own)
   }
 
@@ -1254,12 +1342,16 @@ test "a draft that outlasted its observer goes when they're added and removed ag
 const saved_v2 = embed "../test/saved_v2/"
 
 // These are the answers of the build that saved it.
-test "a study from before infants had criteria keeps every figure" with scenarios {
+test "a study from before infants had criteria excludes none, and keeps every figure"
+    with scenarios {
   with_saved_data(saved_v2, () => {
     start([])
     lead = log_in("lab")
     path = "/studies/{lead.get("/studies").text_at("items.1.id")}"
     (infant, totals) = (lead.get("{path}/infants/C1"), lead.get("{path}/totals"))
+    expect lead.get(path).json_at("protocol.infant_exclusion")
+      == `{"must_habituate":false,"min_test_trials":0,"max_side_percent":100}`
+    expect infant.text_at("status") == "included"
     expect infant.json_at("trials") == lead.get("{path}/results").json_at("items")
     for at, (_, left_ms, right_ms) in side_biased {
       expect infant.text_at("trials.{at}.status") == "included"

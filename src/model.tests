@@ -4,6 +4,7 @@ import json { Json }
 import ./agreement { Score }
 import ./habituation { Drop, Habituation, Unsettled }
 import ./looks { Event, Gaze, Look }
+import ./outcomes { Sides, TestTrials }
 import ./protocol { Protocol, Shows }
 import ./samples { gaze_by_ms }
 import ./totals { Totals }
@@ -226,6 +227,33 @@ pub fn totals_of(results: [Result]) -> Totals {
   }
 
   totals
+}
+
+pub data Infant { status: Text, reasons: List<outcomes.Reason> }
+
+// `results` are one infant's.
+pub fn infant_of(protocol: Protocol, results: [Result]) -> Infant {
+  if results.any(each => each.needs_coding()) { return Infant { status: "unsettled", reasons: [] } }
+
+  criteria = protocol.infant_exclusion
+  var reasons = List<outcomes.Reason>()
+  if criteria.must_habituate and habituation_of(protocol, results) == :not_habituated {
+    reasons.push(:must_habituate)
+  }
+
+  included_trials = totals_of(results).included_trials
+  if included_trials < criteria.min_test_trials {
+    reasons.push(:min_test_trials(TestTrials { included_trials, limit: criteria.min_test_trials }))
+  }
+
+  times = results.filter(each => each.status == "included").filter_map(each => each.times)
+  (left_ms, right_ms) = (times.sum(each => each.left_ms), times.sum(each => each.right_ms))
+  limit = criteria.max_side_percent
+  if [left_ms, right_ms].any(ms => ms > 0 and (100 * ms).ceil_div(left_ms + right_ms) > limit) {
+    reasons.push(:max_side_percent(Sides { left_ms, right_ms, limit }))
+  }
+
+  Infant { status: if reasons.is_empty() { "included" } else { "excluded" }, reasons }
 }
 
 pub data Cohort is Json {

@@ -1,5 +1,5 @@
 // The settings that a study begins with. Each is a scientific choice that the lead has to make
-// before there's any data, so the only default is for one that older studies didn't have.
+// before there's any data, so the only defaults are for those that older studies didn't have.
 import json { Json }
 
 pub const max_trial_ms = 3_600_000
@@ -27,12 +27,23 @@ pub data Criteria {
   max_codings: CodingCount,  // A trial is given up once this many codings have no two that agree.
 }
 
+pub type TrialMinimum = Int where 0 <= it <= max_trials_per_infant
+pub type SidePercent = Int where 50 <= it <= 100
+
+// The only grounds for excluding an infant. The defaults exclude nobody.
+pub data InfantCriteria {
+  must_habituate: Bool = false,
+  min_test_trials: TrialMinimum = 0,
+  max_side_percent: SidePercent = 100,
+}
+
 pub data Protocol {
   max_glance_ms: Ms,  // A glance away that's this long or shorter doesn't end a look.
   min_agreement_percent: Percent,
   min_look_agreement_percent: Percent = 0,
   habituation: HabituationRule,
   exclusion: Criteria,
+  infant_exclusion: InfantCriteria = InfantCriteria {},
 }
 
 pub Protocol is Json

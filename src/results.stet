@@ -5,6 +5,7 @@ import server/verbs { Verbs }
 import ./agreement { Score }
 import ./habituation { Habituation }
 import ./looks { Times }
+import ./outcomes
 import ./paging { PageSize }
 import ./protocol { Shows }
 import ./state { database, InfantCode, Lead, State, TrialResult }
@@ -96,6 +97,8 @@ fn list_unsettled(
 data InfantReply is Json {
   infant: Text,
   group: Text,
+  status: outcomes.Status,
+  reasons: List<outcomes.Reason>,
   habituation: Habituation,
   test_totals: Totals,
   trials: List<ResultReply>,
@@ -132,14 +135,14 @@ fn infant_reply(state: State, lead: Lead, infant: Str) -> InfantReply {
 
   group = state.infant(lead, infant).group
   results = state.results_of(lead, infant)
-  trials = results.map(outcome => outcome.judged())
-  var test_totals = Totals {}
-  test_totals.add(trials)
+  assessed = outcomes.assess(lead.protocol, results.map(outcome => outcome.judged()))
   InfantReply {
     infant,
     group,
-    habituation: habituation.find(lead.protocol.habituation, trials),
-    test_totals,
+    status: assessed.status,
+    reasons: assessed.reasons,
+    habituation: assessed.habituation,
+    test_totals: assessed.test_totals,
     trials: results.map(result_reply),
   }
 }
