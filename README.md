@@ -81,6 +81,8 @@ A score has `percent` (agreement over the whole trial), `look_percent` (look agr
 
 An infant's `status` is `unsettled` while any of their trials needs coding. Otherwise it's `included`, or `excluded` with `reasons` that name each criterion failed.
 
+Their `novelty_percent` is N as a share of N + F, rounded down to two places. N is their looking at new pictures, divided by the number of included test trials that show one, and F is the same for the familiar picture. It's null if they're unsettled, if either picture has no such trial, or if neither got a look.
+
 A long list has `items` and `next`. Pass `?from=NEXT` for the next page, and `?limit=` for up to 1,000 items. Send an `idempotency-key` header to make a write safe to retry. NOTES.md has the finer rules and the quotas.
 
 ## What's proved

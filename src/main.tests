@@ -904,6 +904,61 @@ const every_criterion = InfantCriteria {
 
 fn Lab.infant(self, infant: Str) -> Reply { @lead.get("{@path}/infants/{infant}") }
 
+fn Lab.expect_outcome(self, infant: Str, status: Str, novelty_percent: Str) {
+  report = @infant(infant)
+  expect report.text_at("status") == status and report.json_at("novelty_percent") == novelty_percent
+  expect (report.int_at("reasons.size") > 0) == (status == "excluded")
+}
+
+const habituates: List<Looked> = [(:repeated, 4000, 4000), (:repeated, 1000, 1000)]
+
+// A3 looks far longer than the others, and mostly at the familiar picture.
+fn Lab.add_six_month_olds(self) {
+  looking: List<(Text, Ms, Ms)> = [("A1", 1500, 500), ("A2", 1000, 500), ("A3", 2000, 8000)]
+  for (infant, new_ms, familiar_ms) in looking {
+    tests: List<Looked> = [(:new_left, new_ms, familiar_ms), (:new_right, familiar_ms, new_ms)]
+    @add_coded_infant(infant, "6 months", habituates + tests)
+  }
+}
+
+// The last trial is excluded for too little looking.
+const loses_a_trial: List<Looked> = [
+  (:new_both, 3000, 3000),
+  (:familiar_both, 2000, 2000),
+  (:new_both, 3000, 3000),
+  (:familiar_both, 400, 400),
+]
+
+test "each infant has their own preference, however long they looked" with scenarios {
+  with_server(() => {
+    lab = new_lab().with_criteria(every_criterion)
+    lab.add_six_month_olds()
+    for (infant, percent) in [("A1", "75"), ("A2", "66.66"), ("A3", "20")] {
+      lab.expect_outcome(infant, "included", percent)
+    }
+  })
+}
+
+test "losing a familiar trial doesn't pass for liking the new picture" with scenarios {
+  with_server(() => {
+    lab = new_lab().with_criteria(every_criterion)
+    lab.add_coded_infant("B1", "9 months", habituates + loses_a_trial)
+    lab.expect_outcome("B1", "included", "60")
+  })
+}
+
+test "an infant is unsettled from when a trial is entered until it's coded" with scenarios {
+  with_server(() => {
+    lab = new_lab().with_criteria(every_criterion)
+    lab.add_six_month_olds()
+    expect lab.put_trial("A1", 5, :new_left).status() == 204
+    lab.expect_outcome("A1", "unsettled", "null")
+
+    lab.agree_on("{lab.path}/infants/A1/trials/5", [(0, :left), (1000, :right), (2000, :away)])
+    lab.expect_outcome("A1", "included", "66.66")
+  })
+}
+
 test "an excluded infant has a reason for each criterion failed, and keeps their trials"
     with scenarios {
   with_server(() => {
@@ -916,6 +971,7 @@ test "an excluded infant has a reason for each criterion failed, and keeps their
       == `{"criterion":"min_test_trials","included_trials":1,"limit":2}`
     expect report.json_at("reasons.2")
       == `{"criterion":"max_side_percent","left_ms":13500,"right_ms":500,"limit":90}`
+    expect report.json_at("novelty_percent") == "90"
     for at in 0..3 { expect report.text_at("trials.{at}.status") == "included" }
   })
 }
@@ -928,7 +984,8 @@ test "a study that limits only side bias keeps an infant who's exactly at the li
     lab.add_coded_infant("E2", "6 months", [(:repeated, 500, 4501), (:new_left, 500, 4500)])
     lab.add_coded_infant("E3", "6 months", [(:new_both, 2000, 2000)])
     lab.add_coded_infant("E4", "6 months", [])
-    for infant in ["E1", "E3", "E4"] { expect lab.infant(infant).text_at("status") == "included" }
+    lab.expect_outcome("E1", "included", "10")
+    for infant in ["E3", "E4"] { lab.expect_outcome(infant, "included", "null") }
     expect lab.infant("E2").text_at("status") == "excluded"
     expect lab.infant("E2").json_at("reasons")
       == `[{"criterion":"max_side_percent","left_ms":1000,"right_ms":9001,"limit":90}]`
@@ -1170,6 +1227,7 @@ fn Lab.expect_reports(self, plan: StudyPlan, infants: [List<model.Trial>]) {
     infant = model.infant_of(protocol, own)
     expect reply.text_at("status") == infant.status
     expect reply.json_at("reasons") == json.encode(infant.reasons)
+    expect reply.json_at("novelty_percent") == json.encode(infant.novelty_percent())
     groups.get_or_insert(plan.infants[at].group(), []).push(own)
   }
 
@@ -1351,7 +1409,7 @@ test "a study from before infants had criteria excludes none, and keeps every fi
     (infant, totals) = (lead.get("{path}/infants/C1"), lead.get("{path}/totals"))
     expect lead.get(path).json_at("protocol.infant_exclusion")
       == `{"must_habituate":false,"min_test_trials":0,"max_side_percent":100}`
-    expect infant.text_at("status") == "included"
+    expect infant.text_at("status") == "included" and infant.json_at("novelty_percent") == "90"
     expect infant.json_at("trials") == lead.get("{path}/results").json_at("items")
     for at, (_, left_ms, right_ms) in side_biased {
       expect infant.text_at("trials.{at}.status") == "included"

@@ -229,11 +229,36 @@ pub fn totals_of(results: [Result]) -> Totals {
   totals
 }
 
-pub data Infant { status: Text, reasons: List<outcomes.Reason> }
+// How many included test trials show a new picture, and how many the familiar one.
+fn divisors(results: [Result]) -> (Int, Int) {
+  tests = results.filter(each => each.shows != :repeated and each.status == "included")
+  (tests.count(each => each.shows != :familiar_both), tests.count(each => each.shows != :new_both))
+}
+
+// In hundredths of a percent. It counts up until the next would be more than N's share.
+fn novelty_of(results: [Result]) -> Int? {
+  ((new_trials, familiar_trials), totals) = (divisors(results), totals_of(results))
+  if new_trials == 0 or familiar_trials == 0 or totals.new_ms + totals.familiar_ms == 0 {
+    return none
+  }
+
+  // N and F are whole numbers of these parts of a millisecond.
+  parts = new_trials * familiar_trials
+  (n, f) = (totals.new_ms * parts / new_trials, totals.familiar_ms * parts / familiar_trials)
+  var hundredths = 0
+  while (hundredths + 1) * (n + f) <= 10_000 * n { hundredths += 1 }
+  hundredths
+}
+
+pub data Infant { status: Text, reasons: List<outcomes.Reason>, novelty: Int? }
+
+pub fn Infant.novelty_percent(self) -> F64? { @novelty.map(hundredths => F64(hundredths) / 100.0) }
 
 // `results` are one infant's.
 pub fn infant_of(protocol: Protocol, results: [Result]) -> Infant {
-  if results.any(each => each.needs_coding()) { return Infant { status: "unsettled", reasons: [] } }
+  if results.any(each => each.needs_coding()) {
+    return Infant { status: "unsettled", reasons: [], novelty: none }
+  }
 
   criteria = protocol.infant_exclusion
   var reasons = List<outcomes.Reason>()
@@ -253,7 +278,11 @@ pub fn infant_of(protocol: Protocol, results: [Result]) -> Infant {
     reasons.push(:max_side_percent(Sides { left_ms, right_ms, limit }))
   }
 
-  Infant { status: if reasons.is_empty() { "included" } else { "excluded" }, reasons }
+  Infant {
+    status: if reasons.is_empty() { "included" } else { "excluded" },
+    reasons,
+    novelty: novelty_of(results),
+  }
 }
 
 pub data Cohort is Json {

@@ -1,9 +1,9 @@
-// Decides whether an infant is included. Like a trial's verdict, an outcome is never stored, so
-// nobody can set one by hand.
+// Decides whether an infant is included, and how much they preferred the new picture. Like a
+// trial's verdict, an outcome is never stored, so nobody can set one by hand.
 import json { Json }
 import ./habituation { Habituation }
-import ./protocol { InfantCriteria, Protocol }
-import ./totals { Totals }
+import ./protocol { InfantCriteria, Picture, Protocol }
+import ./totals { Totals, new_ms_of, test_looking_ms_of }
 import ./verdicts { JudgedTrial }
 
 pub type Status = unsettled | included | excluded
@@ -16,13 +16,22 @@ pub data TestTrials { included_trials: Int, limit: Int }
 pub data Sides { left_ms: Int, right_ms: Int, limit: Int }
 pub Reason is Json { tag = :member("criterion") }
 
-// All that the reports say of one infant, apart from their trials.
+// A percent with two places, which is exact so that every report rounds it in the same way.
+pub type Novelty = Decimal(2) where 0 <= it <= 100
+
+// All that the reports say of one infant, apart from their trials. `new_trials` and
+// `familiar_trials` count the included test trials that show that picture.
 pub data Outcome {
   habituation: Habituation,
   test_totals: Totals,
+  new_trials: Int,
+  familiar_trials: Int,
   status: Status,
   reasons: List<Reason>,
+  novelty: Novelty?,
 }
+
+pub fn Outcome.novelty_percent(self) -> F64? { @novelty.map(percent => F64(percent.units) / 100.0) }
 
 spec fn has_unsettled(trials: [JudgedTrial]) -> Bool {
   any trial in trials { trial.verdict is :too_few_codings | :disputed }
@@ -72,6 +81,21 @@ spec fn are_reasons_for(
     }
 }
 
+// Whether this is N as a share of N + F, rounded down. N and F are both multiplied by the two
+// counts of trials here, which leaves the share as it is.
+spec fn has_true_novelty(outcome: Outcome) -> Bool {
+  new = outcome.test_totals.new_ms * outcome.familiar_trials
+  both = new + outcome.test_totals.familiar_ms * outcome.new_trials
+  is_measurable = outcome.new_trials > 0
+    and outcome.familiar_trials > 0
+    and outcome.test_totals.new_ms + outcome.test_totals.familiar_ms > 0
+  match outcome.novelty {
+    some(percent) =>
+      is_measurable and percent.units * both <= 10_000 * new < (percent.units + 1) * both
+    none => not is_measurable
+  }
+}
+
 // `trials` are all of one infant's, in order.
 pub fn assess(protocol: Protocol, trials: [JudgedTrial]) -> Outcome {
   claim result.habituation == habituation.find(protocol.habituation, trials)
@@ -84,14 +108,59 @@ pub fn assess(protocol: Protocol, trials: [JudgedTrial]) -> Outcome {
   // A study that set no criteria, as no older one did, never loses an infant.
   claim if protocol.infant_exclusion == InfantCriteria {} { result.status != :excluded }
 
+  // Novelty rests on the included test trials alone.
+  claim result.test_totals.new_ms == trials.sum(trial => new_ms_of(trial))
+  claim result.test_totals.new_ms + result.test_totals.familiar_ms
+    == trials.sum(trial => test_looking_ms_of(trial))
+  claim result.new_trials == trials.count(trial => {
+    trial.verdict is :included(_) and trial.shows is :new_left | :new_right | :new_both
+  })
+
+  claim result.familiar_trials == trials.count(trial => {
+    trial.verdict is :included(_) and trial.shows is :new_left | :new_right | :familiar_both
+  })
+
+  claim if result.status == :unsettled { result.novelty is none } else { has_true_novelty(result) }
+
   var test_totals = Totals {}
   test_totals.add(trials)
   found = habituation.find(protocol.habituation, trials)
-  outcome = Outcome { habituation: found, test_totals, status: :unsettled, reasons: [] }
+  (new_trials, familiar_trials) = (tests_showing(:new, trials), tests_showing(:familiar, trials))
+  outcome = Outcome {
+    habituation: found,
+    test_totals,
+    new_trials,
+    familiar_trials,
+    status: :unsettled,
+    reasons: [],
+    novelty: none,
+  }
+
   if trials.any(trial => trial.verdict.needs_coding()) { return outcome }
 
   reasons = failed_criteria(protocol.infant_exclusion, found, test_totals.included_trials, trials)
-  Outcome { ..outcome, status: if reasons.is_empty() { :included } else { :excluded }, reasons }
+  Outcome {
+    ..outcome,
+    status: if reasons.is_empty() { :included } else { :excluded },
+    reasons,
+    novelty: novelty_of(test_totals, new_trials, familiar_trials),
+  }
+}
+
+fn tests_showing(picture: Picture, trials: [JudgedTrial]) -> Int {
+  trials.count(trial => {
+    trial.shows.is_test()
+      and trial.verdict is :included(_)
+      and (trial.shows.on_left == picture or trial.shows.on_right == picture)
+  })
+}
+
+// This compares mean looking per trial. It multiplies across, so that only the share is rounded.
+fn novelty_of(test_totals: Totals, new_trials: Int, familiar_trials: Int) -> Novelty? {
+  if new_trials == 0 or familiar_trials == 0 { return none }
+  (new, familiar) = (test_totals.new_ms * familiar_trials, test_totals.familiar_ms * new_trials)
+  if new + familiar == 0 { return none }
+  Novelty.units(new * 10_000 / (new + familiar))
 }
 
 fn failed_criteria(

@@ -94,15 +94,18 @@ fn list_unsettled(
   })
 }
 
-data InfantReply is Json {
+data InfantReply {
   infant: Text,
   group: Text,
   status: outcomes.Status,
   reasons: List<outcomes.Reason>,
+  novelty_percent: F64?,
   habituation: Habituation,
   test_totals: Totals,
   trials: List<ResultReply>,
 }
+
+InfantReply is Json { writes_null = true }
 
 fn show_infant(
   caller: SignedIn<Text>,
@@ -141,6 +144,7 @@ fn infant_reply(state: State, lead: Lead, infant: Str) -> InfantReply {
     group,
     status: assessed.status,
     reasons: assessed.reasons,
+    novelty_percent: assessed.novelty_percent(),
     habituation: assessed.habituation,
     test_totals: assessed.test_totals,
     trials: results.map(result_reply),

@@ -15,7 +15,7 @@ pub Totals is Json
 
 // What a trial should add to each total. These don't use the columns of `Shows`, so that a slip
 // there is caught.
-spec fn new_ms_of(trial: JudgedTrial) -> Int {
+pub spec fn new_ms_of(trial: JudgedTrial) -> Int {
   :included(coding) = trial.verdict else return 0
   match trial.shows {
     :new_left => coding.times.left_ms
@@ -25,7 +25,7 @@ spec fn new_ms_of(trial: JudgedTrial) -> Int {
   }
 }
 
-spec fn test_looking_ms_of(trial: JudgedTrial) -> Int {
+pub spec fn test_looking_ms_of(trial: JudgedTrial) -> Int {
   :included(coding) = trial.verdict else return 0
   if trial.shows == :repeated { 0 } else { coding.times.left_ms + coding.times.right_ms }
 }
