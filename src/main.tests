@@ -904,10 +904,21 @@ const every_criterion = InfantCriteria {
 
 fn Lab.infant(self, infant: Str) -> Reply { @lead.get("{@path}/infants/{infant}") }
 
+fn Lab.totals(self) -> Reply { @lead.get("{@path}/totals") }
+
 fn Lab.expect_outcome(self, infant: Str, status: Str, novelty_percent: Str) {
   report = @infant(infant)
   expect report.text_at("status") == status and report.json_at("novelty_percent") == novelty_percent
   expect (report.int_at("reasons.size") > 0) == (status == "excluded")
+}
+
+// `spread` is the mean and the sd, to four places.
+fn Lab.expect_preference(self, cohort: Str, n: Int, spread: Str) {
+  totals = @totals()
+  expect totals.int_at("{cohort}.preference.n") == n
+  figures = ["mean", "sd"].map(name => totals.json_at("{cohort}.preference.{name}"))
+  expect figures.map(shown => shown.to_float().map(x => x.to_fixed(4)) else shown).join(" ")
+    == spread
 }
 
 const habituates: List<Looked> = [(:repeated, 4000, 4000), (:repeated, 1000, 1000)]
@@ -936,6 +947,10 @@ test "each infant has their own preference, however long they looked" with scena
     for (infant, percent) in [("A1", "75"), ("A2", "66.66"), ("A3", "20")] {
       lab.expect_outcome(infant, "included", percent)
     }
+
+    lab.expect_preference("groups.6 months", 3, "53.8867 29.6415")
+    expect lab.totals().int_at("groups.6 months.test_totals.new_ms") == 9000
+    expect lab.totals().int_at("groups.6 months.test_totals.familiar_ms") == 18_000
   })
 }
 
@@ -944,6 +959,7 @@ test "losing a familiar trial doesn't pass for liking the new picture" with scen
     lab = new_lab().with_criteria(every_criterion)
     lab.add_coded_infant("B1", "9 months", habituates + loses_a_trial)
     lab.expect_outcome("B1", "included", "60")
+    lab.expect_preference("groups.9 months", 1, "60.0000 null")
   })
 }
 
@@ -953,9 +969,12 @@ test "an infant is unsettled from when a trial is entered until it's coded" with
     lab.add_six_month_olds()
     expect lab.put_trial("A1", 5, :new_left).status() == 204
     lab.expect_outcome("A1", "unsettled", "null")
+    expect lab.totals().int_at("groups.6 months.preference.unsettled_infants") == 1
+    lab.expect_preference("groups.6 months", 2, "43.3300 32.9936")
 
     lab.agree_on("{lab.path}/infants/A1/trials/5", [(0, :left), (1000, :right), (2000, :away)])
     lab.expect_outcome("A1", "included", "66.66")
+    lab.expect_preference("groups.6 months", 3, "51.1067 26.9392")
   })
 }
 
@@ -976,10 +995,32 @@ test "an excluded infant has a reason for each criterion failed, and keeps their
   })
 }
 
+fn lab_with_two_groups() -> Lab {
+  lab = new_lab().with_criteria(every_criterion)
+  lab.add_coded_infant("C1", "9 months", side_biased)
+  lab.add_coded_infant("B1", "9 months", habituates + loses_a_trial)
+  lab.add_six_month_olds()
+  lab
+}
+
+test "an excluded infant is left out of the preference, but not the test totals" with scenarios {
+  with_server(() => {
+    lab = lab_with_two_groups()
+    totals = lab.totals()
+    expect totals.int_at("groups.9 months.test_totals.new_ms") == 16_500
+    expect totals.int_at("groups.9 months.test_totals.familiar_ms") == 4500
+    expect totals.json_at("groups.9 months.preference")
+      == `{"included_infants":1,"excluded_infants":1,"unsettled_infants":0,"n":1,"mean":60,"sd":null}`
+    lab.expect_preference("overall", 4, "55.4150 24.3944")
+  })
+}
+
 test "a study that limits only side bias keeps an infant who's exactly at the limit"
     with scenarios {
   with_server(() => {
     lab = new_lab().with_criteria(InfantCriteria { max_side_percent: 90 })
+    lab.expect_preference("overall", 0, "null null")
+
     lab.add_coded_infant("E1", "6 months", [(:repeated, 500, 4500), (:new_left, 500, 4500)])
     lab.add_coded_infant("E2", "6 months", [(:repeated, 500, 4501), (:new_left, 500, 4500)])
     lab.add_coded_infant("E3", "6 months", [(:new_both, 2000, 2000)])
@@ -989,6 +1030,8 @@ test "a study that limits only side bias keeps an infant who's exactly at the li
     expect lab.infant("E2").text_at("status") == "excluded"
     expect lab.infant("E2").json_at("reasons")
       == `[{"criterion":"max_side_percent","left_ms":1000,"right_ms":9001,"limit":90}]`
+    expect lab.totals().int_at("overall.preference.included_infants") == 3
+    lab.expect_preference("overall", 1, "10.0000 null")
   })
 }
 

@@ -5,6 +5,7 @@ import ./agreement { Score }
 import ./habituation { Drop, Habituation, Unsettled }
 import ./looks { Event, Gaze, Look }
 import ./outcomes { Sides, TestTrials }
+import ./preference { Preference }
 import ./protocol { Protocol, Shows }
 import ./samples { gaze_by_ms }
 import ./totals { Totals }
@@ -285,11 +286,31 @@ pub fn infant_of(protocol: Protocol, results: [Result]) -> Infant {
   }
 }
 
+// The variance is half the mean of the squared differences between two different infants.
+fn preference_of(infants: [Infant]) -> Preference {
+  counted = infants.filter(each => each.status == "included").filter_map(each => each.novelty)
+  n = counted.size
+  squares = counted.sum(one => counted.sum(other => (one - other) * (one - other)))
+  Preference {
+    included_infants: infants.count(each => each.status == "included"),
+    excluded_infants: infants.count(each => each.status == "excluded"),
+    unsettled_infants: infants.count(each => each.status == "unsettled"),
+    n,
+    mean: if n >= 1 { some(F64(counted.sum()) / F64(n * 100)) } else { none },
+    sd: if n >= 2 {
+      some((F64(squares) / F64(2 * n * (n - 1) * 100 * 100)).sqrt())
+    } else {
+      none
+    },
+  }
+}
+
 pub data Cohort is Json {
   infants: Int,
   habituated_infants: Int,
   waiting_infants: Int,
   test_totals: Totals,
+  preference: Preference,
 }
 
 // Each list has one infant's results.
@@ -301,6 +322,7 @@ pub fn cohort_of(protocol: Protocol, infants: [List<Result>]) -> Cohort {
       each => habituation_of(protocol, each) is :waiting_for_coding(_)
     ),
     test_totals: totals_of(infants.flat_map(each => each)),
+    preference: preference_of(infants.map(each => infant_of(protocol, each))),
   }
 }
 

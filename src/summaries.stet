@@ -3,7 +3,8 @@ import json { Json }
 import server/http { Request, SignedIn }
 import server/verbs { Verbs }
 import ./agreement { Score, Tally }
-import ./habituation { Habituation }
+import ./outcomes { Outcome }
+import ./preference { Preference, preference_of }
 import ./state { database, Lead, State }
 import ./totals { Totals }
 import ./verdicts { JudgedTrial }
@@ -52,24 +53,32 @@ fn agreement_of(state: State, lead: Lead) -> AgreementReply {
   }
 }
 
-data Cohort {
-  infants: Int = 0,
-  habituated_infants: Int = 0,
-  waiting_infants: Int = 0,
-  test_totals: Totals = Totals {},
+// A group, or the whole study.
+data Cohort { infants: List<Outcome> = [], test_totals: Totals = Totals {} }
+
+fn Cohort.add_infant(edit self, trials: [JudgedTrial], outcome: Outcome) {
+  @infants.push(outcome)
+  @test_totals.add(trials)
 }
 
-data TotalsReply is Json { overall: Cohort, groups: Map<Text, Cohort> }
+data CohortReply {
+  infants: Int,
+  habituated_infants: Int,
+  waiting_infants: Int,
+  test_totals: Totals,
+  preference: Preference,
+}
 
-fn Cohort.add_infant(edit self, trials: [JudgedTrial], found: Habituation) {
-  @infants += 1
-  match found {
-    :habituated(_) => @habituated_infants += 1
-    :waiting_for_coding(_) => @waiting_infants += 1
-    :not_habituated => {}
+data TotalsReply is Json { overall: CohortReply, groups: Map<Text, CohortReply> }
+
+fn Cohort.reply(self) -> CohortReply {
+  CohortReply {
+    infants: @infants.size,
+    habituated_infants: @infants.count(infant => infant.habituation is :habituated(_)),
+    waiting_infants: @infants.count(infant => infant.habituation is :waiting_for_coding(_)),
+    test_totals: @test_totals,
+    preference: preference_of(@infants),
   }
-
-  @test_totals.add(trials)
 }
 
 fn show_totals(caller: SignedIn<Text>, request: Request, study: Str) -> TotalsReply {
@@ -79,11 +88,14 @@ fn show_totals(caller: SignedIn<Text>, request: Request, study: Str) -> TotalsRe
 fn totals_of(state: State, lead: Lead) -> TotalsReply {
   var overall = Cohort {}, groups = Map<Text, Cohort>()
   for row in state.infants_of(lead) {
-    trials = state.results_of(lead, row.key().1).map(outcome => outcome.judged())
-    found = habituation.find(lead.protocol.habituation, trials)
-    overall.add_infant(trials, found)
-    groups.get_or_insert(row.value().group, Cohort {}).add_infant(trials, found)
+    trials = state.results_of(lead, row.key().1).map(trial => trial.judged())
+    outcome = outcomes.assess(lead.protocol, trials)
+    overall.add_infant(trials, outcome)
+    groups.get_or_insert(row.value().group, Cohort {}).add_infant(trials, outcome)
   }
 
-  TotalsReply { overall, groups }
+  TotalsReply {
+    overall: overall.reply(),
+    groups: Map.of_pairs(groups.map((group, cohort) => (group, cohort.reply()))),
+  }
 }
