@@ -76,6 +76,7 @@ Every setting is required, apart from `min_look_agreement_percent` and those in 
 | `GET STUDY/infants/CODE` | lead | An infant's outcome, habituation, totals and trials |
 | `GET STUDY/agreement` | lead | Agreement overall, and for each pair of observers |
 | `GET STUDY/totals` | lead | Looking at new and familiar pictures, how many infants have habituated or are waiting for a coding, and their `preference`, overall and for each group |
+| `GET STUDY/export` | lead | Every infant's outcome as CSV, in one reply |
 
 A score has `percent` (agreement over the whole trial), `look_percent` (look agreement, or null if neither saw a look) and Cohen's `kappa`, which leaves out time that both found uncodable. Look agreement is the milliseconds that both codings give to the same side, as a share of those that either gives to left or right.
 
@@ -84,6 +85,10 @@ An infant's `status` is `unsettled` while any of their trials needs coding. Othe
 Their `novelty_percent` is N as a share of N + F, rounded down to two places. N is their looking at new pictures, divided by the number of included test trials that show one, and F is the same for the familiar picture. It's null if they're unsettled, if either picture has no such trial, or if neither got a look.
 
 A `preference` has `included_infants`, `excluded_infants` and `unsettled_infants`. Its `n`, `mean` and `sd` are of the included infants who have a `novelty_percent`, each counted once. `sd` divides by n − 1, and is null if n is below 2. `test_totals` pools milliseconds, and counts excluded infants too.
+
+The export is `text/csv` in UTF-8, with lines that end in CRLF. It has this header, and then a row for each infant, in the order of their list. `reasons` are joined by semicolons, and `new_trials` and `familiar_trials` are the divisors of N and F. It's meant for a statistics package, so a group that begins with = isn't marked against a spreadsheet running it.
+
+    infant,group,status,reasons,habituation_trial,new_ms,new_trials,familiar_ms,familiar_trials,novelty_percent
 
 A long list has `items` and `next`. Pass `?from=NEXT` for the next page, and `?limit=` for up to 1,000 items. Send an `idempotency-key` header to make a write safe to retry. NOTES.md has the finer rules and the quotas.
 

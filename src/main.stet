@@ -28,6 +28,7 @@ import server/saved_state
 import ./accounts
 import ./blindness
 import ./codings
+import ./export
 import ./results
 import ./state { database }
 import ./studies
@@ -41,6 +42,7 @@ fn add_routes(edit router: http.Router<Text>) {
   codings.add_routes(edit router)
   results.add_routes(edit router)
   summaries.add_routes(edit router)
+  export.add_routes(edit router)
   router.health("/healthz", () => true)
 }
 

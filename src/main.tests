@@ -906,6 +906,8 @@ fn Lab.infant(self, infant: Str) -> Reply { @lead.get("{@path}/infants/{infant}"
 
 fn Lab.totals(self) -> Reply { @lead.get("{@path}/totals") }
 
+fn Lab.export(self) -> Reply { @lead.get("{@path}/export") }
+
 fn Lab.expect_outcome(self, infant: Str, status: Str, novelty_percent: Str) {
   report = @infant(infant)
   expect report.text_at("status") == status and report.json_at("novelty_percent") == novelty_percent
@@ -1015,10 +1017,37 @@ test "an excluded infant is left out of the preference, but not the test totals"
   })
 }
 
+test "only the lead gets the export, which has a row for every infant in order" with scenarios {
+  with_server(() => {
+    lab = lab_with_two_groups()
+    _ = lab.add_infant("D1", `twins, "late"`, [:repeated])
+    expect lab.put_trial("A1", 5, :new_left).status() == 204
+    expect lab.export().body.contains("\nA1,6 months,unsettled,,2,3000,2,1000,2,\r\n")
+
+    lab.agree_on("{lab.path}/infants/A1/trials/5", [(0, :left), (1000, :right), (2000, :away)])
+    expect lab.ann.get("{lab.path}/export").status() == 403
+    expect sign_up("outsider").get("{lab.path}/export").status() == 404
+
+    export = lab.export()
+    expect export.status() == 200 and export.header("content-type") == "text/csv; charset=utf-8"
+    rows = [
+      "A1,6 months,included,,2,4000,3,2000,3,66.66",
+      "A2,6 months,included,,2,2000,2,1000,2,66.66",
+      "A3,6 months,included,,2,4000,2,16000,2,20.00",
+      "B1,9 months,included,,2,12000,2,4000,1,60.00",
+      "C1,9 months,excluded,must_habituate;min_test_trials;max_side_percent,,4500,1,500,1,90.00",
+      `D1,"twins, ""late""",unsettled,,,0,0,0,0,`,
+    ]
+
+    expect export.body == "{model.export_header}{rows.join("\r\n")}\r\n"
+  })
+}
+
 test "a study that limits only side bias keeps an infant who's exactly at the limit"
     with scenarios {
   with_server(() => {
     lab = new_lab().with_criteria(InfantCriteria { max_side_percent: 90 })
+    expect lab.export().body == model.export_header
     lab.expect_preference("overall", 0, "null null")
 
     lab.add_coded_infant("E1", "6 months", [(:repeated, 500, 4500), (:new_left, 500, 4500)])
@@ -1261,7 +1290,7 @@ fn Lab.expect_reports(self, plan: StudyPlan, infants: [List<model.Trial>]) {
   expect @lead.get("{@path}/agreement").body == json.encode(model.agreement_of(trials))
 
   by_infant = infant_codes.map(infant => results.filter(each => each.infant == infant))
-  var groups = Map<Text, List<List<model.Result>>>()
+  var groups = Map<Text, List<List<model.Result>>>(), export: Text = model.export_header
   for at, own in by_infant {
     reply = @lead.get("{@path}/infants/{infant_codes[at]}")
     expect reply.json_at("trials") == json.encode(own)
@@ -1272,7 +1301,10 @@ fn Lab.expect_reports(self, plan: StudyPlan, infants: [List<model.Trial>]) {
     expect reply.json_at("reasons") == json.encode(infant.reasons)
     expect reply.json_at("novelty_percent") == json.encode(infant.novelty_percent())
     groups.get_or_insert(plan.infants[at].group(), []).push(own)
+    export.add(model.export_row(protocol, infant_codes[at], plan.infants[at].group(), own))
   }
+
+  expect @export().body == export
 
   totals = @lead.get("{@path}/totals")
   expect totals.json_at("overall") == json.encode(model.cohort_of(protocol, by_infant))

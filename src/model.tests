@@ -305,6 +305,20 @@ fn preference_of(infants: [Infant]) -> Preference {
   }
 }
 
+pub const export_header = "infant,group,status,reasons,habituation_trial,new_ms,new_trials,familiar_ms,familiar_trials,novelty_percent\r\n"
+
+// `results` are the infant's. Their group mustn't need quotes.
+pub fn export_row(protocol: Protocol, code: Str, group: Str, results: [Result]) -> Text {
+  (infant, totals) = (infant_of(protocol, results), totals_of(results))
+  (new_trials, familiar_trials) = divisors(results)
+  criteria = infant.reasons.map(reason => json.parse(json.encode(reason)).at("criterion").text())
+  var row = "{code},{group},{infant.status},{criteria.join(";")},"
+  if habituation_of(protocol, results) is :habituated(drop) { row.add_int(drop.trial) }
+  row.add(",{totals.new_ms},{new_trials},{totals.familiar_ms},{familiar_trials},")
+  if infant.novelty_percent() is some(percent) { row.add(percent.to_fixed(2)) }
+  row + "\r\n"
+}
+
 pub data Cohort is Json {
   infants: Int,
   habituated_infants: Int,
