@@ -122,10 +122,16 @@ Verdicts and reports
 - An infant's results are gathered from all of their trials, in order. Habituation is found at the first window below the set share, counting only included trials and stopping at an unsettled one. The trial that it names has that number, and `baseline_ms` and `window_ms` are the totals of those trials.
 - Given judged trials, totals count each included test trial's looking once, for the picture on that side, and no other looking. Each test trial is counted as included, excluded or unsettled by its verdict.
 
+Infants and their preference
+- Given an infant's judged trials, they're unsettled exactly when one needs coding, and then have no reasons and no preference. Otherwise they're excluded exactly when they fail a criterion, with one reason for each, in order, and every number in a reason is true. With the default criteria nobody is excluded, and with `must_habituate` nobody is included who hasn't habituated.
+- Their preference is N as a share of N + F, from included test trials alone, and is exact until it's rounded down. It's missing only in the cases above.
+- Given infants' outcomes, each infant is counted under their own status. `n`, and the sums that `mean` and `sd` are worked out from, count each included infant who has a preference once, and nobody else.
+
 ## What's only tested
-- That the reports pass the right protocol and trials to those proved functions, and gather the right groups and pairs. Also `percent`, `look_percent`, kappa and the counts of infants. The whole server is compared with a slow model of these, on two studies with generated protocols.
+- That the reports pass the right protocol and trials to those proved functions, and gather the right groups and pairs. Also `percent`, `look_percent`, kappa and the counts of infants who have habituated or are waiting. The whole server is compared with a slow model of these, on two studies with generated protocols.
+- Working out `mean` and `sd` from their sums, writing an outcome as JSON or CSV, and that the export, the infants' reports and the totals agree. All three are compared with that model.
 - That the overall numbers don't depend on the observers' names, and that a list's pages add up to the whole of it.
-- That saved studies keep their verdicts, habituation and totals, and report what they would if they were coded today. test/saved_v1 is a data folder from before look agreement, which is opened with and without faults.
+- That saved studies keep their verdicts, habituation and totals, and report what they would if they were coded today. test/saved_v1 is a data folder from before look agreement, which is opened with and without faults. test/saved_v2 is one from before infants had criteria.
 - The refusal of similar groups, and the comparison of join codes. It's proved only that `/join` makes no account unless that comparison has passed.
 - Blindness on the other routes. The test finds each route by itself, and compares its replies as others' codings and drafts vary. It sends no query strings, and no body but events.
 - That observers see neither a group nor what a trial shows. It's proved only that the list of trials leaves out the second.

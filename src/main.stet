@@ -14,6 +14,11 @@
 // - Removing an observer loses a finished coding or another's draft. `State.rules` refuses that.
 // - Habituation or a total rests on the wrong trials. See the claims on `habituation.find` and
 //   `Totals.add`, and on `results_of`, which relies on the rule that trials have no gaps.
+// - An infant is excluded by hand, while unsettled, or with a false reason. Only `outcomes.assess`
+//   excludes one. See its claims.
+// - A group's preference counts the wrong infants. See the claims in preference.stet.
+// - The export, an infant's report and the totals disagree. Each takes an infant's figures from
+//   `outcomes.assess`, and main.tests compares all three with one model.
 // - An outsider sees or changes a study. Every read and change of one begins with a `Viewer`.
 // - A stranger signs up without the join code. See the claim on `accounts.join`.
 

@@ -108,6 +108,11 @@ pub fn assess(protocol: Protocol, trials: [JudgedTrial]) -> Outcome {
   // A study that set no criteria, as no older one did, never loses an infant.
   claim if protocol.infant_exclusion == InfantCriteria {} { result.status != :excluded }
 
+  // One that asks for habituation never includes an infant who hasn't been seen to habituate.
+  claim if protocol.infant_exclusion.must_habituate and result.status == :included {
+    result.habituation is :habituated(_)
+  }
+
   // Novelty rests on the included test trials alone.
   claim result.test_totals.new_ms == trials.sum(trial => new_ms_of(trial))
   claim result.test_totals.new_ms + result.test_totals.familiar_ms

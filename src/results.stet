@@ -136,6 +136,12 @@ fn infant_reply(state: State, lead: Lead, infant: Str) -> InfantReply {
     }
   }
 
+  // An infant is unsettled, and so isn't excluded, just while a trial in their report needs coding.
+  claim if succeeds {
+    (result.status == :unsettled)
+      == any listed in result.trials { listed.status is :too_few_codings | :disputed }
+  }
+
   group = state.infant(lead, infant).group
   results = state.results_of(lead, infant)
   assessed = outcomes.assess(lead.protocol, results.map(outcome => outcome.judged()))
