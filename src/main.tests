@@ -1194,6 +1194,27 @@ test "two studies with the same people and any protocols report what the model d
   })
 }
 
+// Most generated infants have a trial that needs coding, which leaves no preference to compare.
+fn StudyPlan.fully_coded(take self) -> StudyPlan {
+  for edit infant in @infants {
+    for edit trial in infant.repeated { trial.finishers = :four }
+    for edit (trial, _) in infant.tests { trial.finishers = :four }
+  }
+
+  self
+}
+
+test "a study whose infants are all settled reports what the model does" (drawn: StudyPlan)
+    with scenarios {
+  set_time_limit(5m)
+  with_server(() => {
+    (first, plan) = (new_lab(), drawn.fully_coded())
+    observers = [first.ann, first.bo, sign_up("lab-cy"), sign_up("lab-di")]
+    lab = first.with_new_study(plan.settings.protocol())
+    lab.expect_reports(plan, lab.carry_out(plan, observers))
+  })
+}
+
 type Shift = Int where 1 <= it <= 3
 
 test "a study's overall numbers are the same whatever its observers are called" (
