@@ -11,7 +11,7 @@ It listens on `HOST` and `PORT` (127.0.0.1:8080), and keeps its data in the fold
 
 **A lab should set `JOIN_CODE`,** and give it only to its own people. Without it, anyone who can reach the server can sign up and fill its memory for good. Choose a long one, such as several random words, since wrong guesses aren't slowed down. Changing it doesn't affect existing accounts.
 
-The first start on data from an earlier build works out its stored scores again from the key presses, before it listens. That added 4 s for 200,000 trials, and is safe to interrupt. Earlier builds can't open the data afterward, so back it up first. Fetch any kappa again, since older builds counted time that both observers found uncodable.
+Earlier builds can't open data that this one has opened, so back it up first. The first start on data from before look agreement works out its stored scores again from the key presses, before it listens. That added 4 s for 200,000 trials, and is safe to interrupt. Fetch any kappa again, since older builds counted time that both observers found uncodable.
 
 On a server with no join code, this enters one trial, has two observers code it, and shows the result:
 
@@ -136,4 +136,4 @@ Infants and their preference
 - Blindness on the other routes. The test finds each route by itself, and compares its replies as others' codings and drafts vary. It sends no query strings, and no body but events.
 - That observers see neither a group nor what a trial shows. It's proved only that the list of trials leaves out the second.
 - That valid requests are accepted, that any new account can be added to a study, that studies are kept apart, and that acknowledged writes survive crashes and races.
-- The quotas, by test/largest.stet. slow/full_study.stet fills a study with 200,000 trials, each coded twice with 20 key presses. With a third observer's draft of each, that took about 110 MB, and the slowest report took 0.2 to 0.3 s. Removing that observer took 2.5 s and 150 to 210 MB more, and other writes wait for it. The quotas allow far more than fits in memory.
+- The quotas, by test/largest.stet. slow/full_study.stet fills a study with 200,000 trials, each coded twice with 20 key presses. With a third observer's draft of each, that took about 110 MB, and the slowest reports, including the export, took 0.2 to 0.3 s. Removing that observer took 2.5 s and 150 to 210 MB more, and other writes wait for it. The quotas allow far more than fits in memory.

@@ -1,6 +1,7 @@
 // Fills a study with the most infants and trials, has two observers code them all, and times each
 // report. A third has a draft of every trial, and is removed. It's over a million writes, so it
 // takes minutes. Run it in an empty folder.
+import csv
 import exec
 import json
 import tasks
@@ -34,18 +35,21 @@ fn main() {
     }
   })
 
-  totals = timed(lead, "/studies/{study}/totals")
+  totals = json.parse(timed(lead, "/studies/{study}/totals"))
   check(
     totals.at("overall").at("test_totals").at("new_ms").int() == infants * 5000,
     "the totals add up",
   )
-  agreement = timed(lead, "/studies/{study}/agreement")
+  check(totals.at("overall").at("preference").at("n").int() == infants, "every infant is counted")
+  rows = csv.rows(timed(lead, "/studies/{study}/export").utf8_lossy(), ',')
+  check(rows.count(row => row.last() == "100.00") == infants, "every infant is exported")
+  agreement = json.parse(timed(lead, "/studies/{study}/agreement"))
   check(
     agreement.at("overall").at("agreed_ms").int() == infants * trials * 10_000,
     "every trial is compared",
   )
   check(
-    timed(lead, "/studies/{study}/needs-coding").at("items").items().count() == 0,
+    json.parse(timed(lead, "/studies/{study}/needs-coding")).at("items").items().count() == 0,
     "every trial is settled",
   )
   _ = timed(lead, "/studies/{study}/results?status=excluded")
@@ -63,9 +67,9 @@ fn main() {
   check(exec.stop(server, :term, 60s) is :exited(0), "the server stops cleanly")
 }
 
-fn timed(client: web.Client, path: Url) -> json.Doc {
+fn timed(client: web.Client, path: Url) -> List<u8> {
   began = Clock.monotonic()
   response = client.get(path)
   Console.print("{Clock.monotonic() - began} {Str(path)}")
-  json.parse(response.body)
+  response.body
 }

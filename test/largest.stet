@@ -1,5 +1,6 @@
 // Fills the built server to each quota, and codes the longest trial with the most events and
 // observers. slow/full_study.stet does the same for the number of trials.
+import csv
 import exec
 import json
 import tasks
@@ -19,7 +20,9 @@ fn main() {
 
   check_over_quota(lead, "PUT", "/studies/{study}/observers/observer100")
 
-  group = `{"group": "6 months"}`
+  // This is the longest group, and doubles in the export.
+  quotes = `"`.repeat(200)
+  group = json.object().put("group", quotes).finish()
   _ = tasks.map_index(
     2000,
     16,
@@ -53,6 +56,8 @@ fn main() {
     .at("criterion")
     .text()
   check(reason == "max_codings", "the trial is excluded for disagreement")
+  rows = csv.rows(lead.get("/studies/{study}/export").body.utf8_lossy(), ',')
+  check(rows[1..].count(row => row[1] == quotes) == 2000, "the export has every infant's group")
   check(
     json.parse(lead.get("/studies?limit=1000").body).at("items").items().count() == 1000,
     "every study is kept",
