@@ -124,7 +124,7 @@ Verdicts and reports
 
 Infants and their preference
 - Given an infant's judged trials, they're unsettled exactly when one needs coding, and then have no reasons and no preference. Otherwise they're excluded exactly when they fail a criterion, with one reason for each, in order, and every number in a reason is true. With the default criteria nobody is excluded, and with `must_habituate` nobody is included who hasn't habituated.
-- Their preference is N as a share of N + F, from included test trials alone, and is exact until it's rounded down. It's missing only in the cases above.
+- Their preference is N as a share of N + F, from included test trials alone, and is exact until it's rounded down. A settled infant lacks one only if either picture has no such trial, or neither got a look.
 - Given infants' outcomes, each infant is counted under their own status. `n`, and the sums that `mean` and `sd` are worked out from, count each included infant who has a preference once, and nobody else.
 
 ## What's only tested

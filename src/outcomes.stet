@@ -105,7 +105,7 @@ pub fn assess(protocol: Protocol, trials: [JudgedTrial]) -> Outcome {
     are_reasons_for(result.reasons, protocol.infant_exclusion, result.habituation, trials)
   }
 
-  // A study that set no criteria, as no older one did, never loses an infant.
+  // A study that sets no criteria, such as one that an earlier build saved, excludes nobody.
   claim if protocol.infant_exclusion == InfantCriteria {} { result.status != :excluded }
 
   // One that asks for habituation never includes an infant who hasn't been seen to habituate.
