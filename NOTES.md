@@ -1,7 +1,8 @@
 # Notes
 
 ## Open questions
-- **Should the lead be able to withdraw a trial that was entered by mistake?** They can't, since no trial can be deleted. Until it's coded, its infant is `unsettled` and out of the group's mean, with no criterion behind that. Two observers can settle it by posting `uncodable` at 0.
+- **Is it right that a trial or an infant can't be taken back once its own coding has begun?** The ticket doesn't say. It gets 409 `coding_begun`, since taking it back would erase finished codings, and let the lead drop a result that they've seen with no criterion (rules 2, 4 and 11). So an infant whose mistyped code is noticed after coding keeps that code. Renaming them would mend that and lose nothing.
+- **Should taking back a trial wait until nobody has a draft of a later one?** It doesn't, since the ticket says that later trials move down. But an observer who goes on with the old numbers then posts to the wrong trial, so the lead has to tell them.
 
 ## Rules that must always hold
 1. I never see another observer's coding of a trial before I've finished my own.
@@ -17,6 +18,9 @@
 11. An infant is excluded only by the criteria that the study began with, never while one of their trials needs coding, and with a true reason for each one failed.
 12. A group's preference counts each included infant who has one exactly once, however long they looked, and nobody else.
 13. The export, the infants' reports and the totals never disagree.
+14. Taking back a trial or an infant removes only what the request names, and never anyone's key presses. A request that's refused changes nothing.
+15. An infant's trials are numbered from 1 with no gaps, and habituation trials come before test trials.
+16. A coding, finished or not, stays with the trial that it was made of, even when that trial's number changes.
 
 ## Other rules
 Coding
@@ -50,11 +54,13 @@ Infants' outcomes and the export
 - The export has a group just as the lead spelled it, even one that a spreadsheet would run as a formula.
 
 Setting up
-- An infant's trials are numbered from 1 with no gaps, and habituation trials come before test trials.
 - A trial or an infant's group can be corrected by another PUT while it has no draft and no finished coding. After that it can't, even if it was entered wrongly.
+- A trial can be taken back on the same terms, whatever has been coded of the infant's other trials. An infant can be while none of their trials has a draft or a finished coding. A draft stops blocking that when its observer discards it or is removed.
+- Nothing records that an entry was taken back.
+- An `idempotency-key` is remembered for a day. After that, repeating a trial's `DELETE` takes back the trial that has its number by then.
 - A group that differs from another infant's in the study only by ASCII case, or by spaces at either end, gets 409 `similar_group`, with the existing spelling in the message. That never refuses a spelling that another infant has exactly, or a PUT that changes nothing. `over_quota` and `coding_begun` come first. Otherwise groups and infants' codes are compared exactly, so groups that were already split stay so.
 - If the server starts with a non-empty `JOIN_CODE`, signing up needs a `join_code` equal to it. Any other sign-up gets 403 `bad_join_code`, whatever its name and password, and saves nothing. Wrong codes aren't slowed down. Without the setting, anyone may sign up.
-- A lead may add any account by its name. Accounts, studies, infants and trials can't be deleted, so a family can't withdraw an infant's data.
+- A lead may add any account by its name. Accounts, studies and finished codings can't be deleted, so a family can't withdraw an infant's data.
 - A password can't be reset or changed, and a study can't get a new lead.
 - A new account's name can't be an email address, or have an @ after its first character. Nothing here could confirm whose address it is.
 - An infant's code has 1 to 64 ASCII letters, digits, hyphens and underscores. A study's or a group's name has up to 200 bytes.
