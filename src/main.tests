@@ -67,6 +67,24 @@ fn Lab.add_infant(self, infant: Str, group: Str, trials: [Shows]) -> List<Text> 
   List.filled_by(trials.size, at => "{@path}/infants/{infant}/trials/{at + 1}")
 }
 
+// The lead and an observer are both told that the infant has just these trials, numbered from 1.
+// Each is what it shows, and its duration.
+fn Lab.expect_trials(self, infant: Str, trials: [(Shows, Int)]) {
+  (for_lead, for_ann) = (@listed_trials(@lead, infant), @listed_trials(@ann, infant))
+  expect for_lead.size == trials.size and for_ann.size == trials.size
+  for at, (shows, duration_ms) in trials {
+    expect for_lead[at].shows == shows
+    for listed in [for_lead[at], for_ann[at]] {
+      expect listed.trial == at + 1 and listed.duration_ms == duration_ms
+    }
+  }
+}
+
+fn Lab.listed_trials(self, reader: TestClient, infant: Str) -> List<state.ListedTrial> {
+  items = reader.get("{@path}/trials?limit=1000").json_at("items")
+  json.decode<List<state.ListedTrial>>(items).filter(listed => listed.infant == infant)
+}
+
 // A lab with one test trial, and that trial's path.
 fn lab_with_trial() -> (Lab, Text) {
   lab = new_lab()
@@ -1525,6 +1543,22 @@ test "a study from before infants had criteria excludes none, and keeps every fi
 
     expect lead.get("{path}/agreement").json_at("overall")
       == `{"compared_ms":30000,"agreed_ms":30000,"percent":100,"look_percent":100,"kappa":1}`
+  })
+}
+
+// The data folder that a scene left at commit 8bc6340, before anything could be taken back. In its
+// second study, C1 has 100 uncoded `repeated` trials, of 1,001 to 1,100 ms.
+const saved_v3 = embed "../test/saved_v3/"
+
+fn saved_long_session() -> Lab {
+  (lead, ann, bo) = (log_in("lab"), log_in("lab-ann"), log_in("lab-bo"))
+  Lab { path: "/studies/{lead.get("/studies").text_at("items.1.id")}", lead, ann, bo }
+}
+
+test "a study from before anything could be taken back keeps its trials in order" with scenarios {
+  with_saved_data(saved_v3, () => {
+    start([])
+    saved_long_session().expect_trials("C1", List.filled_by(100, at => (Shows.repeated, 1001 + at)))
   })
 }
 
