@@ -89,6 +89,16 @@ pub fn State.put_infant(edit self, lead: Lead, code: InfantCode, infant: Infant)
   @infants.put(key, infant)
 }
 
+// Their trials go too.
+pub fn State.take_back_infant(edit self, lead: Lead, code: InfantCode) {
+  key = (lead.study_id, code)
+  if not @infants.has(key) { fail error.not_found() }
+  if @infant_is_begun(key) { fail too_late_to_take_back() }
+
+  @infants.remove(key)
+  for trial_key in @trials.keys_in(:under(key)) { @trials.remove(trial_key) }
+}
+
 // Another infant's group that this looks like a slip for. A study that an earlier build saved may
 // have several spellings of one group, and each of those is still accepted.
 fn State.similar_group(self, lead: Lead, code: Str, group: Str) -> Text? {
@@ -133,6 +143,11 @@ pub fn State.put_trial(edit self, lead: Lead, code: InfantCode, number: TrialCou
 // A correction after that could move a trial in or out of the results, once they could be seen.
 fn coding_has_begun() -> error.Error {
   error.conflict("it can't be changed once its coding has begun", code: "coding_begun")
+}
+
+// That would erase observers' key presses, and let the lead drop a result that they've seen.
+fn too_late_to_take_back() -> error.Error {
+  error.conflict("it can't be taken back once its coding has begun", code: "coding_begun")
 }
 
 // ## Coding

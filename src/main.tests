@@ -1082,6 +1082,69 @@ test "a study that limits only side bias keeps an infant who's exactly at the li
   })
 }
 
+// ## Taking back an entry
+
+fn Lab.take_back(self, entry: Str) -> Reply { @lead.delete("{@path}/infants/{entry}") }
+
+// The lead is told why, and nothing is saved.
+fn Lab.expect_too_late(self, entry: Str) {
+  saved = scenarios.stored_rows()
+  refused = @take_back(entry)
+  expect refused.status() == 409 and refused.text_at("error") == "coding_begun"
+  expect scenarios.stored_rows() == saved
+}
+
+test "taking back an infant leaves the store as if they'd never been entered" with scenarios {
+  with_server(() => {
+    lab = new_lab()
+    for infant in ["B", "B10"] { lab.add_coded_infant(infant, "6 months", habituates) }
+    lab.with_new_study(usual).add_coded_infant("B1", "6 months", habituates)
+    saved = scenarios.stored_rows()
+
+    _ = lab.add_infant("B1", "9 months", [:repeated, :new_left])
+    expect lab.take_back("B1").status() == 204
+    expect scenarios.stored_rows() == saved
+    expect lab.take_back("B1").status() == 404
+  })
+}
+
+test "an infant can't be taken back while any of their trials has a draft or a coding"
+    with scenarios {
+  with_server(() => {
+    lab = new_lab()
+    drafted = lab.add_infant("B1", "6 months", [:repeated, :new_left])[1]
+    _ = press(lab.ann, drafted, [(0, :left)])
+    lab.expect_too_late("B1")
+    expect lab.ann.delete("{drafted}/coding").status() == 204
+    expect lab.take_back("B1").status() == 204
+
+    coded = lab.add_infant("B2", "6 months", [:repeated, :new_left])[1]
+    _ = code(lab.ann, coded, [(0, :left)])
+    expect lab.lead.delete("{lab.path}/observers/lab-ann").status() == 204
+    lab.expect_too_late("B2")
+  })
+}
+
+test "an infant who's taken back as they're coded or given a trial leaves nothing behind"
+    with scenarios {
+  with_server(() => {
+    (lab, trial) = lab_with_trial()
+    replies = simulate(only: [], () => tasks.map_index(3, i => match i {
+      0 => lab.take_back("B01")
+      1 => press(lab.ann, trial, [(0, :left)])
+      else => lab.put_trial("B01", 2, :new_left)
+    }))
+
+    statuses = replies.map(reply => Int(reply.status()))
+    rows = ["infants", "trials", "drafts"].map(name => scenarios.stored_rows(name).size)
+    if statuses[0] == 204 {
+      expect statuses[1] == 404 and rows == [0, 0, 0]
+    } else {
+      expect statuses == [409, 204, 204] and rows == [1, 2, 1]
+    }
+  })
+}
+
 // ## Other protocols
 
 test "every route bridges by its own study's limit" with scenarios {
@@ -1575,6 +1638,7 @@ const observer_routes = [
 fn set_up_customer(name: Str) -> Customer {
   lab = new_lab(name)
   trials = lab.add_infant("{name}-baby", "{name} group", Shows.all)
+  _ = lab.add_infant("{name}-slip", "{name} group", [:repeated])  // This one can be taken back.
   Lab { path, lead, ann, bo } = lab
   _ = code(ann, trials[1], [(0, :left)])
   _ = code(bo, trials[1], [(0, :left)])

@@ -95,18 +95,18 @@ pub State is saved_state.Stored {
     kept_lead_seats = tx.keeps_rule("only its lead chooses who's in a study", lead_seats)
     proved require kept_lead_seats
 
-    // Removing an infant or a trial would exclude it with no reason.
-    lead_sets_up = infants.all_changes(before.infants, ((study_id, _), _, infant) => {
-      infant is not none and before.leads(tx.user_id, study_id)
+    lead_sets_up = infants.all_changes(before.infants, ((study_id, _), _, _) => {
+      before.leads(tx.user_id, study_id)
     })
-      and trials.all_changes(before.trials, ((study_id, _, _), _, trial) => {
-        trial is not none and before.leads(tx.user_id, study_id)
+      and trials.all_changes(before.trials, ((study_id, _, _), _, _) => {
+        before.leads(tx.user_id, study_id)
       })
 
     kept_lead_sets_up =
-      tx.keeps_rule("only the lead enters infants and trials, and nobody removes one", lead_sets_up)
+      tx.keeps_rule("only the lead enters infants and trials, or takes them back", lead_sets_up)
     proved require kept_lead_sets_up
 
+    // This covers removing one too, which would exclude its results with no reason.
     is_fixed = infants.all_changes(
       before.infants,
       (key, old_infant, _) => old_infant is none or not before.infant_is_begun(key),
@@ -119,8 +119,19 @@ pub State is saved_state.Stored {
       tx.keeps_rule("an infant or a trial doesn't change once its coding has begun", is_fixed)
     proved require kept_fixed
 
+    // Or they'd be inherited by the next infant with that code.
+    none_left = infants.all_changes(
+      before.infants,
+      (key, _, infant) => infant is not none or trials.count_under(key) == 0,
+    )
+    kept_none_left = tx.keeps_rule("an infant's trials leave with them", none_left)
+    proved require kept_none_left
+
     // Habituation names a trial by its position among the infant's trials.
-    in_sequence = trials.all_changes(before.trials, (key, _, _) => after.is_in_sequence(key))
+    in_sequence = trials.all_changes(before.trials, (key, _, trial) => {
+      if trial is none { not infants.has((key.0, key.1)) } else { after.is_in_sequence(key) }
+    })
+
     kept_in_sequence = tx.keeps_rule(
       "an infant's trials count from 1 with no gaps, and habituation trials come first",
       in_sequence,

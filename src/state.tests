@@ -78,14 +78,26 @@ test "only its lead chooses who's in a study" {
   expect breaks(rule, "cy", state => state.seats.put(("s", "cy"), Seat { name: "cy" }))
 }
 
-test "only the lead enters infants and trials, and nobody removes one" {
-  rule = "nobody removes one"
+// Removes an infant who has one trial, along with it.
+fn take_back(edit state: State, code: Str) {
+  state.infants.remove(("s", code))
+  state.trials.remove(("s", code, 1))
+}
+
+test "only the lead enters infants and trials, or takes them back" {
+  rule = "only the lead enters"
   expect is_allowed("lea", state => state.infants.put(("s", "B02"), infant))
   expect is_allowed("lea", state => state.trials.put(("s", "B01", 2), trial))
   expect breaks(rule, "ann", state => state.infants.put(("s", "B02"), infant))
   expect breaks(rule, "ann", state => state.trials.put(("s", "B01", 2), trial))
-  expect breaks(rule, "lea", state => state.infants.remove(("s", "B09")))
-  expect breaks(rule, "lea", state => state.trials.remove(("s", "B09", 1)))
+  expect is_allowed("lea", state => take_back(edit state, "B09"))
+  expect breaks(rule, "ann", state => state.infants.remove(("s", "B09")))
+  expect breaks(rule, "ann", state => state.trials.remove(("s", "B09", 1)))
+}
+
+test "an infant's trials leave with them" {
+  expect breaks("leave with them", "lea", state => state.infants.remove(("s", "B09")))
+  expect breaks("leave with them", "lea", state => take_back(edit state, "B05"))
 }
 
 test "an infant or a trial doesn't change once its coding has begun" {
@@ -95,6 +107,9 @@ test "an infant or a trial doesn't change once its coding has begun" {
     ..trial,
     shows: :new_right,
   }))
+
+  expect breaks(rule, "lea", state => state.infants.remove(("s", "B01")))
+  expect breaks(rule, "lea", state => state.trials.remove(("s", "B01", 1)))
 }
 
 test "an infant's trials count from 1 with no gaps, and habituation trials come first" {
@@ -105,6 +120,7 @@ test "an infant's trials count from 1 with no gaps, and habituation trials come 
   expect breaks(rule, "lea", state => state.trials.put(("s", "B02", 1), trial))
   expect breaks(rule, "lea", state => state.trials.put(("s", "B09", 2), repeated))
   expect breaks(rule, "lea", state => state.trials.put(("s", "B05", 1), trial))
+  expect breaks(rule, "lea", state => state.trials.remove(("s", "B05", 1)))
 
   for last in [100, 101] {
     expect (last == 100) == is_allowed("lea", state => {

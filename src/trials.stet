@@ -8,6 +8,7 @@ import ./state { database, Infant, InfantCode, Label, SimilarGroup, Trial }
 
 pub fn add_routes(edit router: http.Router<Text>) {
   router.write("PUT /studies/:study/infants/:infant", put_infant)
+  router.write("DELETE /studies/:study/infants/:infant", take_back_infant)
   router.read("GET /studies/:study/infants", list_infants)
   router.write("PUT /studies/:study/infants/:infant/trials/:trial", put_trial)
   router.read("GET /studies/:study/trials", list_trials)
@@ -31,6 +32,18 @@ fn put_infant(
       return http.json(409, json.encode(Refusal { error: "similar_group", message }))
     }
 
+    http.empty(204)
+  })
+}
+
+fn take_back_infant(
+  caller: SignedIn<Text>,
+  request: Request,
+  study: Str,
+  infant: InfantCode,
+) -> Response {
+  database.write(request, caller, (state, tx) => {
+    state.take_back_infant(state.writer_for(tx, study).as_lead(), infant)
     http.empty(204)
   })
 }
