@@ -90,6 +90,25 @@ pub fn State.infant(self, lead: Lead, code: Str) -> Infant {
   error.found(@infants.get((lead.study_id, code)))
 }
 
+// An infant's trials in order, so trial 1 is the first.
+fn State.trials_of(self, study_id: Str, infant: Str) -> List<(TrialKey, Trial)> {
+  @trials.all().under((study_id, infant)).to_list()
+}
+
+fn State.trial_at(self, study_id: Str, infant: Str, number: Int) -> (TrialKey, Trial)? {
+  @trials_of(study_id, infant).get(number - 1)
+}
+
+// The store counts these without visiting them.
+fn State.number_of(self, key: TrialKey) -> Int {
+  @trials.all().under((key.0, key.1)).through(key).count()
+}
+
+// The key of the trial that has this number now.
+pub spec fn State.key_at(self, study_id: Str, infant: Str, number: Int) -> TrialKey? {
+  @trials_of(study_id, infant).get(number - 1).map(row => row.0)
+}
+
 pub type Progress = not_begun | draft | finished
 
 // Only the lead gets `shows`, and only an observer `your_coding`. There's no verdict here, since
@@ -113,7 +132,8 @@ pub fn State.list_trials(self, viewer: Viewer, cursor: Str, limit: Int) -> store
 
 fn State.listed(self, viewer: Viewer, key: TrialKey, trial: Trial) -> ListedTrial {
   claim if viewer.id != viewer.study.lead_id { result.shows is none }
-  claim result.infant == key.1 and result.trial == key.2 and result.duration_ms == trial.duration_ms
+  claim result.infant == key.1 and result.duration_ms == trial.duration_ms
+  claim if @trials.has(key) { @key_at(key.0, key.1, result.trial) == key }
   claim result.finished_codings == @codings.count_in(:under(key))
   claim if viewer.id == viewer.study.lead_id {
     result.shows == trial.shows and result.your_coding is none
@@ -121,14 +141,20 @@ fn State.listed(self, viewer: Viewer, key: TrialKey, trial: Trial) -> ListedTria
     result.your_coding == @progress((key.0, key.1, key.2, viewer.id))
   }
 
-  (study_id, infant, number) = key
+  (study_id, infant, slot) = key
   finished_codings = @codings.count_under(key)
-  listed = ListedTrial { infant, trial: number, duration_ms: trial.duration_ms, finished_codings }
+  listed = ListedTrial {
+    infant,
+    trial: @number_of(key),
+    duration_ms: trial.duration_ms,
+    finished_codings,
+  }
+
   match viewer.role() {
     :lead => ListedTrial { ..listed, shows: trial.shows }
     :observer => ListedTrial {
       ..listed,
-      your_coding: @progress((study_id, infant, number, viewer.id)),
+      your_coding: @progress((study_id, infant, slot, viewer.id)),
     }
   }
 }
@@ -145,7 +171,7 @@ pub check Coder { id: Text, pub readonly trial_key: TrialKey, trial: Trial, prot
 pub fn State.coder(self, viewer: Viewer, infant: Str, number: Int) -> Coder {
   claim if succeeds { result.id == viewer.id and viewer.id != viewer.study.lead_id }
   claim if succeeds {
-    result.trial_key == (viewer.study_id, infant, number)
+    @key_at(viewer.study_id, infant, number) == result.trial_key
       and @trials.row(result.trial_key) == some(result.trial)
       and result.protocol == viewer.study.protocol
   }
@@ -154,13 +180,8 @@ pub fn State.coder(self, viewer: Viewer, infant: Str, number: Int) -> Coder {
     fail error.forbidden("only an observer codes", code: "observers_only")
   }
 
-  trial_key: TrialKey = (viewer.study_id, infant, number)
-  Coder {
-    id: viewer.id,
-    trial_key,
-    trial: error.found(@trials.get(trial_key)),
-    protocol: viewer.study.protocol,
-  }
+  (trial_key, trial) = error.found(@trial_at(viewer.study_id, infant, number))
+  Coder { id: viewer.id, trial_key, trial, protocol: viewer.study.protocol }
 }
 
 fn Coder.key(self) -> CodingKey { (@trial_key.0, @trial_key.1, @trial_key.2, @id) }
@@ -212,29 +233,29 @@ pub spec fn State.is_turn_of(self, key: TrialKey, turn: Int, events: [Event]) ->
 // This is the only way for an observer to see another's coding. Nobody sees another's draft.
 pub fn State.finished_codings(self, viewer: Viewer, infant: Str, number: Int) -> FinishedCodings {
   claim succeeds
-    == (@trials.has((viewer.study_id, infant, number))
+    == (@key_at(viewer.study_id, infant, number) is some(asked)
       and (viewer.id == viewer.study.lead_id
-        or @codings.has((viewer.study_id, infant, number, viewer.id))))
+        or @codings.has((viewer.study_id, infant, asked.2, viewer.id))))
 
   // What it returns is all from the trial that was asked for.
   claim if succeeds {
-    asked: TrialKey = (viewer.study_id, infant, number)
-    result.panel.codings == @summaries(asked)
+    @key_at(viewer.study_id, infant, number) is some(asked)
+      and result.panel.codings == @summaries(asked)
       and every coding in result.codings { @is_finished_in(asked, coding.events) }
   }
 
   claim if succeeds and @has_true_panels() and @is_in(viewer) {
-    asked: TrialKey = (viewer.study_id, infant, number)
-    result.codings.size == result.panel.codings.size and every turn, coding in result.codings {
-      @is_turn_of(asked, turn, coding.events)
-        and by_ms(coding.timeline.spans) == @gazes(asked, coding.events)
-        and are_times_of(result.panel.codings[turn].times, @gazes(asked, coding.events))
-    }
+    @key_at(viewer.study_id, infant, number) is some(asked)
+      and result.codings.size == result.panel.codings.size
+      and every turn, coding in result.codings {
+        @is_turn_of(asked, turn, coding.events)
+          and by_ms(coding.timeline.spans) == @gazes(asked, coding.events)
+          and are_times_of(result.panel.codings[turn].times, @gazes(asked, coding.events))
+      }
   }
 
-  key: TrialKey = (viewer.study_id, infant, number)
-  trial = error.found(@trials.get(key))
-  if viewer.role() == :observer and not @codings.has((viewer.study_id, infant, number, viewer.id)) {
+  (key, trial) = error.found(@trial_at(viewer.study_id, infant, number))
+  if viewer.role() == :observer and not @codings.has((key.0, key.1, key.2, viewer.id)) {
     fail error.forbidden("finish your own coding of this trial first", code: "finish_first")
   }
 
@@ -288,8 +309,8 @@ pub fn TrialResult.judged(self) -> JudgedTrial { JudgedTrial { shows: @shows, ve
 
 // Whether this is the result of the trial that it names, from that trial's own panel.
 pub spec fn State.is_result(self, outcome: TrialResult, lead: Lead) -> Bool {
-  key = (lead.study_id, outcome.infant, outcome.number)
-  @trials.row(key)?.shows == outcome.shows
+  @key_at(lead.study_id, outcome.infant, outcome.number) is some(key)
+    and @trials.row(key)?.shows == outcome.shows
     and outcome.panel.codings == @summaries(key)
     and outcome.verdict == verdicts.judge(lead.protocol, outcome.shows, outcome.panel)
 }
@@ -299,37 +320,20 @@ pub spec fn State.are_results_of(self, results: [TrialResult], lead: Lead, infan
   every at, outcome in results {
     outcome.infant == infant and outcome.number == at + 1 and @is_result(outcome, lead)
   }
-    and every number: Int {
-      if @trials.row((lead.study_id, infant, number)) is not none { 1 <= number <= results.size }
+    and every slot: Int {
+      key: TrialKey = (lead.study_id, infant, slot)
+      if @trials.row(key) is not none {
+        any outcome in results { @key_at(lead.study_id, infant, outcome.number) == key }
+      }
     }
 }
 
 // One infant's results, in order.
 pub fn State.results_of(self, lead: Lead, infant: Str) -> List<TrialResult> {
-  claim if @has_no_gaps() { @are_results_of(result, lead, infant) }
+  claim @are_results_of(result, lead, infant)
 
-  rows = @trials.all().under((lead.study_id, infant)).to_list()
-
-  // The numbers rise and none is missing, so each is one more than its position.
-  prove every (key, trial) in rows {
-    key.0 == lead.study_id and key.1 == infant and @trials.row(key) == some(trial)
-  }
-
-  prove every j in 0..rows.size {
-    every i in 0..j { rows[i].0.2 < rows[j].0.2 }
-  }
-
-  prove every number: Int {
-    if @trials.row((lead.study_id, infant, number)) is not none {
-      any row in rows { row.0.2 == number }
-    }
-  }
-
-  prove if @has_no_gaps() {
-    every at in 0..rows.size { rows[at].0.2 == at + 1 }
-  }
-
-  rows.map(((key, trial)) => @result_of(lead, key, trial))
+  rows = @trials_of(lead.study_id, infant)
+  List.filled_by(rows.size, at => @result_of(lead, rows[at].0, at + 1, rows[at].1))
 }
 
 // One page of the study's results. It leaves out those for which `to_item` returns none.
@@ -341,17 +345,19 @@ pub fn State.results_page<T: Owned>(
   to_item: fn(TrialResult) -> T?,
 ) -> store.Page<T> {
   trials = @trials.all().under(lead.study_id)
-  trials.page(cursor, limit, (key, trial) => to_item(@result_of(lead, key, trial)))
+  trials.page(cursor, limit, (key, trial) => to_item(@result_of(lead, key, @number_of(key), trial)))
 }
 
-fn State.result_of(self, lead: Lead, key: TrialKey, trial: Trial) -> TrialResult {
+fn State.result_of(self, lead: Lead, key: TrialKey, number: Int, trial: Trial) -> TrialResult {
   claim result.verdict == verdicts.judge(lead.protocol, trial.shows, @panels.get(key) else Panel())
-  claim result.infant == key.1 and result.number == key.2
-  claim if key.0 == lead.study_id and @trials.row(key) == some(trial) { @is_result(result, lead) }
+  claim result.infant == key.1 and result.number == number
+  claim if @key_at(lead.study_id, key.1, number) == key and @trials.row(key) == some(trial) {
+    @is_result(result, lead)
+  }
 
   panel = @panel_of(key)
   verdict = verdicts.judge(lead.protocol, trial.shows, panel)
-  TrialResult { infant: key.1, number: key.2, shows: trial.shows, panel, verdict }
+  TrialResult { infant: key.1, number, shows: trial.shows, panel, verdict }
 }
 
 // ## What's hidden

@@ -119,23 +119,28 @@ fn State.similar_group(self, lead: Lead, code: Str, group: Str) -> Text? {
 pub fn State.put_trial(edit self, lead: Lead, code: InfantCode, number: TrialCount, trial: Trial) {
   if not @infants.has((lead.study_id, code)) { fail error.not_found() }
 
-  previous = @trials.get((lead.study_id, code, number - 1))
-  if number > 1 and previous is none {
+  entered = @trials_of(lead.study_id, code)
+  if number > entered.size + 1 {
     fail error.conflict("trial {number - 1} has to be entered first", code: "trial_skipped")
   }
 
-  next = @trials.get((lead.study_id, code, number + 1))
   is_out_of_order = if trial.shows.is_test() {
-    next is some(later) and not later.shows.is_test()
+    entered[min(number, entered.size)..].any(((_, later)) => not later.shows.is_test())
   } else {
-    previous is some(earlier) and earlier.shows.is_test()
+    entered[..number - 1].any(((_, earlier)) => earlier.shows.is_test())
   }
 
   if is_out_of_order {
     fail error.conflict("habituation trials come before test trials", code: "out_of_order")
   }
 
-  key: TrialKey = (lead.study_id, code, number)
+  next_slot = if entered.last() is some((last, _)) { last.2 + 1 } else { 1 }
+  key: TrialKey = if entered.get(number - 1) is some((own, _)) {
+    own
+  } else {
+    (lead.study_id, code, next_slot)
+  }
+
   if @trials.get(key) != some(trial) and @trial_is_begun(key) { fail coding_has_begun() }
   @trials.put(key, trial)
 }

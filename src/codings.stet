@@ -57,8 +57,8 @@ pub fn own_reply(
   trial: Int,
 ) -> OwnCodingReply {
   claim if succeeds {
-    key: (Text, Text, Int) = (study, infant, trial)
-    state.is_own(key, caller.id, result.events)
+    state.key_at(study, infant, trial) is some(key)
+      and state.is_own(key, caller.id, result.events)
       and are_looks_of(result.looks, state.gazes(key, result.events))
       and are_times_of(result.times, state.gazes(key, result.events))
   }
@@ -132,13 +132,14 @@ pub fn codings_reply(
 ) -> CodingsReply {
   // Each coding that's shown is this trial's, with the looks and times that its key presses give.
   claim if succeeds and state.has_true_panels() {
-    key: (Text, Text, Int) = (study, infant, trial)
-    result.codings.size == state.summaries(key).size and every turn, shown in result.codings {
-      state.is_turn_of(key, turn, shown.events)
-        and shown.observer == state.summaries(key)[turn].observer
-        and are_looks_of(shown.looks, state.gazes(key, shown.events))
-        and are_times_of(shown.times, state.gazes(key, shown.events))
-    }
+    state.key_at(study, infant, trial) is some(key)
+      and result.codings.size == state.summaries(key).size
+      and every turn, shown in result.codings {
+        state.is_turn_of(key, turn, shown.events)
+          and shown.observer == state.summaries(key)[turn].observer
+          and are_looks_of(shown.looks, state.gazes(key, shown.events))
+          and are_times_of(shown.times, state.gazes(key, shown.events))
+      }
   }
 
   FinishedCodings { panel, codings } =

@@ -13,7 +13,7 @@
 //   `judge`.
 // - Removing an observer loses a finished coding or another's draft. `State.rules` refuses that.
 // - Habituation or a total rests on the wrong trials. See the claims on `habituation.find` and
-//   `Totals.add`, and on `results_of`, which relies on the rule that trials have no gaps.
+//   `Totals.add`, and on `results_of`.
 // - An infant is excluded by hand, while unsettled, or with a false reason. Only `outcomes.assess`
 //   excludes one. See its claims.
 // - A group's preference counts the wrong infants. See the claims in preference.stet.

@@ -120,7 +120,7 @@ fn show_infant(
 
 fn infant_reply(state: State, lead: Lead, infant: Str) -> InfantReply {
   // The trial that habituation names is the one that was entered with that number.
-  claim if succeeds and state.has_no_gaps() {
+  claim if succeeds {
     match result.habituation {
       :habituated(drop) => result.trials.get(drop.trial - 1) is some(named)
         and named.trial == drop.trial

@@ -43,7 +43,9 @@ pub type InfantCode = Text
 pub data Infant { group: Label }
 pub data Trial { duration_ms: TrialMs, shows: Shows }
 
-// A study's id, an infant's code and the trial's number, which counts from 1 with no gaps.
+// A study's id, an infant's code and a slot. A trial keeps its slot for good, so its codings never
+// have to move. Slots may have gaps, so they aren't the numbers that people see. A trial's number
+// is its position among the infant's trials, which `trial_at` and `number_of` work out.
 type TrialKey = (Text, Text, Int)
 
 // The same, and then an observer's id.
@@ -127,13 +129,13 @@ pub State is saved_state.Stored {
     kept_none_left = tx.keeps_rule("an infant's trials leave with them", none_left)
     proved require kept_none_left
 
-    // Habituation names a trial by its position among the infant's trials.
-    in_sequence = trials.all_changes(before.trials, (key, _, trial) => {
-      if trial is none { not infants.has((key.0, key.1)) } else { after.is_in_sequence(key) }
+    in_sequence = trials.all_changes(before.trials, (key, old_trial, trial) => {
+      if trial is none { return not infants.has((key.0, key.1)) }
+      after.is_in_sequence(key) and (old_trial is not none or after.is_appended(before, key))
     })
 
     kept_in_sequence = tx.keeps_rule(
-      "an infant's trials count from 1 with no gaps, and habituation trials come first",
+      "a new trial is its infant's next, and habituation trials come first",
       in_sequence,
     )
     proved require kept_in_sequence
@@ -190,9 +192,8 @@ pub State is saved_state.Stored {
     )
     proved require kept_as_drafted
 
-    // Testing these would repeat the work of each change, so they're only proved.
+    // Testing this would repeat the work of each change, so it's only proved.
     if not tx.skips_proof {
-      proved require if before.has_no_gaps() { after.has_no_gaps() }
       proved require if before.has_true_panels() { after.has_true_panels() }
     }
   }
@@ -208,31 +209,34 @@ fn State.may_code(self, member_id: Str, key: CodingKey) -> Bool {
 }
 
 fn State.is_in_sequence(self, key: TrialKey) -> Bool {
-  (study_id, infant, number) = key
+  (study_id, infant, slot) = key
   trial = @trials.get(key) else return false
-  if not (1 <= number <= max_trials_per_infant and @infants.has((study_id, infant))) {
-    return false
-  }
+  @infants.has((study_id, infant))
+    and @trials.count_under((study_id, infant)) <= max_trials_per_infant
+    and @trials_of(study_id, infant).all(((other_key, other)) => {
+      if trial.shows == :repeated {
+        other.shows == :repeated or other_key.2 > slot
+      } else {
+        other.shows != :repeated or other_key.2 < slot
+      }
+    })
+}
 
-  follows = if @trials.get((study_id, infant, number - 1)) is some(previous) {
-    previous.shows == :repeated or trial.shows != :repeated
-  } else {
-    number == 1
-  }
-
-  follows
-    and (trial.shows == :repeated
-      or @trials.get((study_id, infant, number + 1))?.shows != :repeated)
+// Whether this new trial comes straight after the infant's others, and so renumbers none of them.
+fn State.is_appended(self, before: State, key: TrialKey) -> Bool {
+  (study_id, infant, slot) = key
+  (slot == 1 or @trials.has((study_id, infant, slot - 1)))
+    and before.trials_of(study_id, infant).all(((other_key, _)) => other_key.2 < slot)
 }
 
 // Whether this coding's draft has become the last coding of its trial.
 fn State.has_filed(self, before: State, key: CodingKey) -> Bool {
-  (study_id, infant, number, observer_id) = key
+  (study_id, infant, slot, observer_id) = key
   @codings.get(key) is some(coding)
     and before.drafts.get(key)?.events == coding.events
     and not @drafts.has(key)
-    and coding.turn == before.panel_of((study_id, infant, number)).codings.size
-    and @panel_of((study_id, infant, number)).codings.get(coding.turn) is some(summary)
+    and coding.turn == before.panel_of((study_id, infant, slot)).codings.size
+    and @panel_of((study_id, infant, slot)).codings.get(coding.turn) is some(summary)
     and before.seats.get((study_id, observer_id))?.name == summary.observer
 }
 

@@ -9,8 +9,8 @@ const repeated = Trial { ..trial, shows: :repeated }
 const draft = Draft { events: events([(0, :left)]) }
 
 // Returns the first rule that `user_id` breaks by this edit to a State in which Lea leads study
-// "s", and nobody has coded B05's or B09's trials. Ann has a draft of B01's, and Di has finished
-// it. `is_stale` says whether its panel is.
+// "s", and nobody has coded B05's, B07's or B09's trials. Ann has a draft of B01's, and Di has
+// finished it. `is_stale` says whether its panel is.
 fn broken_rule(user_id: Str, make_edit: fn(edit State), is_stale: Bool = false) -> Text? {
   var before = State {}
   before.studies.put("s", faces)
@@ -21,6 +21,8 @@ fn broken_rule(user_id: Str, make_edit: fn(edit State), is_stale: Bool = false) 
 
   before.infants.put(("s", "B05"), infant)
   for number in 1..=2 { before.trials.put(("s", "B05", number), repeated) }
+  before.infants.put(("s", "B07"), infant)
+  for slot in [2, 4] { before.trials.put(("s", "B07", slot), trial) }
 
   for name in ["lea", "ann", "bo", "di"] { before.seats.put(("s", name), Seat { name }) }
   before.drafts.put(("s", "B01", 1, "ann"), draft)
@@ -112,8 +114,8 @@ test "an infant or a trial doesn't change once its coding has begun" {
   expect breaks(rule, "lea", state => state.trials.remove(("s", "B01", 1)))
 }
 
-test "an infant's trials count from 1 with no gaps, and habituation trials come first" {
-  rule = "no gaps"
+test "a new trial is its infant's next, and habituation trials come first" {
+  rule = "its infant's next"
   expect is_allowed("lea", state => state.trials.put(("s", "B09", 1), repeated))
   expect breaks(rule, "lea", state => state.trials.put(("s", "B09", 3), trial))
   expect breaks(rule, "lea", state => state.trials.put(("s", "B09", 0), trial))
@@ -121,6 +123,14 @@ test "an infant's trials count from 1 with no gaps, and habituation trials come 
   expect breaks(rule, "lea", state => state.trials.put(("s", "B09", 2), repeated))
   expect breaks(rule, "lea", state => state.trials.put(("s", "B05", 1), trial))
   expect breaks(rule, "lea", state => state.trials.remove(("s", "B05", 1)))
+
+  // B07 has no trial in slots 1 and 3.
+  expect is_allowed("lea", state => state.trials.put(("s", "B07", 5), trial))
+  expect is_allowed("lea", state => state.trials.put(("s", "B07", 2), repeated))
+  expect breaks(rule, "lea", state => state.trials.put(("s", "B07", 4), repeated))
+  for slot in [1, 3] {
+    expect breaks(rule, "lea", state => state.trials.put(("s", "B07", slot), trial))
+  }
 
   for last in [100, 101] {
     expect (last == 100) == is_allowed("lea", state => {
@@ -230,4 +240,17 @@ test "a finished coding is its observer's draft, and is next in its panel under 
     state.codings.put(key, Coding { turn: 1, events: draft.events })
     state.drafts.remove(key)
   })
+}
+
+test "a trial's number is its position among its own infant's trials, whatever their slots" {
+  var state = State {}
+  keys: List<TrialKey> = [("s", "B1", 2), ("s", "B1", 9), ("s", "B1", 300)]
+  neighbors: List<TrialKey> = [("r", "B1", 1), ("s", "B", 1), ("s", "B10", 1)]
+  for key in keys + neighbors { state.trials.put(key, trial) }
+  for at, key in keys {
+    expect state.number_of(key) == at + 1
+      and state.trial_at("s", "B1", at + 1) == some((key, trial))
+  }
+
+  for number in [0, 4, 9] { expect state.trial_at("s", "B1", number) is none }
 }

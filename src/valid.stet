@@ -2,14 +2,6 @@
 // has it proved that every change keeps it so. None of this runs.
 part of state
 
-pub spec fn State.has_no_gaps(self) -> Bool {
-  every key: TrialKey {
-    if @trials.row(key) is not none {
-      key.2 == 1 or (key.2 > 1 and @trials.row((key.0, key.1, key.2 - 1)) is not none)
-    }
-  }
-}
-
 pub spec fn State.summaries(self, key: TrialKey) -> [Summary] {
   panel = @panels.row(key) else return []
   panel.codings
@@ -96,7 +88,7 @@ proof fn turns_are_positions(codings: [Coding]) {
   }
 }
 
-pub proof fn new_state_is_valid() { claim State {}.has_no_gaps() and State {}.has_true_panels() }
+pub proof fn new_state_is_valid() { claim State {}.has_true_panels() }
 
 // Whether the coder's copies of the trial and the protocol are those that are stored.
 pub spec fn State.is_current(self, coder: Coder) -> Bool {
