@@ -145,6 +145,13 @@ pub fn State.put_trial(edit self, lead: Lead, code: InfantCode, number: TrialCou
   @trials.put(key, trial)
 }
 
+// The later trials' numbers fall by one, since those are positions. No other row changes.
+pub fn State.take_back_trial(edit self, lead: Lead, code: InfantCode, number: TrialCount) {
+  (key, _) = error.found(@trial_at(lead.study_id, code, number))
+  if @trial_is_begun(key) { fail too_late_to_take_back() }
+  @trials.remove(key)
+}
+
 // A correction after that could move a trial in or out of the results, once they could be seen.
 fn coding_has_begun() -> error.Error {
   error.conflict("it can't be changed once its coding has begun", code: "coding_begun")

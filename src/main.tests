@@ -1145,6 +1145,148 @@ test "an infant who's taken back as they're coded or given a trial leaves nothin
   })
 }
 
+test "a trial can't be taken back while it has a draft or a coding" with scenarios {
+  with_server(() => {
+    lab = new_lab()
+    trials = lab.add_infant("B1", "6 months", List.filled(4, Shows.new_left))
+    lab.agree_on(trials[0], [(0, :left)])
+    lab.agree_on(trials[1], [(0, :uncodable)])
+    _ = code(lab.ann, trials[2], [(0, :left)])
+    _ = press(lab.bo, trials[3], [(0, :left)])
+    for number in 1..=4 { lab.expect_too_late("B1/trials/{number}") }
+
+    expect lab.lead.delete("{lab.path}/observers/lab-bo").status() == 204
+    expect lab.take_back("B1/trials/4").status() == 204
+  })
+}
+
+test "codings and drafts move down with their trials, and stay hidden" with scenarios {
+  with_server(() => {
+    lab = new_lab()
+    trials = lab.add_infant("B1", "6 months", [:repeated, :new_left, :new_right])
+    coding = code(lab.ann, trials[1], [(0, :left)])
+    _ = code(lab.bo, trials[2], [(0, :right)])
+    _ = press(lab.ann, trials[2], [(500, :right)])
+    expect lab.take_back("B1/trials/1").status() == 204
+
+    lab.expect_trials("B1", [(:new_left, 10_000), (:new_right, 10_000)])
+    expect lab.listed_trials(lab.ann, "B1").filter_map(listed => listed.your_coding)
+      == [:finished, :draft]
+    expect lab.ann.get("{trials[0]}/coding").body == coding.body
+    expect lab.ann.get("{trials[2]}/coding").status() == 404
+    expect lab.bo.get("{trials[0]}/codings").status() == 403
+    expect lab.ann.get("{trials[1]}/codings").status() == 403
+
+    expect press(lab.ann, trials[0], [(0, :right)]).status() == 409
+    expect lab.put_trial("B1", 1, :new_both).contains("coding_begun")
+    lab.expect_too_late("B1/trials/1")
+    expect finish(lab.ann, trials[1]).int_at("times.right_ms") == 9500
+    expect lab.infant("B1").int_at("test_totals.new_ms") == 10_000
+  })
+}
+
+test "an infant stays with no trials left, and can be given new ones" with scenarios {
+  with_server(() => {
+    lab = new_lab()
+    _ = lab.add_infant("B1", "6 months", [:new_left, :new_left])
+    for _ in 0..2 { expect lab.take_back("B1/trials/1").status() == 204 }
+    expect lab.infant("B1").json_at("trials") == "[]"
+
+    expect lab.put_trial("B1", 2, :new_left).contains("trial_skipped")
+    expect lab.put_trial("B1", 1, :repeated).status() == 204
+    lab.expect_trials("B1", [(:repeated, 10_000)])
+  })
+}
+
+fn Lab.take_back_fifth_trial(self) {
+  @add_coded_infant(
+    "A1",
+    "6 months",
+    habituates + [(:new_left, 1500, 500), (:new_right, 500, 1500)],
+  )
+  agreement = @lead.get("{@path}/agreement").body
+  expect @put_trial("A1", 5, :new_left).status() == 204
+  @expect_outcome("A1", "unsettled", "null")
+  @expect_preference("groups.6 months", 0, "null null")
+
+  expect @take_back("A1/trials/5").status() == 204
+  @expect_outcome("A1", "included", "75")
+  @expect_preference("groups.6 months", 1, "75.0000 null")
+  expect @lead.get("{@path}/needs-coding").int_at("items.size") == 0
+  expect @lead.get("{@path}/agreement").body == agreement
+  expect @take_back("A1/trials/5").status() == 404
+}
+
+fn Lab.take_back_earlier_trials(self) {
+  _ = @add_infant("B1", "6 months", [])
+  for at, shows in [Shows.repeated, :repeated, :repeated, :new_left] {
+    expect @put_trial("B1", at + 1, shows, 10_000 - 1000 * at).status() == 204
+  }
+
+  expect @take_back("B1/trials/2").status() == 204
+  @expect_trials("B1", [(:repeated, 10_000), (:repeated, 8000), (:new_left, 7000)])
+
+  for _ in 0..2 { expect @take_back_once("B1/trials/1", "k").status() == 204 }
+  @expect_trials("B1", [(:repeated, 8000), (:new_left, 7000)])
+}
+
+fn Lab.take_back_once(self, entry: Str, key: Str) -> Reply {
+  @lead.with_header("idempotency-key", key).delete("{@path}/infants/{entry}")
+}
+
+fn Lab.replace_mistyped_infant(self) {
+  _ = @add_infant("B1O", "9 Months", [])
+  expect @totals().int_at("overall.preference.excluded_infants") == 1
+  refused = @put_infant("B10", "9 months")
+  expect refused.status() == 409 and refused.text_at("error") == "similar_group"
+
+  expect @take_back("B1O").status() == 204
+  expect @infant("B1O").status() == 404
+  expect not @totals().contains("9 Months")
+  expect @totals().int_at("overall.preference.excluded_infants") == 0
+  _ = @add_infant("B10", "9 months", [:repeated])
+}
+
+fn Lab.fail_to_take_back(self) {
+  outsider = sign_up("outsider")
+  saved = scenarios.stored_rows()
+  for entry in ["B10", "B10/trials/1"] {
+    expect @ann.delete("{@path}/infants/{entry}").status() == 403
+    expect outsider.delete("{@path}/infants/{entry}").status() == 404
+  }
+
+  for entry in ["B10/trials/2", "Z9", "Z9/trials/1"] { expect @take_back(entry).status() == 404 }
+  expect scenarios.stored_rows() == saved
+}
+
+test "a study's slips are taken back one by one, and stay so after a restart" with scenarios {
+  with_server(() => {
+    lab = new_lab().with_criteria(InfantCriteria { must_habituate: true })
+    lab.take_back_fifth_trial()
+    lab.take_back_earlier_trials()
+    lab.replace_mistyped_infant()
+    lab.fail_to_take_back()
+
+    expect lab.take_back("B1").status() == 204
+    waiting = lab.lead.get("{lab.path}/needs-coding")
+    expect waiting.int_at("items.size") == 1 and waiting.text_at("items.0.infant") == "B10"
+    _ = lab.add_infant("B1", "9 months", [])
+    lab.expect_trials("B1", [])
+
+    rows = [
+      "A1,6 months,included,,2,3000,2,1000,2,75.00",
+      "B1,9 months,excluded,must_habituate,,0,0,0,0,",
+      "B10,9 months,unsettled,,,0,0,0,0,",
+    ]
+
+    export = "{model.export_header}{rows.join("\r\n")}\r\n"
+    expect lab.export().body == export
+    kill()
+    start([])
+    expect lab.export().body == export
+  })
+}
+
 // ## Other protocols
 
 test "every route bridges by its own study's limit" with scenarios {
@@ -1625,6 +1767,20 @@ test "a study from before anything could be taken back keeps its trials in order
   })
 }
 
+test "taking back the first of a saved infant's 100 trials makes room for another" with scenarios {
+  with_saved_data(saved_v3, () => {
+    start([])
+    lab = saved_long_session()
+    expect lab.take_back("C1/trials/1").status() == 204
+    left = List.filled_by(99, at => (Shows.repeated, 1002 + at))
+    lab.expect_trials("C1", left)
+
+    expect lab.put_trial("C1", 100, :new_left).status() == 204
+    start([])
+    lab.expect_trials("C1", left + [(Shows.new_left, 10_000)])
+  })
+}
+
 // ## Every route
 
 const observer_routes = [
@@ -1638,7 +1794,8 @@ const observer_routes = [
 fn set_up_customer(name: Str) -> Customer {
   lab = new_lab(name)
   trials = lab.add_infant("{name}-baby", "{name} group", Shows.all)
-  _ = lab.add_infant("{name}-slip", "{name} group", [:repeated])  // This one can be taken back.
+  _ = lab.add_infant("{name}-slip", "{name} group", Shows.all)  // This one can be taken back.
+  expect lab.take_back("{name}-slip/trials/1").status() == 204
   Lab { path, lead, ann, bo } = lab
   _ = code(ann, trials[1], [(0, :left)])
   _ = code(bo, trials[1], [(0, :left)])

@@ -130,8 +130,8 @@ pub State is saved_state.Stored {
     proved require kept_none_left
 
     in_sequence = trials.all_changes(before.trials, (key, old_trial, trial) => {
-      if trial is none { return not infants.has((key.0, key.1)) }
-      after.is_in_sequence(key) and (old_trial is not none or after.is_appended(before, key))
+      trial is none
+        or (after.is_in_sequence(key) and (old_trial is not none or after.is_appended(before, key)))
     })
 
     kept_in_sequence = tx.keeps_rule(

@@ -93,6 +93,7 @@ test "only the lead enters infants and trials, or takes them back" {
   expect breaks(rule, "ann", state => state.infants.put(("s", "B02"), infant))
   expect breaks(rule, "ann", state => state.trials.put(("s", "B01", 2), trial))
   expect is_allowed("lea", state => take_back(edit state, "B09"))
+  expect is_allowed("lea", state => state.trials.remove(("s", "B05", 1)))
   expect breaks(rule, "ann", state => state.infants.remove(("s", "B09")))
   expect breaks(rule, "ann", state => state.trials.remove(("s", "B09", 1)))
 }
@@ -122,7 +123,6 @@ test "a new trial is its infant's next, and habituation trials come first" {
   expect breaks(rule, "lea", state => state.trials.put(("s", "B02", 1), trial))
   expect breaks(rule, "lea", state => state.trials.put(("s", "B09", 2), repeated))
   expect breaks(rule, "lea", state => state.trials.put(("s", "B05", 1), trial))
-  expect breaks(rule, "lea", state => state.trials.remove(("s", "B05", 1)))
 
   // B07 has no trial in slots 1 and 3.
   expect is_allowed("lea", state => state.trials.put(("s", "B07", 5), trial))

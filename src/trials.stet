@@ -11,6 +11,7 @@ pub fn add_routes(edit router: http.Router<Text>) {
   router.write("DELETE /studies/:study/infants/:infant", take_back_infant)
   router.read("GET /studies/:study/infants", list_infants)
   router.write("PUT /studies/:study/infants/:infant/trials/:trial", put_trial)
+  router.write("DELETE /studies/:study/infants/:infant/trials/:trial", take_back_trial)
   router.read("GET /studies/:study/trials", list_trials)
 }
 
@@ -75,6 +76,19 @@ fn put_trial(
   database.write(request, caller, (state, tx) => {
     lead = state.writer_for(tx, study).as_lead()
     state.put_trial(lead, infant, trial, Trial { duration_ms: new.duration_ms, shows: new.shows })
+    http.empty(204)
+  })
+}
+
+fn take_back_trial(
+  caller: SignedIn<Text>,
+  request: Request,
+  study: Str,
+  infant: InfantCode,
+  trial: TrialCount,
+) -> Response {
+  database.write(request, caller, (state, tx) => {
+    state.take_back_trial(state.writer_for(tx, study).as_lead(), infant, trial)
     http.empty(204)
   })
 }
