@@ -1198,6 +1198,39 @@ test "an infant stays with no trials left, and can be given new ones" with scena
   })
 }
 
+test "whatever fails, each retried request takes back just one trial" with scenarios {
+  with_server(() => {
+    lab = new_lab()
+    _ = lab.add_infant("B1", "6 months", [:repeated, :repeated, :new_left])
+    keys = ["one", "two", "one"]
+    replies = simulate(() => tasks.map_index(3, i => lab.take_back_once("B1/trials/1", keys[i])))
+    if replies[0].end is :status(204) and replies[1].end is :status(204) {
+      lab.expect_trials("B1", [(:new_left, 10_000)])
+    }
+
+    for key in keys {
+      expect lab.take_back_once("B1/trials/1", key).status() == 204
+    }
+
+    lab.expect_trials("B1", [(:new_left, 10_000)])
+  })
+}
+
+test "a trial that's taken back as it's coded either goes or keeps its draft" with scenarios {
+  with_server(() => {
+    (lab, trial) = lab_with_trial()
+    replies = simulate(only: [], () => tasks.map_index(2, i => match i {
+      0 => lab.take_back("B01/trials/1")
+      else => press(lab.ann, trial, [(0, :left)])
+    }))
+
+    statuses = replies.map(reply => Int(reply.status()))
+    rows = ["trials", "drafts"].map(name => scenarios.stored_rows(name).size)
+    expect (statuses == [204, 404] and rows == [0, 0])
+      or (statuses == [409, 204] and rows == [1, 1])
+  })
+}
+
 fn Lab.take_back_fifth_trial(self) {
   @add_coded_infant(
     "A1",
@@ -1438,6 +1471,31 @@ test "a study whose infants are all settled reports what the model does" (drawn:
   })
 }
 
+// Whether a trial was entered twice, and if so when the first entry is taken back.
+type Slip = no_slip | seen_at_once | seen_after_coding
+
+// The model is told of no slip.
+test "a study whose slips were taken back reports what it would without them" (
+  plan: StudyPlan,
+  slips: [Slip; 6],
+) with scenarios {
+  set_time_limit(5m)
+  with_server(() => {
+    first = new_lab()
+    observers = [first.ann, first.bo, sign_up("lab-cy"), sign_up("lab-di")]
+    lab = first.with_new_study(plan.settings.protocol())
+    _ = lab.add_infant("B1O", "older", Shows.all)
+    infants = lab.carry_out(plan, observers, slips)
+    expect lab.take_back("B1O").status() == 204
+
+    lab.expect_reports(plan, infants)
+    for at, infant in infant_codes {
+      trials = plan.infants[at].trials().map(((trial, shows)) => (shows, Int(trial.duration_ms)))
+      lab.expect_trials(infant, trials)
+    }
+  })
+}
+
 type Shift = Int where 1 <= it <= 3
 
 test "a study's overall numbers are the same whatever its observers are called" (
@@ -1458,8 +1516,14 @@ test "a study's overall numbers are the same whatever its observers are called" 
   })
 }
 
-// Returns each infant's trials, as the model has them.
-fn Lab.carry_out(self, plan: StudyPlan, observers: [TestClient]) -> List<List<model.Trial>> {
+// Returns each infant's trials, as the model has them. `slips` has one for each of an infant's
+// trials.
+fn Lab.carry_out(
+  self,
+  plan: StudyPlan,
+  observers: [TestClient],
+  slips: [Slip] = [],
+) -> List<List<model.Trial>> {
   for name in observer_names {
     expect @lead.put("{@path}/observers/{name}", "").status() == 204
   }
@@ -1467,13 +1531,29 @@ fn Lab.carry_out(self, plan: StudyPlan, observers: [TestClient]) -> List<List<mo
   var infants = List<List<model.Trial>>()
   for at, infant in infant_codes {
     _ = @add_infant(infant, plan.infants[at].group(), [])
-    var trials = List<model.Trial>()
+    var trials = List<model.Trial>(), unseen = List<Int>()
     for (trial, shows) in plan.infants[at].trials() {
-      number = trials.size + 1
+      slip = slips.get(trials.size) else Slip.no_slip
+      var number = trials.size + unseen.size + 1
+      if slip != :no_slip {
+        expect @put_trial(infant, number, shows).status() == 204
+        unseen.push(number)
+        number += 1
+      }
+
       expect @put_trial(infant, number, shows, trial.duration_ms).status() == 204
+      if slip == :seen_at_once {
+        number = unseen.pop() else panic("it was just entered")
+        expect @take_back("{infant}/trials/{number}").status() == 204
+      }
+
       path = "{@path}/infants/{infant}/trials/{number}"
       codings = code_as_planned(path, trial, plan.settings.protocol(), observers)
-      trials.push(model.Trial { infant, number, shows, codings })
+      trials.push(model.Trial { infant, number: trials.size + 1, shows, codings })
+    }
+
+    for gone, number in unseen {
+      expect @take_back("{infant}/trials/{number - gone}").status() == 204
     }
 
     infants.push(trials)
