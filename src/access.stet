@@ -96,6 +96,11 @@ fn State.trials_of(self, study_id: Str, infant: Str) -> List<(TrialKey, Trial)> 
 }
 
 fn State.trial_at(self, study_id: Str, infant: Str, number: Int) -> (TrialKey, Trial)? {
+  claim result == @trials_of(study_id, infant).get(number - 1)
+
+  // It's in the slot of that number unless an earlier trial was taken back, which saves a walk.
+  key: TrialKey = (study_id, infant, number)
+  if @trials.get(key) is some(trial) and @number_of(key) == number { return (key, trial) }
   @trials_of(study_id, infant).get(number - 1)
 }
 
@@ -336,16 +341,20 @@ pub fn State.results_of(self, lead: Lead, infant: Str) -> List<TrialResult> {
   List.filled_by(rows.size, at => @result_of(lead, rows[at].0, at + 1, rows[at].1))
 }
 
-// One page of the study's results. It leaves out those for which `to_item` returns none.
+// One page of the study's results. It may pass over every trial, so it numbers only those wanted.
 pub fn State.results_page<T: Owned>(
   self,
   lead: Lead,
   cursor: Str,
   limit: Int,
-  to_item: fn(TrialResult) -> T?,
+  is_wanted: fn(Verdict) -> Bool,
+  to_item: fn(TrialResult) -> T,
 ) -> store.Page<T> {
   trials = @trials.all().under(lead.study_id)
-  trials.page(cursor, limit, (key, trial) => to_item(@result_of(lead, key, @number_of(key), trial)))
+  trials.page(cursor, limit, (key, trial) => {
+    if not is_wanted(verdicts.judge(lead.protocol, trial.shows, @panel_of(key))) { return none }
+    some(to_item(@result_of(lead, key, @number_of(key), trial)))
+  })
 }
 
 fn State.result_of(self, lead: Lead, key: TrialKey, number: Int, trial: Trial) -> TrialResult {

@@ -10,7 +10,7 @@ import ./paging { PageSize }
 import ./protocol { Shows }
 import ./state { database, InfantCode, Lead, State, TrialResult }
 import ./totals { Totals }
-import ./verdicts { Reason }
+import ./verdicts { Reason, Verdict }
 
 pub fn add_routes(edit router: http.Router<Text>) {
   router.read("GET /studies/:study/results", list)
@@ -19,6 +19,13 @@ pub fn add_routes(edit router: http.Router<Text>) {
 }
 
 type Status = too_few_codings | disputed | included | excluded
+
+table status_of(verdict: Verdict) -> Status {
+  :too_few_codings => :too_few_codings
+  :disputed        => :disputed
+  :included(_)     => :included
+  :excluded(_, _)  => :excluded
+}
 
 // `agreement` is between the first two codings. `times` are those of `accepted_observer`.
 data ResultReply {
@@ -50,12 +57,7 @@ fn result_reply(outcome: TrialResult) -> ResultReply {
     infant: outcome.infant,
     trial: outcome.number,
     shows: outcome.shows,
-    status: match outcome.verdict {
-      :too_few_codings => :too_few_codings
-      :disputed => :disputed
-      :included(_) => :included
-      :excluded(_, _) => :excluded
-    },
+    status: status_of(outcome.verdict),
     coded_by: outcome.panel.observers(),
     agreement: if outcome.panel.codings.size >= 2 { outcome.panel.score(0, 1) } else { none },
     accepted_observer: accepted?.observer,
@@ -73,10 +75,15 @@ data Wanted is http.Query {
 fn list(caller: SignedIn<Text>, request: Request, study: Str, wanted: Wanted) -> Response {
   database.read(request, state => {
     lead = state.viewer_for(caller, study).as_lead()
-    paging.respond(state.results_page(lead, wanted.from, wanted.limit, outcome => {
-      reply = result_reply(outcome)
-      if wanted.status is none or wanted.status == reply.status { some(reply) } else { none }
-    }))
+    paging.respond(
+      state.results_page(
+        lead,
+        wanted.from,
+        wanted.limit,
+        verdict => wanted.status is none or wanted.status == status_of(verdict),
+        result_reply,
+      )
+    )
   })
 }
 
@@ -88,9 +95,15 @@ fn list_unsettled(
 ) -> Response {
   database.read(request, state => {
     lead = state.viewer_for(caller, study).as_lead()
-    paging.respond(state.results_page(lead, wanted.from, wanted.limit, outcome => {
-      if outcome.verdict.needs_coding() { some(result_reply(outcome)) } else { none }
-    }))
+    paging.respond(
+      state.results_page(
+        lead,
+        wanted.from,
+        wanted.limit,
+        verdict => verdict.needs_coding(),
+        result_reply,
+      )
+    )
   })
 }
 
