@@ -90,30 +90,6 @@ pub fn State.infant(self, lead: Lead, code: Str) -> Infant {
   error.found(@infants.get((lead.study_id, code)))
 }
 
-// An infant's trials in order, so trial 1 is the first.
-fn State.trials_of(self, study_id: Str, infant: Str) -> List<(TrialKey, Trial)> {
-  @trials.all().under((study_id, infant)).to_list()
-}
-
-fn State.trial_at(self, study_id: Str, infant: Str, number: Int) -> (TrialKey, Trial)? {
-  claim result == @trials_of(study_id, infant).get(number - 1)
-
-  // It's in the slot of that number unless an earlier trial was taken back, which saves a walk.
-  key: TrialKey = (study_id, infant, number)
-  if @trials.get(key) is some(trial) and @number_of(key) == number { return (key, trial) }
-  @trials_of(study_id, infant).get(number - 1)
-}
-
-// The store counts these without visiting them.
-fn State.number_of(self, key: TrialKey) -> Int {
-  @trials.all().under((key.0, key.1)).through(key).count()
-}
-
-// The key of the trial that has this number now.
-pub spec fn State.key_at(self, study_id: Str, infant: Str, number: Int) -> TrialKey? {
-  @trials_of(study_id, infant).get(number - 1).map(row => row.0)
-}
-
 pub type Progress = not_begun | draft | finished
 
 // Only the lead gets `shows`, and only an observer `your_coding`. There's no verdict here, since
@@ -137,8 +113,9 @@ pub fn State.list_trials(self, viewer: Viewer, cursor: Str, limit: Int) -> store
 
 fn State.listed(self, viewer: Viewer, key: TrialKey, trial: Trial) -> ListedTrial {
   claim if viewer.id != viewer.study.lead_id { result.shows is none }
-  claim result.infant == key.1 and result.duration_ms == trial.duration_ms
-  claim if @trials.has(key) { @key_at(key.0, key.1, result.trial) == key }
+  claim result.infant == key.1
+    and result.trial == @number_of(key)
+    and result.duration_ms == trial.duration_ms
   claim result.finished_codings == @codings.count_in(:under(key))
   claim if viewer.id == viewer.study.lead_id {
     result.shows == trial.shows and result.your_coding is none

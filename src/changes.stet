@@ -91,12 +91,33 @@ pub fn State.put_infant(edit self, lead: Lead, code: InfantCode, infant: Infant)
 
 // Their trials go too.
 pub fn State.take_back_infant(edit self, lead: Lead, code: InfantCode) {
+  claim succeeds
+    == ((old @infants).has((lead.study_id, code))
+      and not (old self).infant_is_begun((lead.study_id, code)))
+  claim if fails { identical(self, old self) }
+  claim identical(self, State { ..old self, infants: @infants, trials: @trials })
+  claim @infants.differs_only_at(old @infants, (lead.study_id, code))
+  claim if succeeds { not @infants.has((lead.study_id, code)) }
+  claim if succeeds {
+    every id: TrialKey {
+      @trials.row(id)
+        == if id.0 == lead.study_id and id.1 == code { none } else { (old @trials).row(id) }
+    }
+  }
+
   key = (lead.study_id, code)
   if not @infants.has(key) { fail error.not_found() }
   if @infant_is_begun(key) { fail too_late_to_take_back() }
 
   @infants.remove(key)
-  for trial_key in @trials.keys_in(:under(key)) { @trials.remove(trial_key) }
+  theirs = @trials.keys_in(:under(key))
+  for done, trial_key in theirs {
+    invariant every id: TrialKey {
+      @trials.row(id) == if theirs[..done].has(id) { none } else { (old @trials).row(id) }
+    }
+
+    @trials.remove(trial_key)
+  }
 }
 
 // Another infant's group that this looks like a slip for. A study that an earlier build saved may
@@ -117,6 +138,24 @@ fn State.similar_group(self, lead: Lead, code: Str, group: Str) -> Text? {
 
 // Adds an infant's next trial, or corrects an earlier one.
 pub fn State.put_trial(edit self, lead: Lead, code: InfantCode, number: TrialCount, trial: Trial) {
+  // It gets the number that was asked for, and every other trial keeps its own.
+  claim if succeeds {
+    @key_at(lead.study_id, code, number) is some(id)
+      and @trials.row(id) == some(trial)
+      and @trials.differs_only_at(old @trials, id)
+      and every other: Int {
+        other == number
+          or @key_at(lead.study_id, code, other) == (old self).key_at(lead.study_id, code, other)
+      }
+  }
+
+  claim identical(self, State { ..old self, trials: @trials })
+  claim if succeeds {
+    @key_at(lead.study_id, code, number) is some(id)
+      and @has_habituation_first(id)
+      and ((old @trials).row(id) is not none or @is_next(old self, id))
+  }
+
   if not @infants.has((lead.study_id, code)) { fail error.not_found() }
 
   entered = @trials_of(lead.study_id, code)
@@ -142,14 +181,46 @@ pub fn State.put_trial(edit self, lead: Lead, code: InfantCode, number: TrialCou
   }
 
   if @trials.get(key) != some(trial) and @trial_is_begun(key) { fail coding_has_begun() }
+  spec keys = @keys_of(lead.study_id, code)
+  spec keys_after = if number > keys.size { keys + [key] } else { keys }
   @trials.put(key, trial)
+  proof same_members_sorted(@keys_of(lead.study_id, code), keys_after, (a, b) => a.2 < b.2)
+  prove every at, other in keys {
+    if at < number - 1 {
+      other.2 < key.2 and (trial.shows != :repeated or @trials.row(other)?.shows == :repeated)
+    }
+  }
+
+  prove every at, other in keys {
+    if at > number - 1 {
+      other.2 > key.2 and (trial.shows == :repeated or @trials.row(other)?.shows != :repeated)
+    }
+  }
 }
 
 // The later trials' numbers fall by one, since those are positions. No other row changes.
 pub fn State.take_back_trial(edit self, lead: Lead, code: InfantCode, number: TrialCount) {
+  spec named = (old self).key_at(lead.study_id, code, number)
+  claim succeeds == (named is some(id) and not (old self).trial_is_begun(id))
+  claim if fails { identical(self, old self) }
+  claim identical(self, State { ..old self, trials: @trials })
+  claim if succeeds {
+    named is some(id) and @trials.row(id) is none and @trials.differs_only_at(old @trials, id)
+  }
+
+  // Each later trial moves down by one, and each earlier one keeps its number.
+  claim if succeeds {
+    every other: Int {
+      @key_at(lead.study_id, code, other)
+        == (old self).key_at(lead.study_id, code, if other < number { other } else { other + 1 })
+    }
+  }
+
   (key, _) = error.found(@trial_at(lead.study_id, code, number))
   if @trial_is_begun(key) { fail too_late_to_take_back() }
+  spec before = self
   @trials.remove(key)
+  proof later_trials_move_down(before, self, key, number)
 }
 
 // A correction after that could move a trial in or out of the results, once they could be seen.

@@ -1,6 +1,6 @@
 // The stored data, and the rules that every change has to follow. The tables are private, so routes
 // read them through access.stet and change them through changes.stet.
-part access, changes, upgrade, valid
+part access, changes, numbering, upgrade, valid
 
 import error
 import json { Json }
@@ -45,7 +45,7 @@ pub data Trial { duration_ms: TrialMs, shows: Shows }
 
 // A study's id, an infant's code and a slot. A trial keeps its slot for good, so its codings never
 // have to move. Slots may have gaps, so they aren't the numbers that people see. A trial's number
-// is its position among the infant's trials, which `trial_at` and `number_of` work out.
+// is its position among the infant's trials, which numbering.stet works out.
 type TrialKey = (Text, Text, Int)
 
 // The same, and then an observer's id.
@@ -209,23 +209,26 @@ fn State.may_code(self, member_id: Str, key: CodingKey) -> Bool {
 }
 
 fn State.is_in_sequence(self, key: TrialKey) -> Bool {
+  claim result == @has_habituation_first(key)
+
   (study_id, infant, slot) = key
   trial = @trials.get(key) else return false
-  @infants.has((study_id, infant))
-    and @trials.count_under((study_id, infant)) <= max_trials_per_infant
-    and @trials_of(study_id, infant).all(((other_key, other)) => {
-      if trial.shows == :repeated {
-        other.shows == :repeated or other_key.2 > slot
-      } else {
-        other.shows != :repeated or other_key.2 < slot
-      }
-    })
+  @infants.has((study_id, infant)) and @trials_of(study_id, infant).all(((other_key, other)) => {
+    if trial.shows == :repeated {
+      other.shows == :repeated or other_key.2 > slot
+    } else {
+      other.shows != :repeated or other_key.2 < slot
+    }
+  })
 }
 
 // Whether this new trial comes straight after the infant's others, and so renumbers none of them.
 fn State.is_appended(self, before: State, key: TrialKey) -> Bool {
+  claim result == @is_next(before, key)
+
   (study_id, infant, slot) = key
   (slot == 1 or @trials.has((study_id, infant, slot - 1)))
+    and @trials_of(study_id, infant).size <= max_trials_per_infant
     and before.trials_of(study_id, infant).all(((other_key, _)) => other_key.2 < slot)
 }
 

@@ -1,0 +1,90 @@
+// Turns a trial's number into its key, and back. The number is the trial's position among its
+// infant's trials, counting from 1, so numbers have no gaps even where slots do.
+part of state
+
+// The keys of an infant's trials, in order.
+spec fn State.keys_of(self, study_id: Str, infant: Str) -> [TrialKey] {
+  opaque
+
+  claim result.strictly_sorted((a, b) => a.2 < b.2)
+  claim every key in result {
+    key.0 == study_id and key.1 == infant and @trials.row(key) is not none
+  }
+
+  claim every key: TrialKey {
+    if key.0 == study_id and key.1 == infant and @trials.row(key) is not none { result.has(key) }
+  }
+
+  @trials.entries().map(row => row.0).filter(key => key.0 == study_id and key.1 == infant)
+}
+
+// The key of the trial that has this number now.
+pub spec fn State.key_at(self, study_id: Str, infant: Str, number: Int) -> TrialKey? {
+  @keys_of(study_id, infant).get(number - 1)
+}
+
+fn State.trials_of(self, study_id: Str, infant: Str) -> List<(TrialKey, Trial)> {
+  claim result.size == @keys_of(study_id, infant).size
+  claim every at, (key, trial) in result {
+    key == @keys_of(study_id, infant)[at] and @trials.row(key) == some(trial)
+  }
+
+  rows = @trials.all().under((study_id, infant)).to_list()
+  proof same_members_sorted(rows.map(row => row.0), @keys_of(study_id, infant), (a, b) => a.2 < b.2)
+  rows
+}
+
+fn State.trial_at(self, study_id: Str, infant: Str, number: Int) -> (TrialKey, Trial)? {
+  claim (result is none) == (@key_at(study_id, infant, number) is none)
+  claim if result is some((key, trial)) {
+    @key_at(study_id, infant, number) == key
+      and key.0 == study_id
+      and key.1 == infant
+      and @trials.row(key) == some(trial)
+  }
+
+  @trials_of(study_id, infant).get(number - 1)
+}
+
+// The store counts these without visiting them, which keeps long lists fast. The prover can't tell
+// which three-part keys `through` keeps, so use this only to show a number, and never to find a
+// trial.
+fn State.number_of(self, key: TrialKey) -> Int {
+  tested claim if @trials.row(key) is not none { @key_at(key.0, key.1, result) == key }
+
+  @trials.all().under((key.0, key.1)).through(key).count()
+}
+
+proof fn later_trials_move_down(before: State, after: State, key: TrialKey, number: Int) {
+  require before.key_at(key.0, key.1, number) == key
+  require after.trials.row(key) is none and after.trials.differs_only_at(before.trials, key)
+  claim after.keys_of(key.0, key.1)
+    == before.keys_of(key.0, key.1)[..number - 1] + before.keys_of(key.0, key.1)[number..]
+
+  keys = before.keys_of(key.0, key.1)
+  same_members_sorted(
+    after.keys_of(key.0, key.1),
+    keys[..number - 1] + keys[number..],
+    (a, b) => a.2 < b.2,
+  )
+}
+
+// Whether this trial is of an infant, and is on the right side of each of their other trials.
+spec fn State.has_habituation_first(self, key: TrialKey) -> Bool {
+  @trials.row(key) is some(trial)
+    and @infants.row((key.0, key.1)) is not none
+    and every other in @keys_of(key.0, key.1) {
+      is_repeated = @trials.row(other)?.shows == :repeated
+      if trial.shows == :repeated {
+        is_repeated or other.2 > key.2
+      } else {
+        not is_repeated or other.2 < key.2
+      }
+    }
+}
+
+spec fn State.is_next(self, before: State, key: TrialKey) -> Bool {
+  (key.2 == 1 or @trials.row((key.0, key.1, key.2 - 1)) is not none)
+    and @keys_of(key.0, key.1).size <= max_trials_per_infant
+    and every other in before.keys_of(key.0, key.1) { other.2 < key.2 }
+}
