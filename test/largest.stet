@@ -30,8 +30,19 @@ fn main() {
   )
   check_over_quota(lead, "PUT", "/studies/{study}/infants/B2000", group)
 
+  // Taking back a trial, or an infant with the most trials, makes room for another.
+  slip: Url = "/studies/{study}/infants/B1"
+  repeated = `{"duration_ms": 3600000, "shows": "repeated"}`
+  for number in 1..=100 { _ = write(lead, "PUT", "{slip}/trials/{number}", repeated) }
+  _ = write(lead, "DELETE", "{slip}/trials/1")
+  _ = write(lead, "PUT", "{slip}/trials/100", repeated)
+  _ = write(lead, "DELETE", slip)
+  _ = write(lead, "PUT", "/studies/{study}/infants/B2000", group)
+  check_over_quota(lead, "PUT", slip, group)
+
   // Each observer presses at their own pace, so no two agree.
-  trial: Url = "/studies/{study}/infants/B0/trials/1"
+  var trial: Url = "/studies/{study}/infants/B0/trials/2"
+  _ = write(lead, "PUT", "/studies/{study}/infants/B0/trials/1", repeated)
   _ = write(lead, "PUT", trial, `{"duration_ms": 3600000, "shows": "new_left"}`)
   for number, observer in observers[..11] {
     _ = write(observer, "POST", "{trial}/coding/events", lab.events_body(5000, 720 - 31 * number))
@@ -40,6 +51,10 @@ fn main() {
 
   for observer in observers[..10] { _ = write(observer, "POST", "{trial}/coding/finish") }
   check_over_quota(observers[10], "POST", "{trial}/coding/finish")
+
+  // It moves down with all of its codings.
+  trial = "/studies/{study}/infants/B0/trials/1"
+  _ = write(lead, "DELETE", trial)
 
   // It's all really on the disk.
   _ = exec.stop(server, :kill, 0s)
