@@ -11,7 +11,7 @@ It listens on `HOST` and `PORT` (127.0.0.1:8080), and keeps its data in the fold
 
 **A lab should set `JOIN_CODE`,** and give it only to its own people. Without it, anyone who can reach the server can sign up and fill its memory for good. Choose a long one, such as several random words, since wrong guesses aren't slowed down. Changing it doesn't affect existing accounts.
 
-Earlier builds can't open data that this one has opened, so back it up first. The first start on data from before look agreement works out its stored scores again from the key presses, before it listens. That added 4 s for 200,000 trials, and is safe to interrupt. Fetch any kappa again, since older builds counted time that both observers found uncodable.
+Back the data up before you upgrade. Builds from before infants had criteria can't open it afterward, and any earlier build would misnumber an infant's trials once one has been taken back. The first start on data from before look agreement works out its stored scores again from the key presses, before it listens. That added 4 s for 200,000 trials, and is safe to interrupt. Fetch any kappa again, since older builds counted time that both observers found uncodable.
 
 On a server with no join code, this enters one trial, has two observers code it, and shows the result:
 
@@ -67,6 +67,8 @@ Every setting is required, apart from `min_look_agreement_percent` and those in 
 | `GET STUDY/observers`, `PUT` or `DELETE STUDY/observers/NAME` | lead | Lists, adds or removes observers. Removing one discards their drafts in the study |
 | `GET STUDY/infants`, `PUT STUDY/infants/CODE` | lead | Lists infants, or enters one with its `group`. One that differs from another infant's only by case or outer spaces gets 409 `similar_group` |
 | `PUT TRIAL` | lead | Enters a trial. It `shows` `repeated` for habituation, or for a test `new_left`, `new_right` (with the familiar picture opposite), `new_both` or `familiar_both` |
+| `DELETE TRIAL` | lead | Takes back a trial that was entered by mistake. The infant's later trials each move down by one, along with their codings and drafts |
+| `DELETE STUDY/infants/CODE` | lead | Takes back an infant who was entered by mistake, and their trials. The code can then be entered again |
 | `POST TRIAL/coding/events` | observers | Adds events to your draft. A `gaze` is `left`, `right`, `away` or `uncodable`, and `at_ms` counts from the trial's start |
 | `GET` or `DELETE TRIAL/coding` | observers | Shows your looks and times, or discards your draft |
 | `POST TRIAL/coding/finish` | observers | Makes your coding final |
@@ -77,6 +79,8 @@ Every setting is required, apart from `min_look_agreement_percent` and those in 
 | `GET STUDY/agreement` | lead | Agreement overall, and for each pair of observers |
 | `GET STUDY/totals` | lead | Looking at new and familiar pictures, how many infants have habituated or are waiting for a coding, and their `preference`, overall and for each group |
 | `GET STUDY/export` | lead | Every infant's outcome as CSV, in one reply |
+
+A trial that has a draft or a finished coding can't be taken back, and nor can its infant. That gets 409 `coding_begun`. **Send an `idempotency-key` with a trial's `DELETE`,** since a retry without one takes the next trial too. Then have the observers fetch the list of trials again, since the old numbers now name other trials.
 
 A score has `percent` (agreement over the whole trial), `look_percent` (look agreement, or null if neither saw a look) and Cohen's `kappa`, which leaves out time that both found uncodable. Look agreement is the milliseconds that both codings give to the same side, as a share of those that either gives to left or right.
 
@@ -106,9 +110,9 @@ Looks and times
 - The looks and times in `GET TRIAL/coding` and `GET TRIAL/codings` are those that the coding's key presses give, by its own study's limit.
 
 Stored data, for every route
-- No route can change a study's protocol or a finished coding, remove an infant or a trial, change one whose coding has begun, or let the lead or an outsider code.
+- No route can change a study's protocol or a finished coding, change or remove an infant or a trial whose coding has begun, or let the lead or an outsider code.
 - A finished coding is its observer's draft, and is filed under the name that they have in the study.
-- An infant's trials are numbered from 1 with no gaps, and habituation trials come first.
+- Only the lead enters or takes back an infant or a trial, and an infant's trials leave with them. A new trial goes after its infant's others, and habituation trials come first.
 - Only its observer changes a draft, unless it's discarded as they're removed from the study.
 - The milliseconds that verdicts, scores and totals rest on are those that the stored key presses give. They're each coding's times, and for each pair, the time that they agreed on, gave to the same side, gave to any side, and both found uncodable.
 
@@ -116,6 +120,11 @@ The first four of those are also checked at each write. The last isn't, and is p
 
 Removing an observer
 - It discards all of their drafts in that study. It changes no other draft, and no finished coding.
+
+Taking back an entry
+- It succeeds exactly when the trial or the infant is there, and has no draft and no finished coding. It removes that trial, or that infant and all of their trials, and changes nothing else. A refusal changes nothing.
+- The infant's later trials each move down by one, and the earlier ones keep their numbers. Each keeps its codings and drafts.
+- An infant's report numbers their trials from 1 with no gaps, and a number in a request's path reaches the trial that has it there. That the study's lists show the same numbers is only tested.
 
 Verdicts and reports
 - A trial is excluded only if it fails the study's criteria. It has one reason for each that it failed, and every number in a reason is true. It's included only on a coding that meets them, and that another coding meets both of the study's minimums with. That coding is the one that NOTES.md says is accepted.
@@ -131,7 +140,8 @@ Infants and their preference
 - That the reports pass the right protocol and trials to those proved functions, and gather the right groups and pairs. Also `percent`, `look_percent`, kappa and the counts of infants who have habituated or are waiting. The whole server is compared with a slow model of these, on two studies with generated protocols.
 - Working out `mean` and `sd` from their sums, writing an outcome as JSON or CSV, and that the export, the infants' reports and the totals agree. All three are compared with that model.
 - That the overall numbers don't depend on the observers' names, and that a list's pages add up to the whole of it.
-- That saved studies keep their verdicts, habituation and totals, and report what they would if they were coded today. test/saved_v1 is a data folder from before look agreement, which is opened with and without faults. test/saved_v2 is one from before infants had criteria.
+- That saved studies keep their verdicts, habituation and totals, and report what they would if they were coded today. test/saved_v1 is a data folder from before look agreement, which is opened with and without faults. test/saved_v2 is one from before infants had criteria, and test/saved_v3 from before anything could be taken back.
+- That a study whose slips were taken back reports what the model does without them, and that a retry under one `idempotency-key` takes back nothing more, even through crashes.
 - The refusal of similar groups, and the comparison of join codes. It's proved only that `/join` makes no account unless that comparison has passed.
 - Blindness on the other routes. The test finds each route by itself, and compares its replies as others' codings and drafts vary. It sends no query strings, and no body but events.
 - That observers see neither a group nor what a trial shows. It's proved only that the list of trials leaves out the second.

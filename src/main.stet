@@ -4,7 +4,13 @@
 // - An observer sees another's coding before finishing their own. The tables are private, and
 //   access.stet gives codings out only through `finished_codings`, or to a `Lead`. blindness.stet
 //   proves that the coding routes' replies don't depend on one.
-// - A protocol or a finished coding changes, or a trial is removed. `State.rules` refuses that.
+// - A protocol or a finished coding changes, or an infant or a trial is removed once its coding has
+//   begun. `State.rules` refuses that.
+// - Taking back an entry removes more than it names. See the claims on `take_back_trial` and
+//   `take_back_infant`.
+// - Trial numbers have a gap, or renumbering gives a coding to another trial. A number is a
+//   position (numbering.stet), and codings are stored under a key that never changes.
+// - A test trial comes before a habituation trial. `State.rules` refuses that.
 // - A coding's times don't add up to its trial. `looks.Times` claims that they do.
 // - A time or an agreement isn't what the key presses give. See the claims on `Timeline.new`, and
 //   `has_true_panels` in valid.stet. upgrade.stet works out again what an earlier build saved.
