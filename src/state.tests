@@ -254,3 +254,16 @@ test "a trial's number is its position among its own infant's trials, whatever t
 
   for number in [0, 4, 9] { expect state.trial_at("s", "B1", number) is none }
 }
+
+test "any trial is found again by its number" (drawn: List<(Bool, Bool, Int)>) {
+  var state = State {}
+  for (is_first_study, is_first_infant, slot) in drawn {
+    key: TrialKey =
+      (if is_first_study { "s" } else { "s1" }, if is_first_infant { "B1" } else { "B10" }, slot)
+    state.trials.put(key, trial)
+  }
+
+  for key in state.trials.all().keys() {
+    expect state.trial_at(key.0, key.1, state.number_of(key)) == some((key, trial))
+  }
+}
