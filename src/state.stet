@@ -245,17 +245,13 @@ fn State.has_filed(self, before: State, key: CodingKey) -> Bool {
 
 // The rules and the routes both rely on these two, so a slip in one needs a claim to catch it.
 fn State.infant_is_begun(self, key: (Text, Text)) -> Bool {
-  claim every id: CodingKey {
-    if (id.0, id.1) == key and @has_presses(id) { result }
-  }
+  claim result == any id: CodingKey { (id.0, id.1) == key and @has_presses(id) }
 
   @drafts.count_under(key) > 0 or @codings.count_under(key) > 0
 }
 
 fn State.trial_is_begun(self, key: TrialKey) -> Bool {
-  claim every id: CodingKey {
-    if (id.0, id.1, id.2) == key and @has_presses(id) { result }
-  }
+  claim result == any id: CodingKey { (id.0, id.1, id.2) == key and @has_presses(id) }
 
   @drafts.count_under(key) > 0 or @codings.count_under(key) > 0
 }
