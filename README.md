@@ -97,37 +97,43 @@ The export is `text/csv` in UTF-8, with lines that end in CRLF. It has this head
 A long list has `items` and `next`. Pass `?from=NEXT` for the next page, and `?limit=` for up to 1,000 items. Send an `idempotency-key` header to make a write safe to retry. NOTES.md has the finer rules and the quotas.
 
 ## What's proved
-The proofs trust the library's sign-in, store and JSON. Those about a reply start from the caller and the path that its handler passes on, and say nothing of timing or of a request that panics.
+The proofs trust the library's sign-in, store and JSON, and say nothing of timing or of a request that panics. Two gaps are shared by many of the rules below:
+- It's only tested that each route hands the proved code the right caller, study, infant, trial number and key presses.
+- The rules about blindness, times and verdicts rely on the stored times and scores being those that the key presses give. That's proved for a data folder that this build started from empty. For one from an earlier build, the proofs assume it.
 
 Blindness
 - A trial's finished codings are given to the lead and to observers who have finished that trial, and to nobody else. What's given is all of that trial's codings, and no other's. The coding shown as your own is yours.
-- No reply or refusal of the five coding routes, and no item in the list of trials, depends on someone else's draft. For an observer, none depends on what's in the codings of a trial that they haven't finished. They can tell how many there are. The proof repeats the calls of the three handlers that write, so it wouldn't see a leak added to a handler itself. That, and every other route, is only tested.
+- No reply or refusal of the five coding routes, and no item in the list of trials, depends on someone else's draft. For an observer, none depends on what's in the codings of a trial that they haven't finished. They can tell how many there are. For the three routes that write, the proof is of a copy of their steps, so the routes themselves are only tested.
 
 Looks and times
-- Accepted key presses go at the end of the draft, in order. That the handler passes on all of a request's is only tested.
+- Accepted key presses go at the end of the draft, in order.
 - Each millisecond gets the gaze of the latest key press, and a glance away is bridged exactly when it's within the study's limit and between two looks at the same side. Bridging never changes uncodable time, and never takes time from either side.
 - Left, right, away and uncodable milliseconds add up exactly to the trial.
 - The looks and times in `GET TRIAL/coding` and `GET TRIAL/codings` are those that the coding's key presses give, by its own study's limit.
 
 Stored data, for every route
-- No route can change a study's protocol or a finished coding, change or remove an infant or a trial whose coding has begun, or let the lead or an outsider code.
+- No route can change a study's protocol or a finished coding, change or remove an infant or a trial whose coding has begun, or let the lead or an outsider code. A coded trial's number can still fall, when an earlier trial is taken back.
 - A finished coding is its observer's draft, and is filed under the name that they have in the study.
 - Only the lead enters or takes back an infant or a trial, and an infant's trials leave with them. A new trial goes after its infant's others, and habituation trials come first.
 - Only its observer changes a draft, unless it's discarded as they're removed from the study.
-- The milliseconds that verdicts, scores and totals rest on are those that the stored key presses give. They're each coding's times, and for each pair, the time that they agreed on, gave to the same side, gave to any side, and both found uncodable.
+- Each coding's stored times, and the stored milliseconds that each pair's score comes from, are those that the key presses give.
 
-The first four of those are also checked at each write. The last isn't, and is proved of a store that began empty. For an earlier build's data, it's proved that every trial that's marked as stale is found, and that working one out again gives those same figures under the same observers, if each of its codings was saved in its turn. That old trials are marked, and worked out before the server listens, is only tested.
+The first four of those are also checked at each write.
+
+Upgrading data from before look agreement
+- Every trial that's marked as old is found. Its times and scores are worked out again from its key presses, under the same observers' names. This assumes that the earlier build saved each coding, and their order, correctly. That old trials get the mark, and are done before the server listens, is only tested.
 
 Removing an observer
 - It discards all of their drafts in that study. It changes no other draft, and no finished coding.
 
 Taking back an entry
-- It succeeds exactly when the trial or the infant is there, and has no draft and no finished coding. It removes that trial, or that infant and all of their trials, and changes nothing else. A refusal changes nothing.
-- The infant's later trials each move down by one, and the earlier ones keep their numbers. Each keeps its codings and drafts.
-- An infant's report numbers their trials from 1 with no gaps, and a number in a request's path reaches the trial that has it there. That the study's lists show the same numbers is only tested.
+- For the lead, it succeeds exactly when the trial or the infant is there, and has no draft and no finished coding. It removes that trial, or that infant and all of their trials, and changes nothing else. A refusal changes nothing.
+- The infant's later trials each move down by one, and the earlier ones keep their numbers. Each keeps the codings and drafts that it already has. But key presses that are posted afterward under an old number go to the trial that has that number now, with no warning.
+- An infant's trials are numbered from 1 with no gaps, and a number in a request reaches the trial that has it at that moment. That the infant's report and the study's lists show every trial under that number is only tested.
 
 Verdicts and reports
-- A trial is excluded only if it fails the study's criteria. It has one reason for each that it failed, and every number in a reason is true. It's included only on a coding that meets them, and that another coding meets both of the study's minimums with. That coding is the one that NOTES.md says is accepted.
+- A trial is excluded only if it fails the study's criteria. It has one reason for each that it failed, and every number in a reason is true. Taking back an uncoded trial isn't an exclusion, so it needs no criterion and leaves no record.
+- A trial is included only if two codings agree, by both of the study's minimums, and the accepted one meets the criteria. NOTES.md says which is accepted.
 - An infant's results are gathered from all of their trials, in order. Habituation is found at the first window below the set share, counting only included trials and stopping at an unsettled one. The trial that it names has that number, and `baseline_ms` and `window_ms` are the totals of those trials.
 - Given judged trials, totals count each included test trial's looking once, for the picture on that side, and no other looking. Each test trial is counted as included, excluded or unsettled by its verdict.
 
@@ -139,11 +145,12 @@ Infants and their preference
 ## What's only tested
 - That the reports pass the right protocol and trials to those proved functions, and gather the right groups and pairs. Also `percent`, `look_percent`, kappa and the counts of infants who have habituated or are waiting. The whole server is compared with a slow model of these, on two studies with generated protocols.
 - Working out `mean` and `sd` from their sums, writing an outcome as JSON or CSV, and that the export, the infants' reports and the totals agree. All three are compared with that model.
+- That `needs-coding` and `results?status=` list just the trials that they should.
 - That the overall numbers don't depend on the observers' names, and that a list's pages add up to the whole of it.
 - That saved studies keep their verdicts, habituation and totals, and report what they would if they were coded today. test/saved_v1 is a data folder from before look agreement, which is opened with and without faults. test/saved_v2 is one from before infants had criteria, and test/saved_v3 from before anything could be taken back.
 - That a study whose slips were taken back reports what the model does without them, and that a retry under one `idempotency-key` takes back nothing more, even through crashes.
 - The refusal of similar groups, and the comparison of join codes. It's proved only that `/join` makes no account unless that comparison has passed.
-- Blindness on the other routes. The test finds each route by itself, and compares its replies as others' codings and drafts vary. It sends no query strings, and no body but events.
+- Blindness on the other routes. The test finds each route by itself, and compares its replies as others' codings and drafts vary. It sends no query strings, and no body but events. The lead can tell that a draft exists, from 409 `coding_begun`, but not what's in it.
 - That observers see neither a group nor what a trial shows. It's proved only that the list of trials leaves out the second.
 - That valid requests are accepted, that any new account can be added to a study, that studies are kept apart, and that acknowledged writes survive crashes and races.
 - The quotas, by test/largest.stet. slow/full_study.stet fills a study with 200,000 trials, each coded twice with 20 key presses. With a third observer's draft of each, that took about 110 MB, and the slowest reports, including the export, took 0.2 to 0.3 s. Removing that observer took 2.5 s and 150 to 210 MB more, and other writes wait for it. The quotas allow far more than fits in memory.
