@@ -1835,7 +1835,7 @@ test "a study from before infants had criteria excludes none, and keeps every fi
 // second study, C1 has 100 uncoded `repeated` trials, of 1,001 to 1,100 ms.
 const saved_v3 = embed "../test/saved_v3/"
 
-fn saved_long_session() -> Lab {
+fn second_saved_study() -> Lab {
   (lead, ann, bo) = (log_in("lab"), log_in("lab-ann"), log_in("lab-bo"))
   Lab { path: "/studies/{lead.get("/studies").text_at("items.1.id")}", lead, ann, bo }
 }
@@ -1843,14 +1843,14 @@ fn saved_long_session() -> Lab {
 test "a study from before anything could be taken back keeps its trials in order" with scenarios {
   with_saved_data(saved_v3, () => {
     start([])
-    saved_long_session().expect_trials("C1", List.filled_by(100, at => (Shows.repeated, 1001 + at)))
+    second_saved_study().expect_trials("C1", List.filled_by(100, at => (Shows.repeated, 1001 + at)))
   })
 }
 
 test "taking back the first of a saved infant's 100 trials makes room for another" with scenarios {
   with_saved_data(saved_v3, () => {
     start([])
-    lab = saved_long_session()
+    lab = second_saved_study()
     expect lab.take_back("C1/trials/1").status() == 204
     left = List.filled_by(99, at => (Shows.repeated, 1002 + at))
     lab.expect_trials("C1", left)
@@ -1858,6 +1858,34 @@ test "taking back the first of a saved infant's 100 trials makes room for anothe
     expect lab.put_trial("C1", 100, :new_left).status() == 204
     start([])
     lab.expect_trials("C1", left + [(Shows.new_left, 10_000)])
+  })
+}
+
+// The data folder that a scene left at commit 2b29575, which no later build can make. Its second
+// study needs 120 trials for habituation. F1's coded trial was their second, until the first was
+// taken back, and F2's group is F1's with two spaces.
+const saved_v4 = embed "../test/saved_v4/"
+
+// These are the answers of the build that saved it.
+test "a saved study with slips that are now refused reports what it did" with scenarios {
+  with_saved_data(saved_v4, () => {
+    start([])
+    lab = second_saved_study()
+    habituation = HabituationRule { baseline_trials: 60, window_trials: 60, share_percent: 50 }
+    expect lab.lead.get(lab.path).json_at("protocol")
+      == json.encode(Protocol { ..usual, habituation })
+    expect lab.results().json_at("items")
+      == `[{"infant":"F1","trial":1,"shows":"repeated","status":"included","coded_by":["lab-ann","lab-bo"],"agreement":{"compared_ms":10000,"agreed_ms":10000,"percent":100,"look_percent":100,"kappa":1},"accepted_observer":"lab-ann","times":{"duration_ms":10000,"left_ms":8000,"right_ms":0,"away_ms":2000,"uncodable_ms":0},"reasons":[]}]`
+    expect lab.ann.get("{lab.path}/infants/F1/trials/1/coding").int_at("times.left_ms") == 8000
+    expect lab.export().body
+      == "{model.export_header}F1,6 months,included,,,0,0,0,0,\r\nF2,6  months,included,,,0,0,0,0,\r\n"
+
+    group = `{"infants":1,"habituated_infants":0,"waiting_infants":0,"test_totals":{"new_ms":0,"familiar_ms":0,"included_trials":0,"excluded_trials":0,"unsettled_trials":0},"preference":{"included_infants":1,"excluded_infants":0,"unsettled_infants":0,"n":0,"mean":null,"sd":null}}`
+    expect lab.totals().json_at("groups") == "\{\"6 months\":{group},\"6  months\":{group}}"
+    expect lab.totals().json_at("overall") == group.replace(`infants":1`, `infants":2`)
+
+    _ = lab.add_infant("F3", "6 months", [:repeated])
+    _ = lab.add_infant("F4", "6  months", [:repeated])
   })
 }
 

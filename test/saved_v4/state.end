@@ -1,0 +1,2 @@
+
+445838200 9643 23 2 5044
