@@ -1185,6 +1185,66 @@ test "codings and drafts move down with their trials, and stay hidden" with scen
   })
 }
 
+// The lead is told that it's a later trial's coding that's in the way, and nothing is saved.
+fn Lab.expect_later_coding(self, trial: Str) {
+  @expect_too_late(trial)
+  expect @take_back(trial).text_at("message").contains("later trial")
+}
+
+test "a trial can't be taken back from under observers who are coding a later one" with scenarios {
+  with_server(() => {
+    lab = new_lab().with_new_study(brief_protocol)
+    trials = lab.add_infant("A1", "6 months", [:repeated, :new_left, :new_right])
+    for observer in [lab.ann, lab.bo] { _ = press(observer, trials[1], [(0, :left)]) }
+    lab.expect_later_coding("A1/trials/1")
+
+    lab.agree_on(trials[1], [(2000, :right), (9000, :away)])
+    expect lab.infant("A1").int_at("test_totals.new_ms") == 2000
+    expect lab.infant("A1").int_at("test_totals.familiar_ms") == 7000
+    expect lab.take_back("A1/trials/3").status() == 204
+  })
+}
+
+test "a later trial's draft is in the way until it's discarded, or its observer is removed"
+    with scenarios {
+  with_server(() => {
+    lab = new_lab().with_new_study(brief_protocol)
+    trials = lab.add_infant("B1", "6 months", List.filled(3, Shows.repeated))
+    for at in 1..3 {
+      _ = lab.put_trial("B1", at + 1, :repeated, 10_000 - 1000 * at)
+    }
+
+    _ = press(lab.ann, trials[2], [(0, :left)])
+    for number in 1..=2 { lab.expect_later_coding("B1/trials/{number}") }
+
+    expect lab.ann.delete("{trials[2]}/coding").status() == 204
+    _ = press(lab.bo, trials[1], [(0, :left)])
+    lab.expect_later_coding("B1/trials/1")
+
+    expect lab.lead.delete("{lab.path}/observers/lab-bo").status() == 204
+    expect lab.lead.put("{lab.path}/observers/lab-bo", "").status() == 204
+    expect lab.take_back("B1/trials/1").status() == 204
+    lab.expect_trials("B1", [(:repeated, 9000), (:repeated, 8000)])
+  })
+}
+
+test "a trial between coded ones can't be taken back, but is settled as uncodable" with scenarios {
+  with_server(() => {
+    lab = new_lab().with_new_study(brief_protocol)
+    trials = lab.add_infant("C1", "6 months", List.filled(3, Shows.repeated))
+    lab.agree_on(trials[0], [(0, :left), (8000, :away)])
+    lab.agree_on(trials[2], [(0, :left), (2000, :away)])
+    lab.expect_later_coding("C1/trials/2")
+    lab.expect_outcome("C1", "unsettled", "null")
+
+    lab.agree_on(trials[1], [(0, :uncodable)])
+    lab.expect_outcome("C1", "included", "null")
+    expect lab.infant("C1").text_at("trials.1.status") == "excluded"
+    expect lab.infant("C1").json_at("habituation")
+      == `{"status":"habituated","trial":3,"baseline_ms":8000,"window_ms":2000}`
+  })
+}
+
 test "an infant stays with no trials left, and can be given new ones" with scenarios {
   with_server(() => {
     lab = new_lab()
