@@ -140,6 +140,15 @@ pub State is saved_state.Stored {
     )
     proved require kept_in_sequence
 
+    // Observers go on posting to the number that they began with.
+    same_numbers = trials.all_changes(before.trials, ((study_id, infant, _), _, _) => {
+      after.keeps_coded_numbers(before, study_id, infant)
+    })
+
+    kept_same_numbers =
+      tx.keeps_rule("a trial keeps its number while it has a draft or a coding", same_numbers)
+    proved require kept_same_numbers
+
     own_drafts = drafts.all_changes(before.drafts, (key, _, draft) => {
       seat = (key.0, key.3)
       before.may_code(tx.user_id, key)
@@ -230,6 +239,21 @@ fn State.is_appended(self, before: State, key: TrialKey) -> Bool {
   (slot == 1 or @trials.has((study_id, infant, slot - 1)))
     and @trials_of(study_id, infant).size <= max_trials_per_infant
     and before.trials_of(study_id, infant).all(((other_key, _)) => other_key.2 < slot)
+}
+
+fn State.keeps_coded_numbers(self, before: State, study_id: Str, infant: Str) -> Bool {
+  claim result == every number: Int {
+    if before.key_at(study_id, infant, number) is some(key) and before.trial_is_begun(key) {
+      @key_at(study_id, infant, number) == key
+    }
+  }
+
+  now = @trials_of(study_id, infant)
+  for at, (key, _) in before.trials_of(study_id, infant) {
+    if now.get(at)?.0 != key and before.trial_is_begun(key) { return false }
+  }
+
+  true
 }
 
 // Whether this coding's draft has become the last coding of its trial.

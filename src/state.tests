@@ -10,7 +10,8 @@ const draft = Draft { events: events([(0, :left)]) }
 
 // Returns the first rule that `user_id` breaks by this edit to a State in which Lea leads study
 // "s", and nobody has coded B05's, B07's or B09's trials. Ann has a draft of B01's, and Di has
-// finished it. `is_stale` says whether its panel is.
+// finished it. `is_stale` says whether its panel is. Of three trials each, only the second has a
+// draft for C01, and a finished coding for C02.
 fn broken_rule(user_id: Str, make_edit: fn(edit State), is_stale: Bool = false) -> Text? {
   var before = State {}
   before.studies.put("s", faces)
@@ -24,6 +25,13 @@ fn broken_rule(user_id: Str, make_edit: fn(edit State), is_stale: Bool = false) 
   before.infants.put(("s", "B07"), infant)
   for slot in [2, 4] { before.trials.put(("s", "B07", slot), trial) }
 
+  for code in ["C01", "C02"] {
+    before.infants.put(("s", code), infant)
+    for slot in 1..=3 { before.trials.put(("s", code, slot), trial) }
+  }
+
+  before.drafts.put(("s", "C01", 2, "bo"), draft)
+  before.codings.put(("s", "C02", 2, "bo"), Coding { turn: 0, events: draft.events })
   for name in ["lea", "ann", "bo", "di"] { before.seats.put(("s", name), Seat { name }) }
   before.drafts.put(("s", "B01", 1, "ann"), draft)
   finish(edit before, "di", ["di"])
@@ -136,6 +144,15 @@ test "a new trial is its infant's next, and habituation trials come first" {
     expect (last == 100) == is_allowed("lea", state => {
       for number in 2..=last { state.trials.put(("s", "B09", number), trial) }
     })
+  }
+}
+
+test "a trial keeps its number while it has a draft or a coding" {
+  for code in ["C01", "C02"] {
+    expect breaks("keeps its number", "lea", state => state.trials.remove(("s", code, 1)))
+    expect is_allowed("lea", state => state.trials.remove(("s", code, 3)))
+    expect is_allowed("lea", state => state.trials.put(("s", code, 1), repeated))
+    expect is_allowed("lea", state => state.trials.put(("s", code, 4), trial))
   }
 }
 
