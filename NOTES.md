@@ -1,8 +1,7 @@
 # Notes
 
 ## Open questions
-- **Is it right that a trial or an infant can't be taken back once its own coding has begun?** The ticket doesn't say. It gets 409 `coding_begun`, since taking it back would erase finished codings, and let the lead drop a result that they've seen with no criterion (rules 2, 4 and 11). So an infant whose mistyped code is noticed after coding keeps that code. Renaming them would mend that and lose nothing.
-- **Should taking back a trial wait until nobody has a draft of a later one?** It doesn't, since the ticket says that later trials move down. But an observer who goes on with the old numbers then posts to the wrong trial, so the lead has to tell them.
+- **Should a trial that's wholly uncodable always be excluded?** A stray trial before a coded one can't be taken back, and is settled by coding it as `uncodable`. But with `max_uncodable_percent` at 100, a `repeated` one is then included with no looking, which can pass for habituation. Rule 4 forbids excluding it on any other ground, so README.md warns of it.
 
 ## Rules that must always hold
 1. I never see another observer's coding of a trial before I've finished my own.
@@ -20,7 +19,7 @@
 13. The export, the infants' reports and the totals never disagree.
 14. Taking back a trial or an infant removes only what the request names, and never anyone's key presses. A request that's refused changes nothing.
 15. An infant's trials are numbered from 1 with no gaps, and habituation trials come before test trials.
-16. A coding, finished or not, stays with the trial that it was made of, even when that trial's number changes.
+16. A coding, finished or not, stays with the trial that it was made of. While a trial has a draft or a finished coding, its number doesn't change.
 
 ## Other rules
 Coding
@@ -31,7 +30,7 @@ Coding
 - Only its observer sees a draft. Observers see how many codings of a trial are finished, but no verdict, so the lead tells them when one needs another.
 - Any observer may code any trial, even a settled one.
 - Removing an observer discards their drafts in that study. Their finished codings stay, as do their drafts in other studies. If they then repeat an earlier write under its `idempotency-key`, in any study, they get 409 `already_done`.
-- The drafts of observers whom an earlier build removed are kept. Such a draft locks its trial, until the lead adds that observer and removes them again.
+- The drafts of observers whom an earlier build removed are kept. Such a draft locks its trial, and keeps earlier ones from being taken back, until the lead adds that observer and removes them again.
 
 Agreement and verdicts
 - Agreement is measured after bridging. `percent` is over all four gazes. `look_percent` is the milliseconds that both codings give to the same side, as a share of those that either gives to left or right, and is null if neither saw a look. Both pool milliseconds over trials and pairs, and are rounded down to two places.
@@ -55,7 +54,7 @@ Infants' outcomes and the export
 
 Setting up
 - A trial or an infant's group can be corrected by another PUT while it has no draft and no finished coding. After that it can't, even if it was entered wrongly.
-- A trial can be taken back on the same terms, whatever has been coded of the infant's other trials. An infant can be while none of their trials has a draft or a finished coding. A draft stops blocking that when its observer discards it or is removed.
+- A trial can be taken back while neither it nor any later trial of its infant has a draft or a finished coding, whatever has been coded of earlier ones. If both are in the way, the message names the later trial's. An infant can be while none of their trials has either. A draft stops blocking that when its observer discards it or is removed. An infant's code can't be changed.
 - Nothing records that an entry was taken back.
 - An `idempotency-key` is remembered for a day. After that, repeating a trial's `DELETE` takes back the trial that has its number by then.
 - A group that differs from another infant's in the study only by ASCII case, or by spaces at either end, gets 409 `similar_group`, with the existing spelling in the message. That never refuses a spelling that another infant has exactly, or a PUT that changes nothing. `over_quota` and `coding_begun` come first. Otherwise groups and infants' codes are compared exactly, so groups that were already split stay so.

@@ -67,7 +67,7 @@ Every setting is required, apart from `min_look_agreement_percent` and those in 
 | `GET STUDY/observers`, `PUT` or `DELETE STUDY/observers/NAME` | lead | Lists, adds or removes observers. Removing one discards their drafts in the study |
 | `GET STUDY/infants`, `PUT STUDY/infants/CODE` | lead | Lists infants, or enters one with its `group`. One that differs from another infant's only by case or outer spaces gets 409 `similar_group` |
 | `PUT TRIAL` | lead | Enters a trial. It `shows` `repeated` for habituation, or for a test `new_left`, `new_right` (with the familiar picture opposite), `new_both` or `familiar_both` |
-| `DELETE TRIAL` | lead | Takes back a trial that was entered by mistake. The infant's later trials each move down by one, along with their codings and drafts |
+| `DELETE TRIAL` | lead | Takes back a trial that was entered by mistake. The infant's later trials each move down by one |
 | `DELETE STUDY/infants/CODE` | lead | Takes back an infant who was entered by mistake, and their trials. The code can then be entered again |
 | `POST TRIAL/coding/events` | observers | Adds events to your draft. A `gaze` is `left`, `right`, `away` or `uncodable`, and `at_ms` counts from the trial's start |
 | `GET` or `DELETE TRIAL/coding` | observers | Shows your looks and times, or discards your draft |
@@ -80,7 +80,11 @@ Every setting is required, apart from `min_look_agreement_percent` and those in 
 | `GET STUDY/totals` | lead | Looking at new and familiar pictures, how many infants have habituated or are waiting for a coding, and their `preference`, overall and for each group |
 | `GET STUDY/export` | lead | Every infant's outcome as CSV, in one reply |
 
-A trial that has a draft or a finished coding can't be taken back, and nor can its infant. That gets 409 `coding_begun`. **Send an `idempotency-key` with a trial's `DELETE`,** since a retry without one takes the next trial too. Then have the observers fetch the list of trials again, since the old numbers now name other trials.
+A trial that has a draft or a finished coding can't be taken back, and nor can any earlier trial of its infant, or the infant. That gets 409 `coding_begun`. **Send an `idempotency-key` with a trial's `DELETE`,** since a retry without one takes the next trial too. Then have the observers fetch the list of trials again. One who has only fetched the list has no draft to hold its numbers in place, so those may now name other trials.
+
+**To settle a stray trial that can no longer be taken back,** have two observers each post `uncodable` at 0 to it, and finish. It's then excluded by `max_uncodable_percent`, and habituation skips it. It still counts in the study's `percent` of agreement, but not in look agreement or kappa. If only drafts are in the way, their observers can discard them instead.
+
+Don't code a stray that way if `max_uncodable_percent` is 100. Unless it's a test trial that fails `min_test_looking_ms`, it would be included with no looking, which can pass for habituation. Such a study excludes it only if it has `max_codings` codings of which no two agree.
 
 A score has `percent` (agreement over the whole trial), `look_percent` (look agreement, or null if neither saw a look) and Cohen's `kappa`, which leaves out time that both found uncodable. Look agreement is the milliseconds that both codings give to the same side, as a share of those that either gives to left or right.
 
@@ -112,13 +116,14 @@ Looks and times
 - The looks and times in `GET TRIAL/coding` and `GET TRIAL/codings` are those that the coding's key presses give, by its own study's limit.
 
 Stored data, for every route
-- No route can change a study's protocol or a finished coding, change or remove an infant or a trial whose coding has begun, or let the lead or an outsider code. A coded trial's number can still fall, when an earlier trial is taken back.
+- No route can change a study's protocol or a finished coding, change or remove an infant or a trial whose coding has begun, or let the lead or an outsider code.
+- No route can change a trial's number while it has a draft or a finished coding.
 - A finished coding is its observer's draft, and is filed under the name that they have in the study.
 - Only the lead enters or takes back an infant or a trial, and an infant's trials leave with them. A new trial goes after its infant's others, and habituation trials come first.
 - Only its observer changes a draft, unless it's discarded as they're removed from the study.
 - Each coding's stored times, and the stored milliseconds that each pair's score comes from, are those that the key presses give.
 
-The first four of those are also checked at each write.
+The first five of those are also checked at each write.
 
 Upgrading data from before look agreement
 - Every trial that's marked as old is found. Its times and scores are worked out again from its key presses, under the same observers' names. This assumes that the earlier build saved each coding, and their order, correctly. That old trials get the mark, and are done before the server listens, is only tested.
@@ -127,8 +132,8 @@ Removing an observer
 - It discards all of their drafts in that study. It changes no other draft, and no finished coding.
 
 Taking back an entry
-- For the lead, it succeeds exactly when the trial or the infant is there, and has no draft and no finished coding. It removes that trial, or that infant and all of their trials, and changes nothing else. A refusal changes nothing.
-- The infant's later trials each move down by one, and the earlier ones keep their numbers. Each keeps the codings and drafts that it already has. But key presses that are posted afterward under an old number go to the trial that has that number now, with no warning.
+- For the lead, it succeeds exactly when the trial or the infant is there, and has no draft and no finished coding, and for a trial, nor has any later one of that infant. It removes that trial, or that infant and all of their trials, and changes nothing else. A refusal changes nothing.
+- The infant's later trials each move down by one, and the earlier ones keep their numbers. An observer's first key presses, if they're posted afterward under an old number, go to the trial that has that number now, with no warning.
 - An infant's trials are numbered from 1 with no gaps, and a number in a request reaches the trial that has it at that moment. That the infant's report and the study's lists show every trial under that number is only tested.
 
 Verdicts and reports

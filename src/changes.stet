@@ -201,7 +201,13 @@ pub fn State.put_trial(edit self, lead: Lead, code: InfantCode, number: TrialCou
 // The later trials' numbers fall by one, since those are positions. No other row changes.
 pub fn State.take_back_trial(edit self, lead: Lead, code: InfantCode, number: TrialCount) {
   spec named = (old self).key_at(lead.study_id, code, number)
-  claim succeeds == (named is some(id) and not (old self).trial_is_begun(id))
+  claim succeeds
+    == (named is not none and every other: Int {
+      if other >= number and (old self).key_at(lead.study_id, code, other) is some(id) {
+        not (old self).trial_is_begun(id)
+      }
+    })
+
   claim if fails { identical(self, old self) }
   claim identical(self, State { ..old self, trials: @trials })
   claim if succeeds {
@@ -217,6 +223,10 @@ pub fn State.take_back_trial(edit self, lead: Lead, code: InfantCode, number: Tr
   }
 
   (key, _) = error.found(@trial_at(lead.study_id, code, number))
+  if @trials_of(lead.study_id, code)[number..].any(((later, _)) => @trial_is_begun(later)) {
+    fail later_coding_has_begun()
+  }
+
   if @trial_is_begun(key) { fail too_late_to_take_back() }
   spec before = self
   @trials.remove(key)
@@ -231,6 +241,14 @@ fn coding_has_begun() -> error.Error {
 // That would erase observers' key presses, and let the lead drop a result that they've seen.
 fn too_late_to_take_back() -> error.Error {
   error.conflict("it can't be taken back once its coding has begun", code: "coding_begun")
+}
+
+// That would renumber a trial under its observers, or drop one from between results.
+fn later_coding_has_begun() -> error.Error {
+  error.conflict(
+    "it can't be taken back while a later trial of this infant has a draft or a finished coding",
+    code: "coding_begun",
+  )
 }
 
 // ## Coding

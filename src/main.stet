@@ -8,8 +8,8 @@
 //   begun. `State.rules` refuses that.
 // - Taking back an entry removes more than it names. See the claims on `take_back_trial` and
 //   `take_back_infant`.
-// - Trial numbers have a gap, or renumbering gives a coding to another trial. A number is a
-//   position (numbering.stet), and codings are stored under a key that never changes.
+// - Trial numbers have a gap. A number is a position (numbering.stet).
+// - A trial's number changes while it has a draft or a finished coding. `State.rules` refuses that.
 // - A test trial comes before a habituation trial. `State.rules` refuses that.
 // - A coding's times don't add up to its trial. `looks.Times` claims that they do.
 // - A time or an agreement isn't what the key presses give. See the claims on `Timeline.new`, and

@@ -1160,14 +1160,15 @@ test "a trial can't be taken back while it has a draft or a coding" with scenari
   })
 }
 
-test "codings and drafts move down with their trials, and stay hidden" with scenarios {
+test "trials that have moved down are coded under their new numbers, and stay hidden"
+    with scenarios {
   with_server(() => {
     lab = new_lab()
     trials = lab.add_infant("B1", "6 months", [:repeated, :new_left, :new_right])
-    coding = code(lab.ann, trials[1], [(0, :left)])
-    _ = code(lab.bo, trials[2], [(0, :right)])
-    _ = press(lab.ann, trials[2], [(500, :right)])
     expect lab.take_back("B1/trials/1").status() == 204
+    coding = code(lab.ann, trials[0], [(0, :left)])
+    _ = code(lab.bo, trials[1], [(0, :right)])
+    _ = press(lab.ann, trials[1], [(500, :right)])
 
     lab.expect_trials("B1", [(:new_left, 10_000), (:new_right, 10_000)])
     expect lab.listed_trials(lab.ann, "B1").filter_map(listed => listed.your_coding)
@@ -1245,6 +1246,25 @@ test "a trial between coded ones can't be taken back, but is settled as uncodabl
   })
 }
 
+test "a study that keeps uncodable trials excludes a stray only when its codings disagree"
+    with scenarios {
+  with_server(() => {
+    exclusion = Criteria { ..usual.exclusion, max_uncodable_percent: 100, max_codings: 2 }
+    lab = new_lab().with_new_study(Protocol { ..brief_protocol, exclusion })
+    for (infant, second_gaze) in [("C1", Gaze.uncodable), ("C2", :away)] {
+      trials = lab.add_infant(infant, "6 months", List.filled(3, Shows.repeated))
+      for at in [0, 2] { lab.agree_on(trials[at], [(0, :left)]) }
+      _ = code(lab.ann, trials[1], [(0, :uncodable)])
+      _ = code(lab.bo, trials[1], [(0, second_gaze)])
+    }
+
+    // README.md warns of the first.
+    expect lab.infant("C1").text_at("habituation.status") == "habituated"
+    expect lab.infant("C2").text_at("trials.1.reasons.0.criterion") == "max_codings"
+    expect lab.infant("C2").text_at("habituation.status") == "not_habituated"
+  })
+}
+
 test "an infant stays with no trials left, and can be given new ones" with scenarios {
   with_server(() => {
     lab = new_lab()
@@ -1288,6 +1308,24 @@ test "a trial that's taken back as it's coded either goes or keeps its draft" wi
     rows = ["trials", "drafts"].map(name => scenarios.stored_rows(name).size)
     expect (statuses == [204, 404] and rows == [0, 0])
       or (statuses == [409, 204] and rows == [1, 1])
+  })
+}
+
+test "a trial that's taken back as a later one is coded never moves a draft" with scenarios {
+  with_server(() => {
+    lab = new_lab()
+    trials = lab.add_infant("B1", "6 months", [:repeated, :new_left, :new_right])
+    replies = simulate(only: [], () => tasks.map_index(3, i => match i {
+      0 => lab.take_back("B1/trials/1")
+      1 => press(lab.ann, trials[1], [(0, :left)])
+      else => press(lab.bo, trials[1], [(0, :left)])
+    }))
+
+    expect replies[0].status() is 204 | 409
+    expect lab.listed_trials(lab.lead, "B1").size == if replies[0].status() == 204 { 2 } else { 3 }
+    for observer in [lab.ann, lab.bo] {
+      expect finish(observer, trials[1]).int_at("times.left_ms") == 10_000
+    }
   })
 }
 
@@ -1531,8 +1569,8 @@ test "a study whose infants are all settled reports what the model does" (drawn:
   })
 }
 
-// Whether a trial was entered twice, and if so when the first entry is taken back.
-type Slip = no_slip | seen_at_once | seen_after_coding
+// Whether a trial was entered twice, and if so when the lead tries to take back the first entry.
+type Slip = no_slip | seen_at_once | seen_after_a_draft
 
 // The model is told of no slip.
 test "a study whose slips were taken back reports what it would without them" (
@@ -1591,35 +1629,39 @@ fn Lab.carry_out(
   var infants = List<List<model.Trial>>()
   for at, infant in infant_codes {
     _ = @add_infant(infant, plan.infants[at].group(), [])
-    var trials = List<model.Trial>(), unseen = List<Int>()
+    var trials = List<model.Trial>()
     for (trial, shows) in plan.infants[at].trials() {
+      number = trials.size + 1
       slip = slips.get(trials.size) else Slip.no_slip
-      var number = trials.size + unseen.size + 1
-      if slip != :no_slip {
-        expect @put_trial(infant, number, shows).status() == 204
-        unseen.push(number)
-        number += 1
-      }
-
-      expect @put_trial(infant, number, shows, trial.duration_ms).status() == 204
-      if slip == :seen_at_once {
-        number = unseen.pop() else panic("it was just entered")
-        expect @take_back("{infant}/trials/{number}").status() == 204
-      }
-
+      @enter_trial(infant, number, shows, trial.duration_ms, slip)
       path = "{@path}/infants/{infant}/trials/{number}"
       codings = code_as_planned(path, trial, plan.settings.protocol(), observers)
-      trials.push(model.Trial { infant, number: trials.size + 1, shows, codings })
-    }
-
-    for gone, number in unseen {
-      expect @take_back("{infant}/trials/{number - gone}").status() == 204
+      trials.push(model.Trial { infant, number, shows, codings })
     }
 
     infants.push(trials)
   }
 
   infants
+}
+
+// Whatever the slip, the trial ends up with this number.
+fn Lab.enter_trial(self, infant: Str, number: Int, shows: Shows, duration_ms: Int, slip: Slip) {
+  if slip == :no_slip {
+    expect @put_trial(infant, number, shows, duration_ms).status() == 204
+    return
+  }
+
+  expect @put_trial(infant, number, shows).status() == 204
+  expect @put_trial(infant, number + 1, shows, duration_ms).status() == 204
+  if slip == :seen_after_a_draft {
+    drafted = "{@path}/infants/{infant}/trials/{number + 1}"
+    expect press(@ann, drafted, [(0, :left)]).status() == 204
+    expect @take_back("{infant}/trials/{number}").status() == 409
+    expect @ann.delete("{drafted}/coding").status() == 204
+  }
+
+  expect @take_back("{infant}/trials/{number}").status() == 204
 }
 
 fn code_as_planned(

@@ -4,7 +4,7 @@ import csv
 import exec
 import json
 import tasks
-import ./support/lab { check, check_over_quota, write }
+import ./support/lab { check, check_over_quota, check_refused, write }
 
 fn main() {
   var server = lab.start()
@@ -41,7 +41,7 @@ fn main() {
   check_over_quota(lead, "PUT", slip, group)
 
   // Each observer presses at their own pace, so no two agree.
-  var trial: Url = "/studies/{study}/infants/B0/trials/2"
+  trial: Url = "/studies/{study}/infants/B0/trials/2"
   _ = write(lead, "PUT", "/studies/{study}/infants/B0/trials/1", repeated)
   _ = write(lead, "PUT", trial, `{"duration_ms": 3600000, "shows": "new_left"}`)
   for number, observer in observers[..11] {
@@ -52,9 +52,7 @@ fn main() {
   for observer in observers[..10] { _ = write(observer, "POST", "{trial}/coding/finish") }
   check_over_quota(observers[10], "POST", "{trial}/coding/finish")
 
-  // It moves down with all of its codings.
-  trial = "/studies/{study}/infants/B0/trials/1"
-  _ = write(lead, "DELETE", trial)
+  check_refused(lead, "DELETE", "/studies/{study}/infants/B0/trials/1", "", "coding_begun")
 
   // It's all really on the disk.
   _ = exec.stop(server, :kill, 0s)

@@ -29,9 +29,16 @@ pub fn write(client: web.Client, method: Str, path: Url, body: Str = "") -> web.
 }
 
 pub fn check_over_quota(client: web.Client, method: Str, path: Url, body: Str = "") {
+  check_refused(client, method, path, body, "over_quota")
+}
+
+pub fn check_refused(client: web.Client, method: Str, path: Url, body: Str, code: Str) {
   outcome = client.send(path, web.Request { method, body: :bytes("application/json", body) })
   :response(response) = outcome else panic("there was no response")
-  check(response.body.contains("over_quota"), "a request past a quota is refused")
+  check(
+    json.parse(response.body).at("error").text() == code,
+    "a request is refused as it should be",
+  )
 }
 
 pub fn check(holds: Bool, what: Literal) {
