@@ -563,6 +563,31 @@ test "observers who finish at the same time are each counted once, whatever fail
   })
 }
 
+test "key presses that are sent with a write that takes no body are refused, and not lost"
+    with scenarios {
+  with_server(() => {
+    lab = new_lab().with_new_study(brief_protocol)
+    trial = lab.add_infant("D1", "6 months", [:new_left])[0]
+    _ = lab.add_infant("B1", "6 months", [:repeated, :repeated])
+    _ = press(lab.ann, trial, [(0, :left)])
+
+    presses = `{"events": [{"at_ms": 3000, "gaze": "right"}]}`
+    expect lab.ann.post("{trial}/coding/finish", presses).status() == 400
+    expect lab.ann.post("{trial}/coding/finish", "done").status() == 400
+    expect lab.ann.call("DELETE", "{trial}/coding", presses).status() == 400
+    draft = lab.ann.get("{trial}/coding")
+    expect draft.json_at("is_finished") == "false" and draft.int_at("events.size") == 1
+
+    _ = press(lab.ann, trial, [(3000, :right)])
+    finished = lab.ann.post("{trial}/coding/finish", `{}`)
+    expect finished.status() == 200
+    expect finished.int_at("times.left_ms") == 3000 and finished.int_at("times.right_ms") == 7000
+
+    expect lab.lead.call("DELETE", "{lab.path}/infants/B1", `{"trial": 2}`).status() == 400
+    lab.expect_trials("B1", [(:repeated, 10_000), (:repeated, 10_000)])
+  })
+}
+
 // ## Results
 
 // Ann and Bo both code the trial in this way.
