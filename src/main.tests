@@ -2179,3 +2179,56 @@ test "nobody else is sent anything that depends on a draft" with scenarios {
     expect undrafted != sent_to_finished("lab3", Secrets { ..plain, bo: [(0, :right)] })
   })
 }
+
+// ## Bodies, on every route
+
+// The members of each body that a write takes. The first is for those that take none.
+fn body_members() -> List<List<Text>> {
+  [
+    [],
+    [`"group":"6 months"`],
+    [`"duration_ms":5000`, `"shows":"new_left"`],
+    [`"name":"Faces"`, "\"protocol\":{json.encode(usual)}"],
+  ]
+}
+
+// It finds the writes by itself, and each has a path that the lead or Ann may use.
+test "every write in a study either keeps the key presses that it's sent, or changes nothing"
+    with scenarios {
+  with_server(() => {
+    lab = new_lab()
+    for infant in ["B1", "B10"] {
+      _ = lab.add_infant(infant, "6 months", [:new_left, :new_left])
+    }
+
+    _ = press(lab.ann, "{lab.path}/infants/B1/trials/1", [(0, :left)])
+
+    writes = served_routes().filter(route => route.0 != "GET" and route.1.starts_with("/studies"))
+    var kept = 0
+    for (method, pattern) in writes {
+      for path in lab.paths("lab", pattern) {
+        for members in body_members() {
+          for caller in [lab.lead, lab.ann] {
+            if keeps_press(caller, method, path, members, at_ms: kept + 1) { kept += 1 }
+          }
+        }
+      }
+    }
+
+    expect kept == 4  // Ann's, for each trial.
+  })
+}
+
+// Sends a key press along with these members, and returns whether it was accepted.
+fn keeps_press(caller: TestClient, method: Str, path: Str, members: [Text], at_ms: Int) -> Bool {
+  event = json.object().put("at_ms", at_ms).put("gaze", "right").finish()
+  saved = scenarios.stored_rows()
+  reply = caller.call(method, path, "\{{(members + ["\"events\":[{event}]"]).join(",")}}")
+  if reply.status() >= 400 {
+    expect reply.status() is 400 | 403 and scenarios.stored_rows() == saved
+    return false
+  }
+
+  expect scenarios.stored_rows().any(row => row.value.contains(event))
+  true
+}
