@@ -20,6 +20,7 @@
 14. Taking back a trial or an infant removes only what the request names, and never anyone's key presses. A request that's refused changes nothing.
 15. An infant's trials are numbered from 1 with no gaps, and habituation trials come before test trials.
 16. A coding, finished or not, stays with the trial that it was made of. While a trial has a draft or a finished coding, its number doesn't change.
+17. A write in a study that succeeds never ignores key presses that were sent with it, and one that's refused changes nothing.
 
 ## Other rules
 Coding
@@ -56,6 +57,8 @@ Setting up
 - A trial or an infant's group can be corrected by another PUT while it has no draft and no finished coding. After that it can't, even if it was entered wrongly.
 - A trial can be taken back while neither it nor any later trial of its infant has a draft or a finished coding, whatever has been coded of earlier ones. If both are in the way, the message names the later trial's. An infant can be while none of their trials has either. A draft stops blocking that when its observer discards it or is removed. An infant's code can't be changed.
 - Nothing records that an entry was taken back.
+- A body that's over its route's limit gets 413, even where the route takes none. The limit is 1 MiB for the three writes under `TRIAL/coding`, and 64 KiB elsewhere. A write's query string is ignored.
+- A body of `{}` may have JSON's spacing, and any content type. A bad body gets 400 before any 403, 404 or 409.
 - An `idempotency-key` is remembered for a day. After that, repeating a trial's `DELETE` takes back the trial that has its number by then.
 - A group that differs from another infant's in the study only by ASCII case, or by spaces at either end, gets 409 `similar_group`, with the existing spelling in the message. That never refuses a spelling that another infant has exactly, or a PUT that changes nothing. `over_quota` and `coding_begun` come first. Otherwise groups and infants' codes are compared exactly, so groups that were already split stay so.
 - If the server starts with a non-empty `JOIN_CODE`, signing up needs a `join_code` equal to it. Any other sign-up gets 403 `bad_join_code`, whatever its name and password, and saves nothing. Wrong codes aren't slowed down. Without the setting, anyone may sign up.

@@ -71,7 +71,7 @@ Every setting is required, apart from `min_look_agreement_percent` and those in 
 | `DELETE STUDY/infants/CODE` | lead | Takes back an infant who was entered by mistake, and their trials. The code can then be entered again |
 | `POST TRIAL/coding/events` | observers | Adds events to your draft. A `gaze` is `left`, `right`, `away` or `uncodable`, and `at_ms` counts from the trial's start |
 | `GET` or `DELETE TRIAL/coding` | observers | Shows your looks and times, or discards your draft |
-| `POST TRIAL/coding/finish` | observers | Makes your coding final |
+| `POST TRIAL/coding/finish` | observers | Makes your coding final. Post its last events first, since this takes none |
 | `GET TRIAL/codings` | lead, observers who have finished it | The finished codings, and each pair's score |
 | `GET STUDY/needs-coding` | lead | The trials that need another coding |
 | `GET STUDY/results` | lead | Each trial's times, agreement and reasons for exclusion. `?status=` is `too_few_codings`, `disputed`, `included` or `excluded` |
@@ -79,6 +79,8 @@ Every setting is required, apart from `min_look_agreement_percent` and those in 
 | `GET STUDY/agreement` | lead | Agreement overall, and for each pair of observers |
 | `GET STUDY/totals` | lead | Looking at new and familiar pictures, how many infants have habituated or are waiting for a coding, and their `preference`, overall and for each group |
 | `GET STUDY/export` | lead | Every infant's outcome as CSV, in one reply |
+
+`finish`, adding an observer and every `DELETE` take no body. Send none, or `{}`. Any other gets 400, and changes nothing.
 
 A trial that has a draft or a finished coding can't be taken back, and nor can any earlier trial of its infant, or the infant. That gets 409 `coding_begun`. **Send an `idempotency-key` with a trial's `DELETE`,** since a retry without one takes the next trial too. Then have the observers fetch the list of trials again. One who has only fetched the list has no draft to hold its numbers in place, so those may now name other trials.
 
@@ -154,6 +156,7 @@ Infants and their preference
 - That the overall numbers don't depend on the observers' names, and that a list's pages add up to the whole of it.
 - That saved studies keep their verdicts, habituation and totals, and report what they would if they were coded today. test/saved_v1 is a data folder from before look agreement, which is opened with and without faults. test/saved_v2 is one from before infants had criteria, and test/saved_v3 from before anything could be taken back.
 - That a study whose slips were taken back reports what the model does without them, and that a retry under one `idempotency-key` takes back nothing more, even through crashes.
+- That no write in a study ignores key presses in its body. The test finds each write by itself.
 - The refusal of similar groups, and the comparison of join codes. It's proved only that `/join` makes no account unless that comparison has passed.
 - Blindness on the other routes. The test finds each route by itself, and compares its replies as others' codings and drafts vary. It sends no query strings, and no body but events. The lead can tell that a draft exists, from 409 `coding_begun`, but not what's in it.
 - That observers see neither a group nor what a trial shows. It's proved only that the list of trials leaves out the second.

@@ -3,6 +3,7 @@ import json { Json }
 import server/http { Request, Response, SignedIn }
 import server/verbs { Verbs }
 import ./agreement { Score }
+import ./bodies { NoBody }
 import ./looks { Event, Look, Times, are_looks_of, are_times_of }
 import ./protocol { TrialCount }
 import ./state { database, Coder, FinishedCodings, InfantCode, OwnCoding, State }
@@ -10,12 +11,12 @@ import ./verdicts { Panel }
 
 pub fn add_routes(edit router: http.Router<Text>) {
   router.read("GET /studies/:study/infants/:infant/trials/:trial/coding", show_own)
-  router.write("DELETE /studies/:study/infants/:infant/trials/:trial/coding", discard)
-  router.write("POST /studies/:study/infants/:infant/trials/:trial/coding/finish", finish)
   router.read("GET /studies/:study/infants/:infant/trials/:trial/codings", compare)
 
-  // The longest coding fits in one request.
+  // The longest coding fits in one request. If it's sent to the wrong route, the reply says so.
   router.with(http.Options { max_body: 1 << 20 }, group => {
+    group.write("DELETE /studies/:study/infants/:infant/trials/:trial/coding", discard)
+    group.write("POST /studies/:study/infants/:infant/trials/:trial/coding/finish", finish)
     group.write("POST /studies/:study/infants/:infant/trials/:trial/coding/events", add_events)
   })
 }
@@ -88,6 +89,7 @@ fn discard(
   study: Str,
   infant: InfantCode,
   trial: TrialCount,
+  _: NoBody,
 ) -> Response {
   database.write(request, caller, (state, tx) => {
     state.discard_draft(state.coder(state.writer_for(tx, study), infant, trial))
@@ -101,6 +103,7 @@ fn finish(
   study: Str,
   infant: InfantCode,
   trial: TrialCount,
+  _: NoBody,
 ) -> Response {
   database.write(request, caller, (state, tx) => {
     coder = state.coder(state.writer_for(tx, study), infant, trial)

@@ -10,6 +10,8 @@
 //   `take_back_infant`.
 // - Trial numbers have a gap. A number is a position (numbering.stet).
 // - A trial's number changes while it has a draft or a finished coding. `State.rules` refuses that.
+// - A write succeeds, and ignores key presses that it was sent. Each takes a record, which refuses
+//   unknown fields, or else a `NoBody`. main.tests sends a key press to every write.
 // - A test trial comes before a habituation trial. `State.rules` refuses that.
 // - A coding's times don't add up to its trial. `looks.Times` claims that they do.
 // - A time or an agreement isn't what the key presses give. See the claims on `Timeline.new`, and

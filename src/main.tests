@@ -3,7 +3,9 @@ import json
 import tasks
 import server/access_test { Customer }
 import server/request_search
-import server/scenarios { Reply, TestClient, anonymous, as_user, kill, served_routes, start }
+import server/scenarios {
+  BodyType, Reply, TestClient, anonymous, as_user, kill, served_routes, start,
+}
 import ./looks { Gaze }
 import ./model
 import ./protocol {
@@ -585,6 +587,35 @@ test "key presses that are sent with a write that takes no body are refused, and
 
     expect lab.lead.call("DELETE", "{lab.path}/infants/B1", `{"trial": 2}`).status() == 400
     lab.expect_trials("B1", [(:repeated, 10_000), (:repeated, 10_000)])
+  })
+}
+
+test "each write that takes no body accepts an empty object, and refuses any other" with scenarios {
+  with_server(() => {
+    lab = new_lab()
+    trials = lab.add_infant("B1", "6 months", [:new_left, :new_left])
+    _ = lab.add_infant("B2", "6 months", [])
+    for trial in trials { _ = press(lab.ann, trial, [(0, :left)]) }
+    writes: List<(TestClient, Text, Text, Int)> = [
+      (lab.ann, "POST", "{trials[0]}/coding/finish", 200),
+      (lab.ann, "DELETE", "{trials[1]}/coding", 204),
+      (lab.lead, "DELETE", trials[1], 204),
+      (lab.lead, "DELETE", "{lab.path}/infants/B2", 204),
+      (lab.lead, "DELETE", "{lab.path}/observers/lab-bo", 204),
+      (lab.lead, "PUT", "{lab.path}/observers/lab-bo", 204),
+    ]
+
+    // curl calls its data a form unless it's told otherwise.
+    (empty, body_type) = each((`{}`, BodyType.json), (" \{ }\r\n", BodyType.form))
+    for (caller, method, path, status) in writes {
+      saved = scenarios.stored_rows()
+      for body in [" ", "null", "[]", `""`, "0", "a=b", `{`, `{}{}`, `{"events":[]}`, `{"":null}`] {
+        expect caller.call(method, path, body, body_type).status() == 400
+      }
+
+      expect scenarios.stored_rows() == saved
+      expect caller.call(method, path, empty, body_type).status() == status
+    }
   })
 }
 

@@ -3,6 +3,7 @@ import error
 import json { Json }
 import server/http { Created, Reply, Request, Response, SignedIn }
 import server/verbs { Verbs }
+import ./bodies { NoBody }
 import ./paging
 import ./protocol { Protocol }
 import ./state { database, Label, Role, Study, Viewer }
@@ -53,7 +54,13 @@ fn list_observers(caller: SignedIn<Text>, request: Request, study: Str) -> Obser
   })
 }
 
-fn add_observer(caller: SignedIn<Text>, request: Request, study: Str, name: Str) -> Response {
+fn add_observer(
+  caller: SignedIn<Text>,
+  request: Request,
+  study: Str,
+  name: Str,
+  _: NoBody,
+) -> Response {
   database.write(request, caller, (state, tx) => {
     lead = state.writer_for(tx, study).as_lead()
     state.add_observer(lead, error.found(tx.members.by_name(name)))
@@ -61,7 +68,13 @@ fn add_observer(caller: SignedIn<Text>, request: Request, study: Str, name: Str)
   })
 }
 
-fn remove_observer(caller: SignedIn<Text>, request: Request, study: Str, name: Str) -> Response {
+fn remove_observer(
+  caller: SignedIn<Text>,
+  request: Request,
+  study: Str,
+  name: Str,
+  _: NoBody,
+) -> Response {
   database.write(request, caller, (state, tx) => {
     lead = state.writer_for(tx, study).as_lead()
     state.remove_observer(edit tx, lead, error.found(tx.members.by_name(name)))

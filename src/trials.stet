@@ -2,6 +2,7 @@
 import json { Json }
 import server/http { Request, Response, SignedIn }
 import server/verbs { Verbs }
+import ./bodies { NoBody }
 import ./paging
 import ./protocol { Shows, TrialCount, TrialMs }
 import ./state { database, Infant, InfantCode, Label, SimilarGroup, Trial }
@@ -42,6 +43,7 @@ fn take_back_infant(
   request: Request,
   study: Str,
   infant: InfantCode,
+  _: NoBody,
 ) -> Response {
   database.write(request, caller, (state, tx) => {
     state.take_back_infant(state.writer_for(tx, study).as_lead(), infant)
@@ -86,6 +88,7 @@ fn take_back_trial(
   study: Str,
   infant: InfantCode,
   trial: TrialCount,
+  _: NoBody,
 ) -> Response {
   database.write(request, caller, (state, tx) => {
     state.take_back_trial(state.writer_for(tx, study).as_lead(), infant, trial)

@@ -49,6 +49,9 @@ fn main() {
     check_over_quota(observer, "POST", "{trial}/coding/events", lab.events_body(1, 0))
   }
 
+  longest = lab.events_body(5000, 720)
+  check_refused(observers[0], "POST", "{trial}/coding/finish", longest, "bad_request")
+  check_refused(observers[0], "DELETE", "{trial}/coding", longest, "bad_request")
   for observer in observers[..10] { _ = write(observer, "POST", "{trial}/coding/finish") }
   check_over_quota(observers[10], "POST", "{trial}/coding/finish")
 
