@@ -348,6 +348,20 @@ test "a group that differs from another infant's only by case or outer spaces is
   })
 }
 
+test "a group that's pasted with other spacing is refused" with scenarios {
+  with_server(() => {
+    lab = new_lab()
+    _ = lab.add_infant("A1", "6 months", [])
+    for pasted in [`"6\u00a0months"`, `"6  months"`, `"6 months\t"`, `"\u00a06 Months\r\n"`] {
+      refused = lab.lead.put("{lab.path}/infants/E1", "\{\"group\": {pasted}}")
+      expect refused.status() == 409 and refused.text_at("error") == "similar_group"
+      expect refused.text_at("message").contains("6 months")
+    }
+
+    expect lab.put_infant("E1", "6months").status() == 204
+  })
+}
+
 test "of several spellings that are entered at the same time, one is accepted" with scenarios {
   with_server(() => {
     lab = new_lab()
