@@ -60,7 +60,7 @@ Setting up
 - A body that's over its route's limit gets 413, even where the route takes none. The limit is 1 MiB for the three writes under `TRIAL/coding`, and 64 KiB elsewhere. A write's query string is ignored.
 - A body of `{}` may have JSON's spacing, and any content type. A bad body gets 400 before any 403, 404 or 409.
 - An `idempotency-key` is remembered for a day. After that, repeating a trial's `DELETE` takes back the trial that has its number by then.
-- A group that differs from another infant's in the study only by ASCII case, or by spaces at either end, gets 409 `similar_group`, with the existing spelling in the message. That never refuses a spelling that another infant has exactly, or a PUT that changes nothing. `over_quota` and `coding_begun` come first. Otherwise groups and infants' codes are compared exactly, so groups that were already split stay so.
+- A group that differs from another infant's in the study only by ASCII case or spacing, as README.md says, gets 409 `similar_group`, with the existing spelling in the message. That never refuses a spelling that another infant has exactly, or a PUT that changes nothing. `over_quota` and `coding_begun` come first. Otherwise groups and infants' codes are compared exactly, so groups that were already split stay so.
 - If the server starts with a non-empty `JOIN_CODE`, signing up needs a `join_code` equal to it. Any other sign-up gets 403 `bad_join_code`, whatever its name and password, and saves nothing. Wrong codes aren't slowed down. Without the setting, anyone may sign up.
 - A lead may add any account by its name. Accounts, studies and finished codings can't be deleted, so a family can't withdraw an infant's data.
 - A password can't be reset or changed, and a study can't get a new lead.

@@ -65,7 +65,7 @@ Every setting is required, apart from `min_look_agreement_percent` and those in 
 | `POST /studies`, `GET /studies` | anyone signed in | Creates a study, or lists yours |
 | `GET STUDY`, `GET STUDY/trials` | lead, observers | The protocol, and the trials to code |
 | `GET STUDY/observers`, `PUT` or `DELETE STUDY/observers/NAME` | lead | Lists, adds or removes observers. Removing one discards their drafts in the study |
-| `GET STUDY/infants`, `PUT STUDY/infants/CODE` | lead | Lists infants, or enters one with its `group`. One that differs from another infant's only by case or outer spaces gets 409 `similar_group` |
+| `GET STUDY/infants`, `PUT STUDY/infants/CODE` | lead | Lists infants, or enters one with its `group`. One that differs from another infant's only by case or spacing gets 409 `similar_group` |
 | `PUT TRIAL` | lead | Enters a trial. It `shows` `repeated` for habituation, or for a test `new_left`, `new_right` (with the familiar picture opposite), `new_both` or `familiar_both` |
 | `DELETE TRIAL` | lead | Takes back a trial that was entered by mistake. The infant's later trials each move down by one |
 | `DELETE STUDY/infants/CODE` | lead | Takes back an infant who was entered by mistake, and their trials. The code can then be entered again |
@@ -87,6 +87,8 @@ A trial that has a draft or a finished coding can't be taken back, and nor can a
 **To settle a stray trial that can no longer be taken back,** have two observers each post `uncodable` at 0 to it, and finish. It's then excluded by `max_uncodable_percent`, and habituation skips it. It still counts in the study's `percent` of agreement, but not in look agreement or kappa. If only drafts are in the way, their observers can discard them instead.
 
 Don't code a stray that way if `max_uncodable_percent` is 100. Unless it's a test trial that fails `min_test_looking_ms`, it would be included with no looking, which can pass for habituation. Such a study excludes it only if it has `max_codings` codings of which no two agree.
+
+In comparing groups, ASCII case and spaces at either end are ignored. A tab, a carriage return, a line feed and a no-break space (U+00A0) count as spaces, and a run of spaces as one. Other look-alikes, such as accents written in two ways, are still different groups, and each gets its own totals.
 
 A score has `percent` (agreement over the whole trial), `look_percent` (look agreement, or null if neither saw a look) and Cohen's `kappa`, which leaves out time that both found uncodable. Look agreement is the milliseconds that both codings give to the same side, as a share of those that either gives to left or right.
 

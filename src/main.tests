@@ -321,12 +321,12 @@ test "trials are entered with no gaps, and habituation trials come first" with s
   })
 }
 
-test "a group that differs from another infant's only by case or outer spaces is refused"
+test "a group that differs from another infant's only by case or spacing is refused"
     with scenarios {
   with_server(() => {
     lab = new_lab()
     _ = lab.add_infant("B01", "6 months", [])
-    for slip in ["6 Months", "6 months ", "  6 MONTHS "] {
+    for slip in ["6 Months", "6 months ", "  6 MONTHS ", "6  Months", "6 Months\t"] {
       refused = lab.put_infant("B02", slip)
       expect refused.status() == 409 and refused.text_at("error") == "similar_group"
       expect refused.text_at("message").contains(`"6 months"`)
@@ -340,7 +340,7 @@ test "a group that differs from another infant's only by case or outer spaces is
     expect lab.put_infant("B02", "6 Months").status() == 204
     expect lab.put_infant("B01", "6 months").contains("similar_group")
 
-    for at, group in ["6  Months", "6Months", "6 Months\t", "été", "ÉTÉ", " old "] {
+    for at, group in ["6Months", "été", "ÉTÉ", " old "] {
       expect lab.put_infant("C{at}", group).status() == 204
     }
 
