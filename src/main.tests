@@ -9,7 +9,7 @@ import server/scenarios {
 import ./looks { Gaze }
 import ./model
 import ./protocol {
-  Criteria, HabituationRule, InfantCriteria, Ms, Percent, Protocol, Shows, SidePercent,
+  Criteria, HabituationRule, InfantCriteria, Ms, Percent, Protocol, Shows, SidePercent, TrialCount,
 }
 import ./samples { Press, events, events_within, usual }
 
@@ -146,6 +146,26 @@ test "a study's minimum look agreement is 0 to 100, and is 0 if it's left out" w
     for bad in ["-1", "101", "70.5"] {
       expect lead.post("/studies", body.replace("{setting}0", "{setting}{bad}")).status() == 400
     }
+  })
+}
+
+fn habituating_over(baseline_trials: TrialCount, window_trials: TrialCount) -> Protocol {
+  Protocol {
+    ..usual,
+    habituation: HabituationRule { baseline_trials, window_trials, share_percent: 50 },
+  }
+}
+
+test "a new study's baseline and window add up to at most 100 trials" with scenarios {
+  with_server(() => {
+    lead = sign_up("lea")
+    expect lead.post("/studies", study_body("Faces", habituating_over(50, 50))).status() == 201
+    for too_long in [habituating_over(50, 51), habituating_over(100, 1)] {
+      refused = lead.post("/studies", study_body("Too long", too_long))
+      expect refused.status() == 400 and refused.text_at("message").contains("100")
+    }
+
+    expect lead.get("/studies").int_at("items.size") == 1
   })
 }
 
@@ -2043,9 +2063,7 @@ test "a saved study with slips that are now refused reports what it did" with sc
   with_saved_data(saved_v4, () => {
     start([])
     lab = second_saved_study()
-    habituation = HabituationRule { baseline_trials: 60, window_trials: 60, share_percent: 50 }
-    expect lab.lead.get(lab.path).json_at("protocol")
-      == json.encode(Protocol { ..usual, habituation })
+    expect lab.lead.get(lab.path).json_at("protocol") == json.encode(habituating_over(60, 60))
     expect lab.results().json_at("items")
       == `[{"infant":"F1","trial":1,"shows":"repeated","status":"included","coded_by":["lab-ann","lab-bo"],"agreement":{"compared_ms":10000,"agreed_ms":10000,"percent":100,"look_percent":100,"kappa":1},"accepted_observer":"lab-ann","times":{"duration_ms":10000,"left_ms":8000,"right_ms":0,"away_ms":2000,"uncodable_ms":0},"reasons":[]}]`
     expect lab.ann.get("{lab.path}/infants/F1/trials/1/coding").int_at("times.left_ms") == 8000
