@@ -6,10 +6,12 @@ import server/request_search
 import server/scenarios {
   BodyType, Reply, TestClient, anonymous, as_user, kill, served_routes, start,
 }
+import ./habituation
 import ./looks { Gaze }
 import ./model
 import ./protocol {
   Criteria, HabituationRule, InfantCriteria, Ms, Percent, Protocol, Shows, SidePercent, TrialCount,
+  max_trials_per_infant,
 }
 import ./samples { Press, events, events_within, usual }
 
@@ -166,6 +168,27 @@ test "a new study's baseline and window add up to at most 100 trials" with scena
     }
 
     expect lead.get("/studies").int_at("items.size") == 1
+  })
+}
+
+// Whether an infant habituates who has the most trials, and stops looking after the baseline.
+fn can_habituate(rule: HabituationRule) -> Bool {
+  trials = List.filled_by(max_trials_per_infant, at => {
+    samples.included(:repeated, if at < rule.baseline_trials { 10_000 } else { 0 })
+  })
+
+  habituation.find(rule, trials) is :habituated(_)
+}
+
+test "a baseline and a window are accepted exactly when an infant could get through them"
+    with scenarios {
+  with_server(() => {
+    lead = sign_up("lea")
+    lengths: List<TrialCount> = [1, 2, 3, 30, 49, 50, 51, 70, 71, 97, 98, 99, 100]
+    for protocol in lengths.flat_map(first => lengths.map(last => habituating_over(first, last))) {
+      expect lead.post("/studies", study_body("Faces", protocol)).status()
+        == if can_habituate(protocol.habituation) { 201 } else { 400 }
+    }
   })
 }
 
