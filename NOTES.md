@@ -2,6 +2,7 @@
 
 ## Open questions
 - **Should a trial that's wholly uncodable always be excluded?** A stray trial before a coded one can't be taken back, and is settled by coding it as `uncodable`. But with `max_uncodable_percent` at 100, a `repeated` one is then included with no looking, which can pass for habituation. Rule 4 forbids excluding it on any other ground, so README.md warns of it.
+- **Should other protocols that no infant can meet be refused too?** With `must_habituate`, a baseline, a window and `min_test_trials` that add up to more than 100 exclude everyone. With a `share_percent` of 0, nobody habituates. Both are accepted, since the ticket limits only the baseline and the window.
 
 ## Rules that must always hold
 1. I never see another observer's coding of a trial before I've finished my own.

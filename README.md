@@ -49,7 +49,7 @@ Every setting is required, apart from `min_look_agreement_percent` and those in 
 | `max_glance_ms` | A glance away this long or shorter, between two looks at the same side, is part of the look |
 | `min_agreement_percent` | Two codings agree only if they give the same gaze to at least this share of the trial's milliseconds |
 | `min_look_agreement_percent` | They also need at least this much look agreement, unless neither saw a look. It's 0 if it's left out, which lets brief looks at opposite sides agree |
-| `habituation` | An infant has habituated when mean looking over `window_trials` in a row is below `share_percent` of the mean over the first `baseline_trials` |
+| `habituation` | An infant has habituated when mean looking over `window_trials` in a row is below `share_percent` of the mean over the first `baseline_trials`. In a new study those two add up to at most 100, the most trials that an infant can have |
 | `exclusion.max_uncodable_percent` | Excludes a trial with more uncodable time than this. 100 turns it off |
 | `exclusion.min_test_looking_ms` | Excludes a test trial with less looking than this. 0 turns it off |
 | `exclusion.max_codings` | Excludes a trial when no two of its first this many codings agree (2 to 10) |
@@ -156,10 +156,10 @@ Infants and their preference
 - Working out `mean` and `sd` from their sums, writing an outcome as JSON or CSV, and that the export, the infants' reports and the totals agree. All three are compared with that model.
 - That `needs-coding` and `results?status=` list just the trials that they should.
 - That the overall numbers don't depend on the observers' names, and that a list's pages add up to the whole of it.
-- That saved studies keep their verdicts, habituation and totals, and report what they would if they were coded today. test/saved_v1 is a data folder from before look agreement, which is opened with and without faults. test/saved_v2 is one from before infants had criteria, and test/saved_v3 from before anything could be taken back.
+- That saved studies keep their verdicts, habituation and totals, and report what they would if they were coded today. test/saved_v1 is a data folder from before look agreement, which is opened with and without faults. test/saved_v2 is one from before infants had criteria, and test/saved_v3 from before anything could be taken back. test/saved_v4 has a protocol that needs 120 trials, a split group and a coded trial that had moved.
 - That a study whose slips were taken back reports what the model does without them, and that a retry under one `idempotency-key` takes back nothing more, even through crashes.
 - That no write in a study ignores key presses in its body. The test finds each write by itself.
-- The refusal of similar groups, and the comparison of join codes. It's proved only that `/join` makes no account unless that comparison has passed.
+- The refusal of similar groups and of too long a baseline and window, and the comparison of join codes. It's proved only that `/join` makes no account unless that comparison has passed.
 - Blindness on the other routes. The test finds each route by itself, and compares its replies as others' codings and drafts vary. It sends no query strings, and no body but events. The lead can tell that a draft exists, from 409 `coding_begun`, but not what's in it.
 - That observers see neither a group nor what a trial shows. It's proved only that the list of trials leaves out the second.
 - That valid requests are accepted, that any new account can be added to a study, that studies are kept apart, and that acknowledged writes survive crashes and races.

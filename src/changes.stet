@@ -14,6 +14,13 @@ fn over_quota(limit: Int, things: Literal) -> error.Error {
 
 // Returns the new study's id.
 pub fn State.add_study(edit self, edit tx: Tx, name: Label, protocol: Protocol) -> Text {
+  // This isn't a `where` on the protocol, since a saved study may need more.
+  error.check(
+    protocol.habituation.baseline_trials + protocol.habituation.window_trials
+      <= max_trials_per_infant,
+    "baseline_trials and window_trials can add up to at most {max_trials_per_infant}, the most trials that an infant can have",
+  )
+
   if @studies.count_by(it => it.lead, tx.user_id) >= max_studies_per_lead {
     fail over_quota(max_studies_per_lead, "studies for one lead")
   }
