@@ -138,7 +138,8 @@ Removing an observer
 Taking back an entry
 - For the lead, it succeeds exactly when the trial or the infant is there, and has no draft and no finished coding, and for a trial, nor has any later one of that infant. It removes that trial, or that infant and all of their trials, and changes nothing else. A refusal changes nothing.
 - The infant's later trials each move down by one, and the earlier ones keep their numbers. An observer's first key presses, if they're posted afterward under an old number, go to the trial that has that number now, with no warning.
-- An infant's trials are numbered from 1 with no gaps, and a number in a request reaches the trial that has it at that moment. That the infant's report and the study's lists show every trial under that number is only tested.
+- An infant's trials are numbered from 1 with no gaps, and a number in a request reaches the trial that has it at that moment.
+- In the list of trials, the results, needs-coding and an infant's report, each trial is listed under the number that reaches it. Which trials are on a page of a list is only tested.
 
 Verdicts and reports
 - A trial is excluded only if it fails the study's criteria. It has one reason for each that it failed, and every number in a reason is true. Taking back an uncoded trial isn't an exclusion, so it needs no criterion and leaves no record.
@@ -163,4 +164,4 @@ Infants and their preference
 - Blindness on the other routes. The test finds each route by itself, and compares its replies as others' codings and drafts vary. It sends no query strings, and no body but events. The lead can tell that a draft exists, from 409 `coding_begun`, but not what's in it.
 - That observers see neither a group nor what a trial shows. It's proved only that the list of trials leaves out the second.
 - That valid requests are accepted, that any new account can be added to a study, that studies are kept apart, and that acknowledged writes survive crashes and races.
-- The quotas, by test/largest.stet. slow/full_study.stet fills a study with 200,000 trials, each coded twice with 20 key presses. With a third observer's draft of each, that took about 110 MB, and the slowest reports, including the export, took 0.2 to 0.3 s. Removing that observer took 2.5 s and 150 to 210 MB more, and other writes wait for it. The quotas allow far more than fits in memory.
+- The quotas, by test/largest.stet. slow/full_study.stet fills a study with 200,000 trials, each coded twice with 20 key presses. With a third observer's draft of each, that took about 110 MB, and the slowest reports, including the export, took 0.2 to 0.3 s. A page of 1,000 trials or results took about 10 ms. Removing that observer took 2.5 s and 150 to 210 MB more, and other writes wait for it. The quotas allow far more than fits in memory.

@@ -70,6 +70,8 @@ fn main() {
 fn timed(client: web.Client, path: Url) -> List<u8> {
   began = Clock.monotonic()
   response = client.get(path)
-  Console.print("{Clock.monotonic() - began} {Str(path)}")
+  took = Clock.monotonic() - began
+  Console.print("{took} {Str(path)}")
+  check(took < 1s, "a page or a report takes under a second")
   response.body
 }

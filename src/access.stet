@@ -105,10 +105,29 @@ pub data ListedTrial {
 
 pub ListedTrial is Json
 
+// Whether this item describes the trial that its number reaches.
+spec fn State.is_listing(self, item: ListedTrial, viewer: Viewer) -> Bool {
+  @key_at(viewer.study_id, item.infant, item.trial) is some(key)
+    and @trials.row(key) is some(trial)
+    and item.duration_ms == trial.duration_ms
+    and item.finished_codings == @codings.count_in(:under(key))
+    and if viewer.id == viewer.study.lead_id {
+      item.shows == trial.shows
+    } else {
+      item.your_coding == @progress((key.0, key.1, key.2, viewer.id))
+    }
+}
+
 pub fn State.list_trials(self, viewer: Viewer, cursor: Str, limit: Int) -> store.Page<ListedTrial> {
-  @trials.all()
-    .under(viewer.study_id)
-    .page(cursor, limit, (key, trial) => some(@listed(viewer, key, trial)))
+  claim every item in result.items { @is_listing(item, viewer) }
+
+  // The items are made afterward, since a proof can't follow `listed` through `page`.
+  rows =
+    @trials.all().under(viewer.study_id).page(cursor, limit, (key, trial) => some((key, trial)))
+  store.Page {
+    items: rows.items.map(((key, trial)) => @listed(viewer, key, trial)),
+    next: rows.next,
+  }
 }
 
 fn State.listed(self, viewer: Viewer, key: TrialKey, trial: Trial) -> ListedTrial {
@@ -116,6 +135,7 @@ fn State.listed(self, viewer: Viewer, key: TrialKey, trial: Trial) -> ListedTria
   claim result.infant == key.1
     and result.trial == @number_of(key)
     and result.duration_ms == trial.duration_ms
+  claim if @trials.row(key) is not none { @key_at(key.0, key.1, result.trial) == key }
   claim result.finished_codings == @codings.count_in(:under(key))
   claim if viewer.id == viewer.study.lead_id {
     result.shows == trial.shows and result.your_coding is none
@@ -319,19 +339,23 @@ pub fn State.results_of(self, lead: Lead, infant: Str) -> List<TrialResult> {
 }
 
 // One page of the study's results. It may pass over every trial, so it numbers only those wanted.
-pub fn State.results_page<T: Owned>(
+pub fn State.results_page(
   self,
   lead: Lead,
   cursor: Str,
   limit: Int,
   is_wanted: fn(Verdict) -> Bool,
-  to_item: fn(TrialResult) -> T,
-) -> store.Page<T> {
+) -> store.Page<TrialResult> {
+  claim every outcome in result.items { @is_result(outcome, lead) }
+
   trials = @trials.all().under(lead.study_id)
-  trials.page(cursor, limit, (key, trial) => {
+  rows = trials.page(cursor, limit, (key, trial) => {
     if not is_wanted(verdicts.judge(lead.protocol, trial.shows, @panel_of(key))) { return none }
-    some(to_item(@result_of(lead, key, @number_of(key), trial)))
+    some((key, trial))
   })
+
+  items = rows.items.map(((key, trial)) => @result_of(lead, key, @number_of(key), trial))
+  store.Page { items, next: rows.next }
 }
 
 fn State.result_of(self, lead: Lead, key: TrialKey, number: Int, trial: Trial) -> TrialResult {

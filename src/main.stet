@@ -9,6 +9,8 @@
 // - Taking back an entry removes more than it names. See the claims on `take_back_trial` and
 //   `take_back_infant`.
 // - Trial numbers have a gap. A number is a position (numbering.stet).
+// - A trial is listed under a number that reaches another. See the claims on `list_trials`, and on
+//   `page_of` and `infant_reply` in results.stet.
 // - A trial's number changes while it has a draft or a finished coding. `State.rules` refuses that.
 // - A write succeeds, and ignores key presses that it was sent. Each takes a record, which refuses
 //   unknown fields, or else a `NoBody`. main.tests sends a key press to every write.

@@ -46,11 +46,10 @@ fn State.trial_at(self, study_id: Str, infant: Str, number: Int) -> (TrialKey, T
   @trials_of(study_id, infant).get(number - 1)
 }
 
-// The store counts these without visiting them, which keeps long lists fast. The prover can't tell
-// which three-part keys `through` keeps, so this is only tested. Use it to show a number, and never
-// to find a trial.
 fn State.number_of(self, key: TrialKey) -> Int {
-  @trials.all().under((key.0, key.1)).through(key).count()
+  claim if @trials.row(key) is not none { @key_at(key.0, key.1, result) == key }
+
+  @trials_of(key.0, key.1).partition_point(((other, _)) => other.2 <= key.2)
 }
 
 proof fn later_trials_move_down(before: State, after: State, key: TrialKey, number: Int) {

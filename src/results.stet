@@ -1,6 +1,7 @@
 // The routes by which the lead sees what became of each trial and each infant.
 import json { Json }
 import server/http { Request, Response, SignedIn }
+import server/store
 import server/verbs { Verbs }
 import ./agreement { Score }
 import ./habituation { Habituation }
@@ -66,6 +67,30 @@ fn result_reply(outcome: TrialResult) -> ResultReply {
   }
 }
 
+// Whether this reply is of the trial that its number reaches.
+spec fn is_reply_for_number(state: State, lead: Lead, reply: ResultReply) -> Bool {
+  any outcome: TrialResult {
+    state.is_result(outcome, lead)
+      and reply.infant == outcome.infant
+      and reply.trial == outcome.number
+      and reply.shows == outcome.shows
+      and reply.status == status_of(outcome.verdict)
+  }
+}
+
+fn page_of(
+  state: State,
+  lead: Lead,
+  cursor: Str,
+  limit: Int,
+  is_wanted: fn(Verdict) -> Bool,
+) -> store.Page<ResultReply> {
+  claim every reply in result.items { is_reply_for_number(state, lead, reply) }
+
+  page = state.results_page(lead, cursor, limit, is_wanted)
+  store.Page { items: page.items.map(result_reply), next: page.next }
+}
+
 data Wanted is http.Query {
   status: Status? = none,
   from: Text = "",
@@ -76,12 +101,12 @@ fn list(caller: SignedIn<Text>, request: Request, study: Str, wanted: Wanted) ->
   database.read(request, state => {
     lead = state.viewer_for(caller, study).as_lead()
     paging.respond(
-      state.results_page(
+      page_of(
+        state,
         lead,
         wanted.from,
         wanted.limit,
         verdict => wanted.status is none or wanted.status == status_of(verdict),
-        result_reply,
       )
     )
   })
@@ -96,13 +121,7 @@ fn list_unsettled(
   database.read(request, state => {
     lead = state.viewer_for(caller, study).as_lead()
     paging.respond(
-      state.results_page(
-        lead,
-        wanted.from,
-        wanted.limit,
-        verdict => verdict.needs_coding(),
-        result_reply,
-      )
+      page_of(state, lead, wanted.from, wanted.limit, verdict => verdict.needs_coding())
     )
   })
 }
@@ -132,6 +151,12 @@ fn show_infant(
 }
 
 fn infant_reply(state: State, lead: Lead, infant: Str) -> InfantReply {
+  claim if succeeds {
+    every at, reply in result.trials {
+      reply.infant == infant and reply.trial == at + 1 and is_reply_for_number(state, lead, reply)
+    }
+  }
+
   // The trial that habituation names is the one that was entered with that number.
   claim if succeeds {
     match result.habituation {
