@@ -66,7 +66,7 @@ fn main() {
 
   reason = json.parse(lead.get("/studies/{study}/results").body)
     .at("items")
-    .item(0)
+    .item(1)
     .at("reasons")
     .item(0)
     .at("criterion")
