@@ -59,7 +59,7 @@ Setting up
 - A trial can be taken back while neither it nor any later trial of its infant has a draft or a finished coding, whatever has been coded of earlier ones. If both are in the way, the message names the later trial's. An infant can be while none of their trials has either. A draft stops blocking that when its observer discards it or is removed. An infant's code can't be changed.
 - Nothing records that an entry was taken back.
 - A body that's over its route's limit gets 413, even where the route takes none. The limit is 1 MiB for the three writes under `TRIAL/coding`, and 64 KiB elsewhere. A write's query string is ignored.
-- A body of `{}` may have JSON's spacing, and any content type. A bad body gets 400 before any 403, 404 or 409.
+- A body of `{}` may have JSON's spacing, and any content type. A bad body gets its 400 before the study, or the caller's place in it, is looked at.
 - An `idempotency-key` is remembered for a day. After that, repeating a trial's `DELETE` takes back the trial that has its number by then.
 - A group that differs from another infant's in the study only by ASCII case or spacing, as README.md says, gets 409 `similar_group`, with the existing spelling in the message. That never refuses a spelling that another infant has exactly, or a PUT that changes nothing. `over_quota` and `coding_begun` come first. Otherwise groups and infants' codes are compared exactly, so groups that were already split stay so.
 - If the server starts with a non-empty `JOIN_CODE`, signing up needs a `join_code` equal to it. Any other sign-up gets 403 `bad_join_code`, whatever its name and password, and saves nothing. Wrong codes aren't slowed down. Without the setting, anyone may sign up.

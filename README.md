@@ -86,7 +86,7 @@ A trial that has a draft or a finished coding can't be taken back, and nor can a
 
 **To settle a stray trial that can no longer be taken back,** have two observers each post `uncodable` at 0 to it, and finish. It's then excluded by `max_uncodable_percent`, and habituation skips it. It still counts in the study's `percent` of agreement, but not in look agreement or kappa. If only drafts are in the way, their observers can discard them instead.
 
-Don't code a stray that way if `max_uncodable_percent` is 100. Unless it's a test trial that fails `min_test_looking_ms`, it would be included with no looking, which can pass for habituation. Such a study excludes it only if it has `max_codings` codings of which no two agree.
+Don't code a stray that way if `max_uncodable_percent` is 100. Unless it's a test trial that fails `min_test_looking_ms`, it would be included with no looking, which can pass for habituation. The only other way for it to be excluded is to have `max_codings` codings of which no two agree.
 
 In comparing groups, ASCII case and spaces at either end are ignored. A tab, a carriage return, a line feed and a no-break space (U+00A0) count as spaces, and a run of spaces as one. Other look-alikes, such as accents written in two ways, are still different groups, and each gets its own totals.
 
@@ -136,7 +136,7 @@ Removing an observer
 - It discards all of their drafts in that study. It changes no other draft, and no finished coding.
 
 Taking back an entry
-- For the lead, it succeeds exactly when the trial or the infant is there, and has no draft and no finished coding, and for a trial, nor has any later one of that infant. It removes that trial, or that infant and all of their trials, and changes nothing else. A refusal changes nothing.
+- For the lead, it succeeds exactly when the entry is there and no draft or finished coding is in the way. For a trial, that's one of it or of the infant's later trials, and for an infant, one of any of their trials. It removes that trial, or that infant and all of their trials, and changes nothing else. A refusal changes nothing.
 - The infant's later trials each move down by one, and the earlier ones keep their numbers. An observer's first key presses, if they're posted afterward under an old number, go to the trial that has that number now, with no warning.
 - An infant's trials are numbered from 1 with no gaps, and a number in a request reaches the trial that has it at that moment.
 - In the list of trials, the results, needs-coding and an infant's report, each trial is listed under the number that reaches it. Which trials are on a page of a list is only tested.
