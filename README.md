@@ -49,16 +49,18 @@ Every setting is required, apart from `min_look_agreement_percent` and those in 
 | `max_glance_ms` | A glance away this long or shorter, between two looks at the same side, is part of the look |
 | `min_agreement_percent` | Two codings agree only if they give the same gaze to at least this share of the trial's milliseconds |
 | `min_look_agreement_percent` | They also need at least this much look agreement, unless neither saw a look. It's 0 if it's left out, which lets brief looks at opposite sides agree |
-| `habituation` | An infant has habituated when mean looking over `window_trials` in a row is below `share_percent` of the mean over the first `baseline_trials`. In a new study those two add up to at most 100, the most trials that an infant can have |
+| `habituation` | An infant has habituated when mean looking over `window_trials` in a row is below `share_percent` of the mean over the first `baseline_trials`. In a new study those two add up to at most 100, the most trials that an infant can have. **A `share_percent` of 0 is accepted, but then no infant can habituate** |
 | `exclusion.max_uncodable_percent` | Excludes a trial with more uncodable time than this. 100 turns it off |
 | `exclusion.min_test_looking_ms` | Excludes a test trial with less looking than this. 0 turns it off |
 | `exclusion.max_codings` | Excludes a trial when no two of its first this many codings agree (2 to 10) |
 | `infant_exclusion.must_habituate` | Excludes an infant who hasn't habituated. It's false if it's left out |
-| `infant_exclusion.min_test_trials` | Excludes an infant with fewer included test trials than this (0 to 100). It's 0 if it's left out |
+| `infant_exclusion.min_test_trials` | Excludes an infant with fewer included test trials than this (0 to 100). It's 0 if it's left out. **With `must_habituate`, keep the sum of this, `baseline_trials` and `window_trials` to 100 or less.** A larger sum is accepted, but then no infant can be included |
 | `infant_exclusion.max_side_percent` | Excludes an infant if more than this share of their looking, over all their included trials, went to one side (50 to 100). It's 100 if it's left out |
 
 ## Routes
-`POST /join` and `POST /login` take a `name` (not an email address) and a `password`, and return a bearer `token`. If `JOIN_CODE` is set, `/join` also needs a `join_code` equal to it, or answers 403 `bad_join_code`. `POST /logout` ends it. Whoever creates a study is its lead. Below, STUDY is `/studies/ID`, and TRIAL is `STUDY/infants/CODE/trials/NUMBER`.
+`POST /join` and `POST /login` take a `name` (not an email address) and a `password`, and return a bearer `token`. `POST /logout` ends the token. If the server was started with a `JOIN_CODE` that isn't empty, `/join` also needs a `join_code` equal to it. Any other sign-up gets 403 `bad_join_code`, whatever its name and password.
+
+Whoever creates a study is its lead. Below, STUDY is `/studies/ID`, and TRIAL is `STUDY/infants/CODE/trials/NUMBER`.
 
 | Route | Who | What it does |
 |-|-|-|
@@ -70,7 +72,7 @@ Every setting is required, apart from `min_look_agreement_percent` and those in 
 | `DELETE TRIAL` | lead | Takes back a trial that was entered by mistake. The infant's later trials each move down by one |
 | `DELETE STUDY/infants/CODE` | lead | Takes back an infant who was entered by mistake, and their trials. The code can then be entered again |
 | `POST TRIAL/coding/events` | observers | Adds events to your draft. A `gaze` is `left`, `right`, `away` or `uncodable`, and `at_ms` counts from the trial's start |
-| `GET` or `DELETE TRIAL/coding` | observers | Shows your looks and times, or discards your draft |
+| `GET` or `DELETE TRIAL/coding` | observers | Shows your looks and times, or discards your draft. Nobody else can see a draft |
 | `POST TRIAL/coding/finish` | observers | Makes your coding final. Post its last events first, since this takes none |
 | `GET TRIAL/codings` | lead, observers who have finished it | The finished codings, and each pair's score |
 | `GET STUDY/needs-coding` | lead | The trials that need another coding |
@@ -82,13 +84,13 @@ Every setting is required, apart from `min_look_agreement_percent` and those in 
 
 `finish`, adding an observer and every `DELETE` take no body. Send none, or `{}`. Any other gets 400, and changes nothing.
 
-A trial that has a draft or a finished coding can't be taken back, and nor can any earlier trial of its infant, or the infant. That gets 409 `coding_begun`. **Send an `idempotency-key` with a trial's `DELETE`,** since a retry without one takes the next trial too. Then have the observers fetch the list of trials again. One who has only fetched the list has no draft to hold its numbers in place, so those may now name other trials.
+Another `PUT` corrects a trial, or an infant's group, and a `DELETE` takes the entry back. But while a trial has a draft or a finished coding, neither it nor its infant can be corrected or taken back, and the infant's earlier trials can't be taken back. Each of those gets 409 `coding_begun`. **Send an `idempotency-key` with a trial's `DELETE`,** since a retry without one takes the next trial too. Then have the observers fetch the list of trials again. One who has only fetched the list has no draft to hold its numbers in place, so those may now name other trials.
 
-**To settle a stray trial that can no longer be taken back,** have two observers each post `uncodable` at 0 to it, and finish. It's then excluded by `max_uncodable_percent`, and habituation skips it. It still counts in the study's `percent` of agreement, but not in look agreement or kappa. If only drafts are in the way, their observers can discard them instead.
+**To settle a stray trial that can no longer be taken back,** have two observers each post `uncodable` at 0 to it, and finish. It's then excluded by `max_uncodable_percent`, and habituation skips it. It still counts in the study's `percent` of agreement, but not in look agreement or kappa. If only drafts are in the way, their observers can discard them instead, or the lead can remove those observers.
 
 Don't code a stray that way if `max_uncodable_percent` is 100. Unless it's a test trial that fails `min_test_looking_ms`, it would be included with no looking, which can pass for habituation. The only other way for it to be excluded is to have `max_codings` codings of which no two agree.
 
-In comparing groups, ASCII case and spaces at either end are ignored. A tab, a carriage return, a line feed and a no-break space (U+00A0) count as spaces, and a run of spaces as one. Other look-alikes, such as accents written in two ways, are still different groups, and each gets its own totals.
+In comparing groups, ASCII case and spaces at either end are ignored. A tab, a carriage return, a line feed and a no-break space (U+00A0) count as spaces, and a run of spaces as one. Other look-alikes, such as accents written in two ways, are still different groups, and each gets its own totals. The message of a `similar_group` has the spelling that the study already uses. A spelling that another infant has exactly is never refused, and nor is a `PUT` that changes nothing, so groups that an earlier build let split stay apart.
 
 A score has `percent` (agreement over the whole trial), `look_percent` (look agreement, or null if neither saw a look) and Cohen's `kappa`, which leaves out time that both found uncodable. Look agreement is the milliseconds that both codings give to the same side, as a share of those that either gives to left or right.
 
@@ -98,7 +100,7 @@ Their `novelty_percent` is N as a share of N + F, rounded down to two places. N 
 
 A `preference` has `included_infants`, `excluded_infants` and `unsettled_infants`. Its `n`, `mean` and `sd` are of the included infants who have a `novelty_percent`, each counted once. `sd` divides by n − 1, and is null if n is below 2. `test_totals` pools milliseconds, and counts excluded infants too.
 
-The export is `text/csv` in UTF-8, with lines that end in CRLF. It has this header, and then a row for each infant, in the order of their list. `reasons` are joined by semicolons, and `new_trials` and `familiar_trials` are the divisors of N and F. It's meant for a statistics package, so a group that begins with = isn't marked against a spreadsheet running it.
+The export is `text/csv` in UTF-8, with lines that end in CRLF. It has this header, and then a row for each infant, in the order of their list. `reasons` are joined by semicolons, and `new_trials` and `familiar_trials` are the divisors of N and F. It's meant for a statistics package, so it has each group just as the lead spelled it, even one that begins with = and that a spreadsheet would run as a formula.
 
     infant,group,status,reasons,habituation_trial,new_ms,new_trials,familiar_ms,familiar_trials,novelty_percent
 

@@ -1,36 +1,32 @@
 // A service that turns observers' key presses into infants' looking times.
 //
-// What must never happen, and what stops it:
-// - An observer sees another's coding before finishing their own. The tables are private, and
-//   access.stet gives codings out only through `finished_codings`, or to a `Lead`. blindness.stet
-//   proves that the coding routes' replies don't depend on one.
-// - A protocol or a finished coding changes, or an infant or a trial is removed once its coding has
-//   begun. `State.rules` refuses that.
-// - Taking back an entry removes more than it names. See the claims on `take_back_trial` and
-//   `take_back_infant`.
-// - Trial numbers have a gap. A number is a position (numbering.stet).
-// - A trial is listed under a number that reaches another. See the claims on `list_trials`, and on
-//   `page_of` and `infant_reply` in results.stet.
-// - A trial's number changes while it has a draft or a finished coding. `State.rules` refuses that.
-// - A write succeeds, and ignores key presses that it was sent. Each takes a record, which refuses
-//   unknown fields, or else a `NoBody`. main.tests sends a key press to every write.
-// - A test trial comes before a habituation trial. `State.rules` refuses that.
-// - A coding's times don't add up to its trial. `looks.Times` claims that they do.
-// - A time or an agreement isn't what the key presses give. See the claims on `Timeline.new`, and
-//   `has_true_panels` in valid.stet. upgrade.stet works out again what an earlier build saved.
-// - A trial is excluded by hand, or with no reason. Only `verdicts.judge` excludes one.
-// - A trial is included on a coding that no other meets both minimums with. See the claims on
-//   `judge`.
-// - Removing an observer loses a finished coding or another's draft. `State.rules` refuses that.
-// - Habituation or a total rests on the wrong trials. See the claims on `habituation.find` and
-//   `Totals.add`, and on `results_of`.
-// - An infant is excluded by hand, while unsettled, or with a false reason. Only `outcomes.assess`
-//   excludes one. See its claims.
-// - A group's preference counts the wrong infants. See the claims in preference.stet.
-// - The export, an infant's report and the totals disagree. Each takes an infant's figures from
-//   `outcomes.assess`, and main.tests compares all three with one model.
-// - An outsider sees or changes a study. Every read and change of one begins with a `Viewer`.
-// - A stranger signs up without the join code. See the claim on `accounts.join`.
+// What keeps each of the rules in NOTES.md, under its number there:
+// 1. Outsiders. Every read and change of a study begins with a `Viewer`.
+// 2. Blindness. The tables are private, and codings are given out only through `finished_codings`,
+//    or to a `Lead`. blindness.stet proves that the coding routes' replies don't depend on one.
+// 3. Finished codings. `State.rules` refuses a change to one, or to its trial.
+// 4. Times that add up. `looks.Times` claims that they do. The claims on `Timeline.new`, and
+//    `has_true_panels`, say that they're the times that the key presses give.
+// 5. Including a trial. See the claims on `verdicts.judge`.
+// 6. Exclusions. Only `verdicts.judge` excludes a trial, and only `outcomes.assess` an infant. See
+//    their claims. `State.rules` refuses a change to a protocol.
+// 7. Habituation. See the claims on `habituation.find` and `results_of`.
+// 8. Group totals. See the claims in totals.stet.
+// 9. A group's preference. See the claims in preference.stet.
+// 10. Reports that agree. Each takes an infant's figures from `outcomes.assess`, and main.tests
+//     compares all three with one model.
+// 11. Trials in order. A number is a position (numbering.stet), and `State.rules` refuses a test
+//     trial before a habituation trial.
+// 12. Codings that stay with their trials. `State.rules` refuses to renumber a trial that has one.
+//     The claims on `list_trials`, `page_of` and `infant_reply` say that each trial is listed under
+//     the number that reaches it.
+// 13. Taking back. See the claims on `take_back_trial` and `take_back_infant`. `State.rules`
+//     refuses to remove an entry whose coding has begun.
+// 14. Removing an observer. See the claims on `remove_observer`, which `State.rules` backs up.
+// 15. Writes. Each takes a record, which refuses unknown fields, or else a `NoBody`, and main.tests
+//     sends a key press to every one. The store saves nothing of a change that's refused.
+// 16. Upgrades. upgrade.stet works out again what an earlier build saved, and main.tests opens the
+//     data of four such builds.
 
 import cores
 import settings
