@@ -14,101 +14,12 @@ import ./protocol {
   max_trials_per_infant,
 }
 import ./samples { Press, events, events_within, usual }
+import ./scenes/lab {
+  Lab, Looked, brief_protocol, code, expect_same, finish, habituates, habituating_over, invite,
+  lab_with_trial, log_in, new_lab, press, readme_protocol, side_biased, sign_up, study_body,
+}
 
 fn with_server(scenario: fn()) { scenarios.run(main, scenario) }
-
-fn sign_up(name: Str) -> TestClient {
-  as_user(name).with_login(anonymous().post("/join", "name={name}&password={name}+password", :form))
-}
-
-fn log_in(name: Str) -> TestClient {
-  as_user(name)
-    .with_login(anonymous().post("/login", "name={name}&password={name}+password", :form))
-}
-
-fn study_body(name: Str, protocol: Protocol = usual) -> Text {
-  json.object().put("name", name).put("protocol", protocol).finish()
-}
-
-// A study with its lead and two observers. `path` is the study's own.
-data Lab { path: Text, lead: TestClient, ann: TestClient, bo: TestClient }
-
-fn new_lab(name: Str = "lab") -> Lab {
-  lead = sign_up(name)
-  path = "/studies/{lead.post("/studies", study_body("{name} faces")).text_at("id")}"
-  Lab { path, lead, ann: invite(lead, path, "{name}-ann"), bo: invite(lead, path, "{name}-bo") }
-}
-
-fn invite(lead: TestClient, study_path: Str, name: Str) -> TestClient {
-  observer = sign_up(name)
-  expect lead.put("{study_path}/observers/{name}", "").status() == 204
-  observer
-}
-
-fn Lab.put_trial(self, infant: Str, number: Int, shows: Shows, duration_ms: Int = 10_000) -> Reply {
-  body = json.object().put("duration_ms", duration_ms).put("shows", shows).finish()
-  @lead.put("{@path}/infants/{infant}/trials/{number}", body)
-}
-
-// Another study with the same people.
-fn Lab.with_new_study(self, protocol: Protocol) -> Lab {
-  path = "/studies/{@lead.post("/studies", study_body("Another", protocol)).text_at("id")}"
-  for observer in ["ann", "bo"] {
-    expect @lead.put("{path}/observers/lab-{observer}", "").status() == 204
-  }
-
-  Lab { ..self, path }
-}
-
-fn Lab.put_infant(self, infant: Str, group: Str) -> Reply {
-  @lead.put("{@path}/infants/{infant}", json.object().put("group", group).finish())
-}
-
-// Adds an infant whose trials last 10 seconds, and returns each trial's path.
-fn Lab.add_infant(self, infant: Str, group: Str, trials: [Shows]) -> List<Text> {
-  expect @put_infant(infant, group).status() == 204
-  for at, shows in trials { expect @put_trial(infant, at + 1, shows).status() == 204 }
-  List.filled_by(trials.size, at => "{@path}/infants/{infant}/trials/{at + 1}")
-}
-
-// The lead and an observer are both told that the infant has just these trials, numbered from 1.
-// Each is what it shows, and its duration.
-fn Lab.expect_trials(self, infant: Str, trials: [(Shows, Int)]) {
-  (for_lead, for_ann) = (@listed_trials(@lead, infant), @listed_trials(@ann, infant))
-  expect for_lead.size == trials.size and for_ann.size == trials.size
-  for at, (shows, duration_ms) in trials {
-    expect for_lead[at].shows == shows
-    for listed in [for_lead[at], for_ann[at]] {
-      expect listed.trial == at + 1 and listed.duration_ms == duration_ms
-    }
-  }
-}
-
-fn Lab.listed_trials(self, reader: TestClient, infant: Str) -> List<state.ListedTrial> {
-  items = reader.get("{@path}/trials?limit=1000").json_at("items")
-  json.decode<List<state.ListedTrial>>(items).filter(listed => listed.infant == infant)
-}
-
-// A lab with one test trial, and that trial's path.
-fn lab_with_trial() -> (Lab, Text) {
-  lab = new_lab()
-  trials = lab.add_infant("B01", "6 months", [:new_left])
-  (lab, trials[0])
-}
-
-fn press(observer: TestClient, trial: Str, presses: [(Ms, Gaze)]) -> Reply {
-  observer.post("{trial}/coding/events", json.object().put("events", events(presses)).finish())
-}
-
-fn finish(observer: TestClient, trial: Str) -> Reply { observer.post("{trial}/coding/finish", "") }
-
-// Posts a whole coding, and finishes it.
-fn code(observer: TestClient, trial: Str, presses: [(Ms, Gaze)]) -> Reply {
-  expect press(observer, trial, presses).status() == 204
-  finished = finish(observer, trial)
-  expect finished.status() == 200
-  finished
-}
 
 // ## Studies and their people
 
@@ -149,13 +60,6 @@ test "a study's minimum look agreement is 0 to 100, and is 0 if it's left out" w
       expect lead.post("/studies", body.replace("{setting}0", "{setting}{bad}")).status() == 400
     }
   })
-}
-
-fn habituating_over(baseline_trials: TrialCount, window_trials: TrialCount) -> Protocol {
-  Protocol {
-    ..usual,
-    habituation: HabituationRule { baseline_trials, window_trials, share_percent: 50 },
-  }
 }
 
 test "a new study's baseline and window add up to at most 100 trials" with scenarios {
@@ -678,11 +582,6 @@ test "each write that takes no body accepts an empty object, and refuses any oth
 
 // ## Results
 
-// Ann and Bo both code the trial in this way.
-fn Lab.agree_on(self, trial: Str, presses: [(Ms, Gaze)]) {
-  for observer in [@ann, @bo] { _ = code(observer, trial, presses) }
-}
-
 test "a disputed trial needs coding until a third observer settles it" with scenarios {
   with_server(() => {
     (lab, trial) = lab_with_trial()
@@ -870,11 +769,6 @@ test "two pairs of observers with the same kappa give the study that kappa" with
 
 // ## Look agreement, and time that nobody could see
 
-const readme_protocol = Protocol {
-  ..usual,
-  habituation: HabituationRule { baseline_trials: 3, window_trials: 3, share_percent: 50 },
-}
-
 // The observers agree on 60% of one trial, and neither could see the other.
 fn Lab.code_with_unseen_trial(self) {
   trials = @add_infant("B01", "6 months", [:new_left, :new_left])
@@ -896,8 +790,6 @@ fn strict_lab() -> (Lab, TestClient) {
   lab = new_lab().with_new_study(Protocol { ..readme_protocol, min_look_agreement_percent: 70 })
   (lab, invite(lab.lead, lab.path, "lab-cy"))
 }
-
-fn Lab.results(self) -> Reply { @lead.get("{@path}/results") }
 
 fn Lab.expect_opposite_sides_included(self) {
   expect @lead.get(@path).int_at("protocol.min_look_agreement_percent") == 0
@@ -1002,59 +894,11 @@ test "a trial that nobody could see doesn't raise the study's kappa" with scenar
 
 // ## Infants' outcomes
 
-const brief_protocol = Protocol {
-  ..usual,
-  habituation: HabituationRule { baseline_trials: 1, window_trials: 1, share_percent: 50 },
-}
-
-// What a trial shows, and how long the infant looks left and then right. The rest is away.
-type Looked = (Shows, Ms, Ms)
-
-const side_biased: List<Looked> = [
-  (:repeated, 5000, 0),
-  (:repeated, 4000, 0),
-  (:new_left, 4500, 500),
-]
-
-fn Lab.add_coded_infant(self, infant: Str, group: Str, trials: [Looked]) {
-  for at, path in @add_infant(infant, group, trials.map(trial => trial.0)) {
-    (_, left_ms, right_ms) = trials[at]
-    @agree_on(path, [(0, :left), (left_ms, :right), (left_ms + right_ms, :away)])
-  }
-}
-
-fn Lab.with_criteria(self, infant_exclusion: InfantCriteria) -> Lab {
-  @with_new_study(Protocol { ..brief_protocol, infant_exclusion })
-}
-
 const every_criterion = InfantCriteria {
   must_habituate: true,
   min_test_trials: 2,
   max_side_percent: 90,
 }
-
-fn Lab.infant(self, infant: Str) -> Reply { @lead.get("{@path}/infants/{infant}") }
-
-fn Lab.totals(self) -> Reply { @lead.get("{@path}/totals") }
-
-fn Lab.export(self) -> Reply { @lead.get("{@path}/export") }
-
-fn Lab.expect_outcome(self, infant: Str, status: Str, novelty_percent: Str) {
-  report = @infant(infant)
-  expect report.text_at("status") == status and report.json_at("novelty_percent") == novelty_percent
-  expect (report.int_at("reasons.size") > 0) == (status == "excluded")
-}
-
-// `spread` is the mean and the sd, to four places.
-fn Lab.expect_preference(self, cohort: Str, n: Int, spread: Str) {
-  totals = @totals()
-  expect totals.int_at("{cohort}.preference.n") == n
-  figures = ["mean", "sd"].map(name => totals.json_at("{cohort}.preference.{name}"))
-  expect figures.map(shown => shown.to_float().map(x => x.to_fixed(4)) else shown).join(" ")
-    == spread
-}
-
-const habituates: List<Looked> = [(:repeated, 4000, 4000), (:repeated, 1000, 1000)]
 
 // A3 looks far longer than the others, and mostly at the familiar picture.
 fn Lab.add_six_month_olds(self) {
@@ -1196,8 +1040,6 @@ test "a study that limits only side bias keeps an infant who's exactly at the li
 }
 
 // ## Taking back an entry
-
-fn Lab.take_back(self, entry: Str) -> Reply { @lead.delete("{@path}/infants/{entry}") }
 
 // The lead is told why, and nothing is saved.
 fn Lab.expect_too_late(self, entry: Str) {
@@ -1472,10 +1314,6 @@ fn Lab.take_back_earlier_trials(self) {
 
   for _ in 0..2 { expect @take_back_once("B1/trials/1", "k").status() == 204 }
   @expect_trials("B1", [(:repeated, 8000), (:new_left, 7000)])
-}
-
-fn Lab.take_back_once(self, entry: Str, key: Str) -> Reply {
-  @lead.with_header("idempotency-key", key).delete("{@path}/infants/{entry}")
 }
 
 fn Lab.replace_mistyped_infant(self) {
@@ -2189,8 +2027,6 @@ fn Lab.paths(self, name: Str, pattern: Str) -> List<Text> {
   paths
 }
 
-fn Lab.id(self) -> Text { @path.trim_prefix("/studies/") }
-
 // Sends the request to each of the route's paths. Each line has the lab's name and id taken out.
 fn Lab.try_route(
   self,
@@ -2227,11 +2063,6 @@ fn sent_to_unfinished(name: Str, secrets: Secrets) -> List<Text> {
   }
 
   sent + [code(cy, "{lab.path}/infants/B1/trials/1", [(0, :left)]).body]
-}
-
-fn expect_same(first: [Text], second: [Text]) {
-  expect first.size == second.size
-  for at, line in first { expect line == second[at] }
 }
 
 test "an observer who hasn't finished is sent the same, whatever the others coded" with scenarios {
