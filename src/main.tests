@@ -15,8 +15,9 @@ import ./protocol {
 }
 import ./samples { Press, events, events_within, usual }
 import ./scenes/lab {
-  Lab, Looked, brief_protocol, code, expect_same, finish, habituates, habituating_over, invite,
-  lab_with_trial, log_in, new_lab, press, readme_protocol, side_biased, sign_up, study_body,
+  Lab, Looked, brief_protocol, code, codings_of, discard, expect_refusal, expect_same, finish,
+  habituates, habituating_over, lab_with_trial, log_in, new_lab, own_coding, post_study, press,
+  readme_protocol, side_biased, sign_up, study_body,
 }
 
 fn with_server(scenario: fn()) { scenarios.run(main, scenario) }
@@ -26,12 +27,12 @@ fn with_server(scenario: fn()) { scenarios.run(main, scenario) }
 test "a study is saved once for each idempotency key, even across a crash" with scenarios {
   with_server(() => {
     lead = sign_up("lea").with_header("idempotency-key", "k")
-    first = lead.post("/studies", study_body("Faces"))
+    first = post_study(lead, "Faces")
     expect first.status() == 201 and first.json_at("protocol") == json.encode(usual)
 
     kill()
     start([])
-    expect lead.post("/studies", study_body("Faces")).text_at("id") == first.text_at("id")
+    expect post_study(lead, "Faces").text_at("id") == first.text_at("id")
   })
 }
 
@@ -39,7 +40,7 @@ test "a study needs a name and every setting, each in its range" with scenarios 
   with_server(() => {
     (lead, body) = (sign_up("lea"), study_body("Faces"))
     expect anonymous().post("/studies", body).status() == 401
-    expect lead.post("/studies", study_body(" ")).status() == 400
+    expect post_study(lead, " ").status() == 400
     expect lead.post("/studies", body.replace(`"max_glance_ms":200,`, "")).status() == 400
     expect lead.post("/studies", body.replace(":90", ":101")).status() == 400
     expect lead.post("/studies", body.replace(`"max_codings":3`, `"max_codings":1`)).status() == 400
@@ -65,9 +66,9 @@ test "a study's minimum look agreement is 0 to 100, and is 0 if it's left out" w
 test "a new study's baseline and window add up to at most 100 trials" with scenarios {
   with_server(() => {
     lead = sign_up("lea")
-    expect lead.post("/studies", study_body("Faces", habituating_over(50, 50))).status() == 201
+    expect post_study(lead, "Faces", habituating_over(50, 50)).status() == 201
     for too_long in [habituating_over(50, 51), habituating_over(100, 1)] {
-      refused = lead.post("/studies", study_body("Too long", too_long))
+      refused = post_study(lead, "Too long", too_long)
       expect refused.status() == 400 and refused.text_at("message").contains("100")
     }
 
@@ -90,7 +91,7 @@ test "a baseline and a window are accepted exactly when an infant could get thro
     lead = sign_up("lea")
     lengths: List<TrialCount> = [1, 2, 3, 30, 49, 50, 51, 70, 71, 97, 98, 99, 100]
     for protocol in lengths.flat_map(first => lengths.map(last => habituating_over(first, last))) {
-      expect lead.post("/studies", study_body("Faces", protocol)).status()
+      expect post_study(lead, "Faces", protocol).status()
         == if can_habituate(protocol.habituation) { 201 } else { 400 }
     }
   })
@@ -130,13 +131,14 @@ test "each criterion for infants is optional, and has its range" with scenarios 
 test "an observer is in a study from when the lead adds them until the lead removes them"
     with scenarios {
   with_server(() => {
-    Lab { path, lead, ann, bo } = new_lab()
+    lab = new_lab()
+    Lab { path, lead, ann, bo } = lab
     expect lead.get("{path}/observers").json_at("observers") == `["lab-ann","lab-bo"]`
     expect lead.get(path).text_at("your_role") == "lead"
     expect ann.get("/studies").text_at("items.0.your_role") == "observer"
     expect bo.delete("{path}/observers/lab-ann").status() == 403
 
-    expect lead.delete("{path}/observers/lab-ann").status() == 204
+    expect lab.remove_observer("lab-ann").status() == 204
     expect ann.get(path).status() == 404
     expect ann.get("/studies").int_at("items.size") == 0
   })
@@ -144,10 +146,10 @@ test "an observer is in a study from when the lead adds them until the lead remo
 
 test "the lead can't be an observer, and nor can someone with no account" with scenarios {
   with_server(() => {
-    Lab { path, lead, .. } = new_lab()
-    expect lead.put("{path}/observers/lab", "").status() == 409
-    expect lead.delete("{path}/observers/lab").status() == 409
-    expect lead.put("{path}/observers/nobody", "").status() == 404
+    lab = new_lab()
+    expect lab.add_observer("lab").status() == 409
+    expect lab.remove_observer("lab").status() == 409
+    expect lab.add_observer("nobody").status() == 404
   })
 }
 
@@ -165,8 +167,7 @@ test "a server with a join code signs up only those who send it" with scenarios 
     wrong = [`"Blue giraffe"`, `"blue giraffe "`, `"blue"`, `""`, `"\u0000"`, "null", "7", "[]"]
     for more in wrong.map(sent => ", \"join_code\": {sent}") + [""] {
       for name in ["dee", "ann", "dee@lab.example"] {
-        refused = try_to_join(name, more)
-        expect refused.status() == 403 and refused.text_at("error") == "bad_join_code"
+        expect_refusal(try_to_join(name, more), 403, "bad_join_code")
       }
     }
 
@@ -194,8 +195,7 @@ test "a server with no join code, or an empty one, ignores any that's sent" with
 
 test "nobody gets an account under an email address, which no lead could add" with scenarios {
   with_server(() => {
-    refused = try_to_join("ann@lab.example")
-    expect refused.status() == 400 and refused.text_at("error") == "bad_name"
+    expect_refusal(try_to_join("ann@lab.example"), 400, "bad_name")
   })
 }
 
@@ -209,7 +209,7 @@ fn odd_characters() -> List<Text> {
 
 test "whoever gets an account can be added to a study by its name, and removed" with scenarios {
   with_server(() => {
-    Lab { path, lead, .. } = new_lab()
+    lab = new_lab()
     var refused = List<Text>()
     for name in odd_characters().flat_map(odd => [odd, "{odd}a", "a{odd}", "a{odd}b.c"]) {
       joined = try_to_join(name)
@@ -219,9 +219,8 @@ test "whoever gets an account can be added to a study by its name, and removed" 
       }
 
       observer = as_user(name).with_login(joined)
-      seat = "{path}/observers/{name.percent_encode()}"
-      expect lead.put(seat, "").status() == 204 and observer.get(path).status() == 200
-      expect lead.delete(seat).status() == 204 and observer.get(path).status() == 404
+      expect lab.add_observer(name).status() == 204 and observer.get(lab.path).status() == 200
+      expect lab.remove_observer(name).status() == 204 and observer.get(lab.path).status() == 404
     }
 
     // Refusing every name would pass the rest of this test.
@@ -232,7 +231,7 @@ test "whoever gets an account can be added to a study by its name, and removed" 
 test "studies are listed in pages" with scenarios {
   with_server(() => {
     lead = sign_up("lea")
-    for name in ["One", "Two"] { _ = lead.post("/studies", study_body(name)) }
+    for name in ["One", "Two"] { _ = post_study(lead, name) }
     first = lead.get("/studies?limit=1")
     second = lead.get("/studies?limit=1&from={first.text_at("next")}")
     expect first.text_at("items.0.name") == "One" and second.text_at("items.0.name") == "Two"
@@ -246,10 +245,10 @@ test "observers see the trials, but not what they show or an infant's group" wit
   with_server(() => {
     lab = new_lab()
     _ = lab.add_infant("B01", "6 months", [:repeated, :new_left])
-    expect lab.lead.get("{lab.path}/trials").text_at("items.1.shows") == "new_left"
-    expect lab.lead.get("{lab.path}/infants").text_at("items.0.group") == "6 months"
+    expect lab.trials(lab.lead).text_at("items.1.shows") == "new_left"
+    expect lab.infants().text_at("items.0.group") == "6 months"
 
-    listed = lab.ann.get("{lab.path}/trials")
+    listed = lab.trials(lab.ann)
     expect listed.int_at("items.1.duration_ms") == 10_000 and not listed.contains("shows")
     expect lab.ann.get("{lab.path}/infants").status() == 403
   })
@@ -275,11 +274,11 @@ test "a group that differs from another infant's only by case or spacing is refu
     _ = lab.add_infant("B01", "6 months", [])
     for slip in ["6 Months", "6 months ", "  6 MONTHS ", "6  Months", "6 Months\t"] {
       refused = lab.put_infant("B02", slip)
-      expect refused.status() == 409 and refused.text_at("error") == "similar_group"
+      expect_refusal(refused, 409, "similar_group")
       expect refused.text_at("message").contains(`"6 months"`)
     }
 
-    expect lab.lead.get("{lab.path}/infants").int_at("items.size") == 1
+    expect lab.infants().int_at("items.size") == 1
 
     // The only infant in a group can respell it, and another study has its own groups.
     expect lab.put_infant("B01", "6 Months").status() == 204
@@ -301,7 +300,7 @@ test "a group that's pasted with other spacing is refused" with scenarios {
     _ = lab.add_infant("A1", "6 months", [])
     for pasted in [`"6\u00a0months"`, `"6  months"`, `"6 months\t"`, `"\u00a06 Months\r\n"`] {
       refused = lab.lead.put("{lab.path}/infants/E1", "\{\"group\": {pasted}}")
-      expect refused.status() == 409 and refused.text_at("error") == "similar_group"
+      expect_refusal(refused, 409, "similar_group")
       expect refused.text_at("message").contains("6 months")
     }
 
@@ -327,12 +326,12 @@ test "events from several requests become looks and times" with scenarios {
     expect press(lab.ann, trial, [(4150, :left), (6000, :away), (7000, :right)]).status() == 204
     expect press(lab.ann, trial, [(500, :left), (4000, :away)]).status() == 204
 
-    coding = lab.ann.get("{trial}/coding")
+    coding = own_coding(lab.ann, trial)
     expect coding.json_at("looks")
       == `[{"side":"left","start_ms":500,"end_ms":6000},{"side":"right","start_ms":7000,"end_ms":10000}]`
     expect coding.json_at("times")
       == `{"duration_ms":10000,"left_ms":5500,"right_ms":3000,"away_ms":1000,"uncodable_ms":500}`
-    expect lab.bo.get("{trial}/coding").status() == 404
+    expect own_coding(lab.bo, trial).status() == 404
   })
 }
 
@@ -347,15 +346,15 @@ test "of two presses at one millisecond, the one in the later request wins" with
 test "an observer is told whether their own coding is begun or finished" with scenarios {
   with_server(() => {
     (lab, trial) = lab_with_trial()
-    expect lab.ann.get("{lab.path}/trials").text_at("items.0.your_coding") == "not_begun"
+    expect lab.trials(lab.ann).text_at("items.0.your_coding") == "not_begun"
 
     _ = press(lab.ann, trial, [(0, :left)])
-    expect lab.ann.get("{lab.path}/trials").text_at("items.0.your_coding") == "draft"
-    expect lab.ann.get("{trial}/coding").json_at("is_finished") == "false"
+    expect lab.trials(lab.ann).text_at("items.0.your_coding") == "draft"
+    expect own_coding(lab.ann, trial).json_at("is_finished") == "false"
 
     _ = finish(lab.ann, trial)
-    expect lab.ann.get("{lab.path}/trials").text_at("items.0.your_coding") == "finished"
-    expect lab.ann.get("{trial}/coding").json_at("is_finished") == "true"
+    expect lab.trials(lab.ann).text_at("items.0.your_coding") == "finished"
+    expect own_coding(lab.ann, trial).json_at("is_finished") == "true"
   })
 }
 
@@ -367,7 +366,7 @@ test "a request with a bad event saves none of its events" with scenarios {
     expect lab.ann.post("{trial}/coding/events", `{"events":[{"at_ms":-1,"gaze":"left"}]}`).status()
       == 400
     expect press(lab.lead, trial, [(0, :left)]).status() == 403
-    expect lab.ann.get("{trial}/coding").status() == 404
+    expect own_coding(lab.ann, trial).status() == 404
   })
 }
 
@@ -377,11 +376,11 @@ test "a trial or a group can be corrected only while nobody is coding it" with s
     _ = press(lab.ann, trial, [(9000, :left)])
     expect lab.put_trial("B01", 1, :new_left).status() == 204  // This one changes nothing.
     expect lab.put_trial("B01", 1, :new_left, duration_ms: 8000).contains("coding_begun")
-    expect lab.lead.put("{lab.path}/infants/B01", `{"group":"other"}`).contains("coding_begun")
+    expect lab.put_infant("B01", "other").contains("coding_begun")
 
-    expect lab.ann.delete("{trial}/coding").status() == 204
+    expect discard(lab.ann, trial).status() == 204
     expect lab.put_trial("B01", 1, :new_left, duration_ms: 8000).status() == 204
-    expect lab.lead.put("{lab.path}/infants/B01", `{"group":"other"}`).status() == 204
+    expect lab.put_infant("B01", "other").status() == 204
   })
 }
 
@@ -391,7 +390,7 @@ test "whatever fails, acknowledged events are kept and a retry doesn't add them 
     (lab, trial) = lab_with_trial()
     replies = simulate(() => tasks.map_index(3, i => press_once(lab.ann, trial, i)))
 
-    saved = lab.ann.get("{trial}/coding")
+    saved = own_coding(lab.ann, trial)
     for i, reply in replies {
       if reply.end is :status(204) { expect saved.contains("\"at_ms\":{i},") }
     }
@@ -399,7 +398,7 @@ test "whatever fails, acknowledged events are kept and a retry doesn't add them 
     expect tasks
       .map_index(3, i => press_once(lab.ann, trial, i))
       .all(reply => reply.status() == 204)
-    expect lab.ann.get("{trial}/coding").int_at("events.size") == 3
+    expect own_coding(lab.ann, trial).int_at("events.size") == 3
   })
 }
 
@@ -413,19 +412,17 @@ test "an observer sees the others' codings only after finishing their own" with 
   with_server(() => {
     (lab, trial) = lab_with_trial()
     _ = code(lab.bo, trial, [(0, :left), (5000, :away)])
-    expect lab.ann.get("{trial}/codings").status() == 403
+    expect codings_of(lab.ann, trial).status() == 403
     _ = press(lab.ann, trial, [(0, :left), (6000, :away)])
-    expect lab.ann.get("{trial}/codings").status() == 403
-    expect lab.ann.get("{lab.path}/trials").json_at("items.0")
+    expect codings_of(lab.ann, trial).status() == 403
+    expect lab.trials(lab.ann).json_at("items.0")
       == `{"infant":"B01","trial":1,"duration_ms":10000,"finished_codings":1,"your_coding":"draft"}`
 
     // Ann's draft is hers alone.
-    for other in [lab.lead, lab.bo] {
-      expect other.get("{trial}/codings").int_at("codings.size") == 1
-    }
+    for other in [lab.lead, lab.bo] { expect codings_of(other, trial).int_at("codings.size") == 1 }
 
     _ = finish(lab.ann, trial)
-    expect lab.ann.get("{trial}/codings").json_at("agreement")
+    expect codings_of(lab.ann, trial).json_at("agreement")
       == `[{"first":"lab-bo","second":"lab-ann","score":{"compared_ms":10000,"agreed_ms":9000,"percent":90,"look_percent":83.33,"kappa":0.8}}]`
   })
 }
@@ -435,16 +432,16 @@ test "a finished coding is final, even if its observer leaves and comes back" wi
     (lab, trial) = lab_with_trial()
     expect finish(lab.ann, trial).contains("no_events")
     finished = code(lab.ann, trial, [(0, :left)])
-    _ = lab.lead.delete("{lab.path}/observers/lab-ann")
-    expect lab.lead.get("{trial}/codings").text_at("codings.0.observer") == "lab-ann"
-    _ = lab.lead.put("{lab.path}/observers/lab-ann", "")
+    _ = lab.remove_observer("lab-ann")
+    expect codings_of(lab.lead, trial).text_at("codings.0.observer") == "lab-ann"
+    _ = lab.add_observer("lab-ann")
 
     expect press(lab.ann, trial, [(0, :right)]).status() == 409
-    expect lab.ann.delete("{trial}/coding").status() == 409
+    expect discard(lab.ann, trial).status() == 409
     expect finish(lab.ann, trial).status() == 409
     expect lab.put_trial("B01", 1, :new_right).status() == 409
-    expect lab.lead.put("{lab.path}/infants/B01", `{"group":"other"}`).contains("coding_begun")
-    expect lab.ann.get("{trial}/coding").body == finished.body
+    expect lab.put_infant("B01", "other").contains("coding_begun")
+    expect own_coding(lab.ann, trial).body == finished.body
   })
 }
 
@@ -458,19 +455,18 @@ test "removing an observer discards their drafts in that study, and nothing else
     for trial in [drafted, by_both, elsewhere] { _ = press(lab.ann, trial, [(0, :left)]) }
     _ = press(lab.bo, by_both, [(0, :right)])
 
-    expect lab.lead.delete("{lab.path}/observers/lab-ann").status() == 204
+    expect lab.remove_observer("lab-ann").status() == 204
     expect lab.put_trial("B02", 1, :new_left, duration_ms: 8000).status() == 204
     expect lab.put_infant("B02", "9 months").status() == 204
     for infant in ["B01", "B03"] {
-      locked = lab.put_trial(infant, 1, :new_left, duration_ms: 8000)
-      expect locked.status() == 409 and locked.text_at("error") == "coding_begun"
+      expect_refusal(lab.put_trial(infant, 1, :new_left, duration_ms: 8000), 409, "coding_begun")
     }
 
-    expect lab.lead.put("{lab.path}/observers/lab-ann", "").status() == 204
-    for trial in [drafted, by_both] { expect lab.ann.get("{trial}/coding").status() == 404 }
-    expect lab.ann.get("{finished}/coding").body == coding.body
-    expect lab.ann.get("{elsewhere}/coding").int_at("times.left_ms") == 10_000
-    expect lab.bo.get("{by_both}/coding").int_at("times.right_ms") == 10_000
+    expect lab.add_observer("lab-ann").status() == 204
+    for trial in [drafted, by_both] { expect own_coding(lab.ann, trial).status() == 404 }
+    expect own_coding(lab.ann, finished).body == coding.body
+    expect own_coding(lab.ann, elsewhere).int_at("times.left_ms") == 10_000
+    expect own_coding(lab.bo, by_both).int_at("times.right_ms") == 10_000
   })
 }
 
@@ -483,12 +479,12 @@ test "an observer who's removed as they code leaves no draft, and keeps what the
     replies = simulate(only: [], () => tasks.map_index(3, i => match i {
       0 => finish(lab.ann, trials[0])
       1 => press(lab.ann, trials[1], [(0, :left)])
-      else => lab.lead.delete("{lab.path}/observers/lab-ann")
+      else => lab.remove_observer("lab-ann")
     }))
 
     expect replies[2].status() == 204
-    _ = lab.lead.put("{lab.path}/observers/lab-ann", "")
-    listed = lab.ann.get("{lab.path}/trials")
+    _ = lab.add_observer("lab-ann")
+    listed = lab.trials(lab.ann)
     expect listed.text_at("items.0.your_coding")
       == if replies[0].status() == 200 { "finished" } else { "not_begun" }
     expect listed.text_at("items.1.your_coding") == "not_begun"
@@ -502,7 +498,7 @@ test "a removed observer can't get their coding back by repeating a request" wit
     ann = lab.ann.with_header("idempotency-key", "k")
     expect finish(ann, trial).body == finish(ann, trial).body
 
-    _ = lab.lead.delete("{lab.path}/observers/lab-ann")
+    _ = lab.remove_observer("lab-ann")
     expect finish(ann, trial).text_at("error") == "already_done"
   })
 }
@@ -520,7 +516,7 @@ test "observers who finish at the same time are each counted once, whatever fail
       if replies[i].end is :status(200) { expect retry.status() == 409 }
     }
 
-    compared = lab.lead.get("{trial}/codings")
+    compared = codings_of(lab.lead, trial)
     expect compared.int_at("codings.size") == 2
       and compared.int_at("agreement.0.score.agreed_ms") == 7000
   })
@@ -538,7 +534,7 @@ test "key presses that are sent with a write that takes no body are refused, and
     expect lab.ann.post("{trial}/coding/finish", presses).status() == 400
     expect lab.ann.post("{trial}/coding/finish", "done").status() == 400
     expect lab.ann.call("DELETE", "{trial}/coding", presses).status() == 400
-    draft = lab.ann.get("{trial}/coding")
+    draft = own_coding(lab.ann, trial)
     expect draft.json_at("is_finished") == "false" and draft.int_at("events.size") == 1
 
     _ = press(lab.ann, trial, [(3000, :right)])
@@ -585,20 +581,20 @@ test "each write that takes no body accepts an empty object, and refuses any oth
 test "a disputed trial needs coding until a third observer settles it" with scenarios {
   with_server(() => {
     (lab, trial) = lab_with_trial()
-    cy = invite(lab.lead, lab.path, "cy")
+    cy = lab.invite("cy")
     _ = code(lab.ann, trial, [(0, :left), (3000, :away)])
-    expect lab.lead.get("{lab.path}/needs-coding").text_at("items.0.status") == "too_few_codings"
+    expect lab.needs_coding().text_at("items.0.status") == "too_few_codings"
 
     _ = code(lab.bo, trial, [(0, :left), (6000, :away)])
-    waiting = lab.lead.get("{lab.path}/needs-coding")
+    waiting = lab.needs_coding()
     expect waiting.text_at("items.0.status") == "disputed"
       and waiting.json_at("items.0.times") == "null"
     expect waiting.json_at("items.0.coded_by") == `["lab-ann","lab-bo"]`
     expect waiting.json_at("items.0.agreement.percent") == "70"
 
     _ = code(cy, trial, [(0, :left), (5800, :away)])
-    expect lab.lead.get("{lab.path}/needs-coding").int_at("items.size") == 0
-    settled = lab.lead.get("{lab.path}/results")
+    expect lab.needs_coding().int_at("items.size") == 0
+    settled = lab.results()
     expect settled.text_at("items.0.accepted_observer") == "lab-bo"
     expect settled.int_at("items.0.times.left_ms") == 6000
   })
@@ -613,9 +609,9 @@ test "the lead gets the reason for each exclusion" with scenarios {
     lab.agree_on(trials[2], [(0, :left), (400, :away)])
     _ = code(lab.ann, trials[3], [(0, :left)])
     _ = code(lab.bo, trials[3], [(0, :right)])
-    _ = code(invite(lab.lead, lab.path, "cy"), trials[3], [(0, :away)])
+    _ = code(lab.invite("cy"), trials[3], [(0, :away)])
 
-    excluded = lab.lead.get("{lab.path}/results?status=excluded")
+    excluded = lab.results_with("excluded")
     expect excluded.int_at("items.size") == 3
     expect excluded.json_at("items.0.reasons")
       == `[{"criterion":"max_uncodable_percent","uncodable_ms":3000,"duration_ms":10000,"limit":25}]`
@@ -635,11 +631,10 @@ test "an infant's habituation follows the order of the trials, and not of their 
       lab.agree_on(trials[at], [(0, :left), (if at < 8 { 8000 } else { 3000 }, :away)])
     }
 
-    expect lab.lead.get("{lab.path}/infants/B01").json_at("habituation")
-      == `{"status":"waiting_for_coding","trial":1}`
+    expect lab.infant("B01").json_at("habituation") == `{"status":"waiting_for_coding","trial":1}`
 
     lab.agree_on(trials[0], [(0, :left), (5000, :right)])
-    expect lab.lead.get("{lab.path}/infants/B01").json_at("habituation")
+    expect lab.infant("B01").json_at("habituation")
       == `{"status":"habituated","trial":10,"baseline_ms":18000,"window_ms":6000}`
   })
 }
@@ -694,7 +689,7 @@ test "each group's totals have the included test trials of its own infants" with
     third = lab.add_infant("B2", "old", [:familiar_both])
     lab.agree_on(third[0], [(0, :right)])
 
-    reply = lab.lead.get("{lab.path}/totals")
+    reply = lab.totals()
     expect reply.int_at("groups.young.infants") == 2
       and reply.int_at("groups.young.habituated_infants") == 1
     expect reply.json_at("groups.young.test_totals")
@@ -702,7 +697,7 @@ test "each group's totals have the included test trials of its own infants" with
     expect reply.int_at("groups.old.test_totals.familiar_ms") == 10_000
     expect reply.int_at("overall.infants") == 3
       and reply.int_at("overall.test_totals.familiar_ms") == 12_100
-    expect lab.lead.get("{lab.path}/infants/B10").int_at("test_totals.new_ms") == 1000
+    expect lab.infant("B10").int_at("test_totals.new_ms") == 1000
   })
 }
 
@@ -710,7 +705,7 @@ test "the totals count the infants whose habituation is waiting for a coding" wi
   with_server(() => {
     lab = new_lab()
     trial = lab.add_infant("B01", "young", [:repeated])[0]
-    waiting = lab.lead.get("{lab.path}/totals")
+    waiting = lab.totals()
     for cohort in ["overall", "groups.young"] {
       expect waiting.int_at("{cohort}.infants") == 1
       expect waiting.int_at("{cohort}.habituated_infants") == 0
@@ -719,10 +714,10 @@ test "the totals count the infants whose habituation is waiting for a coding" wi
 
     // A test trial that needs coding doesn't hold up habituation.
     _ = lab.add_infant("B02", "old", [:new_left])
-    expect lab.lead.get("{lab.path}/totals").int_at("groups.old.waiting_infants") == 0
+    expect lab.totals().int_at("groups.old.waiting_infants") == 0
 
     lab.agree_on(trial, [(0, :left)])
-    expect lab.lead.get("{lab.path}/totals").int_at("overall.waiting_infants") == 0
+    expect lab.totals().int_at("overall.waiting_infants") == 0
   })
 }
 
@@ -730,20 +725,20 @@ test "a study's agreement counts a dispute that was later settled, whoever finis
     with scenarios {
   with_server(() => {
     lab = new_lab()
-    expect lab.lead.get("{lab.path}/agreement").json_at("overall.percent") == "null"
+    expect lab.agreement().json_at("overall.percent") == "null"
 
     trials = lab.add_infant("B01", "6 months", [:repeated, :repeated, :repeated])
     ann_presses: List<(Ms, Gaze)> = [(0, :left), (5000, :away)]
     bo_presses: List<(Ms, Gaze)> = [(0, :left), (8000, :away)]
     _ = code(lab.ann, trials[0], ann_presses)
     _ = code(lab.bo, trials[0], bo_presses)
-    _ = code(invite(lab.lead, lab.path, "cy"), trials[0], bo_presses)
+    _ = code(lab.invite("cy"), trials[0], bo_presses)
     _ = code(lab.bo, trials[1], bo_presses)
     _ = code(lab.ann, trials[1], ann_presses)
     _ = code(lab.ann, trials[2], ann_presses)
 
     score = `{"compared_ms":20000,"agreed_ms":14000,"percent":70,"look_percent":62.5,"kappa":0.4}`
-    reply = lab.lead.get("{lab.path}/agreement")
+    reply = lab.agreement()
     expect reply.json_at("overall") == score and reply.json_at("pairs.0.score") == score
     expect reply.int_at("pairs.size") == 1 and reply.text_at("pairs.0.first") == "lab-ann"
   })
@@ -755,12 +750,12 @@ test "two pairs of observers with the same kappa give the study that kappa" with
     trials = lab.add_infant("B01", "6 months", [:repeated, :repeated])
 
     // Bo's name comes after one partner's, and before the other's.
-    for at, partner in [lab.ann, invite(lab.lead, lab.path, "lab-cy")] {
+    for at, partner in [lab.ann, lab.invite("lab-cy")] {
       _ = code(partner, trials[at], [(0, :left), (9000, :away)])
       _ = code(lab.bo, trials[at], [(0, :left), (5000, :away)])
     }
 
-    reply = lab.lead.get("{lab.path}/agreement")
+    reply = lab.agreement()
     for score in ["pairs.0.score", "pairs.1.score", "overall"] {
       expect reply.json_at("{score}.kappa") == "0.2"
     }
@@ -788,7 +783,7 @@ fn Lab.code_opposite_sides(self) -> Text {
 // A study that asks for 70% look agreement, and its third observer.
 fn strict_lab() -> (Lab, TestClient) {
   lab = new_lab().with_new_study(Protocol { ..readme_protocol, min_look_agreement_percent: 70 })
-  (lab, invite(lab.lead, lab.path, "lab-cy"))
+  (lab, lab.invite("lab-cy"))
 }
 
 fn Lab.expect_opposite_sides_included(self) {
@@ -812,7 +807,7 @@ test "opposite sides don't pass for agreement, if the study asks for look agreem
     _ = code(cy, trial, [(0, :right), (1100, :away)])
     expect lab.results().text_at("items.0.status") == "included"
     expect lab.results().text_at("items.0.accepted_observer") == "lab-bo"
-    totals = lab.lead.get("{lab.path}/totals")
+    totals = lab.totals()
     expect totals.int_at("overall.test_totals.new_ms") == 0
     expect totals.int_at("overall.test_totals.familiar_ms") == 1000
 
@@ -859,7 +854,7 @@ test "the accepted coding is the closest of only those that the later one agrees
     _ = code(lab.bo, trial, [(0, :left), (1400, :away)])
     _ = code(cy, trial, [(0, :left), (1000, :away)])
 
-    compared = lab.lead.get("{trial}/codings")
+    compared = codings_of(lab.lead, trial)
     expect compared.int_at("agreement.1.score.agreed_ms") == 9650
     expect compared.json_at("agreement.1.score.look_percent") == "65"
     expect compared.int_at("agreement.2.score.agreed_ms") == 9600
@@ -873,7 +868,7 @@ test "the accepted coding is the closest of only those that the later one agrees
 
 fn Lab.expect_unseen_trial_reports(self) {
   score = `{"compared_ms":20000,"agreed_ms":16000,"percent":80,"look_percent":60,"kappa":0.2}`
-  agreement = @lead.get("{@path}/agreement")
+  agreement = @agreement()
   expect agreement.json_at("overall") == score and agreement.json_at("pairs.0.score") == score
 
   results = @results()
@@ -949,7 +944,7 @@ test "an infant is unsettled from when a trial is entered until it's coded" with
     expect lab.totals().int_at("groups.6 months.preference.unsettled_infants") == 1
     lab.expect_preference("groups.6 months", 2, "43.3300 32.9936")
 
-    lab.agree_on("{lab.path}/infants/A1/trials/5", [(0, :left), (1000, :right), (2000, :away)])
+    lab.agree_on(lab.trial_path("A1", 5), [(0, :left), (1000, :right), (2000, :away)])
     lab.expect_outcome("A1", "included", "66.66")
     lab.expect_preference("groups.6 months", 3, "51.1067 26.9392")
   })
@@ -999,7 +994,7 @@ test "only the lead gets the export, which has a row for every infant in order" 
     expect lab.put_trial("A1", 5, :new_left).status() == 204
     expect lab.export().body.contains("\nA1,6 months,unsettled,,2,3000,2,1000,2,\r\n")
 
-    lab.agree_on("{lab.path}/infants/A1/trials/5", [(0, :left), (1000, :right), (2000, :away)])
+    lab.agree_on(lab.trial_path("A1", 5), [(0, :left), (1000, :right), (2000, :away)])
     expect lab.ann.get("{lab.path}/export").status() == 403
     expect sign_up("outsider").get("{lab.path}/export").status() == 404
 
@@ -1044,8 +1039,7 @@ test "a study that limits only side bias keeps an infant who's exactly at the li
 // The lead is told why, and nothing is saved.
 fn Lab.expect_too_late(self, entry: Str) {
   saved = scenarios.stored_rows()
-  refused = @take_back(entry)
-  expect refused.status() == 409 and refused.text_at("error") == "coding_begun"
+  expect_refusal(@take_back(entry), 409, "coding_begun")
   expect scenarios.stored_rows() == saved
 }
 
@@ -1070,12 +1064,12 @@ test "an infant can't be taken back while any of their trials has a draft or a c
     drafted = lab.add_infant("B1", "6 months", [:repeated, :new_left])[1]
     _ = press(lab.ann, drafted, [(0, :left)])
     lab.expect_too_late("B1")
-    expect lab.ann.delete("{drafted}/coding").status() == 204
+    expect discard(lab.ann, drafted).status() == 204
     expect lab.take_back("B1").status() == 204
 
     coded = lab.add_infant("B2", "6 months", [:repeated, :new_left])[1]
     _ = code(lab.ann, coded, [(0, :left)])
-    expect lab.lead.delete("{lab.path}/observers/lab-ann").status() == 204
+    expect lab.remove_observer("lab-ann").status() == 204
     lab.expect_too_late("B2")
   })
 }
@@ -1110,7 +1104,7 @@ test "a trial can't be taken back while it has a draft or a coding" with scenari
     _ = press(lab.bo, trials[3], [(0, :left)])
     for number in 1..=4 { lab.expect_too_late("B1/trials/{number}") }
 
-    expect lab.lead.delete("{lab.path}/observers/lab-bo").status() == 204
+    expect lab.remove_observer("lab-bo").status() == 204
     expect lab.take_back("B1/trials/4").status() == 204
   })
 }
@@ -1128,10 +1122,10 @@ test "trials that have moved down are coded under their new numbers, and stay hi
     lab.expect_trials("B1", [(:new_left, 10_000), (:new_right, 10_000)])
     expect lab.listed_trials(lab.ann, "B1").filter_map(listed => listed.your_coding)
       == [:finished, :draft]
-    expect lab.ann.get("{trials[0]}/coding").body == coding.body
-    expect lab.ann.get("{trials[2]}/coding").status() == 404
-    expect lab.bo.get("{trials[0]}/codings").status() == 403
-    expect lab.ann.get("{trials[1]}/codings").status() == 403
+    expect own_coding(lab.ann, trials[0]).body == coding.body
+    expect own_coding(lab.ann, trials[2]).status() == 404
+    expect codings_of(lab.bo, trials[0]).status() == 403
+    expect codings_of(lab.ann, trials[1]).status() == 403
 
     expect press(lab.ann, trials[0], [(0, :right)]).status() == 409
     expect lab.put_trial("B1", 1, :new_both).contains("coding_begun")
@@ -1173,12 +1167,12 @@ test "a later trial's draft is in the way until it's discarded, or its observer 
     _ = press(lab.ann, trials[2], [(0, :left)])
     for number in 1..=2 { lab.expect_later_coding("B1/trials/{number}") }
 
-    expect lab.ann.delete("{trials[2]}/coding").status() == 204
+    expect discard(lab.ann, trials[2]).status() == 204
     _ = press(lab.bo, trials[1], [(0, :left)])
     lab.expect_later_coding("B1/trials/1")
 
-    expect lab.lead.delete("{lab.path}/observers/lab-bo").status() == 204
-    expect lab.lead.put("{lab.path}/observers/lab-bo", "").status() == 204
+    expect lab.remove_observer("lab-bo").status() == 204
+    expect lab.add_observer("lab-bo").status() == 204
     expect lab.take_back("B1/trials/1").status() == 204
     lab.expect_trials("B1", [(:repeated, 9000), (:repeated, 8000)])
   })
@@ -1290,7 +1284,7 @@ fn Lab.take_back_fifth_trial(self) {
     "6 months",
     habituates + [(:new_left, 1500, 500), (:new_right, 500, 1500)],
   )
-  agreement = @lead.get("{@path}/agreement").body
+  agreement = @agreement().body
   expect @put_trial("A1", 5, :new_left).status() == 204
   @expect_outcome("A1", "unsettled", "null")
   @expect_preference("groups.6 months", 0, "null null")
@@ -1298,8 +1292,8 @@ fn Lab.take_back_fifth_trial(self) {
   expect @take_back("A1/trials/5").status() == 204
   @expect_outcome("A1", "included", "75")
   @expect_preference("groups.6 months", 1, "75.0000 null")
-  expect @lead.get("{@path}/needs-coding").int_at("items.size") == 0
-  expect @lead.get("{@path}/agreement").body == agreement
+  expect @needs_coding().int_at("items.size") == 0
+  expect @agreement().body == agreement
   expect @take_back("A1/trials/5").status() == 404
 }
 
@@ -1319,8 +1313,7 @@ fn Lab.take_back_earlier_trials(self) {
 fn Lab.replace_mistyped_infant(self) {
   _ = @add_infant("B1O", "9 Months", [])
   expect @totals().int_at("overall.preference.excluded_infants") == 1
-  refused = @put_infant("B10", "9 months")
-  expect refused.status() == 409 and refused.text_at("error") == "similar_group"
+  expect_refusal(@put_infant("B10", "9 months"), 409, "similar_group")
 
   expect @take_back("B1O").status() == 204
   expect @infant("B1O").status() == 404
@@ -1350,7 +1343,7 @@ test "a study's slips are taken back one by one, and stay so after a restart" wi
     lab.fail_to_take_back()
 
     expect lab.take_back("B1").status() == 204
-    waiting = lab.lead.get("{lab.path}/needs-coding")
+    waiting = lab.needs_coding()
     expect waiting.int_at("items.size") == 1 and waiting.text_at("items.0.infant") == "B10"
     _ = lab.add_infant("B1", "9 months", [])
     lab.expect_trials("B1", [])
@@ -1392,12 +1385,12 @@ test "every route bridges by its own study's limit" with scenarios {
       (_, looks, away_ms) = cases[at]
       trial = lab.add_infant("B01", "6 months", [:new_left])[0]
       expect press(lab.ann, trial, presses).status() == 204
-      for own in [lab.ann.get("{trial}/coding"), finish(lab.ann, trial)] {
+      for own in [own_coding(lab.ann, trial), finish(lab.ann, trial)] {
         expect own.int_at("looks.size") == looks and own.int_at("times.away_ms") == away_ms
       }
 
       _ = code(lab.bo, trial, [(0, :left)])
-      compared = lab.bo.get("{trial}/codings")
+      compared = codings_of(lab.bo, trial)
       expect compared.int_at("codings.0.looks.size") == looks
       expect compared.int_at("codings.0.times.away_ms") == away_ms
       expect compared.int_at("agreement.0.score.agreed_ms") == 10_000 - away_ms
@@ -1573,9 +1566,7 @@ fn Lab.carry_out(
   observers: [TestClient],
   slips: [Slip] = [],
 ) -> List<List<model.Trial>> {
-  for name in observer_names {
-    expect @lead.put("{@path}/observers/{name}", "").status() == 204
-  }
+  for name in observer_names { expect @add_observer(name).status() == 204 }
 
   var infants = List<List<model.Trial>>()
   for at, infant in infant_codes {
@@ -1585,7 +1576,7 @@ fn Lab.carry_out(
       number = trials.size + 1
       slip = slips.get(trials.size) else Slip.no_slip
       @enter_trial(infant, number, shows, trial.duration_ms, slip)
-      path = "{@path}/infants/{infant}/trials/{number}"
+      path = @trial_path(infant, number)
       codings = code_as_planned(path, trial, plan.settings.protocol(), observers)
       trials.push(model.Trial { infant, number, shows, codings })
     }
@@ -1606,10 +1597,10 @@ fn Lab.enter_trial(self, infant: Str, number: Int, shows: Shows, duration_ms: In
   expect @put_trial(infant, number, shows).status() == 204
   expect @put_trial(infant, number + 1, shows, duration_ms).status() == 204
   if slip == :seen_after_a_draft {
-    drafted = "{@path}/infants/{infant}/trials/{number + 1}"
+    drafted = @trial_path(infant, number + 1)
     expect press(@ann, drafted, [(0, :left)]).status() == 204
     expect @take_back("{infant}/trials/{number}").status() == 409
-    expect @ann.delete("{drafted}/coding").status() == 204
+    expect discard(@ann, drafted).status() == 204
   }
 
   expect @take_back("{infant}/trials/{number}").status() == 204
@@ -1646,7 +1637,7 @@ fn expect_coding(reply: Reply, prefix: Str, coding: model.Coding) {
 fn Lab.expect_reports(self, plan: StudyPlan, infants: [List<model.Trial>]) {
   (protocol, trials) = (plan.settings.protocol(), infants.flat_map(each => each))
   for trial in trials {
-    reply = @lead.get("{@path}/infants/{trial.infant}/trials/{trial.number}/codings")
+    reply = codings_of(@lead, @trial_path(trial.infant, trial.number))
     expect reply.int_at("codings.size") == trial.codings.size
     expect reply.json_at("agreement") == json.encode(trial.pairs())
     for turn, coding in trial.codings {
@@ -1656,20 +1647,20 @@ fn Lab.expect_reports(self, plan: StudyPlan, infants: [List<model.Trial>]) {
   }
 
   results = trials.map(trial => trial.result(protocol))
-  expect @lead.get("{@path}/results").json_at("items") == json.encode(results)
-  expect @lead.get("{@path}/needs-coding").json_at("items")
+  expect @results().json_at("items") == json.encode(results)
+  expect @needs_coding().json_at("items")
     == json.encode(results.filter(each => each.needs_coding()))
   for status in ["too_few_codings", "disputed", "included", "excluded"] {
-    expect @lead.get("{@path}/results?status={status}").json_at("items")
+    expect @results_with(status).json_at("items")
       == json.encode(results.filter(each => each.status == status))
   }
 
-  expect @lead.get("{@path}/agreement").body == json.encode(model.agreement_of(trials))
+  expect @agreement().body == json.encode(model.agreement_of(trials))
 
   by_infant = infant_codes.map(infant => results.filter(each => each.infant == infant))
   var groups = Map<Text, List<List<model.Result>>>(), export: Text = model.export_header
   for at, own in by_infant {
-    reply = @lead.get("{@path}/infants/{infant_codes[at]}")
+    reply = @infant(infant_codes[at])
     expect reply.json_at("trials") == json.encode(own)
     expect reply.json_at("habituation") == json.encode(model.habituation_of(protocol, own))
     expect reply.json_at("test_totals") == json.encode(model.totals_of(own))
@@ -1683,7 +1674,7 @@ fn Lab.expect_reports(self, plan: StudyPlan, infants: [List<model.Trial>]) {
 
   expect @export().body == export
 
-  totals = @lead.get("{@path}/totals")
+  totals = @totals()
   expect totals.json_at("overall") == json.encode(model.cohort_of(protocol, by_infant))
   expect totals.json_at("groups") == json.encode(
     Map.of_pairs(groups.map((group, own) => (group, model.cohort_of(protocol, own))))
@@ -1701,7 +1692,7 @@ data Samples { unseen: Lab, opposite: Lab, under_way: Lab }
 // This has bridged glances, habituation, a dispute that's settled and one that isn't, and a trial
 // with one coding. Cy leaves with a draft. `second_group` is B02's.
 fn Lab.code_under_way(self, cy: TestClient, second_group: Str) {
-  expect @lead.put("{@path}/observers/lab-cy", "").status() == 204
+  expect @add_observer("lab-cy").status() == 204
   first = @add_infant("B01", "6 months", List.filled(6, Shows.repeated) + [:new_right, :new_left])
   for at in 0..6 {
     end: Ms = if at < 3 { 8000 } else { 3000 }
@@ -1717,7 +1708,7 @@ fn Lab.code_under_way(self, cy: TestClient, second_group: Str) {
   second = @add_infant("B02", second_group, [:new_left, :new_left])
   _ = code(@ann, second[0], [(1000, :left), (5000, :away)])
   expect press(cy, second[1], [(0, :left)]).status() == 204
-  expect @lead.delete("{@path}/observers/lab-cy").status() == 204
+  expect @remove_observer("lab-cy").status() == 204
 }
 
 // The saved ones have "6 Months" as their `second_group`.
@@ -1760,11 +1751,11 @@ fn Samples.reports(self) -> List<Text> {
       reports.push(reply.body)
     }
 
-    reports.push(lab.lead.get("{lab.path}/totals").json_at("overall"))
-    listed = lab.lead.get("{lab.path}/trials")
+    reports.push(lab.totals().json_at("overall"))
+    listed = lab.trials(lab.lead)
     for at in 0..listed.int_at("items.size") {
-      trial = "{listed.text_at("items.{at}.infant")}/trials/{listed.int_at("items.{at}.trial")}"
-      reports.push(lab.lead.get("{lab.path}/infants/{trial}/codings").body)
+      trial = lab.trial_path(listed.text_at("items.{at}.infant"), listed.int_at("items.{at}.trial"))
+      reports.push(codings_of(lab.lead, trial).body)
     }
   }
 
@@ -1840,8 +1831,8 @@ test "a draft that outlasted its observer goes when they're added and removed ag
     start([])
     lab = saved_samples().under_way
     expect lab.put_trial("B02", 2, :new_right).contains("coding_begun")
-    expect lab.lead.put("{lab.path}/observers/lab-cy", "").status() == 204
-    expect lab.lead.delete("{lab.path}/observers/lab-cy").status() == 204
+    expect lab.add_observer("lab-cy").status() == 204
+    expect lab.remove_observer("lab-cy").status() == 204
     expect lab.put_trial("B02", 2, :new_right).status() == 204
   })
 }
@@ -1927,7 +1918,7 @@ test "a saved study with slips that are now refused reports what it did" with sc
     expect lab.lead.get(lab.path).json_at("protocol") == json.encode(habituating_over(60, 60))
     expect lab.results().json_at("items")
       == `[{"infant":"F1","trial":1,"shows":"repeated","status":"included","coded_by":["lab-ann","lab-bo"],"agreement":{"compared_ms":10000,"agreed_ms":10000,"percent":100,"look_percent":100,"kappa":1},"accepted_observer":"lab-ann","times":{"duration_ms":10000,"left_ms":8000,"right_ms":0,"away_ms":2000,"uncodable_ms":0},"reasons":[]}]`
-    expect lab.ann.get("{lab.path}/infants/F1/trials/1/coding").int_at("times.left_ms") == 8000
+    expect own_coding(lab.ann, lab.trial_path("F1", 1)).int_at("times.left_ms") == 8000
     expect lab.export().body
       == "{model.export_header}F1,6 months,included,,,0,0,0,0,\r\nF2,6  months,included,,,0,0,0,0,\r\n"
 
@@ -1995,7 +1986,7 @@ const plain = Secrets { ann: [(0, :left)], bo: [(0, :left)], di_draft: [] }
 // Returns the lab, and Cy.
 fn lab_with_secrets(name: Str, secrets: Secrets) -> (Lab, TestClient) {
   lab = new_lab(name)
-  (cy, di) = (invite(lab.lead, lab.path, "{name}-cy"), invite(lab.lead, lab.path, "{name}-di"))
+  (cy, di) = (lab.invite("{name}-cy"), lab.invite("{name}-di"))
   trials = lab.add_infant("B1", "6 months", [:repeated, :new_left])
     + lab.add_infant("B10", "6 months", [:new_left])
   for trial in trials[1..] { _ = code(cy, trial, [(0, :left)]) }
@@ -2057,12 +2048,12 @@ fn sent_to_unfinished(name: Str, secrets: Secrets) -> List<Text> {
   var sent = lab.read_everything(name, cy)
   for route in writes { sent += lab.try_route(name, cy, route, "") }  // Cy has no draft yet.
   for route in writes.filter(route => not route.1.ends_with("/finish")) {
-    _ = press(cy, "{lab.path}/infants/B1/trials/1", [(0, :left)])
+    _ = press(cy, lab.trial_path("B1", 1), [(0, :left)])
     for each in [body, ""] { sent += lab.try_route(name, cy, route, each) }
     sent += lab.read_everything(name, cy)
   }
 
-  sent + [code(cy, "{lab.path}/infants/B1/trials/1", [(0, :left)]).body]
+  sent + [code(cy, lab.trial_path("B1", 1), [(0, :left)]).body]
 }
 
 test "an observer who hasn't finished is sent the same, whatever the others coded" with scenarios {
@@ -2118,7 +2109,7 @@ test "every write in a study either keeps the key presses that it's sent, or cha
       _ = lab.add_infant(infant, "6 months", [:new_left, :new_left])
     }
 
-    _ = press(lab.ann, "{lab.path}/infants/B1/trials/1", [(0, :left)])
+    _ = press(lab.ann, lab.trial_path("B1", 1), [(0, :left)])
 
     writes = served_routes().filter(route => route.0 != "GET" and route.1.starts_with("/studies"))
     var kept = 0

@@ -52,13 +52,20 @@ pub fn study_body(name: Str, protocol: Protocol = usual) -> Text {
   json.object().put("name", name).put("protocol", protocol).finish()
 }
 
+pub fn post_study(lead: TestClient, name: Str, protocol: Protocol = usual) -> Reply {
+  lead.post("/studies", study_body(name, protocol))
+}
+
 // A study with its lead and two observers. `path` is the study's own.
 pub data Lab { path: Text, lead: TestClient, ann: TestClient, bo: TestClient }
 
+// The lead's account is called `name`, and the observers' are that with "-ann" and "-bo".
 pub fn new_lab(name: Str = "lab") -> Lab {
   lead = sign_up(name)
-  path = "/studies/{lead.post("/studies", study_body("{name} faces")).text_at("id")}"
-  Lab { path, lead, ann: invite(lead, path, "{name}-ann"), bo: invite(lead, path, "{name}-bo") }
+  path = "/studies/{post_study(lead, "{name} faces").text_at("id")}"
+  lab = Lab { path, lead, ann: sign_up("{name}-ann"), bo: sign_up("{name}-bo") }
+  for observer in ["ann", "bo"] { expect lab.add_observer("{name}-{observer}").status() == 204 }
+  lab
 }
 
 // A lab with one test trial, and that trial's path.
@@ -70,12 +77,9 @@ pub fn lab_with_trial() -> (Lab, Text) {
 
 // Another study with the same people.
 pub fn Lab.with_new_study(self, protocol: Protocol) -> Lab {
-  path = "/studies/{@lead.post("/studies", study_body("Another", protocol)).text_at("id")}"
-  for observer in ["ann", "bo"] {
-    expect @lead.put("{path}/observers/lab-{observer}", "").status() == 204
-  }
-
-  Lab { ..self, path }
+  lab = Lab { ..self, path: "/studies/{post_study(@lead, "Another", protocol).text_at("id")}" }
+  for name in ["lab-ann", "lab-bo"] { expect lab.add_observer(name).status() == 204 }
+  lab
 }
 
 pub fn Lab.with_criteria(self, infant_exclusion: InfantCriteria) -> Lab {
@@ -84,13 +88,28 @@ pub fn Lab.with_criteria(self, infant_exclusion: InfantCriteria) -> Lab {
 
 pub fn Lab.id(self) -> Text { @path.trim_prefix("/studies/") }
 
-pub fn invite(lead: TestClient, study_path: Str, name: Str) -> TestClient {
+// ## Observers
+
+pub fn Lab.add_observer(self, name: Str) -> Reply {
+  @lead.put("{@path}/observers/{name.percent_encode()}", "")
+}
+
+pub fn Lab.remove_observer(self, name: Str) -> Reply {
+  @lead.delete("{@path}/observers/{name.percent_encode()}")
+}
+
+// Signs up a new observer, and adds them to the study.
+pub fn Lab.invite(self, name: Str) -> TestClient {
   observer = sign_up(name)
-  expect lead.put("{study_path}/observers/{name}", "").status() == 204
+  expect @add_observer(name).status() == 204
   observer
 }
 
 // ## Infants and trials
+
+pub fn Lab.trial_path(self, infant: Str, number: Int) -> Text {
+  "{@path}/infants/{infant}/trials/{number}"
+}
 
 pub fn Lab.put_infant(self, infant: Str, group: Str) -> Reply {
   @lead.put("{@path}/infants/{infant}", json.object().put("group", group).finish())
@@ -104,16 +123,17 @@ pub fn Lab.put_trial(
   duration_ms: Int = 10_000,
 ) -> Reply {
   body = json.object().put("duration_ms", duration_ms).put("shows", shows).finish()
-  @lead.put("{@path}/infants/{infant}/trials/{number}", body)
+  @lead.put(@trial_path(infant, number), body)
 }
 
 // Adds an infant whose trials last 10 seconds, and returns each trial's path.
 pub fn Lab.add_infant(self, infant: Str, group: Str, trials: [Shows]) -> List<Text> {
   expect @put_infant(infant, group).status() == 204
   for at, shows in trials { expect @put_trial(infant, at + 1, shows).status() == 204 }
-  List.filled_by(trials.size, at => "{@path}/infants/{infant}/trials/{at + 1}")
+  List.filled_by(trials.size, at => @trial_path(infant, at + 1))
 }
 
+// `entry` is an infant, as in "B1", or a trial, as in "B1/trials/2".
 pub fn Lab.take_back(self, entry: Str) -> Reply { @lead.delete("{@path}/infants/{entry}") }
 
 pub fn Lab.take_back_once(self, entry: Str, key: Str) -> Reply {
@@ -129,6 +149,12 @@ pub fn press(observer: TestClient, trial: Str, presses: [(Ms, Gaze)]) -> Reply {
 pub fn finish(observer: TestClient, trial: Str) -> Reply {
   observer.post("{trial}/coding/finish", "")
 }
+
+pub fn discard(observer: TestClient, trial: Str) -> Reply { observer.delete("{trial}/coding") }
+
+pub fn own_coding(observer: TestClient, trial: Str) -> Reply { observer.get("{trial}/coding") }
+
+pub fn codings_of(reader: TestClient, trial: Str) -> Reply { reader.get("{trial}/codings") }
 
 // Posts a whole coding, and finishes it.
 pub fn code(observer: TestClient, trial: Str, presses: [(Ms, Gaze)]) -> Reply {
@@ -152,12 +178,22 @@ pub fn Lab.add_coded_infant(self, infant: Str, group: Str, trials: [Looked]) {
 
 // ## Lists and reports
 
+pub fn Lab.infants(self) -> Reply { @lead.get("{@path}/infants") }
+
+pub fn Lab.trials(self, reader: TestClient) -> Reply { reader.get("{@path}/trials") }
+
 pub fn Lab.listed_trials(self, reader: TestClient, infant: Str) -> List<state.ListedTrial> {
   items = reader.get("{@path}/trials?limit=1000").json_at("items")
   json.decode<List<state.ListedTrial>>(items).filter(listed => listed.infant == infant)
 }
 
 pub fn Lab.results(self) -> Reply { @lead.get("{@path}/results") }
+
+pub fn Lab.results_with(self, status: Str) -> Reply { @lead.get("{@path}/results?status={status}") }
+
+pub fn Lab.needs_coding(self) -> Reply { @lead.get("{@path}/needs-coding") }
+
+pub fn Lab.agreement(self) -> Reply { @lead.get("{@path}/agreement") }
 
 pub fn Lab.infant(self, infant: Str) -> Reply { @lead.get("{@path}/infants/{infant}") }
 
@@ -166,6 +202,10 @@ pub fn Lab.totals(self) -> Reply { @lead.get("{@path}/totals") }
 pub fn Lab.export(self) -> Reply { @lead.get("{@path}/export") }
 
 // ## Expectations
+
+pub fn expect_refusal(reply: Reply, status: Int, error: Str) {
+  expect reply.status() == status and reply.text_at("error") == error
+}
 
 // The lead and an observer are both told that the infant has just these trials, numbered from 1.
 // Each is what it shows, and its duration.
