@@ -52,13 +52,19 @@ test "a group that differs from another infant's only by case or spacing is refu
   with_server(() => {
     lab = new_lab()
     _ = lab.add_infant("B01", "6 months", [])
-    for slip in ["6 Months", "6 months ", "  6 MONTHS ", "6  Months", "6 Months\t"] {
-      refused = lab.put_infant("B02", slip)
+    typed = [`"6 Months"`, `"6 months "`, `"  6 MONTHS "`, `"6  Months"`, `"6 Months\t"`]
+    pasted = [`"6\u00a0months"`, `"6  months"`, `"6 months\t"`, `"\u00a06 Months\r\n"`]
+    for slip in typed[..] + pasted {
+      refused = lab.lead.put("{lab.path}/infants/B02", "\{\"group\": {slip}}")
       expect_refusal(refused, 409, "similar_group")
       expect refused.text_at("message").contains(`"6 months"`)
     }
 
     expect lab.infants().int_at("items.size") == 1
+
+    // Leaving the space out makes another word.
+    expect lab.put_infant("B02", "6months").status() == 204
+    expect lab.take_back("B02").status() == 204
 
     // The only infant in a group can respell it, and another study has its own groups.
     expect lab.put_infant("B01", "6 Months").status() == 204
@@ -71,20 +77,6 @@ test "a group that differs from another infant's only by case or spacing is refu
     }
 
     expect lab.put_infant("B03", "old").text_at("message").contains(`" old "`)
-  })
-}
-
-test "a group that's pasted with other spacing is refused" with scenarios {
-  with_server(() => {
-    lab = new_lab()
-    _ = lab.add_infant("A1", "6 months", [])
-    for pasted in [`"6\u00a0months"`, `"6  months"`, `"6 months\t"`, `"\u00a06 Months\r\n"`] {
-      refused = lab.lead.put("{lab.path}/infants/E1", "\{\"group\": {pasted}}")
-      expect_refusal(refused, 409, "similar_group")
-      expect refused.text_at("message").contains("6 months")
-    }
-
-    expect lab.put_infant("E1", "6months").status() == 204
   })
 }
 
