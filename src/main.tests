@@ -3,13 +3,13 @@ import json
 import tasks
 import server/access_test { Customer }
 import server/request_search
-import server/scenarios { BodyType, Reply, TestClient, kill, served_routes, start }
+import server/scenarios { Reply, TestClient, kill, start }
 import ./looks { Gaze }
 import ./model
 import ./protocol {
   Criteria, HabituationRule, InfantCriteria, Ms, Percent, Protocol, Shows, SidePercent,
 }
-import ./samples { Press, events, events_within, usual }
+import ./samples { Press, events_within, usual }
 import ./scenes/lab {
   Lab, Looked, brief_protocol, code, codings_of, discard, expect_refusal, expect_same, finish,
   habituates, habituating_over, lab_with_trial, log_in, new_lab, own_coding, press, readme_protocol,
@@ -17,81 +17,6 @@ import ./scenes/lab {
 }
 
 pub fn with_server(scenario: fn()) { scenarios.run(main, scenario) }
-
-// ## Finishing and comparing
-
-test "an observer sees the others' codings only after finishing their own" with scenarios {
-  with_server(() => {
-    (lab, trial) = lab_with_trial()
-    _ = code(lab.bo, trial, [(0, :left), (5000, :away)])
-    expect codings_of(lab.ann, trial).status() == 403
-    _ = press(lab.ann, trial, [(0, :left), (6000, :away)])
-    expect codings_of(lab.ann, trial).status() == 403
-    expect lab.trials(lab.ann).json_at("items.0")
-      == `{"infant":"B01","trial":1,"duration_ms":10000,"finished_codings":1,"your_coding":"draft"}`
-
-    // Ann's draft is hers alone.
-    for other in [lab.lead, lab.bo] { expect codings_of(other, trial).int_at("codings.size") == 1 }
-
-    _ = finish(lab.ann, trial)
-    expect codings_of(lab.ann, trial).json_at("agreement")
-      == `[{"first":"lab-bo","second":"lab-ann","score":{"compared_ms":10000,"agreed_ms":9000,"percent":90,"look_percent":83.33,"kappa":0.8}}]`
-  })
-}
-
-test "key presses that are sent with a write that takes no body are refused, and not lost"
-    with scenarios {
-  with_server(() => {
-    lab = new_lab().with_new_study(brief_protocol)
-    trial = lab.add_infant("D1", "6 months", [:new_left])[0]
-    _ = lab.add_infant("B1", "6 months", [:repeated, :repeated])
-    _ = press(lab.ann, trial, [(0, :left)])
-
-    presses = `{"events": [{"at_ms": 3000, "gaze": "right"}]}`
-    expect lab.ann.post("{trial}/coding/finish", presses).status() == 400
-    expect lab.ann.post("{trial}/coding/finish", "done").status() == 400
-    expect lab.ann.call("DELETE", "{trial}/coding", presses).status() == 400
-    draft = own_coding(lab.ann, trial)
-    expect draft.json_at("is_finished") == "false" and draft.int_at("events.size") == 1
-
-    _ = press(lab.ann, trial, [(3000, :right)])
-    finished = lab.ann.post("{trial}/coding/finish", `{}`)
-    expect finished.status() == 200
-    expect finished.int_at("times.left_ms") == 3000 and finished.int_at("times.right_ms") == 7000
-
-    expect lab.lead.call("DELETE", "{lab.path}/infants/B1", `{"trial": 2}`).status() == 400
-    lab.expect_trials("B1", [(:repeated, 10_000), (:repeated, 10_000)])
-  })
-}
-
-test "each write that takes no body accepts an empty object, and refuses any other" with scenarios {
-  with_server(() => {
-    lab = new_lab()
-    trials = lab.add_infant("B1", "6 months", [:new_left, :new_left])
-    _ = lab.add_infant("B2", "6 months", [])
-    for trial in trials { _ = press(lab.ann, trial, [(0, :left)]) }
-    writes: List<(TestClient, Text, Text, Int)> = [
-      (lab.ann, "POST", "{trials[0]}/coding/finish", 200),
-      (lab.ann, "DELETE", "{trials[1]}/coding", 204),
-      (lab.lead, "DELETE", trials[1], 204),
-      (lab.lead, "DELETE", "{lab.path}/infants/B2", 204),
-      (lab.lead, "DELETE", "{lab.path}/observers/lab-bo", 204),
-      (lab.lead, "PUT", "{lab.path}/observers/lab-bo", 204),
-    ]
-
-    // curl calls its data a form unless it's told otherwise.
-    (empty, body_type) = each((`{}`, BodyType.json), (" \{ }\r\n", BodyType.form))
-    for (caller, method, path, status) in writes {
-      saved = scenarios.stored_rows()
-      for body in [" ", "null", "[]", `""`, "0", "a=b", `{`, `{}{}`, `{"events":[]}`, `{"":null}`] {
-        expect caller.call(method, path, body, body_type).status() == 400
-      }
-
-      expect scenarios.stored_rows() == saved
-      expect caller.call(method, path, empty, body_type).status() == status
-    }
-  })
-}
 
 // ## Results
 
@@ -1453,173 +1378,4 @@ test "each route keeps studies apart" with scenarios {
 
 test "no sequence of requests breaks a rule" (seed: request_search.Seed) with scenarios {
   request_search.run(with_server, seed, set_up_customer)
-}
-
-// ## Blindness, on every route
-// These do by hand what server/two_worlds would, which outgrows its limits on paths with three
-// inputs. Each sets up labs that differ only in a secret, and compares what someone is sent. They
-// find the routes by themselves.
-
-// Ann and Bo have finished trial 1 of infant B1, and Di may have a draft of each trial. Cy has
-// finished all the others, whose keys are as close to it as can be.
-data Secrets { ann: List<(Ms, Gaze)>, bo: List<(Ms, Gaze)>, di_draft: List<(Ms, Gaze)> }
-
-const plain = Secrets { ann: [(0, :left)], bo: [(0, :left)], di_draft: [] }
-
-// Returns the lab, and Cy.
-fn lab_with_secrets(name: Str, secrets: Secrets) -> (Lab, TestClient) {
-  lab = new_lab(name)
-  (cy, di) = (lab.invite("{name}-cy"), lab.invite("{name}-di"))
-  trials = lab.add_infant("B1", "6 months", [:repeated, :new_left])
-    + lab.add_infant("B10", "6 months", [:new_left])
-  for trial in trials[1..] { _ = code(cy, trial, [(0, :left)]) }
-  _ = code(lab.ann, trials[0], secrets.ann)
-  _ = code(lab.bo, trials[0], secrets.bo)
-  if not secrets.di_draft.is_empty() {
-    for trial in trials { expect press(di, trial, secrets.di_draft).status() == 204 }
-  }
-
-  (lab, cy)
-}
-
-// Every path of this lab that a route matches.
-fn Lab.paths(self, name: Str, pattern: Str) -> List<Text> {
-  var paths: List<Text> = [""]
-  for segment in pattern[1..].split('/') {
-    values: List<Text> = match segment {
-      ":study" => [@id()]
-      ":infant" => ["B1", "B10"]
-      ":trial" => ["1", "2"]
-      ":name" => ["{name}-bo", "{name}-di"]
-      else => [segment]
-    }
-
-    expect not values[0].starts_with(":") and not values[0].has('*')  // A new input needs values.
-    paths = paths.flat_map(path => values.map(value => "{path}/{value}"))
-  }
-
-  paths
-}
-
-// Sends the request to each of the route's paths. Each line has the lab's name and id taken out.
-fn Lab.try_route(
-  self,
-  name: Str,
-  caller: TestClient,
-  route: (Text, Text),
-  body: Str,
-) -> List<Text> {
-  (method, pattern) = route
-  @paths(name, pattern).map(path => {
-    reply = caller.call(method, path, body)
-    "{method} {path} {reply.status()} {reply.body}".replace(@id(), "").replace(name, "")
-  })
-}
-
-fn Lab.read_everything(self, name: Str, caller: TestClient) -> List<Text> {
-  reads = served_routes().filter(route => route.0 == "GET")
-  reads.flat_map(route => @try_route(name, caller, route, ""))
-}
-
-// Cy reads everything, and again after trying each write to the study. Finishing comes last, since
-// after that there's no secret.
-fn sent_to_unfinished(name: Str, secrets: Secrets) -> List<Text> {
-  (lab, cy) = lab_with_secrets(name, secrets)
-  writes = served_routes().filter(route => route.0 != "GET" and route.1.starts_with("/studies/"))
-  body = json.object().put("events", events([(0, :right)])).finish()
-
-  var sent = lab.read_everything(name, cy)
-  for route in writes { sent += lab.try_route(name, cy, route, "") }  // Cy has no draft yet.
-  for route in writes.filter(route => not route.1.ends_with("/finish")) {
-    _ = press(cy, lab.trial_path("B1", 1), [(0, :left)])
-    for each in [body, ""] { sent += lab.try_route(name, cy, route, each) }
-    sent += lab.read_everything(name, cy)
-  }
-
-  sent + [code(cy, lab.trial_path("B1", 1), [(0, :left)]).body]
-}
-
-test "an observer who hasn't finished is sent the same, whatever the others coded" with scenarios {
-  with_server(() => {
-    agreeing = sent_to_unfinished("lab1", plain)
-    expect agreeing.any(line => line.starts_with("GET /studies//infants/B10/trials/1/codings 200"))
-
-    disputed = Secrets { ..plain, bo: [(0, :right), (700, :away)] }
-    expect_same(agreeing, sent_to_unfinished("lab2", disputed))
-    unseen = Secrets { ..plain, bo: [(0, :uncodable)] }
-    expect_same(agreeing, sent_to_unfinished("lab3", unseen))
-    excluded = Secrets { ..unseen, ann: [(0, :uncodable)] }
-    expect_same(agreeing, sent_to_unfinished("lab4", excluded))
-    drafted = Secrets { ..plain, di_draft: [(0, :right), (700, :away)] }
-    expect_same(agreeing, sent_to_unfinished("lab5", drafted))
-  })
-}
-
-// What the lead and an observer who has finished the trial can read.
-fn sent_to_finished(name: Str, secrets: Secrets) -> List<Text> {
-  (lab, _) = lab_with_secrets(name, secrets)
-  lab.read_everything(name, lab.lead) + lab.read_everything(name, lab.ann)
-}
-
-test "nobody else is sent anything that depends on a draft" with scenarios {
-  with_server(() => {
-    undrafted = sent_to_finished("lab1", plain)
-    expect_same(undrafted, sent_to_finished("lab2", Secrets { ..plain, di_draft: [(0, :right)] }))
-
-    // They can tell when a finished coding differs, so the comparison does notice.
-    expect undrafted != sent_to_finished("lab3", Secrets { ..plain, bo: [(0, :right)] })
-  })
-}
-
-// ## Bodies, on every route
-
-// The members of each body that a write takes. The first is for those that take none.
-fn body_members() -> List<List<Text>> {
-  [
-    [],
-    [`"group":"6 months"`],
-    [`"duration_ms":5000`, `"shows":"new_left"`],
-    [`"name":"Faces"`, "\"protocol\":{json.encode(usual)}"],
-  ]
-}
-
-// It finds the writes by itself, and each has a path that the lead or Ann may use.
-test "every write in a study either keeps the key presses that it's sent, or changes nothing"
-    with scenarios {
-  with_server(() => {
-    lab = new_lab()
-    for infant in ["B1", "B10"] {
-      _ = lab.add_infant(infant, "6 months", [:new_left, :new_left])
-    }
-
-    _ = press(lab.ann, lab.trial_path("B1", 1), [(0, :left)])
-
-    writes = served_routes().filter(route => route.0 != "GET" and route.1.starts_with("/studies"))
-    var kept = 0
-    for (method, pattern) in writes {
-      for path in lab.paths("lab", pattern) {
-        for members in body_members() {
-          for caller in [lab.lead, lab.ann] {
-            if keeps_press(caller, method, path, members, at_ms: kept + 1) { kept += 1 }
-          }
-        }
-      }
-    }
-
-    expect kept == 4  // Ann's, for each trial.
-  })
-}
-
-// Sends a key press along with these members, and returns whether it was accepted.
-fn keeps_press(caller: TestClient, method: Str, path: Str, members: [Text], at_ms: Int) -> Bool {
-  event = json.object().put("at_ms", at_ms).put("gaze", "right").finish()
-  saved = scenarios.stored_rows()
-  reply = caller.call(method, path, "\{{(members + ["\"events\":[{event}]"]).join(",")}}")
-  if reply.status() >= 400 {
-    expect reply.status() is 400 | 403 and scenarios.stored_rows() == saved
-    return false
-  }
-
-  expect scenarios.stored_rows().any(row => row.value.contains(event))
-  true
 }

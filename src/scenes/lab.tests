@@ -88,6 +88,25 @@ pub fn Lab.with_criteria(self, infant_exclusion: InfantCriteria) -> Lab {
 
 pub fn Lab.id(self) -> Text { @path.trim_prefix("/studies/") }
 
+// Every path of this lab that a route matches.
+pub fn Lab.paths(self, name: Str, pattern: Str) -> List<Text> {
+  var paths: List<Text> = [""]
+  for segment in pattern[1..].split('/') {
+    values: List<Text> = match segment {
+      ":study" => [@id()]
+      ":infant" => ["B1", "B10"]
+      ":trial" => ["1", "2"]
+      ":name" => ["{name}-bo", "{name}-di"]
+      else => [segment]
+    }
+
+    expect not values[0].starts_with(":") and not values[0].has('*')  // A new input needs values.
+    paths = paths.flat_map(path => values.map(value => "{path}/{value}"))
+  }
+
+  paths
+}
+
 // ## Observers
 
 pub fn Lab.add_observer(self, name: Str) -> Reply {
