@@ -12,156 +12,13 @@ import ./protocol {
 import ./samples { Press, events_within, usual }
 import ./scenes/lab {
   Lab, Looked, brief_protocol, code, codings_of, discard, expect_refusal, expect_same, finish,
-  habituates, habituating_over, lab_with_trial, log_in, new_lab, own_coding, press, readme_protocol,
-  side_biased, sign_up,
+  habituates, habituating_over, infant_codes, lab_with_trial, log_in, new_lab, own_coding, press,
+  readme_protocol, side_biased, sign_up,
 }
 
 pub fn with_server(scenario: fn()) { scenarios.run(main, scenario) }
 
-// ## Results
-
-test "a disputed trial needs coding until a third observer settles it" with scenarios {
-  with_server(() => {
-    (lab, trial) = lab_with_trial()
-    cy = lab.invite("cy")
-    _ = code(lab.ann, trial, [(0, :left), (3000, :away)])
-    expect lab.needs_coding().text_at("items.0.status") == "too_few_codings"
-
-    _ = code(lab.bo, trial, [(0, :left), (6000, :away)])
-    waiting = lab.needs_coding()
-    expect waiting.text_at("items.0.status") == "disputed"
-      and waiting.json_at("items.0.times") == "null"
-    expect waiting.json_at("items.0.coded_by") == `["lab-ann","lab-bo"]`
-    expect waiting.json_at("items.0.agreement.percent") == "70"
-
-    _ = code(cy, trial, [(0, :left), (5800, :away)])
-    expect lab.needs_coding().int_at("items.size") == 0
-    settled = lab.results()
-    expect settled.text_at("items.0.accepted_observer") == "lab-bo"
-    expect settled.int_at("items.0.times.left_ms") == 6000
-  })
-}
-
-test "the lead gets the reason for each exclusion" with scenarios {
-  with_server(() => {
-    lab = new_lab()
-    trials = lab.add_infant("B01", "6 months", [:new_left, :new_left, :new_left, :new_left])
-    lab.agree_on(trials[0], [(0, :left)])
-    lab.agree_on(trials[1], [(3000, :left)])
-    lab.agree_on(trials[2], [(0, :left), (400, :away)])
-    _ = code(lab.ann, trials[3], [(0, :left)])
-    _ = code(lab.bo, trials[3], [(0, :right)])
-    _ = code(lab.invite("cy"), trials[3], [(0, :away)])
-
-    excluded = lab.results_with("excluded")
-    expect excluded.int_at("items.size") == 3
-    expect excluded.json_at("items.0.reasons")
-      == `[{"criterion":"max_uncodable_percent","uncodable_ms":3000,"duration_ms":10000,"limit":25}]`
-    expect excluded.json_at("items.1.reasons")
-      == `[{"criterion":"min_test_looking_ms","looking_ms":400,"limit":1000}]`
-    expect excluded.json_at("items.2.reasons")
-      == `[{"criterion":"max_codings","min_agreement_percent":90,"min_look_agreement_percent":0,"limit":3}]`
-  })
-}
-
-test "an infant's habituation follows the order of the trials, and not of their coding"
-    with scenarios {
-  with_server(() => {
-    lab = new_lab()
-    trials = lab.add_infant("B01", "6 months", List.filled(11, Shows.repeated))
-    for at in reverse 1..11 {
-      lab.agree_on(trials[at], [(0, :left), (if at < 8 { 8000 } else { 3000 }, :away)])
-    }
-
-    expect lab.infant("B01").json_at("habituation") == `{"status":"waiting_for_coding","trial":1}`
-
-    lab.agree_on(trials[0], [(0, :left), (5000, :right)])
-    expect lab.infant("B01").json_at("habituation")
-      == `{"status":"habituated","trial":10,"baseline_ms":18000,"window_ms":6000}`
-  })
-}
-
-// Follows `next` to the list's end, two items at a time. `list` is a path and its query.
-fn paged_items(reader: TestClient, list: Str) -> List<Text> {
-  var items = List<Text>(), from = ""
-  loop {
-    page = reader.get("{list}&limit=2&from={from}")
-    expect page.int_at("items.size") <= 2
-    for at in 0..page.int_at("items.size") { items.push(page.json_at("items.{at}")) }
-    if page.json_at("next") == "null" { return items }
-
-    expect page.text_at("next") != from
-    from = page.text_at("next")
-  }
-}
-
-test "each list's pages add up to the whole of it" with scenarios {
-  with_server(() => {
-    lab = new_lab()
-    for infant in infant_codes {
-      trials = lab.add_infant(infant, "6 months", [:repeated, :new_left])
-      lab.agree_on(trials[0], [(0, :left)])
-    }
-
-    for list in ["infants?", "trials?", "results?", "results?status=included", "needs-coding?"] {
-      items = paged_items(lab.lead, "{lab.path}/{list}")
-      expect items.size > 2
-      expect "[{items.join(",")}]" == lab.lead.get("{lab.path}/{list}").json_at("items")
-    }
-  })
-}
-
 // ## A whole study
-
-test "each group's totals have the included test trials of its own infants" with scenarios {
-  with_server(() => {
-    lab = new_lab()
-    first = lab.add_infant("B1", "young", List.filled(4, Shows.repeated) + [Shows.new_left])
-    for at in 0..4 {
-      lab.agree_on(first[at], [(0, :left), (if at < 2 { 8000 } else { 500 }, :away)])
-    }
-
-    lab.agree_on(first[4], [(0, :left), (6000, :right), (8000, :away)])
-
-    second = lab.add_infant("B10", "young", [:new_right, :new_left, :new_left])
-    lab.agree_on(second[0], [(0, :left), (100, :right), (1100, :away)])
-    lab.agree_on(second[1], [(5000, :left)])
-    _ = code(lab.ann, second[2], [(0, :left)])
-
-    third = lab.add_infant("B2", "old", [:familiar_both])
-    lab.agree_on(third[0], [(0, :right)])
-
-    reply = lab.totals()
-    expect reply.int_at("groups.young.infants") == 2
-      and reply.int_at("groups.young.habituated_infants") == 1
-    expect reply.json_at("groups.young.test_totals")
-      == `{"new_ms":7000,"familiar_ms":2100,"included_trials":2,"excluded_trials":1,"unsettled_trials":1}`
-    expect reply.int_at("groups.old.test_totals.familiar_ms") == 10_000
-    expect reply.int_at("overall.infants") == 3
-      and reply.int_at("overall.test_totals.familiar_ms") == 12_100
-    expect lab.infant("B10").int_at("test_totals.new_ms") == 1000
-  })
-}
-
-test "the totals count the infants whose habituation is waiting for a coding" with scenarios {
-  with_server(() => {
-    lab = new_lab()
-    trial = lab.add_infant("B01", "young", [:repeated])[0]
-    waiting = lab.totals()
-    for cohort in ["overall", "groups.young"] {
-      expect waiting.int_at("{cohort}.infants") == 1
-      expect waiting.int_at("{cohort}.habituated_infants") == 0
-      expect waiting.int_at("{cohort}.waiting_infants") == 1
-    }
-
-    // A test trial that needs coding doesn't hold up habituation.
-    _ = lab.add_infant("B02", "old", [:new_left])
-    expect lab.totals().int_at("groups.old.waiting_infants") == 0
-
-    lab.agree_on(trial, [(0, :left)])
-    expect lab.totals().int_at("overall.waiting_infants") == 0
-  })
-}
 
 test "a study's agreement counts a dispute that was later settled, whoever finished first"
     with scenarios {
@@ -874,7 +731,6 @@ table Finishers | count: Int {
 data InfantPlan { is_older: Bool, repeated: [TrialPlan; 4], tests: [(TrialPlan, Shows); 2] }
 data StudyPlan { settings: Settings, infants: [InfantPlan; 3] }
 
-const infant_codes: List<Text> = ["B1", "B10", "B2"]
 const observer_names: List<Text> = ["lab-ann", "lab-bo", "lab-cy", "lab-di"]
 
 fn InfantPlan.group(self) -> Text {

@@ -26,6 +26,9 @@ pub const readme_protocol = Protocol {
   habituation: HabituationRule { baseline_trials: 3, window_trials: 3, share_percent: 50 },
 }
 
+// One of these begins with another, so that their keys are as close as can be.
+pub const infant_codes: List<Text> = ["B1", "B10", "B2"]
+
 // What a trial shows, and how long the infant looks left and then right. The rest is away.
 pub type Looked = (Shows, Ms, Ms)
 
