@@ -259,73 +259,69 @@ test "a trial that's taken back as a later one is coded never moves a draft" wit
 
 // ## A whole study
 
-fn take_back_fifth_trial(lab: Lab) {
-  lab.add_coded_infant(
-    "A1",
-    "6 months",
-    habituates + [(:new_left, 1500, 500), (:new_right, 500, 1500)],
-  )
-  agreement = lab.agreement().body
-  expect lab.put_trial("A1", 5, :new_left).status() == 204
-  lab.expect_outcome("A1", "unsettled", "null")
-  lab.expect_preference("groups.6 months", 0, "null null")
-
-  expect lab.take_back("A1/trials/5").status() == 204
-  lab.expect_outcome("A1", "included", "75")
-  lab.expect_preference("groups.6 months", 1, "75.0000 null")
-  expect lab.needs_coding().int_at("items.size") == 0
-  expect lab.agreement().body == agreement
-  expect lab.take_back("A1/trials/5").status() == 404
-}
-
-fn take_back_earlier_trials(lab: Lab) {
-  _ = lab.add_infant("B1", "6 months", [])
-  for at, shows in [Shows.repeated, :repeated, :repeated, :new_left] {
-    expect lab.put_trial("B1", at + 1, shows, 10_000 - 1000 * at).status() == 204
-  }
-
-  expect lab.take_back("B1/trials/2").status() == 204
-  lab.expect_trials("B1", [(:repeated, 10_000), (:repeated, 8000), (:new_left, 7000)])
-
-  for _ in 0..2 {
-    expect lab.take_back_once("B1/trials/1", "k").status() == 204
-  }
-
-  lab.expect_trials("B1", [(:repeated, 8000), (:new_left, 7000)])
-}
-
-fn replace_mistyped_infant(lab: Lab) {
-  _ = lab.add_infant("B1O", "9 Months", [])
-  expect lab.totals().int_at("overall.preference.excluded_infants") == 1
-  expect_refusal(lab.put_infant("B10", "9 months"), 409, "similar_group")
-
-  expect lab.take_back("B1O").status() == 204
-  expect lab.infant("B1O").status() == 404
-  expect not lab.totals().contains("9 Months")
-  expect lab.totals().int_at("overall.preference.excluded_infants") == 0
-  _ = lab.add_infant("B10", "9 months", [:repeated])
-}
-
-fn fail_to_take_back(lab: Lab) {
-  outsider = sign_up("outsider")
-  saved = scenarios.stored_rows()
-  for entry in ["B10", "B10/trials/1"] {
-    expect lab.ann.delete("{lab.path}/infants/{entry}").status() == 403
-    expect outsider.delete("{lab.path}/infants/{entry}").status() == 404
-  }
-
-  for entry in ["B10/trials/2", "Z9", "Z9/trials/1"] { expect lab.take_back(entry).status() == 404 }
-  expect scenarios.stored_rows() == saved
-}
-
 test "a study's slips are taken back one by one, and stay so after a restart" with scenarios {
   with_server(() => {
     lab = new_lab().with_criteria(InfantCriteria { must_habituate: true })
-    take_back_fifth_trial(lab)
-    take_back_earlier_trials(lab)
-    replace_mistyped_infant(lab)
-    fail_to_take_back(lab)
 
+    // A1 is given a fifth trial that never ran.
+    lab.add_coded_infant(
+      "A1",
+      "6 months",
+      habituates + [(:new_left, 1500, 500), (:new_right, 500, 1500)],
+    )
+    agreement = lab.agreement().body
+    expect lab.put_trial("A1", 5, :new_left).status() == 204
+    lab.expect_outcome("A1", "unsettled", "null")
+    lab.expect_preference("groups.6 months", 0, "null null")
+
+    expect lab.take_back("A1/trials/5").status() == 204
+    lab.expect_outcome("A1", "included", "75")
+    lab.expect_preference("groups.6 months", 1, "75.0000 null")
+    expect lab.needs_coding().int_at("items.size") == 0
+    expect lab.agreement().body == agreement
+    expect lab.take_back("A1/trials/5").status() == 404
+
+    // Two of B1's habituation trials go, the second by a request that's repeated.
+    _ = lab.add_infant("B1", "6 months", [])
+    for at, shows in [Shows.repeated, :repeated, :repeated, :new_left] {
+      expect lab.put_trial("B1", at + 1, shows, 10_000 - 1000 * at).status() == 204
+    }
+
+    expect lab.take_back("B1/trials/2").status() == 204
+    lab.expect_trials("B1", [(:repeated, 10_000), (:repeated, 8000), (:new_left, 7000)])
+
+    for _ in 0..2 {
+      expect lab.take_back_once("B1/trials/1", "k").status() == 204
+    }
+
+    lab.expect_trials("B1", [(:repeated, 8000), (:new_left, 7000)])
+
+    // B10 is first entered with a letter O, and with their group misspelled.
+    _ = lab.add_infant("B1O", "9 Months", [])
+    expect lab.totals().int_at("overall.preference.excluded_infants") == 1
+    expect_refusal(lab.put_infant("B10", "9 months"), 409, "similar_group")
+
+    expect lab.take_back("B1O").status() == 204
+    expect lab.infant("B1O").status() == 404
+    expect not lab.totals().contains("9 Months")
+    expect lab.totals().int_at("overall.preference.excluded_infants") == 0
+    _ = lab.add_infant("B10", "9 months", [:repeated])
+
+    // Only the lead can take anything back, and only what's there.
+    outsider = sign_up("outsider")
+    saved = scenarios.stored_rows()
+    for entry in ["B10", "B10/trials/1"] {
+      expect lab.ann.delete("{lab.path}/infants/{entry}").status() == 403
+      expect outsider.delete("{lab.path}/infants/{entry}").status() == 404
+    }
+
+    for entry in ["B10/trials/2", "Z9", "Z9/trials/1"] {
+      expect lab.take_back(entry).status() == 404
+    }
+
+    expect scenarios.stored_rows() == saved
+
+    // B1's code can be used again, and brings none of the old trials with it.
     expect lab.take_back("B1").status() == 204
     waiting = lab.needs_coding()
     expect waiting.int_at("items.size") == 1 and waiting.text_at("items.0.infant") == "B10"
