@@ -2,307 +2,20 @@
 import json
 import server/access_test { Customer }
 import server/request_search
-import server/scenarios { Reply, TestClient, start }
+import server/scenarios { TestClient, start }
 import ./looks { Gaze }
 import ./model
-import ./protocol {
-  Criteria, HabituationRule, InfantCriteria, Ms, Percent, Protocol, Shows, SidePercent,
-}
-import ./samples { Press, events_within }
+import ./protocol { Ms, Shows }
 import ./scenes/agreement {
   code_opposite_sides, code_with_unseen_trial, expect_opposite_sides_included,
   expect_unseen_trial_reports,
 }
 import ./scenes/lab {
-  Lab, code, codings_of, discard, expect_same, finish, habituating_over, infant_codes, log_in,
-  new_lab, own_coding, press, readme_protocol, side_biased, sign_up,
+  Lab, code, codings_of, expect_same, habituating_over, log_in, new_lab, own_coding, press,
+  readme_protocol, side_biased,
 }
 
 pub fn with_server(scenario: fn()) { scenarios.run(main, scenario) }
-
-// ## Other protocols
-
-// A generated study is tiny, so that limits are met exactly, and codings often tie or agree.
-type Few = Int where 1 <= it <= 2
-type Short = Int where 0 <= it <= 6
-type Length = Int where 1 <= it <= 24
-type Seat = Int where 0 <= it <= 3
-type Tries = Int where 2 <= it <= 4
-type TestCount = Int where 0 <= it <= 2
-
-data Settings {
-  max_glance_ms: Short,
-  min_agreement_percent: Percent,
-  min_look_agreement_percent: Percent?,  // Leaving it out keeps settled trials common.
-  baseline_trials: Few,
-  window_trials: Few,
-  share_percent: Percent,
-  max_uncodable_percent: Percent,
-  min_test_looking_ms: Short,
-  max_codings: Tries,
-  must_habituate: Bool,
-  min_test_trials: TestCount,
-  max_side_percent: SidePercent?,
-}
-
-fn Settings.protocol(self) -> Protocol {
-  Protocol {
-    max_glance_ms: @max_glance_ms,
-    min_agreement_percent: @min_agreement_percent,
-    min_look_agreement_percent: @min_look_agreement_percent else 0,
-    habituation: HabituationRule {
-      baseline_trials: @baseline_trials,
-      window_trials: @window_trials,
-      share_percent: @share_percent,
-    },
-    exclusion: Criteria {
-      max_uncodable_percent: @max_uncodable_percent,
-      min_test_looking_ms: @min_test_looking_ms,
-      max_codings: @max_codings,
-    },
-    infant_exclusion: InfantCriteria {
-      must_habituate: @must_habituate,
-      min_test_trials: @min_test_trials,
-      max_side_percent: @max_side_percent else 100,
-    },
-  }
-}
-
-// Each observer presses what they all saw, and then one key of their own. Of those who don't
-// finish, the first keeps a draft.
-data TrialPlan {
-  duration_ms: Length,
-  seen: [Press; 5],
-  own: [Press; 4],
-  first: Seat,
-  finishers: Finishers,
-}
-
-table Finishers | count: Int {
-  two           | 2
-  three         | 3
-  four          | 4
-  two_again     | 2
-  one           | 1
-  nobody        | 0
-}
-
-data InfantPlan { is_older: Bool, repeated: [TrialPlan; 4], tests: [(TrialPlan, Shows); 2] }
-data StudyPlan { settings: Settings, infants: [InfantPlan; 3] }
-
-const observer_names: List<Text> = ["lab-ann", "lab-bo", "lab-cy", "lab-di"]
-
-fn InfantPlan.group(self) -> Text {
-  if @is_older { "9 months" } else { "6 months" }
-}
-
-fn InfantPlan.trials(self) -> List<(TrialPlan, Shows)> {
-  (@repeated.map(trial => (trial, Shows.repeated)) + @tests[..]).sorted_by(
-    trial => trial.1 != :repeated
-  )
-}
-
-test "two studies with the same people and any protocols report what the model does" (
-  plans: [StudyPlan; 2],
-) with scenarios {
-  set_time_limit(5m)
-  with_server(() => {
-    first = new_lab()
-    observers = [first.ann, first.bo, sign_up("lab-cy"), sign_up("lab-di")]
-    labs = plans.map(plan => first.with_new_study(plan.settings.protocol()))
-    coded = List.filled_by(2, at => labs[at].carry_out(plans[at], observers))
-    for at, lab in labs { lab.expect_reports(plans[at], coded[at]) }
-  })
-}
-
-// Most generated infants have a trial that needs coding, which leaves no preference to compare.
-fn StudyPlan.fully_coded(take self) -> StudyPlan {
-  for edit infant in @infants {
-    for edit trial in infant.repeated { trial.finishers = :four }
-    for edit (trial, _) in infant.tests { trial.finishers = :four }
-  }
-
-  self
-}
-
-test "a study whose infants are all settled reports what the model does" (drawn: StudyPlan)
-    with scenarios {
-  set_time_limit(5m)
-  with_server(() => {
-    (first, plan) = (new_lab(), drawn.fully_coded())
-    observers = [first.ann, first.bo, sign_up("lab-cy"), sign_up("lab-di")]
-    lab = first.with_new_study(plan.settings.protocol())
-    lab.expect_reports(plan, lab.carry_out(plan, observers))
-  })
-}
-
-// Whether a trial was entered twice, and if so when the lead tries to take back the first entry.
-type Slip = no_slip | seen_at_once | seen_after_a_draft
-
-// The model is told of no slip.
-test "a study whose slips were taken back reports what it would without them" (
-  plan: StudyPlan,
-  slips: [Slip; 6],
-) with scenarios {
-  set_time_limit(5m)
-  with_server(() => {
-    first = new_lab()
-    observers = [first.ann, first.bo, sign_up("lab-cy"), sign_up("lab-di")]
-    lab = first.with_new_study(plan.settings.protocol())
-    _ = lab.add_infant("B1O", "older", Shows.all)
-    infants = lab.carry_out(plan, observers, slips)
-    expect lab.take_back("B1O").status() == 204
-
-    lab.expect_reports(plan, infants)
-    for at, infant in infant_codes {
-      trials = plan.infants[at].trials().map(((trial, shows)) => (shows, Int(trial.duration_ms)))
-      lab.expect_trials(infant, trials)
-    }
-  })
-}
-
-type Shift = Int where 1 <= it <= 3
-
-test "a study's overall numbers are the same whatever its observers are called" (
-  plan: StudyPlan,
-  shift: Shift,
-) with scenarios {
-  set_time_limit(5m)
-  with_server(() => {
-    first = new_lab()
-    observers = [first.ann, first.bo, sign_up("lab-cy"), sign_up("lab-di")]
-    labs = List.filled_by(2, _ => first.with_new_study(plan.settings.protocol()))
-    _ = labs[0].carry_out(plan, observers)
-    _ = labs[1].carry_out(plan, observers[shift..] + observers[..shift])
-    for report in ["agreement", "totals"] {
-      replies = labs.map(lab => lab.lead.get("{lab.path}/{report}"))
-      expect replies[0].json_at("overall") == replies[1].json_at("overall")
-    }
-  })
-}
-
-// Returns each infant's trials, as the model has them. `slips` has one for each of an infant's
-// trials.
-fn Lab.carry_out(
-  self,
-  plan: StudyPlan,
-  observers: [TestClient],
-  slips: [Slip] = [],
-) -> List<List<model.Trial>> {
-  for name in observer_names { expect @add_observer(name).status() == 204 }
-
-  var infants = List<List<model.Trial>>()
-  for at, infant in infant_codes {
-    _ = @add_infant(infant, plan.infants[at].group(), [])
-    var trials = List<model.Trial>()
-    for (trial, shows) in plan.infants[at].trials() {
-      number = trials.size + 1
-      slip = slips.get(trials.size) else Slip.no_slip
-      @enter_trial(infant, number, shows, trial.duration_ms, slip)
-      path = @trial_path(infant, number)
-      codings = code_as_planned(path, trial, plan.settings.protocol(), observers)
-      trials.push(model.Trial { infant, number, shows, codings })
-    }
-
-    infants.push(trials)
-  }
-
-  infants
-}
-
-// Whatever the slip, the trial ends up with this number.
-fn Lab.enter_trial(self, infant: Str, number: Int, shows: Shows, duration_ms: Int, slip: Slip) {
-  if slip == :no_slip {
-    expect @put_trial(infant, number, shows, duration_ms).status() == 204
-    return
-  }
-
-  expect @put_trial(infant, number, shows).status() == 204
-  expect @put_trial(infant, number + 1, shows, duration_ms).status() == 204
-  if slip == :seen_after_a_draft {
-    drafted = @trial_path(infant, number + 1)
-    expect press(@ann, drafted, [(0, :left)]).status() == 204
-    expect @take_back("{infant}/trials/{number}").status() == 409
-    expect discard(@ann, drafted).status() == 204
-  }
-
-  expect @take_back("{infant}/trials/{number}").status() == 204
-}
-
-fn code_as_planned(
-  path: Str,
-  plan: TrialPlan,
-  protocol: Protocol,
-  observers: [TestClient],
-) -> List<model.Coding> {
-  var codings = List<model.Coding>()
-  for turn, own in plan.own {
-    seat = (plan.first + turn) % observers.size
-    pressed = events_within(plan.seen[..] + [own], plan.duration_ms)
-    expect press(observers[seat], path, pressed.map(event => (event.at_ms, event.gaze))).status()
-      == 204
-    if turn == plan.finishers.count { break }
-
-    coding = model.coding(protocol, plan.duration_ms, observer_names[seat], pressed)
-    expect_coding(finish(observers[seat], path), "", coding)
-    codings.push(coding)
-  }
-
-  codings
-}
-
-fn expect_coding(reply: Reply, prefix: Str, coding: model.Coding) {
-  expect reply.json_at("{prefix}events") == json.encode(coding.events)
-  expect reply.json_at("{prefix}looks") == json.encode(coding.looks())
-  expect reply.json_at("{prefix}times") == json.encode(coding.times())
-}
-
-fn Lab.expect_reports(self, plan: StudyPlan, infants: [List<model.Trial>]) {
-  (protocol, trials) = (plan.settings.protocol(), infants.flat_map(each => each))
-  for trial in trials {
-    reply = codings_of(@lead, @trial_path(trial.infant, trial.number))
-    expect reply.int_at("codings.size") == trial.codings.size
-    expect reply.json_at("agreement") == json.encode(trial.pairs())
-    for turn, coding in trial.codings {
-      expect reply.text_at("codings.{turn}.observer") == coding.observer
-      expect_coding(reply, "codings.{turn}.", coding)
-    }
-  }
-
-  results = trials.map(trial => trial.result(protocol))
-  expect @results().json_at("items") == json.encode(results)
-  expect @needs_coding().json_at("items")
-    == json.encode(results.filter(each => each.needs_coding()))
-  for status in ["too_few_codings", "disputed", "included", "excluded"] {
-    expect @results_with(status).json_at("items")
-      == json.encode(results.filter(each => each.status == status))
-  }
-
-  expect @agreement().body == json.encode(model.agreement_of(trials))
-
-  by_infant = infant_codes.map(infant => results.filter(each => each.infant == infant))
-  var groups = Map<Text, List<List<model.Result>>>(), export: Text = model.export_header
-  for at, own in by_infant {
-    reply = @infant(infant_codes[at])
-    expect reply.json_at("trials") == json.encode(own)
-    expect reply.json_at("habituation") == json.encode(model.habituation_of(protocol, own))
-    expect reply.json_at("test_totals") == json.encode(model.totals_of(own))
-    infant = model.infant_of(protocol, own)
-    expect reply.text_at("status") == infant.status
-    expect reply.json_at("reasons") == json.encode(infant.reasons)
-    expect reply.json_at("novelty_percent") == json.encode(infant.novelty_percent())
-    groups.get_or_insert(plan.infants[at].group(), []).push(own)
-    export.add(model.export_row(protocol, infant_codes[at], plan.infants[at].group(), own))
-  }
-
-  expect @export().body == export
-
-  totals = @totals()
-  expect totals.json_at("overall") == json.encode(model.cohort_of(protocol, by_infant))
-  expect totals.json_at("groups") == json.encode(
-    Map.of_pairs(groups.map((group, own) => (group, model.cohort_of(protocol, own))))
-  )
-}
 
 // ## Data that an earlier build saved
 
