@@ -4,7 +4,7 @@ import server/scenarios { TestClient }
 import ../looks { Gaze }
 import ../main { with_server }
 import ../protocol { Ms, Protocol }
-import ./lab { Lab, code, codings_of, new_lab, readme_protocol }
+import ./lab { Lab, code, codings_of, lax_protocol, new_lab }
 
 // ## A whole study
 
@@ -53,7 +53,7 @@ test "two pairs of observers with the same kappa give the study that kappa" with
 
 // A study that asks for 70% look agreement, and its third observer.
 fn strict_lab() -> (Lab, TestClient) {
-  lab = new_lab().with_new_study(Protocol { ..readme_protocol, min_look_agreement_percent: 70 })
+  lab = new_lab().with_new_study(Protocol { ..lax_protocol, min_look_agreement_percent: 70 })
   (lab, lab.invite("lab-cy"))
 }
 
@@ -90,7 +90,7 @@ test "opposite sides don't pass for agreement, if the study asks for look agreem
     expect totals.int_at("overall.test_totals.new_ms") == 0
     expect totals.int_at("overall.test_totals.familiar_ms") == 1000
 
-    lax = lab.with_new_study(readme_protocol)
+    lax = lab.with_new_study(lax_protocol)
     _ = code_opposite_sides(lax)
     expect_opposite_sides_included(lax)
   })
@@ -170,7 +170,7 @@ pub fn expect_unseen_trial_reports(lab: Lab) {
 
 test "a trial that nobody could see doesn't raise the study's kappa" with scenarios {
   with_server(() => {
-    lab = new_lab().with_new_study(readme_protocol)
+    lab = new_lab().with_new_study(lax_protocol)
     code_with_unseen_trial(lab)
     expect_unseen_trial_reports(lab)
   })

@@ -21,7 +21,8 @@ pub const brief_protocol = Protocol {
   habituation: HabituationRule { baseline_trials: 1, window_trials: 1, share_percent: 50 },
 }
 
-pub const readme_protocol = Protocol {
+// It asks for no look agreement. The samples in test/saved_v1 have it, so it mustn't change.
+pub const lax_protocol = Protocol {
   ..usual,
   habituation: HabituationRule { baseline_trials: 3, window_trials: 3, share_percent: 50 },
 }

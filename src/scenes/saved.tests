@@ -10,13 +10,15 @@ import ./agreement {
   expect_unseen_trial_reports,
 }
 import ./lab {
-  Lab, code, codings_of, expect_same, habituating_over, log_in, own_coding, press, readme_protocol,
+  Lab, code, codings_of, expect_same, habituating_over, lax_protocol, log_in, own_coding, press,
   side_biased,
 }
 
-fn second_saved_study() -> Lab {
+// Logs everyone in to one of the saved studies, in the order that they were made. The one at 0 is
+// `new_lab`'s own, which is empty.
+fn saved_study(at: Int) -> Lab {
   (lead, ann, bo) = (log_in("lab"), log_in("lab-ann"), log_in("lab-bo"))
-  Lab { path: "/studies/{lead.get("/studies").text_at("items.1.id")}", lead, ann, bo }
+  Lab { path: "/studies/{lead.get("/studies").text_at("items.{at}.id")}", lead, ann, bo }
 }
 
 // ## From before look agreement
@@ -52,7 +54,7 @@ fn code_under_way(lab: Lab, cy: TestClient, second_group: Str) {
 
 // The saved ones have "6 Months" as their `second_group`.
 fn enter_samples(people: Lab, cy: TestClient, second_group: Str) -> Samples {
-  labs = List.filled_by(3, _ => people.with_new_study(readme_protocol))
+  labs = List.filled_by(3, _ => people.with_new_study(lax_protocol))
   code_with_unseen_trial(labs[0])
   _ = code_opposite_sides(labs[1])
   code_under_way(labs[2], cy, second_group)
@@ -60,16 +62,7 @@ fn enter_samples(people: Lab, cy: TestClient, second_group: Str) -> Samples {
 }
 
 fn saved_samples() -> Samples {
-  (lead, ann, bo) = (log_in("lab"), log_in("lab-ann"), log_in("lab-bo"))
-  listed = lead.get("/studies")  // The first is `new_lab`'s own.
-  labs = List.filled_by(4, at => Lab {
-    path: "/studies/{listed.text_at("items.{at}.id")}",
-    lead,
-    ann,
-    bo,
-  })
-
-  Samples { unseen: labs[1], opposite: labs[2], under_way: labs[3] }
+  Samples { unseen: saved_study(1), opposite: saved_study(2), under_way: saved_study(3) }
 }
 
 // Every report that rests on the panels, apart from the names of groups.
@@ -130,17 +123,17 @@ test "a saved study keeps its verdicts, its habituation trial and its looking to
     with scenarios {
   with_saved_data(saved_v1, () => {
     start([])
-    Lab { path, lead, .. } = saved_samples().under_way
-    results = lead.get("{path}/results")
+    lab = saved_samples().under_way
+    results = lab.results()
     for at in 0..7 {
       expect results.text_at("items.{at}.status") == "included"
       expect results.text_at("items.{at}.accepted_observer") == "lab-bo"
     }
 
     expect results.text_at("items.7.reasons.0.criterion") == "max_codings"
-    expect lead.get("{path}/infants/B01").json_at("habituation")
+    expect lab.infant("B01").json_at("habituation")
       == `{"status":"habituated","trial":6,"baseline_ms":22500,"window_ms":7500}`
-    expect lead.get("{path}/totals").json_at("overall.test_totals")
+    expect lab.totals().json_at("overall.test_totals")
       == `{"new_ms":4000,"familiar_ms":5600,"included_trials":1,"excluded_trials":1,"unsettled_trials":2}`
   })
 }
@@ -180,13 +173,12 @@ test "a study from before infants had criteria excludes none, and keeps every fi
     with scenarios {
   with_saved_data(saved_v2, () => {
     start([])
-    lead = log_in("lab")
-    path = "/studies/{lead.get("/studies").text_at("items.1.id")}"
-    (infant, totals) = (lead.get("{path}/infants/C1"), lead.get("{path}/totals"))
-    expect lead.get(path).json_at("protocol.infant_exclusion")
+    lab = saved_study(1)
+    (infant, totals) = (lab.infant("C1"), lab.totals())
+    expect lab.lead.get(lab.path).json_at("protocol.infant_exclusion")
       == `{"must_habituate":false,"min_test_trials":0,"max_side_percent":100}`
     expect infant.text_at("status") == "included" and infant.json_at("novelty_percent") == "90"
-    expect infant.json_at("trials") == lead.get("{path}/results").json_at("items")
+    expect infant.json_at("trials") == lab.results().json_at("items")
     for at, (_, left_ms, right_ms) in side_biased {
       expect infant.text_at("trials.{at}.status") == "included"
       expect infant.int_at("trials.{at}.times.left_ms") == left_ms
@@ -203,7 +195,7 @@ test "a study from before infants had criteria excludes none, and keeps every fi
       expect totals.json_at("{cohort}.test_totals") == test_totals
     }
 
-    expect lead.get("{path}/agreement").json_at("overall")
+    expect lab.agreement().json_at("overall")
       == `{"compared_ms":30000,"agreed_ms":30000,"percent":100,"look_percent":100,"kappa":1}`
   })
 }
@@ -217,14 +209,14 @@ const saved_v3 = embed "../../test/saved_v3/"
 test "a study from before anything could be taken back keeps its trials in order" with scenarios {
   with_saved_data(saved_v3, () => {
     start([])
-    second_saved_study().expect_trials("C1", List.filled_by(100, at => (Shows.repeated, 1001 + at)))
+    saved_study(1).expect_trials("C1", List.filled_by(100, at => (Shows.repeated, 1001 + at)))
   })
 }
 
 test "taking back the first of a saved infant's 100 trials makes room for another" with scenarios {
   with_saved_data(saved_v3, () => {
     start([])
-    lab = second_saved_study()
+    lab = saved_study(1)
     expect lab.take_back("C1/trials/1").status() == 204
     left = List.filled_by(99, at => (Shows.repeated, 1002 + at))
     lab.expect_trials("C1", left)
@@ -246,7 +238,7 @@ const saved_v4 = embed "../../test/saved_v4/"
 test "a saved study with slips that are now refused reports what it did" with scenarios {
   with_saved_data(saved_v4, () => {
     start([])
-    lab = second_saved_study()
+    lab = saved_study(1)
     expect lab.lead.get(lab.path).json_at("protocol") == json.encode(habituating_over(60, 60))
     expect lab.results().json_at("items")
       == `[{"infant":"F1","trial":1,"shows":"repeated","status":"included","coded_by":["lab-ann","lab-bo"],"agreement":{"compared_ms":10000,"agreed_ms":10000,"percent":100,"look_percent":100,"kappa":1},"accepted_observer":"lab-ann","times":{"duration_ms":10000,"left_ms":8000,"right_ms":0,"away_ms":2000,"uncodable_ms":0},"reasons":[]}]`
