@@ -107,6 +107,14 @@ type Slip = no_slip | seen_at_once | seen_after_a_draft
 
 // ## Carrying one out
 
+// Runs a scene that's given a lab, and the accounts of `observer_names` in that order.
+fn with_four_observers(scene: fn(Lab, [TestClient])) {
+  with_server(() => {
+    lab = new_lab()
+    scene(lab, [lab.ann, lab.bo, sign_up("lab-cy"), sign_up("lab-di")])
+  })
+}
+
 // Returns each infant's trials, as the model has them. `slips` has one for each of an infant's
 // trials.
 fn carry_out(
@@ -236,9 +244,7 @@ test "two studies with the same people and any protocols report what the model d
   plans: [StudyPlan; 2],
 ) with scenarios {
   set_time_limit(5m)
-  with_server(() => {
-    first = new_lab()
-    observers = [first.ann, first.bo, sign_up("lab-cy"), sign_up("lab-di")]
+  with_four_observers((first, observers) => {
     labs = plans.map(plan => first.with_new_study(plan.settings.protocol()))
     coded = List.filled_by(2, at => carry_out(labs[at], plans[at], observers))
     for at, lab in labs { expect_reports(lab, plans[at], coded[at]) }
@@ -248,9 +254,8 @@ test "two studies with the same people and any protocols report what the model d
 test "a study whose infants are all settled reports what the model does" (drawn: StudyPlan)
     with scenarios {
   set_time_limit(5m)
-  with_server(() => {
-    (first, plan) = (new_lab(), drawn.fully_coded())
-    observers = [first.ann, first.bo, sign_up("lab-cy"), sign_up("lab-di")]
+  with_four_observers((first, observers) => {
+    plan = drawn.fully_coded()
     lab = first.with_new_study(plan.settings.protocol())
     expect_reports(lab, plan, carry_out(lab, plan, observers))
   })
@@ -262,9 +267,7 @@ test "a study whose slips were taken back reports what it would without them" (
   slips: [Slip; 6],
 ) with scenarios {
   set_time_limit(5m)
-  with_server(() => {
-    first = new_lab()
-    observers = [first.ann, first.bo, sign_up("lab-cy"), sign_up("lab-di")]
+  with_four_observers((first, observers) => {
     lab = first.with_new_study(plan.settings.protocol())
     _ = lab.add_infant("B1O", "older", Shows.all)
     infants = carry_out(lab, plan, observers, slips)
@@ -285,9 +288,7 @@ test "a study's overall numbers are the same whatever its observers are called" 
   shift: Shift,
 ) with scenarios {
   set_time_limit(5m)
-  with_server(() => {
-    first = new_lab()
-    observers = [first.ann, first.bo, sign_up("lab-cy"), sign_up("lab-di")]
+  with_four_observers((first, observers) => {
     labs = List.filled_by(2, _ => first.with_new_study(plan.settings.protocol()))
     _ = carry_out(labs[0], plan, observers)
     _ = carry_out(labs[1], plan, observers[shift..] + observers[..shift])
