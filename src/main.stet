@@ -13,8 +13,8 @@
 // 7. Habituation. See the claims on `habituation.find` and `results_of`.
 // 8. Group totals. See the claims in totals.stet.
 // 9. A group's preference. See the claims in preference.stet.
-// 10. Reports that agree. Each takes an infant's figures from `outcomes.assess`, and main.tests
-//     compares all three with one model.
+// 10. Reports that agree. Each takes an infant's figures from `outcomes.assess`, and
+//     scenes/generated.tests compares all three with one model.
 // 11. Trials in order. A number is a position (numbering.stet), and `State.rules` refuses a test
 //     trial before a habituation trial.
 // 12. Codings that stay with their trials. `State.rules` refuses to renumber a trial that has one.
@@ -23,10 +23,10 @@
 // 13. Taking back. See the claims on `take_back_trial` and `take_back_infant`. `State.rules`
 //     refuses to remove an entry whose coding has begun.
 // 14. Removing an observer. See the claims on `remove_observer`, which `State.rules` backs up.
-// 15. Writes. Each takes a record, which refuses unknown fields, or else a `NoBody`, and main.tests
-//     sends a key press to every one. The store saves nothing of a change that's refused.
-// 16. Upgrades. upgrade.stet works out again what an earlier build saved, and main.tests opens the
-//     data of four such builds.
+// 15. Writes. Each takes a record, which refuses unknown fields, or else a `NoBody`, and
+//     scenes/bodies.tests sends a key press to every one. The store saves none of a refused change.
+// 16. Upgrades. upgrade.stet works out again what an earlier build saved, and scenes/saved.tests
+//     opens the data of four such builds.
 
 import cores
 import settings

@@ -1,5 +1,5 @@
 // A slow model of what a study reports, written from README.md and NOTES.md. It borrows the
-// replies' types, and none of the server's code. main.tests compares the two.
+// replies' types, and none of the server's code. scenes/generated.tests compares the two.
 import json { Json }
 import ./agreement { Score }
 import ./habituation { Drop, Habituation, Unsettled }

@@ -1,5 +1,5 @@
-// The helpers that the scenes share. A scene is a test that runs the real server on a simulated
-// network, disk and clock.
+// The helpers that the scenes share, including every method of a Lab. One that serves a single
+// topic is in that topic's file.
 import json
 import server/scenarios { Reply, TestClient, anonymous, as_user }
 import ../looks { Gaze }
