@@ -322,7 +322,7 @@ pub spec fn State.are_results_of(self, results: [TrialResult], lead: Lead, infan
   every at, outcome in results {
     outcome.infant == infant and outcome.number == at + 1 and @is_result(outcome, lead)
   }
-    and every slot: Int {
+    and every slot: Slot {
       key: TrialKey = (lead.study_id, infant, slot)
       if @trials.row(key) is not none {
         any outcome in results { @key_at(lead.study_id, infant, outcome.number) == key }

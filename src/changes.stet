@@ -187,7 +187,7 @@ pub fn State.put_trial(edit self, lead: Lead, code: InfantCode, number: TrialCou
     fail error.conflict("habituation trials come before test trials", code: "out_of_order")
   }
 
-  next_slot = if entered.last() is some((last, _)) { last.2 + 1 } else { 1 }
+  next_slot = if entered.last() is some((last, _)) { slot_of(last) + 1 } else { 1 }
   key: TrialKey = if entered.get(number - 1) is some((own, _)) {
     own
   } else {
@@ -198,16 +198,22 @@ pub fn State.put_trial(edit self, lead: Lead, code: InfantCode, number: TrialCou
   spec keys = @keys_of(lead.study_id, code)
   spec keys_after = if number > keys.size { keys + [key] } else { keys }
   @trials.put(key, trial)
-  proof same_members_sorted(@keys_of(lead.study_id, code), keys_after, (a, b) => a.2 < b.2)
+  proof same_members_sorted(
+    @keys_of(lead.study_id, code),
+    keys_after,
+    (a, b) => slot_of(a) < slot_of(b),
+  )
   prove every at, other in keys {
     if at < number - 1 {
-      other.2 < key.2 and (trial.shows != :repeated or @trials.row(other)?.shows == :repeated)
+      slot_of(other) < slot_of(key)
+        and (trial.shows != :repeated or @trials.row(other)?.shows == :repeated)
     }
   }
 
   prove every at, other in keys {
     if at > number - 1 {
-      other.2 > key.2 and (trial.shows == :repeated or @trials.row(other)?.shows != :repeated)
+      slot_of(other) > slot_of(key)
+        and (trial.shows == :repeated or @trials.row(other)?.shows != :repeated)
     }
   }
 }

@@ -6,7 +6,7 @@ part of state
 spec fn State.keys_of(self, study_id: Str, infant: Str) -> [TrialKey] {
   opaque
 
-  claim result.strictly_sorted((a, b) => a.2 < b.2)
+  claim result.strictly_sorted((a, b) => slot_of(a) < slot_of(b))
   claim every key in result {
     key.0 == study_id and key.1 == infant and @trials.row(key) is not none
   }
@@ -30,7 +30,11 @@ fn State.trials_of(self, study_id: Str, infant: Str) -> List<(TrialKey, Trial)> 
   }
 
   rows = @trials.all().under((study_id, infant)).to_list()
-  proof same_members_sorted(rows.map(row => row.0), @keys_of(study_id, infant), (a, b) => a.2 < b.2)
+  proof same_members_sorted(
+    rows.map(row => row.0),
+    @keys_of(study_id, infant),
+    (a, b) => slot_of(a) < slot_of(b),
+  )
   rows
 }
 
@@ -49,7 +53,7 @@ fn State.trial_at(self, study_id: Str, infant: Str, number: Int) -> (TrialKey, T
 fn State.number_of(self, key: TrialKey) -> Int {
   claim if @trials.row(key) is not none { @key_at(key.0, key.1, result) == key }
 
-  @trials_of(key.0, key.1).partition_point(((other, _)) => other.2 <= key.2)
+  @trials_of(key.0, key.1).partition_point(((other, _)) => slot_of(other) <= slot_of(key))
 }
 
 proof fn later_trials_move_down(before: State, after: State, key: TrialKey, number: Int) {
@@ -62,7 +66,7 @@ proof fn later_trials_move_down(before: State, after: State, key: TrialKey, numb
   same_members_sorted(
     after.keys_of(key.0, key.1),
     keys[..number - 1] + keys[number..],
-    (a, b) => a.2 < b.2,
+    (a, b) => slot_of(a) < slot_of(b),
   )
 }
 
@@ -73,15 +77,15 @@ spec fn State.has_habituation_first(self, key: TrialKey) -> Bool {
     and every other in @keys_of(key.0, key.1) {
       is_repeated = @trials.row(other)?.shows == :repeated
       if trial.shows == :repeated {
-        is_repeated or other.2 > key.2
+        is_repeated or slot_of(other) > slot_of(key)
       } else {
-        not is_repeated or other.2 < key.2
+        not is_repeated or slot_of(other) < slot_of(key)
       }
     }
 }
 
 spec fn State.is_next(self, before: State, key: TrialKey) -> Bool {
-  (key.2 == 1 or @trials.row((key.0, key.1, key.2 - 1)) is not none)
+  (slot_of(key) == 1 or @trials.row((key.0, key.1, slot_of(key) - 1)) is not none)
     and @keys_of(key.0, key.1).size <= max_trials_per_infant
-    and every other in before.keys_of(key.0, key.1) { other.2 < key.2 }
+    and every other in before.keys_of(key.0, key.1) { slot_of(other) < slot_of(key) }
 }

@@ -43,13 +43,19 @@ pub type InfantCode = Text
 pub data Infant { group: Label }
 pub data Trial { duration_ms: TrialMs, shows: Shows }
 
-// A study's id, an infant's code and a slot. A trial keeps its slot for good, so its codings never
-// have to move. Slots may have gaps, so they aren't the numbers that people see. A trial's number
-// is its position among the infant's trials, which numbering.stet works out.
-type TrialKey = (Text, Text, Int)
+// Where a trial is stored. It keeps its slot for good, so its codings never have to move. Slots may
+// have gaps, so they aren't the numbers that people see, and using one as the other doesn't
+// compile. A trial's number is its position among the infant's trials, which numbering.stet works
+// out.
+type Slot = distinct Int
+
+// A study's id, an infant's code and a slot.
+type TrialKey = (Text, Text, Slot)
+
+fn slot_of(key: TrialKey) -> Slot { key.2 }
 
 // The same, and then an observer's id.
-type CodingKey = (Text, Text, Int, Text)
+type CodingKey = (Text, Text, Slot, Text)
 
 // A coding that isn't finished. Its events are kept as they were posted.
 data Draft { events: List<Event> }
@@ -224,9 +230,9 @@ fn State.is_in_sequence(self, key: TrialKey) -> Bool {
   trial = @trials.get(key) else return false
   @infants.has((study_id, infant)) and @trials_of(study_id, infant).all(((other_key, other)) => {
     if trial.shows == :repeated {
-      other.shows == :repeated or other_key.2 > slot
+      other.shows == :repeated or slot_of(other_key) > slot
     } else {
-      other.shows != :repeated or other_key.2 < slot
+      other.shows != :repeated or slot_of(other_key) < slot
     }
   })
 }
@@ -238,7 +244,7 @@ fn State.is_appended(self, before: State, key: TrialKey) -> Bool {
   (study_id, infant, slot) = key
   (slot == 1 or @trials.has((study_id, infant, slot - 1)))
     and @trials_of(study_id, infant).size <= max_trials_per_infant
-    and before.trials_of(study_id, infant).all(((other_key, _)) => other_key.2 < slot)
+    and before.trials_of(study_id, infant).all(((other_key, _)) => slot_of(other_key) < slot)
 }
 
 fn State.keeps_coded_numbers(self, before: State, study_id: Str, infant: Str) -> Bool {

@@ -21,13 +21,13 @@ fn broken_rule(user_id: Str, make_edit: fn(edit State), is_stale: Bool = false) 
   }
 
   before.infants.put(("s", "B05"), infant)
-  for number in 1..=2 { before.trials.put(("s", "B05", number), repeated) }
+  for slot in 1..=2 { before.trials.put(("s", "B05", Slot(slot)), repeated) }
   before.infants.put(("s", "B07"), infant)
-  for slot in [2, 4] { before.trials.put(("s", "B07", slot), trial) }
+  for slot in [2, 4] { before.trials.put(("s", "B07", Slot(slot)), trial) }
 
   for code in ["C01", "C02"] {
     before.infants.put(("s", code), infant)
-    for slot in 1..=3 { before.trials.put(("s", code, slot), trial) }
+    for slot in 1..=3 { before.trials.put(("s", code, Slot(slot)), trial) }
   }
 
   before.drafts.put(("s", "C01", 2, "bo"), draft)
@@ -137,12 +137,12 @@ test "a new trial is its infant's next, and habituation trials come first" {
   expect is_allowed("lea", state => state.trials.put(("s", "B07", 2), repeated))
   expect breaks(rule, "lea", state => state.trials.put(("s", "B07", 4), repeated))
   for slot in [1, 3] {
-    expect breaks(rule, "lea", state => state.trials.put(("s", "B07", slot), trial))
+    expect breaks(rule, "lea", state => state.trials.put(("s", "B07", Slot(slot)), trial))
   }
 
-  for last in [100, 101] {
-    expect (last == 100) == is_allowed("lea", state => {
-      for number in 2..=last { state.trials.put(("s", "B09", number), trial) }
+  for last_slot in [100, 101] {
+    expect (last_slot == 100) == is_allowed("lea", state => {
+      for slot in 2..=last_slot { state.trials.put(("s", "B09", Slot(slot)), trial) }
     })
   }
 }
@@ -272,7 +272,7 @@ test "a trial's number is its position among its own infant's trials, whatever t
   for number in [0, 4, 9] { expect state.trial_at("s", "B1", number) is none }
 }
 
-test "any trial is found again by its number" (drawn: List<(Bool, Bool, Int)>) {
+test "any trial is found again by its number" (drawn: List<(Bool, Bool, Slot)>) {
   var state = State {}
   for (is_first_study, is_first_infant, slot) in drawn {
     key: TrialKey =
