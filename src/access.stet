@@ -114,7 +114,7 @@ spec fn State.is_listing(self, item: ListedTrial, viewer: Viewer) -> Bool {
     and if viewer.id == viewer.study.lead_id {
       item.shows == trial.shows
     } else {
-      item.your_coding == @progress((key.0, key.1, key.2, viewer.id))
+      item.your_coding == @progress(coding_key_of(key, viewer.id))
     }
 }
 
@@ -140,13 +140,12 @@ fn State.listed(self, viewer: Viewer, key: TrialKey, trial: Trial) -> ListedTria
   claim if viewer.id == viewer.study.lead_id {
     result.shows == trial.shows and result.your_coding is none
   } else {
-    result.your_coding == @progress((key.0, key.1, key.2, viewer.id))
+    result.your_coding == @progress(coding_key_of(key, viewer.id))
   }
 
-  (study_id, infant, slot) = key
   finished_codings = @codings.count_under(key)
   listed = ListedTrial {
-    infant,
+    infant: key.1,
     trial: @number_of(key),
     duration_ms: trial.duration_ms,
     finished_codings,
@@ -154,15 +153,18 @@ fn State.listed(self, viewer: Viewer, key: TrialKey, trial: Trial) -> ListedTria
 
   match viewer.role() {
     :lead => ListedTrial { ..listed, shows: trial.shows }
-    :observer => ListedTrial {
-      ..listed,
-      your_coding: @progress((study_id, infant, slot, viewer.id)),
-    }
+    :observer => ListedTrial { ..listed, your_coding: @progress(coding_key_of(key, viewer.id)) }
   }
 }
 
-fn State.progress(self, key: CodingKey) -> Progress {
-  if @codings.has(key) { :finished } else if @drafts.has(key) { :draft } else { :not_begun }
+fn State.progress(self, coding_key: CodingKey) -> Progress {
+  if @codings.has(coding_key) {
+    :finished
+  } else if @drafts.has(coding_key) {
+    :draft
+  } else {
+    :not_begun
+  }
 }
 
 // ## Codings
@@ -186,7 +188,7 @@ pub fn State.coder(self, viewer: Viewer, infant: Str, number: Int) -> Coder {
   Coder { id: viewer.id, trial_key, trial, protocol: viewer.study.protocol }
 }
 
-fn Coder.key(self) -> CodingKey { (@trial_key.0, @trial_key.1, @trial_key.2, @id) }
+fn Coder.coding_key(self) -> CodingKey { coding_key_of(@trial_key, @id) }
 
 pub fn Coder.timeline(self, events: [Event]) -> Timeline {
   claim result.duration_ms == @trial.duration_ms
@@ -198,21 +200,21 @@ pub fn Coder.timeline(self, events: [Event]) -> Timeline {
 pub data OwnCoding { is_finished: Bool, events: List<Event> }
 
 pub spec fn State.is_own(self, key: TrialKey, observer_id: Text, events: [Event]) -> Bool {
-  id = (key.0, key.1, key.2, observer_id)
-  @codings.row(id)?.events == events or @drafts.row(id)?.events == events
+  coding_key = coding_key_of(key, observer_id)
+  @codings.row(coding_key)?.events == events or @drafts.row(coding_key)?.events == events
 }
 
 pub fn State.own_coding(self, coder: Coder) -> OwnCoding {
   claim if succeeds { @is_own(coder.trial_key, coder.id, result.events) }
   claim if succeeds {
-    result.is_finished == (@codings.row(coder.key()) is not none)
+    result.is_finished == (@codings.row(coder.coding_key()) is not none)
   }
 
-  if @codings.get(coder.key()) is some(coding) {
+  if @codings.get(coder.coding_key()) is some(coding) {
     return OwnCoding { is_finished: true, events: coding.events }
   }
 
-  OwnCoding { is_finished: false, events: error.found(@drafts.get(coder.key())).events }
+  OwnCoding { is_finished: false, events: error.found(@drafts.get(coder.coding_key())).events }
 }
 
 // `codings` are in the same order as the panel's summaries of them.
@@ -220,15 +222,15 @@ pub data FinishedCodings { panel: Panel, codings: List<FinishedCoding> }
 pub data FinishedCoding { events: List<Event>, timeline: Timeline }
 
 pub spec fn State.is_finished_in(self, key: TrialKey, events: [Event]) -> Bool {
-  any id: CodingKey {
-    @coding_in(key, id) is some(coding) and coding.events == events
+  any coding_key: CodingKey {
+    @coding_in(key, coding_key) is some(coding) and coding.events == events
   }
 }
 
 // Whether these are the key presses of the coding that was finished at this turn.
 pub spec fn State.is_turn_of(self, key: TrialKey, turn: Int, events: [Event]) -> Bool {
-  any id: CodingKey {
-    @coding_in(key, id) is some(coding) and coding.turn == turn and coding.events == events
+  any coding_key: CodingKey {
+    @coding_in(key, coding_key) is some(coding) and coding.turn == turn and coding.events == events
   }
 }
 
@@ -236,8 +238,7 @@ pub spec fn State.is_turn_of(self, key: TrialKey, turn: Int, events: [Event]) ->
 pub fn State.finished_codings(self, viewer: Viewer, infant: Str, number: Int) -> FinishedCodings {
   claim succeeds
     == (@key_at(viewer.study_id, infant, number) is some(asked)
-      and (viewer.id == viewer.study.lead_id
-        or @codings.has((viewer.study_id, infant, asked.2, viewer.id))))
+      and (viewer.id == viewer.study.lead_id or @codings.has(coding_key_of(asked, viewer.id))))
 
   // What it returns is all from the trial that was asked for.
   claim if succeeds {
@@ -257,7 +258,7 @@ pub fn State.finished_codings(self, viewer: Viewer, infant: Str, number: Int) ->
   }
 
   (key, trial) = error.found(@trial_at(viewer.study_id, infant, number))
-  if viewer.role() == :observer and not @codings.has((key.0, key.1, key.2, viewer.id)) {
+  if viewer.role() == :observer and not @codings.has(coding_key_of(key, viewer.id)) {
     fail error.forbidden("finish your own coding of this trial first", code: "finish_first")
   }
 
@@ -274,23 +275,23 @@ fn State.panel_of(self, key: TrialKey) -> Panel { @panels.get(key) else Panel() 
 
 fn State.codings_of(self, key: TrialKey) -> List<Coding> {
   claim every coding in result {
-    any id: CodingKey { @coding_in(key, id) == some(coding) }
+    any coding_key: CodingKey { @coding_in(key, coding_key) == some(coding) }
   }
 
   claim if @has_coding_for_each_turn(key) { @are_codings_of(result, key) }
 
   stored = @codings.all().under(key).values()
   prove every coding in stored {
-    any id: CodingKey { @coding_in(key, id) == some(coding) }
+    any coding_key: CodingKey { @coding_in(key, coding_key) == some(coding) }
   }
 
-  prove every id: CodingKey {
-    if @coding_in(key, id) is some(coding) { stored.has(coding) }
+  prove every coding_key: CodingKey {
+    if @coding_in(key, coding_key) is some(coding) { stored.has(coding) }
   }
 
   in_turn = stored.sorted_by(coding => coding.turn)
-  prove every id: CodingKey {
-    if @coding_in(key, id) is some(coding) { in_turn.has(coding) }
+  prove every coding_key: CodingKey {
+    if @coding_in(key, coding_key) is some(coding) { in_turn.has(coding) }
   }
 
   prove if @has_coding_for_each_turn(key) {
@@ -380,18 +381,21 @@ pub spec fn State.differs_only_in_secrets(self, other: State, member_id: Text) -
     and identical(@seats, other.seats)
     and identical(@infants, other.infants)
     and identical(@trials, other.trials)
-    and every id: CodingKey {
-      if id.3 == member_id {
-        @drafts.row(id) == other.drafts.row(id) and @codings.row(id) == other.codings.row(id)
+    and every coding_key: CodingKey {
+      (_, _, _, observer_id) = coding_key
+      if observer_id == member_id {
+        @drafts.row(coding_key) == other.drafts.row(coding_key)
+          and @codings.row(coding_key) == other.codings.row(coding_key)
       }
     }
     and every key: TrialKey {
       is_open = @studies.row(key.0)?.lead_id == member_id
-        or @codings.row((key.0, key.1, key.2, member_id)) is not none
+        or @codings.row(coding_key_of(key, member_id)) is not none
       @codings.count_in(:under(key)) == other.codings.count_in(:under(key))
         and if is_open {
-          identical(@panels.row(key), other.panels.row(key))
-            and every id: CodingKey { @coding_in(key, id) == other.coding_in(key, id) }
+          identical(@panels.row(key), other.panels.row(key)) and every coding_key: CodingKey {
+            @coding_in(key, coding_key) == other.coding_in(key, coding_key)
+          }
         }
     }
 }

@@ -48,11 +48,12 @@ pub fn State.add_observer(edit self, lead: Lead, member: members.Member) {
 // stay, or removing an observer would be a way to drop data.
 pub fn State.remove_observer(edit self, edit tx: Tx, lead: Lead, member: members.Member) {
   claim identical(@codings, old @codings) and identical(@panels, old @panels)
-  claim every key: CodingKey {
-    if succeeds and key.0 == lead.study_id and key.3 == member.id {
-      @drafts.row(key) is none
+  claim every coding_key: CodingKey {
+    (study_id, _, _, observer_id) = coding_key
+    if succeeds and study_id == lead.study_id and observer_id == member.id {
+      @drafts.row(coding_key) is none
     } else {
-      @drafts.row(key) == (old @drafts).row(key)
+      @drafts.row(coding_key) == (old @drafts).row(coding_key)
     }
   }
 
@@ -61,13 +62,13 @@ pub fn State.remove_observer(edit self, edit tx: Tx, lead: Lead, member: members
 
   @seats.remove((lead.study_id, member.id))
   theirs = @drafts.all_with_key(it => it.seat, (lead.study_id, member.id)).keys()
-  prove every key in theirs { key.0 == lead.study_id and key.3 == member.id }
-  for done, key in theirs {
-    invariant every id: CodingKey {
-      @drafts.row(id) == if theirs[..done].has(id) { none } else { (old @drafts).row(id) }
+  prove every coding_key in theirs { seat_key_of(coding_key) == (lead.study_id, member.id) }
+  for done, coding_key in theirs {
+    invariant every other: CodingKey {
+      @drafts.row(other) == if theirs[..done].has(other) { none } else { (old @drafts).row(other) }
     }
 
-    @drafts.remove(key)
+    @drafts.remove(coding_key)
   }
 
   tx.withhold_stored_responses(member.id)
@@ -85,15 +86,15 @@ fn State.refuse_lead_as_observer(self, lead: Lead, member: members.Member) {
 pub data SimilarGroup { existing: Text }
 
 pub fn State.put_infant(edit self, lead: Lead, code: InfantCode, infant: Infant) {
-  key = (lead.study_id, code)
-  if not @infants.has(key) and @infants.count_under(lead.study_id) >= max_infants_per_study {
+  infant_key = (lead.study_id, code)
+  if not @infants.has(infant_key) and @infants.count_under(lead.study_id) >= max_infants_per_study {
     fail over_quota(max_infants_per_study, "infants in a study")
   }
 
-  if @infants.get(key) == some(infant) { return }
-  if @infant_is_begun(key) { fail coding_has_begun() }
+  if @infants.get(infant_key) == some(infant) { return }
+  if @infant_is_begun(infant_key) { fail coding_has_begun() }
   if @similar_group(lead, code, infant.group) is some(existing) { fail SimilarGroup { existing } }
-  @infants.put(key, infant)
+  @infants.put(infant_key, infant)
 }
 
 // Their trials go too.
@@ -106,24 +107,28 @@ pub fn State.take_back_infant(edit self, lead: Lead, code: InfantCode) {
   claim @infants.differs_only_at(old @infants, (lead.study_id, code))
   claim if succeeds { not @infants.has((lead.study_id, code)) }
   claim if succeeds {
-    every id: TrialKey {
-      @trials.row(id)
-        == if id.0 == lead.study_id and id.1 == code { none } else { (old @trials).row(id) }
+    every other: TrialKey {
+      @trials.row(other)
+        == if other.0 == lead.study_id and other.1 == code {
+          none
+        } else {
+          (old @trials).row(other)
+        }
     }
   }
 
-  key = (lead.study_id, code)
-  if not @infants.has(key) { fail error.not_found() }
-  if @infant_is_begun(key) { fail too_late_to_take_back() }
+  infant_key = (lead.study_id, code)
+  if not @infants.has(infant_key) { fail error.not_found() }
+  if @infant_is_begun(infant_key) { fail too_late_to_take_back() }
 
-  @infants.remove(key)
-  theirs = @trials.keys_in(:under(key))
-  for done, trial_key in theirs {
-    invariant every id: TrialKey {
-      @trials.row(id) == if theirs[..done].has(id) { none } else { (old @trials).row(id) }
+  @infants.remove(infant_key)
+  theirs = @trials.keys_in(:under(infant_key))
+  for done, key in theirs {
+    invariant every other: TrialKey {
+      @trials.row(other) == if theirs[..done].has(other) { none } else { (old @trials).row(other) }
     }
 
-    @trials.remove(trial_key)
+    @trials.remove(key)
   }
 }
 
@@ -154,9 +159,9 @@ fn as_compared(group: Str) -> Text {
 pub fn State.put_trial(edit self, lead: Lead, code: InfantCode, number: TrialCount, trial: Trial) {
   // It gets the number that was asked for, and every other trial keeps its own.
   claim if succeeds {
-    @key_at(lead.study_id, code, number) is some(id)
-      and @trials.row(id) == some(trial)
-      and @trials.differs_only_at(old @trials, id)
+    @key_at(lead.study_id, code, number) is some(named)
+      and @trials.row(named) == some(trial)
+      and @trials.differs_only_at(old @trials, named)
       and every other: Int {
         other == number
           or @key_at(lead.study_id, code, other) == (old self).key_at(lead.study_id, code, other)
@@ -165,9 +170,9 @@ pub fn State.put_trial(edit self, lead: Lead, code: InfantCode, number: TrialCou
 
   claim identical(self, State { ..old self, trials: @trials })
   claim if succeeds {
-    @key_at(lead.study_id, code, number) is some(id)
-      and @has_habituation_first(id)
-      and ((old @trials).row(id) is not none or @is_next(old self, id))
+    @key_at(lead.study_id, code, number) is some(named)
+      and @has_habituation_first(named)
+      and ((old @trials).row(named) is not none or @is_next(old self, named))
   }
 
   if not @infants.has((lead.study_id, code)) { fail error.not_found() }
@@ -223,15 +228,15 @@ pub fn State.take_back_trial(edit self, lead: Lead, code: InfantCode, number: Tr
   spec named = (old self).key_at(lead.study_id, code, number)
   claim succeeds
     == (named is not none and every other: Int {
-      if other >= number and (old self).key_at(lead.study_id, code, other) is some(id) {
-        not (old self).trial_is_begun(id)
+      if other >= number and (old self).key_at(lead.study_id, code, other) is some(key) {
+        not (old self).trial_is_begun(key)
       }
     })
 
   claim if fails { identical(self, old self) }
   claim identical(self, State { ..old self, trials: @trials })
   claim if succeeds {
-    named is some(id) and @trials.row(id) is none and @trials.differs_only_at(old @trials, id)
+    named is some(key) and @trials.row(key) is none and @trials.differs_only_at(old @trials, key)
   }
 
   // Each later trial moves down by one, and each earlier one keeps its number.
@@ -273,15 +278,15 @@ fn later_coding_has_begun() -> error.Error {
 
 // ## Coding
 
-spec fn State.drafted(self, key: CodingKey) -> [Event] {
-  draft = @drafts.row(key) else return []
+spec fn State.drafted(self, coding_key: CodingKey) -> [Event] {
+  draft = @drafts.row(coding_key) else return []
   draft.events
 }
 
 pub fn State.add_events(edit self, coder: Coder, events: [Event]) {
   // The order matters, since the later of two presses at one millisecond wins.
   claim if succeeds {
-    @drafted(coder.key()) == (old self).drafted(coder.key()) + events
+    @drafted(coder.coding_key()) == (old self).drafted(coder.coding_key()) + events
   }
 
   @refuse_if_finished(coder)
@@ -293,19 +298,19 @@ pub fn State.add_events(edit self, coder: Coder, events: [Event]) {
     code: "after_end",
   )
 
-  var draft = @drafts.get(coder.key()) else Draft { events: [] }
+  var draft = @drafts.get(coder.coding_key()) else Draft { events: [] }
   if draft.events.size + events.size > max_events_per_coding {
     fail over_quota(max_events_per_coding, "events in a coding")
   }
 
   draft.events.extend(events)
-  @drafts.put(coder.key(), draft)
+  @drafts.put(coder.coding_key(), draft)
 }
 
 pub fn State.discard_draft(edit self, coder: Coder) {
   @refuse_if_finished(coder)
-  if not @drafts.has(coder.key()) { fail error.not_found() }
-  @drafts.remove(coder.key())
+  if not @drafts.has(coder.coding_key()) { fail error.not_found() }
+  @drafts.remove(coder.coding_key())
 }
 
 pub fn State.finish_coding(edit self, coder: Coder) {
@@ -315,8 +320,8 @@ pub fn State.finish_coding(edit self, coder: Coder) {
 
   spec before = self
   @refuse_if_finished(coder)
-  draft =
-    @drafts.get(coder.key()) else fail error.conflict("post its events first", code: "no_events")
+  draft = @drafts.get(coder.coding_key())
+    else fail error.conflict("post its events first", code: "no_events")
 
   var panel = @panel_of(coder.trial_key)
   turn = panel.codings.size
@@ -335,8 +340,8 @@ pub fn State.finish_coding(edit self, coder: Coder) {
   panel.add(Summary { observer: seat.name, times: timeline.times(), overlaps })
 
   @panels.put(coder.trial_key, panel)
-  @codings.insert(coder.key(), Coding { turn, events: draft.events })
-  @drafts.remove(coder.key())
+  @codings.insert(coder.coding_key(), Coding { turn, events: draft.events })
+  @drafts.remove(coder.coding_key())
 
   // This trial has gained one coding and its summary, and no other trial has changed.
   prove @codings.count_in(:under(coder.trial_key))
@@ -352,14 +357,14 @@ pub fn State.finish_coding(edit self, coder: Coder) {
   }
 
   spec is_true = before.has_true_panel(coder.trial_key) and before.is_current(coder)
-  prove @coding_in(coder.trial_key, coder.key())?.turn == turn
+  prove @coding_in(coder.trial_key, coder.coding_key())?.turn == turn
   prove if is_true { @has_coding_for_each_turn(coder.trial_key) }
   prove if is_true { @has_true_times(coder.trial_key) }
   prove if is_true { @has_true_agreement(coder.trial_key) }
 }
 
 fn State.refuse_if_finished(self, coder: Coder) {
-  if @codings.has(coder.key()) {
+  if @codings.has(coder.coding_key()) {
     fail error.conflict("a finished coding can't be changed", code: "finished")
   }
 }

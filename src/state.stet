@@ -57,13 +57,36 @@ fn slot_of(key: TrialKey) -> Slot { key.2 }
 // The same, and then an observer's id.
 type CodingKey = (Text, Text, Slot, Text)
 
+// The code and its claims both use the next two, so each has a claim of its own.
+fn coding_key_of(key: TrialKey, observer_id: Str) -> CodingKey {
+  claim (result.0, result.1, result.2) == key and result.3 == observer_id
+
+  (study_id, infant, slot) = key
+  (study_id, infant, slot, observer_id)
+}
+
+fn trial_key_of(coding_key: CodingKey) -> TrialKey {
+  claim result == (coding_key.0, coding_key.1, coding_key.2)
+
+  (study_id, infant, slot, _) = coding_key
+  (study_id, infant, slot)
+}
+
+// The study and the observer that a draft or a coding belongs to, which is their key in `seats`.
+fn seat_key_of(coding_key: CodingKey) -> (Text, Text) {
+  (study_id, _, _, observer_id) = coding_key
+  (study_id, observer_id)
+}
+
 // A coding that isn't finished. Its events are kept as they were posted.
 data Draft { events: List<Event> }
 
 data DraftIndexes { seat: store.Index<(Text, Text)> }
 
 DraftIndexes is store.Indexes<CodingKey, Draft> {
-  fn add_keys(edit self, key: CodingKey, _draft: Draft) { @seat.add((key.0, key.3)) }
+  fn add_keys(edit self, coding_key: CodingKey, _draft: Draft) {
+    @seat.add(seat_key_of(coding_key))
+  }
 }
 
 // A finished coding. `turn` is the position of its summary in the trial's panel.
@@ -155,9 +178,9 @@ pub State is saved_state.Stored {
       tx.keeps_rule("a trial keeps its number while it has a draft or a coding", same_numbers)
     proved require kept_same_numbers
 
-    own_drafts = drafts.all_changes(before.drafts, (key, _, draft) => {
-      seat = (key.0, key.3)
-      before.may_code(tx.user_id, key)
+    own_drafts = drafts.all_changes(before.drafts, (coding_key, _, draft) => {
+      seat = seat_key_of(coding_key)
+      before.may_code(tx.user_id, coding_key)
         or (draft is none and before.seats.has(seat) and not seats.has(seat))
     })
 
@@ -169,7 +192,7 @@ pub State is saved_state.Stored {
 
     is_final = codings.all_changes(
       before.codings,
-      (key, old_coding, _) => old_coding is none and before.may_code(tx.user_id, key),
+      (coding_key, old_coding, _) => old_coding is none and before.may_code(tx.user_id, coding_key),
     )
     kept_final =
       tx.keeps_rule("an observer finishes only their own coding, and it never changes", is_final)
@@ -184,9 +207,9 @@ pub State is saved_state.Stored {
         return reworked.observers() == stale.observers()
       }
 
-      own_key: CodingKey = (key.0, key.1, key.2, tx.user_id)
-      codings.has(own_key)
-        and not before.codings.has(own_key)
+      coding_key = coding_key_of(key, tx.user_id)
+      codings.has(coding_key)
+        and not before.codings.has(coding_key)
         and new_panel is some(panel)
         and panel.is_stale == (old_panel else Panel()).is_stale
         and panel.codings.last() is some(added)
@@ -200,7 +223,8 @@ pub State is saved_state.Stored {
     )
     proved require kept_panels_grow
 
-    as_drafted = codings.all_changes(before.codings, (key, _, _) => after.has_filed(before, key))
+    as_drafted =
+      codings.all_changes(before.codings, (coding_key, _, _) => after.has_filed(before, coding_key))
     kept_as_drafted = tx.keeps_rule(
       "a finished coding is its observer's draft, and is next in its panel under their name",
       as_drafted,
@@ -218,8 +242,8 @@ fn State.leads(self, member_id: Str, study_id: Str) -> Bool {
   @studies.get(study_id)?.lead_id == member_id
 }
 
-fn State.may_code(self, member_id: Str, key: CodingKey) -> Bool {
-  (study_id, _, _, observer_id) = key
+fn State.may_code(self, member_id: Str, coding_key: CodingKey) -> Bool {
+  (study_id, _, _, observer_id) = coding_key
   observer_id == member_id and @seats.has((study_id, member_id)) and not @leads(member_id, study_id)
 }
 
@@ -263,29 +287,32 @@ fn State.keeps_coded_numbers(self, before: State, study_id: Str, infant: Str) ->
 }
 
 // Whether this coding's draft has become the last coding of its trial.
-fn State.has_filed(self, before: State, key: CodingKey) -> Bool {
-  (study_id, infant, slot, observer_id) = key
-  @codings.get(key) is some(coding)
-    and before.drafts.get(key)?.events == coding.events
-    and not @drafts.has(key)
-    and coding.turn == before.panel_of((study_id, infant, slot)).codings.size
-    and @panel_of((study_id, infant, slot)).codings.get(coding.turn) is some(summary)
-    and before.seats.get((study_id, observer_id))?.name == summary.observer
+fn State.has_filed(self, before: State, coding_key: CodingKey) -> Bool {
+  key = trial_key_of(coding_key)
+  @codings.get(coding_key) is some(coding)
+    and before.drafts.get(coding_key)?.events == coding.events
+    and not @drafts.has(coding_key)
+    and coding.turn == before.panel_of(key).codings.size
+    and @panel_of(key).codings.get(coding.turn) is some(summary)
+    and before.seats.get(seat_key_of(coding_key))?.name == summary.observer
 }
 
 // The rules and the routes both rely on these two, so a slip in one needs a claim to catch it.
-fn State.infant_is_begun(self, key: (Text, Text)) -> Bool {
-  claim result == any id: CodingKey { (id.0, id.1) == key and @has_presses(id) }
+fn State.infant_is_begun(self, infant_key: (Text, Text)) -> Bool {
+  claim result == any coding_key: CodingKey {
+    (coding_key.0, coding_key.1) == infant_key and @has_presses(coding_key)
+  }
 
-  @drafts.count_under(key) > 0 or @codings.count_under(key) > 0
+  @drafts.count_under(infant_key) > 0 or @codings.count_under(infant_key) > 0
 }
 
 fn State.trial_is_begun(self, key: TrialKey) -> Bool {
-  claim result == any id: CodingKey { (id.0, id.1, id.2) == key and @has_presses(id) }
+  claim result
+    == any coding_key: CodingKey { trial_key_of(coding_key) == key and @has_presses(coding_key) }
 
   @drafts.count_under(key) > 0 or @codings.count_under(key) > 0
 }
 
-spec fn State.has_presses(self, id: CodingKey) -> Bool {
-  @drafts.row(id) is not none or @codings.row(id) is not none
+spec fn State.has_presses(self, coding_key: CodingKey) -> Bool {
+  @drafts.row(coding_key) is not none or @codings.row(coding_key) is not none
 }

@@ -166,18 +166,18 @@ test "only an observer codes, and only as themselves" {
 
 test "a draft may leave with its own observer, and with nobody else" {
   rule = "may leave with them"
-  key: CodingKey = ("s", "B01", 1, "ann")
-  expect breaks(rule, "lea", state => state.drafts.remove(key))
+  coding_key: CodingKey = ("s", "B01", 1, "ann")
+  expect breaks(rule, "lea", state => state.drafts.remove(coding_key))
   for leaver in ["ann", "bo"] {
     expect (leaver == "ann") == is_allowed("lea", state => {
       state.seats.remove(("s", leaver))
-      state.drafts.remove(key)
+      state.drafts.remove(coding_key)
     })
   }
 
   expect breaks(rule, "lea", state => {
     state.seats.remove(("s", "ann"))
-    state.drafts.put(key, Draft { events: [] })
+    state.drafts.put(coding_key, Draft { events: [] })
   })
 }
 
@@ -236,26 +236,26 @@ test "only a stale panel is worked out again, and it keeps its observers" {
 
 test "a finished coding is its observer's draft, and is next in its panel under their name" {
   rule = "its observer's draft"
-  key: CodingKey = ("s", "B01", 1, "ann")
+  coding_key: CodingKey = ("s", "B01", 1, "ann")
   expect breaks(rule, "ann", state => finish(edit state, "ann", ["di", "bo"]))
   expect breaks(rule, "bo", state => finish(edit state, "bo", ["di", "bo"]))  // Bo has no draft.
 
   for coding in [Coding { turn: 1, events: [] }, Coding { turn: 0, events: draft.events }] {
     expect breaks(rule, "ann", state => {
       finish(edit state, "ann", ["di", "ann"])
-      state.codings.put(key, coding)
+      state.codings.put(coding_key, coding)
     })
   }
 
   expect breaks(rule, "ann", state => {
     finish(edit state, "ann", ["di", "ann"])
-    state.drafts.put(key, draft)
+    state.drafts.put(coding_key, draft)
   })
 
   // This one leaves the panel as it was.
   expect breaks(rule, "ann", state => {
-    state.codings.put(key, Coding { turn: 1, events: draft.events })
-    state.drafts.remove(key)
+    state.codings.put(coding_key, Coding { turn: 1, events: draft.events })
+    state.drafts.remove(coding_key)
   })
 }
 

@@ -14,9 +14,9 @@ pub spec fn State.gazes(self, key: TrialKey, events: [Event]) -> [Gaze] {
   as_coded(events, trial.duration_ms, study.protocol.max_glance_ms)
 }
 
-// The finished coding with this id, if it's one of this trial.
-spec fn State.coding_in(self, key: TrialKey, id: CodingKey) -> Coding? {
-  if id.0 == key.0 and id.1 == key.1 and id.2 == key.2 { @codings.row(id) } else { none }
+// The finished coding that's stored under `coding_key`, if it's one of this trial.
+spec fn State.coding_in(self, key: TrialKey, coding_key: CodingKey) -> Coding? {
+  if trial_key_of(coding_key) == key { @codings.row(coding_key) } else { none }
 }
 
 // Every number in a panel is the one that the stored key presses give.
@@ -30,13 +30,13 @@ spec fn State.has_true_panel(self, key: TrialKey) -> Bool {
 
 spec fn State.has_coding_for_each_turn(self, key: TrialKey) -> Bool {
   @codings.count_in(:under(key)) == @summaries(key).size and every turn in 0..@summaries(key).size {
-    any id: CodingKey { @coding_in(key, id)?.turn == turn }
+    any coding_key: CodingKey { @coding_in(key, coding_key)?.turn == turn }
   }
 }
 
 spec fn State.has_true_times(self, key: TrialKey) -> Bool {
-  every id: CodingKey {
-    if @coding_in(key, id) is some(coding) {
+  every coding_key: CodingKey {
+    if @coding_in(key, coding_key) is some(coding) {
       @trials.row(key) is not none
         and @studies.row(key.0) is not none
         and @summaries(key).get(coding.turn) is some(summary)
@@ -46,10 +46,10 @@ spec fn State.has_true_times(self, key: TrialKey) -> Bool {
 }
 
 spec fn State.has_true_agreement(self, key: TrialKey) -> Bool {
-  every earlier_id: CodingKey {
-    every later_id: CodingKey {
-      if @coding_in(key, earlier_id) is some(earlier)
-          and @coding_in(key, later_id) is some(later)
+  every earlier_key: CodingKey {
+    every later_key: CodingKey {
+      if @coding_in(key, earlier_key) is some(earlier)
+          and @coding_in(key, later_key) is some(later)
           and earlier.turn < later.turn {
         (first, second) = (@gazes(key, earlier.events), @gazes(key, later.events))
         @summaries(key).get(later.turn) is some(summary)
@@ -65,10 +65,10 @@ spec fn State.are_codings_of(self, codings: [Coding], key: TrialKey) -> Bool {
   codings.size == @summaries(key).size
     and every turn, coding in codings { coding.turn == turn }
     and every coding in codings {
-      any id: CodingKey { @coding_in(key, id) == some(coding) }
+      any coding_key: CodingKey { @coding_in(key, coding_key) == some(coding) }
     }
-    and every id: CodingKey {
-      if @coding_in(key, id) is some(coding) { codings.get(coding.turn) == some(coding) }
+    and every coding_key: CodingKey {
+      if @coding_in(key, coding_key) is some(coding) { codings.get(coding.turn) == some(coding) }
     }
 }
 
