@@ -171,8 +171,8 @@ pub fn State.put_trial(edit self, lead: Lead, code: InfantCode, number: TrialCou
   claim identical(self, State { ..old self, trials: @trials })
   claim if succeeds {
     @key_at(lead.study_id, code, number) is some(named)
-      and @has_habituation_first(named)
-      and ((old @trials).row(named) is not none or @is_next(old self, named))
+      and @is_in_sequence_spec(named)
+      and ((old @trials).row(named) is not none or @is_appended_spec(old self, named))
   }
 
   if not @infants.has((lead.study_id, code)) { fail error.not_found() }

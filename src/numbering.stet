@@ -69,23 +69,3 @@ proof fn later_trials_move_down(before: State, after: State, key: TrialKey, numb
     (a, b) => slot_of(a) < slot_of(b),
   )
 }
-
-// Whether this trial is of an infant, and is on the right side of each of their other trials.
-spec fn State.has_habituation_first(self, key: TrialKey) -> Bool {
-  @trials.row(key) is some(trial)
-    and @infants.row((key.0, key.1)) is not none
-    and every other in @keys_of(key.0, key.1) {
-      is_repeated = @trials.row(other)?.shows == :repeated
-      if trial.shows == :repeated {
-        is_repeated or slot_of(other) > slot_of(key)
-      } else {
-        not is_repeated or slot_of(other) < slot_of(key)
-      }
-    }
-}
-
-spec fn State.is_next(self, before: State, key: TrialKey) -> Bool {
-  (slot_of(key) == 1 or @trials.row((key.0, key.1, slot_of(key) - 1)) is not none)
-    and @keys_of(key.0, key.1).size <= max_trials_per_infant
-    and every other in before.keys_of(key.0, key.1) { slot_of(other) < slot_of(key) }
-}

@@ -247,8 +247,9 @@ fn State.may_code(self, member_id: Str, coding_key: CodingKey) -> Bool {
   observer_id == member_id and @seats.has((study_id, member_id)) and not @leads(member_id, study_id)
 }
 
+// Whether this trial is of an infant, and is on the right side of each of their other trials.
 fn State.is_in_sequence(self, key: TrialKey) -> Bool {
-  claim result == @has_habituation_first(key)
+  claim result == @is_in_sequence_spec(key)
 
   (study_id, infant, slot) = key
   trial = @trials.get(key) else return false
@@ -261,14 +262,33 @@ fn State.is_in_sequence(self, key: TrialKey) -> Bool {
   })
 }
 
+spec fn State.is_in_sequence_spec(self, key: TrialKey) -> Bool {
+  @trials.row(key) is some(trial)
+    and @infants.row((key.0, key.1)) is not none
+    and every other in @keys_of(key.0, key.1) {
+      is_repeated = @trials.row(other)?.shows == :repeated
+      if trial.shows == :repeated {
+        is_repeated or slot_of(other) > slot_of(key)
+      } else {
+        not is_repeated or slot_of(other) < slot_of(key)
+      }
+    }
+}
+
 // Whether this new trial comes straight after the infant's others, and so renumbers none of them.
 fn State.is_appended(self, before: State, key: TrialKey) -> Bool {
-  claim result == @is_next(before, key)
+  claim result == @is_appended_spec(before, key)
 
   (study_id, infant, slot) = key
   (slot == 1 or @trials.has((study_id, infant, slot - 1)))
     and @trials_of(study_id, infant).size <= max_trials_per_infant
     and before.trials_of(study_id, infant).all(((other_key, _)) => slot_of(other_key) < slot)
+}
+
+spec fn State.is_appended_spec(self, before: State, key: TrialKey) -> Bool {
+  (slot_of(key) == 1 or @trials.row((key.0, key.1, slot_of(key) - 1)) is not none)
+    and @keys_of(key.0, key.1).size <= max_trials_per_infant
+    and every other in before.keys_of(key.0, key.1) { slot_of(other) < slot_of(key) }
 }
 
 fn State.keeps_coded_numbers(self, before: State, study_id: Str, infant: Str) -> Bool {
