@@ -169,6 +169,8 @@ pub fn State.put_trial(edit self, lead: Lead, code: InfantCode, number: TrialCou
   }
 
   claim identical(self, State { ..old self, trials: @trials })
+
+  // The proof that trials stay in sequence, in `State.rules`, rests on this.
   claim if succeeds {
     @key_at(lead.study_id, code, number) is some(named)
       and @is_in_sequence_spec(named)
@@ -178,11 +180,23 @@ pub fn State.put_trial(edit self, lead: Lead, code: InfantCode, number: TrialCou
   if not @infants.has((lead.study_id, code)) { fail error.not_found() }
 
   entered = @trials_of(lead.study_id, code)
+  refuse_if_misplaced(entered, number, trial.shows)
+  key = key_for_number(entered, lead.study_id, code, number)
+  if @trials.get(key) != some(trial) and @trial_is_begun(key) { fail coding_has_begun() }
+
+  spec before = self
+  @trials.put(key, trial)
+  proof put_keeps_numbers(before, self, key, number)
+}
+
+// `entered` are the infant's trials so far. The one that has this number, if any, is being
+// replaced.
+fn refuse_if_misplaced(entered: [(TrialKey, Trial)], number: TrialCount, shows: Shows) {
   if number > entered.size + 1 {
     fail error.conflict("trial {number - 1} has to be entered first", code: "trial_skipped")
   }
 
-  is_out_of_order = if trial.shows.is_test() {
+  is_out_of_order = if shows.is_test() {
     entered[min(number, entered.size)..].any(((_, later)) => not later.shows.is_test())
   } else {
     entered[..number - 1].any(((_, earlier)) => earlier.shows.is_test())
@@ -190,36 +204,6 @@ pub fn State.put_trial(edit self, lead: Lead, code: InfantCode, number: TrialCou
 
   if is_out_of_order {
     fail error.conflict("habituation trials come before test trials", code: "out_of_order")
-  }
-
-  next_slot = if entered.last() is some((last, _)) { slot_of(last) + 1 } else { 1 }
-  key: TrialKey = if entered.get(number - 1) is some((own, _)) {
-    own
-  } else {
-    (lead.study_id, code, next_slot)
-  }
-
-  if @trials.get(key) != some(trial) and @trial_is_begun(key) { fail coding_has_begun() }
-  spec keys = @keys_of(lead.study_id, code)
-  spec keys_after = if number > keys.size { keys + [key] } else { keys }
-  @trials.put(key, trial)
-  proof same_members_sorted(
-    @keys_of(lead.study_id, code),
-    keys_after,
-    (a, b) => slot_of(a) < slot_of(b),
-  )
-  prove every at, other in keys {
-    if at < number - 1 {
-      slot_of(other) < slot_of(key)
-        and (trial.shows != :repeated or @trials.row(other)?.shows == :repeated)
-    }
-  }
-
-  prove every at, other in keys {
-    if at > number - 1 {
-      slot_of(other) > slot_of(key)
-        and (trial.shows == :repeated or @trials.row(other)?.shows != :repeated)
-    }
   }
 }
 

@@ -2,11 +2,16 @@
 // infant's trials, counting from 1, so numbers have no gaps even where slots do.
 part of state
 
+spec fn has_earlier_slot(one: TrialKey, other: TrialKey) -> Bool {
+  ((_, _, slot), (_, _, other_slot)) = (one, other)
+  slot < other_slot
+}
+
 // The keys of an infant's trials, in order.
 spec fn State.keys_of(self, study_id: Str, infant: Str) -> [TrialKey] {
   opaque
 
-  claim result.strictly_sorted((a, b) => slot_of(a) < slot_of(b))
+  claim result.strictly_sorted((a, b) => has_earlier_slot(a, b))
   claim every key in result {
     key.0 == study_id and key.1 == infant and @trials.row(key) is not none
   }
@@ -33,7 +38,7 @@ fn State.trials_of(self, study_id: Str, infant: Str) -> List<(TrialKey, Trial)> 
   proof same_members_sorted(
     rows.map(row => row.0),
     @keys_of(study_id, infant),
-    (a, b) => slot_of(a) < slot_of(b),
+    (a, b) => has_earlier_slot(a, b),
   )
   rows
 }
@@ -56,6 +61,41 @@ fn State.number_of(self, key: TrialKey) -> Int {
   @trials_of(key.0, key.1).partition_point(((other, _)) => slot_of(other) <= slot_of(key))
 }
 
+// Where to put the trial with this number, which is one of `entered` or the next. A correction
+// keeps its slot, and a new trial gets the one after the last, so it never fills a gap.
+fn key_for_number(
+  entered: [(TrialKey, Trial)],
+  study_id: Str,
+  infant: Str,
+  number: Int,
+) -> TrialKey {
+  if entered.get(number - 1) is some((key, _)) { return key }
+  next_slot: Slot = if entered.last() is some((last, _)) { slot_of(last) + 1 } else { 1 }
+  (study_id, infant, next_slot)
+}
+
+// ## Lemmas
+// Each shows what an edit does to `keys_of`, since two lists in order of slot that have the same
+// keys are the same list.
+
+// Putting a trial where `key_for_number` says gives it that number, and moves no other.
+proof fn put_keeps_numbers(before: State, after: State, key: TrialKey, number: Int) {
+  spec keys = before.keys_of(key.0, key.1)
+
+  require keys.get(number - 1) == key
+    or (number == keys.size + 1 and every other in keys { has_earlier_slot(other, key) })
+  require after.trials.row(key) is not none and after.trials.differs_only_at(before.trials, key)
+
+  claim after.keys_of(key.0, key.1) == if number > keys.size { keys + [key] } else { keys }
+
+  same_members_sorted(
+    after.keys_of(key.0, key.1),
+    if number > keys.size { keys + [key] } else { keys },
+    (a, b) => has_earlier_slot(a, b),
+  )
+}
+
+// Removing a trial moves each later one down by one.
 proof fn later_trials_move_down(before: State, after: State, key: TrialKey, number: Int) {
   require before.key_at(key.0, key.1, number) == key
   require after.trials.row(key) is none and after.trials.differs_only_at(before.trials, key)
@@ -66,6 +106,6 @@ proof fn later_trials_move_down(before: State, after: State, key: TrialKey, numb
   same_members_sorted(
     after.keys_of(key.0, key.1),
     keys[..number - 1] + keys[number..],
-    (a, b) => slot_of(a) < slot_of(b),
+    (a, b) => has_earlier_slot(a, b),
   )
 }
