@@ -53,6 +53,15 @@ pub fn Viewer.as_lead(self) -> Lead {
   Lead { study_id: @study_id, protocol: @study.protocol }
 }
 
+fn State.leads(self, member_id: Str, study_id: Str) -> Bool {
+  @studies.get(study_id)?.lead_id == member_id
+}
+
+fn State.may_code(self, member_id: Str, coding_key: CodingKey) -> Bool {
+  (study_id, _, _, observer_id) = coding_key
+  observer_id == member_id and @seats.has((study_id, member_id)) and not @leads(member_id, study_id)
+}
+
 // ## Studies and their people
 
 // One page of the studies that the caller is in.

@@ -1,6 +1,6 @@
-// The stored data, and the rules that every change has to follow. The tables are private, so routes
-// read them through access.stet and change them through changes.stet.
-part access, changes, numbering, upgrade, valid
+// The stored data. The tables are private, so routes read them through access.stet and change them
+// through changes.stet. rules.stet has the rules that every change has to follow.
+part access, changes, numbering, rules, upgrade, valid
 
 import error
 import json { Json }
@@ -111,210 +111,27 @@ pub State is saved_state.Stored {
   keeps_members = true
 
   fn rules(before: State, after: State, edit tx: Tx) {
-    // A new table won't compile until it's listed here.
-    State { studies, seats, infants, trials, drafts, codings, panels } = after
+    // A new table won't compile until it's listed here. Give it a rule in rules.stet.
+    State { studies: _, seats: _, infants: _, trials: _, drafts: _, codings: _, panels: _ } = after
 
-    is_preset = studies.all_changes(before.studies, (_, old_study, new_study) => {
-      old_study is none and new_study?.lead_id == tx.user_id
-    })
-
-    kept_preset = tx.keeps_rule("a study is made by its lead, and never changes", is_preset)
-    proved require kept_preset
-
-    lead_seats =
-      seats.all_changes(before.seats, ((study_id, _), _, _) => after.leads(tx.user_id, study_id))
-    kept_lead_seats = tx.keeps_rule("only its lead chooses who's in a study", lead_seats)
-    proved require kept_lead_seats
-
-    lead_sets_up = infants.all_changes(before.infants, ((study_id, _), _, _) => {
-      before.leads(tx.user_id, study_id)
-    })
-      and trials.all_changes(before.trials, ((study_id, _, _), _, _) => {
-        before.leads(tx.user_id, study_id)
-      })
-
-    kept_lead_sets_up =
-      tx.keeps_rule("only the lead enters infants and trials, or takes them back", lead_sets_up)
-    proved require kept_lead_sets_up
-
-    // This covers removing one too, which would exclude its results with no reason.
-    is_fixed = infants.all_changes(
-      before.infants,
-      (key, old_infant, _) => old_infant is none or not before.infant_is_begun(key),
-    )
-      and trials.all_changes(
-        before.trials,
-        (key, old_trial, _) => old_trial is none or not before.trial_is_begun(key),
-      )
-    kept_fixed =
-      tx.keeps_rule("an infant or a trial doesn't change once its coding has begun", is_fixed)
-    proved require kept_fixed
-
-    // Or they'd be inherited by the next infant with that code.
-    none_left = infants.all_changes(
-      before.infants,
-      (key, _, infant) => infant is not none or trials.count_under(key) == 0,
-    )
-    kept_none_left = tx.keeps_rule("an infant's trials leave with them", none_left)
-    proved require kept_none_left
-
-    in_sequence = trials.all_changes(before.trials, (key, old_trial, trial) => {
-      trial is none
-        or (after.is_in_sequence(key) and (old_trial is not none or after.is_appended(before, key)))
-    })
-
-    kept_in_sequence = tx.keeps_rule(
-      "a new trial is its infant's next, and habituation trials come first",
-      in_sequence,
-    )
-    proved require kept_in_sequence
-
-    // Observers go on posting to the number that they began with.
-    same_numbers = trials.all_changes(before.trials, ((study_id, infant, _), _, _) => {
-      after.keeps_coded_numbers(before, study_id, infant)
-    })
-
-    kept_same_numbers =
-      tx.keeps_rule("a trial keeps its number while it has a draft or a coding", same_numbers)
-    proved require kept_same_numbers
-
-    own_drafts = drafts.all_changes(before.drafts, (coding_key, _, draft) => {
-      seat = seat_key_of(coding_key)
-      before.may_code(tx.user_id, coding_key)
-        or (draft is none and before.seats.has(seat) and not seats.has(seat))
-    })
-
-    kept_own_drafts = tx.keeps_rule(
-      "only an observer codes, and only as themselves, but their drafts may leave with them",
-      own_drafts,
-    )
-    proved require kept_own_drafts
-
-    is_final = codings.all_changes(
-      before.codings,
-      (coding_key, old_coding, _) => old_coding is none and before.may_code(tx.user_id, coding_key),
-    )
-    kept_final =
-      tx.keeps_rule("an observer finishes only their own coding, and it never changes", is_final)
-    proved require kept_final
-
-    // Verdicts come from panels, so this keeps anyone from changing one by hand.
-    panels_grow = panels.all_changes(before.panels, (key, old_panel, new_panel) => {
-      if old_panel is some(stale)
-          and stale.is_stale
-          and new_panel is some(reworked)
-          and not reworked.is_stale {
-        return reworked.observers() == stale.observers()
-      }
-
-      coding_key = coding_key_of(key, tx.user_id)
-      codings.has(coding_key)
-        and not before.codings.has(coding_key)
-        and new_panel is some(panel)
-        and panel.is_stale == (old_panel else Panel()).is_stale
-        and panel.codings.last() is some(added)
-        and panel.codings[..panel.codings.size - 1] == (old_panel else Panel()).codings
-        and trials.get(key)?.duration_ms == added.times.duration_ms
-    })
-
-    kept_panels_grow = tx.keeps_rule(
-      "a panel only gains a newly finished coding of the whole trial, unless it's stale",
-      panels_grow,
-    )
-    proved require kept_panels_grow
-
-    as_drafted =
-      codings.all_changes(before.codings, (coding_key, _, _) => after.has_filed(before, coding_key))
-    kept_as_drafted = tx.keeps_rule(
-      "a finished coding is its observer's draft, and is next in its panel under their name",
-      as_drafted,
-    )
-    proved require kept_as_drafted
+    // If a change breaks several rules, the log names the first.
+    studies_are_preset(before, after, edit tx)
+    lead_chooses_seats(before, after, edit tx)
+    lead_makes_entries(before, after, edit tx)
+    coded_entries_are_fixed(before, after, edit tx)
+    trials_leave_with_infant(before, after, edit tx)
+    trials_are_in_sequence(before, after, edit tx)
+    coded_trials_keep_numbers(before, after, edit tx)
+    drafts_are_own(before, after, edit tx)
+    codings_are_final(before, after, edit tx)
+    panels_only_grow(before, after, edit tx)
+    codings_are_as_drafted(before, after, edit tx)
 
     // Testing this would repeat the work of each change, so it's only proved.
     if not tx.skips_proof {
       proved require if before.has_true_panels() { after.has_true_panels() }
     }
   }
-}
-
-fn State.leads(self, member_id: Str, study_id: Str) -> Bool {
-  @studies.get(study_id)?.lead_id == member_id
-}
-
-fn State.may_code(self, member_id: Str, coding_key: CodingKey) -> Bool {
-  (study_id, _, _, observer_id) = coding_key
-  observer_id == member_id and @seats.has((study_id, member_id)) and not @leads(member_id, study_id)
-}
-
-// Whether this trial is of an infant, and is on the right side of each of their other trials.
-fn State.is_in_sequence(self, key: TrialKey) -> Bool {
-  claim result == @is_in_sequence_spec(key)
-
-  (study_id, infant, slot) = key
-  trial = @trials.get(key) else return false
-  @infants.has((study_id, infant)) and @trials_of(study_id, infant).all(((other_key, other)) => {
-    if trial.shows == :repeated {
-      other.shows == :repeated or slot_of(other_key) > slot
-    } else {
-      other.shows != :repeated or slot_of(other_key) < slot
-    }
-  })
-}
-
-spec fn State.is_in_sequence_spec(self, key: TrialKey) -> Bool {
-  @trials.row(key) is some(trial)
-    and @infants.row((key.0, key.1)) is not none
-    and every other in @keys_of(key.0, key.1) {
-      is_repeated = @trials.row(other)?.shows == :repeated
-      if trial.shows == :repeated {
-        is_repeated or slot_of(other) > slot_of(key)
-      } else {
-        not is_repeated or slot_of(other) < slot_of(key)
-      }
-    }
-}
-
-// Whether this new trial comes straight after the infant's others, and so renumbers none of them.
-fn State.is_appended(self, before: State, key: TrialKey) -> Bool {
-  claim result == @is_appended_spec(before, key)
-
-  (study_id, infant, slot) = key
-  (slot == 1 or @trials.has((study_id, infant, slot - 1)))
-    and @trials_of(study_id, infant).size <= max_trials_per_infant
-    and before.trials_of(study_id, infant).all(((other_key, _)) => slot_of(other_key) < slot)
-}
-
-spec fn State.is_appended_spec(self, before: State, key: TrialKey) -> Bool {
-  (slot_of(key) == 1 or @trials.row((key.0, key.1, slot_of(key) - 1)) is not none)
-    and @keys_of(key.0, key.1).size <= max_trials_per_infant
-    and every other in before.keys_of(key.0, key.1) { slot_of(other) < slot_of(key) }
-}
-
-fn State.keeps_coded_numbers(self, before: State, study_id: Str, infant: Str) -> Bool {
-  claim result == every number: Int {
-    if before.key_at(study_id, infant, number) is some(key) and before.trial_is_begun(key) {
-      @key_at(study_id, infant, number) == key
-    }
-  }
-
-  now = @trials_of(study_id, infant)
-  for at, (key, _) in before.trials_of(study_id, infant) {
-    if now.get(at)?.0 != key and before.trial_is_begun(key) { return false }
-  }
-
-  true
-}
-
-// Whether this coding's draft has become the last coding of its trial.
-fn State.has_filed(self, before: State, coding_key: CodingKey) -> Bool {
-  key = trial_key_of(coding_key)
-  @codings.get(coding_key) is some(coding)
-    and before.drafts.get(coding_key)?.events == coding.events
-    and not @drafts.has(coding_key)
-    and coding.turn == before.panel_of(key).codings.size
-    and @panel_of(key).codings.get(coding.turn) is some(summary)
-    and before.seats.get(seat_key_of(coding_key))?.name == summary.observer
 }
 
 // The rules and the routes both rely on these two, so a slip in one needs a claim to catch it.
