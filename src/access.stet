@@ -1,5 +1,5 @@
-// Who may see what. Routes get every row from these functions, and don't test the caller
-// themselves.
+// Who may see what. Routes get every row from these functions, or by passing a `Viewer` or a `Lead`
+// to those in lists.stet, and don't test the caller themselves.
 part of state
 
 pub type Role = lead | observer
@@ -99,71 +99,17 @@ pub fn State.infant(self, lead: Lead, code: Str) -> Infant {
   error.found(@infants.get((lead.study_id, code)))
 }
 
+fn Viewer.shows_of(self, trial: Trial) -> Shows? {
+  if @role() == :lead { trial.shows } else { none }
+}
+
+// ## Codings
+
 pub type Progress = not_begun | draft | finished
 
-// Only the lead gets `shows`, and only an observer `your_coding`. There's no verdict here, since
-// that would tell an observer something of the others' codings.
-pub data ListedTrial {
-  infant: Text,
-  trial: Int,
-  duration_ms: Int,
-  finished_codings: Int,
-  shows: Shows? = none,
-  your_coding: Progress? = none,
-}
-
-pub ListedTrial is Json
-
-// Whether this item describes the trial that its number reaches.
-spec fn State.is_listing(self, item: ListedTrial, viewer: Viewer) -> Bool {
-  @key_at(viewer.study_id, item.infant, item.trial) is some(key)
-    and @trials.row(key) is some(trial)
-    and item.duration_ms == trial.duration_ms
-    and item.finished_codings == @codings.count_in(:under(key))
-    and if viewer.id == viewer.study.lead_id {
-      item.shows == trial.shows
-    } else {
-      item.your_coding == @progress(coding_key_of(key, viewer.id))
-    }
-}
-
-pub fn State.list_trials(self, viewer: Viewer, cursor: Str, limit: Int) -> store.Page<ListedTrial> {
-  claim every item in result.items { @is_listing(item, viewer) }
-
-  // The items are made afterward, since a proof can't follow `listed` through `page`.
-  rows =
-    @trials.all().under(viewer.study_id).page(cursor, limit, (key, trial) => some((key, trial)))
-  store.Page {
-    items: rows.items.map(((key, trial)) => @listed(viewer, key, trial)),
-    next: rows.next,
-  }
-}
-
-fn State.listed(self, viewer: Viewer, key: TrialKey, trial: Trial) -> ListedTrial {
-  claim if viewer.id != viewer.study.lead_id { result.shows is none }
-  claim result.infant == key.1
-    and result.trial == @number_of(key)
-    and result.duration_ms == trial.duration_ms
-  claim if @trials.row(key) is not none { @key_at(key.0, key.1, result.trial) == key }
-  claim result.finished_codings == @codings.count_in(:under(key))
-  claim if viewer.id == viewer.study.lead_id {
-    result.shows == trial.shows and result.your_coding is none
-  } else {
-    result.your_coding == @progress(coding_key_of(key, viewer.id))
-  }
-
-  finished_codings = @codings.count_under(key)
-  listed = ListedTrial {
-    infant: key.1,
-    trial: @number_of(key),
-    duration_ms: trial.duration_ms,
-    finished_codings,
-  }
-
-  match viewer.role() {
-    :lead => ListedTrial { ..listed, shows: trial.shows }
-    :observer => ListedTrial { ..listed, your_coding: @progress(coding_key_of(key, viewer.id)) }
-  }
+// The lead has none, since they don't code.
+fn State.own_progress(self, viewer: Viewer, key: TrialKey) -> Progress? {
+  if viewer.role() == :observer { @progress(coding_key_of(key, viewer.id)) } else { none }
 }
 
 fn State.progress(self, coding_key: CodingKey) -> Progress {
@@ -175,8 +121,6 @@ fn State.progress(self, coding_key: CodingKey) -> Progress {
     :not_begun
   }
 }
-
-// ## Codings
 
 // An observer at one trial.
 pub check Coder { id: Text, pub readonly trial_key: TrialKey, trial: Trial, protocol: Protocol }
@@ -310,113 +254,4 @@ fn State.codings_of(self, key: TrialKey) -> List<Coding> {
   }
 
   in_turn
-}
-
-// ## Results
-// These come from every observer's codings, so they're for the lead alone.
-
-pub data TrialResult { infant: Text, number: Int, shows: Shows, panel: Panel, verdict: Verdict }
-
-pub fn TrialResult.judged(self) -> JudgedTrial { JudgedTrial { shows: @shows, verdict: @verdict } }
-
-// Whether this is the result of the trial that it names, from that trial's own panel.
-pub spec fn State.is_result(self, outcome: TrialResult, lead: Lead) -> Bool {
-  @key_at(lead.study_id, outcome.infant, outcome.number) is some(key)
-    and @trials.row(key)?.shows == outcome.shows
-    and outcome.panel.codings == @summaries(key)
-    and outcome.verdict == verdicts.judge(lead.protocol, outcome.shows, outcome.panel)
-}
-
-// Whether these are all of the infant's results, with trial 1 first, trial 2 second and so on.
-pub spec fn State.are_results_of(self, results: [TrialResult], lead: Lead, infant: Str) -> Bool {
-  every at, outcome in results {
-    outcome.infant == infant and outcome.number == at + 1 and @is_result(outcome, lead)
-  }
-    and every slot: Slot {
-      key: TrialKey = (lead.study_id, infant, slot)
-      if @trials.row(key) is not none {
-        any outcome in results { @key_at(lead.study_id, infant, outcome.number) == key }
-      }
-    }
-}
-
-// One infant's results, in order.
-pub fn State.results_of(self, lead: Lead, infant: Str) -> List<TrialResult> {
-  claim @are_results_of(result, lead, infant)
-
-  rows = @trials_of(lead.study_id, infant)
-  List.filled_by(rows.size, at => @result_of(lead, rows[at].0, at + 1, rows[at].1))
-}
-
-// One page of the study's results. It may pass over every trial, so it numbers only those wanted.
-pub fn State.results_page(
-  self,
-  lead: Lead,
-  cursor: Str,
-  limit: Int,
-  is_wanted: fn(Verdict) -> Bool,
-) -> store.Page<TrialResult> {
-  claim every outcome in result.items { @is_result(outcome, lead) }
-
-  trials = @trials.all().under(lead.study_id)
-  rows = trials.page(cursor, limit, (key, trial) => {
-    if not is_wanted(verdicts.judge(lead.protocol, trial.shows, @panel_of(key))) { return none }
-    some((key, trial))
-  })
-
-  items = rows.items.map(((key, trial)) => @result_of(lead, key, @number_of(key), trial))
-  store.Page { items, next: rows.next }
-}
-
-fn State.result_of(self, lead: Lead, key: TrialKey, number: Int, trial: Trial) -> TrialResult {
-  claim result.verdict == verdicts.judge(lead.protocol, trial.shows, @panels.get(key) else Panel())
-  claim result.infant == key.1 and result.number == number
-  claim if @key_at(lead.study_id, key.1, number) == key and @trials.row(key) == some(trial) {
-    @is_result(result, lead)
-  }
-
-  panel = @panel_of(key)
-  verdict = verdicts.judge(lead.protocol, trial.shows, panel)
-  TrialResult { infant: key.1, number, shows: trial.shows, panel, verdict }
-}
-
-// ## What's hidden
-
-// Whether two states differ only in what this member mustn't learn. That's anyone else's drafts,
-// and for an observer, what's in the codings of a trial that they haven't finished. How many there
-// are isn't a secret. blindness.stet proves that they're sent the same in both.
-pub spec fn State.differs_only_in_secrets(self, other: State, member_id: Text) -> Bool {
-  identical(@studies, other.studies)
-    and identical(@seats, other.seats)
-    and identical(@infants, other.infants)
-    and identical(@trials, other.trials)
-    and every coding_key: CodingKey {
-      (_, _, _, observer_id) = coding_key
-      if observer_id == member_id {
-        @drafts.row(coding_key) == other.drafts.row(coding_key)
-          and @codings.row(coding_key) == other.codings.row(coding_key)
-      }
-    }
-    and every key: TrialKey {
-      is_open = @studies.row(key.0)?.lead_id == member_id
-        or @codings.row(coding_key_of(key, member_id)) is not none
-      @codings.count_in(:under(key)) == other.codings.count_in(:under(key))
-        and if is_open {
-          identical(@panels.row(key), other.panels.row(key)) and every coding_key: CodingKey {
-            @coding_in(key, coding_key) == other.coding_in(key, coding_key)
-          }
-        }
-    }
-}
-
-// A proof can't compare two pages, so for the list of trials this compares each item.
-pub proof fn listed_trial_is_blind(
-  one: State,
-  other: State,
-  viewer: Viewer,
-  key: TrialKey,
-  trial: Trial,
-) {
-  require one.differs_only_in_secrets(other, viewer.id)
-  claim one.listed(viewer, key, trial) == other.listed(viewer, key, trial)
 }
