@@ -1,6 +1,20 @@
 // Builds the list of trials, and each trial's result, for a caller whom access.stet has admitted.
 part of state
 
+// One page of the study's trials. A proof can't follow a function through the store's `page`, so
+// this only chooses the rows, and each list then makes its items from them.
+fn State.page_of_trials(
+  self,
+  study_id: Str,
+  cursor: Str,
+  limit: Int,
+  is_wanted: fn(TrialKey, Trial) -> Bool,
+) -> store.Page<(TrialKey, Trial)> {
+  @trials.all().under(study_id).page(cursor, limit, (key, trial) => {
+    if is_wanted(key, trial) { some((key, trial)) } else { none }
+  })
+}
+
 // ## The list of trials
 
 // Only the lead gets `shows`, and only an observer `your_coding`. There's no verdict here, since
@@ -32,9 +46,7 @@ spec fn State.is_listing(self, item: ListedTrial, viewer: Viewer) -> Bool {
 pub fn State.list_trials(self, viewer: Viewer, cursor: Str, limit: Int) -> store.Page<ListedTrial> {
   claim every item in result.items { @is_listing(item, viewer) }
 
-  // The items are made afterward, since a proof can't follow `listed` through `page`.
-  rows =
-    @trials.all().under(viewer.study_id).page(cursor, limit, (key, trial) => some((key, trial)))
+  rows = @page_of_trials(viewer.study_id, cursor, limit, (_, _) => true)
   store.Page {
     items: rows.items.map(((key, trial)) => @listed(viewer, key, trial)),
     next: rows.next,
@@ -110,12 +122,12 @@ pub fn State.results_page(
 ) -> store.Page<TrialResult> {
   claim every outcome in result.items { @is_result(outcome, lead) }
 
-  trials = @trials.all().under(lead.study_id)
-  rows = trials.page(cursor, limit, (key, trial) => {
-    if not is_wanted(verdicts.judge(lead.protocol, trial.shows, @panel_of(key))) { return none }
-    some((key, trial))
+  rows = @page_of_trials(lead.study_id, cursor, limit, (key, trial) => {
+    is_wanted(verdicts.judge(lead.protocol, trial.shows, @panel_of(key)))
   })
 
+  // This judges each trial on the page again, since a proof would know nothing of a verdict that
+  // came through `page`.
   items = rows.items.map(((key, trial)) => @result_of(lead, key, @number_of(key), trial))
   store.Page { items, next: rows.next }
 }
