@@ -82,9 +82,6 @@ fn State.refuse_lead_as_observer(self, lead: Lead, member: members.Member) {
 
 // ## Infants and trials
 
-// It has the spelling that the study already uses, which an `error.Error`'s message can't hold.
-pub data SimilarGroup { existing: Text }
-
 pub fn State.put_infant(edit self, lead: Lead, code: InfantCode, infant: Infant) {
   infant_key = (lead.study_id, code)
   if not @infants.has(infant_key) and @infants.count_under(lead.study_id) >= max_infants_per_study {
@@ -130,29 +127,6 @@ pub fn State.take_back_infant(edit self, lead: Lead, code: InfantCode) {
 
     @trials.remove(key)
   }
-}
-
-// Another infant's group that this looks like a slip for. A study that an earlier build saved may
-// have several spellings of one group, and each of those is still accepted.
-fn State.similar_group(self, lead: Lead, code: Str, group: Str) -> Text? {
-  wanted = as_compared(group)
-  var similar: Text? = none
-  for row in @infants_of(lead) {
-    if row.key().1 == code { continue }
-    other = row.value().group
-    if other == group { return none }
-    if similar is none and as_compared(other) == wanted { similar = other }
-  }
-
-  similar
-}
-
-const spacing = ascii_set(" \t\r\n")
-
-// A group's words in ASCII lower case, with one space between each. U+00A0 is a no-break space.
-fn as_compared(group: Str) -> Text {
-  spaced = group.replace("\u{a0}", " ").lower_ascii()
-  spaced.split_in(spacing).filter(word => not word.is_empty()).join(" ")
 }
 
 // Adds an infant's next trial, or corrects an earlier one.

@@ -1,6 +1,6 @@
 // The stored data. The tables are private, so routes read them through access.stet and lists.stet,
 // and change them through changes.stet. rules.stet has the rules that every change has to follow.
-part access, changes, lists, numbering, rules, secrets, upgrade, valid
+part access, changes, groups, lists, numbering, rules, secrets, upgrade, valid
 
 import error
 import json { Json }
