@@ -32,8 +32,8 @@ fn export_of(state: State, lead: Lead) -> Text {
   var text = line(header)
   for row in state.infants_of(lead) {
     infant = row.key().1
-    trials = state.results_of(lead, infant).map(trial => trial.judged())
-    text.add(line(fields_of(infant, row.value().group, outcomes.assess(lead.protocol, trials))))
+    outcome = state.assessment_of(lead, infant).outcome
+    text.add(line(fields_of(infant, row.value().group, outcome)))
   }
 
   text

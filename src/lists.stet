@@ -1,4 +1,5 @@
-// Builds the list of trials, and each trial's result, for a caller whom access.stet has admitted.
+// Builds the list of trials, each trial's result and each infant's outcome, for a caller whom
+// access.stet has admitted.
 part of state
 
 // One page of the study's trials. A proof can't follow a function through the store's `page`, so
@@ -81,8 +82,6 @@ fn State.listed(self, viewer: Viewer, key: TrialKey, trial: Trial) -> ListedTria
 
 pub data TrialResult { infant: Text, number: Int, shows: Shows, panel: Panel, verdict: Verdict }
 
-pub fn TrialResult.judged(self) -> JudgedTrial { JudgedTrial { shows: @shows, verdict: @verdict } }
-
 // Whether this is the result of the trial that it names, from that trial's own panel.
 pub spec fn State.is_result(self, outcome: TrialResult, lead: Lead) -> Bool {
   @key_at(lead.study_id, outcome.infant, outcome.number) is some(key)
@@ -142,4 +141,22 @@ fn State.result_of(self, lead: Lead, key: TrialKey, number: Int, trial: Trial) -
   panel = @panel_of(key)
   verdict = verdicts.judge(lead.protocol, trial.shows, panel)
   TrialResult { infant: key.1, number, shows: trial.shows, panel, verdict }
+}
+
+// ## An infant's outcome
+
+fn TrialResult.judged(self) -> JudgedTrial { JudgedTrial { shows: @shows, verdict: @verdict } }
+
+// An infant's outcome, and the results that it rests on.
+pub data Assessment { results: List<TrialResult>, outcome: Outcome }
+
+// The infant's report, the totals and the export all get an outcome here, so they can't disagree.
+pub fn State.assessment_of(self, lead: Lead, infant: Str) -> Assessment {
+  claim @are_results_of(result.results, lead, infant)
+  claim result.outcome
+    == outcomes.assess(lead.protocol, result.results.map(trial => trial.judged()))
+
+  results = @results_of(lead, infant)
+  outcome = outcomes.assess(lead.protocol, results.map(trial => trial.judged()))
+  Assessment { results, outcome }
 }

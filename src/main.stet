@@ -11,9 +11,9 @@
 // 6. Exclusions. Only `verdicts.judge` excludes a trial, and only `outcomes.assess` an infant. See
 //    their claims. `State.rules` refuses a change to a protocol.
 // 7. Habituation. See the claims on `habituation.find` and `results_of`.
-// 8. Group totals. See the claims in totals.stet.
+// 8. Group totals. See the claims in totals.stet, and on `outcomes.assess`.
 // 9. A group's preference. See the claims in preference.stet.
-// 10. Reports that agree. Each takes an infant's figures from `outcomes.assess`, and
+// 10. Reports that agree. Each takes an infant's figures from `assessment_of`, and
 //     scenes/generated.tests compares all three with one model.
 // 11. Trials in order. A number is a position (numbering.stet), and `State.rules` refuses a test
 //     trial before a habituation trial.

@@ -127,6 +127,15 @@ pub fn assess(protocol: Protocol, trials: [JudgedTrial]) -> Outcome {
 
   claim if result.status == :unsettled { result.novelty is none } else { has_true_novelty(result) }
 
+  // A group's totals are pooled from these, so each test trial is counted under its own verdict.
+  claim result.test_totals.included_trials == included_tests(trials)
+  claim result.test_totals.excluded_trials
+    == trials.count(trial => trial.shows != :repeated and trial.verdict is :excluded(_, _))
+  claim result.test_totals.included_trials
+      + result.test_totals.excluded_trials
+      + result.test_totals.unsettled_trials
+    == trials.count(trial => trial.shows != :repeated)
+
   var test_totals = Totals {}
   test_totals.add(trials)
   found = habituation.find(protocol.habituation, trials)

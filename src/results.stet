@@ -9,7 +9,7 @@ import ./looks { Times }
 import ./outcomes
 import ./paging { PageSize }
 import ./protocol { Shows }
-import ./state { database, InfantCode, Lead, State, TrialResult }
+import ./state { database, Assessment, InfantCode, Lead, State, TrialResult }
 import ./totals { Totals }
 import ./verdicts { Reason, Verdict }
 
@@ -181,16 +181,15 @@ fn infant_reply(state: State, lead: Lead, infant: Str) -> InfantReply {
   }
 
   group = state.infant(lead, infant).group
-  results = state.results_of(lead, infant)
-  assessed = outcomes.assess(lead.protocol, results.map(outcome => outcome.judged()))
+  Assessment { results, outcome } = state.assessment_of(lead, infant)
   InfantReply {
     infant,
     group,
-    status: assessed.status,
-    reasons: assessed.reasons,
-    novelty_percent: assessed.novelty_percent(),
-    habituation: assessed.habituation,
-    test_totals: assessed.test_totals,
+    status: outcome.status,
+    reasons: outcome.reasons,
+    novelty_percent: outcome.novelty_percent(),
+    habituation: outcome.habituation,
+    test_totals: outcome.test_totals,
     trials: results.map(result_reply),
   }
 }

@@ -11,6 +11,7 @@ import server/saved_state { Tx }
 import server/store
 import ./agreement { is_overlap_of }
 import ./looks { Event, Gaze, Timeline, are_times_of, as_coded, by_ms }
+import ./outcomes { Outcome }
 import ./protocol {
   Protocol, Shows, TrialCount, TrialMs, max_codings_per_trial, max_trials_per_infant,
 }

@@ -7,7 +7,6 @@ import ./outcomes { Outcome }
 import ./preference { Preference, preference_of }
 import ./state { database, Lead, State }
 import ./totals { Totals }
-import ./verdicts { JudgedTrial }
 
 pub fn add_routes(edit router: http.Router<Text>) {
   router.read("GET /studies/:study/agreement", show_agreement)
@@ -53,14 +52,7 @@ fn agreement_of(state: State, lead: Lead) -> AgreementReply {
   }
 }
 
-// A group, or the whole study.
-data Cohort { infants: List<Outcome> = [], test_totals: Totals = Totals {} }
-
-fn Cohort.add_infant(edit self, trials: [JudgedTrial], outcome: Outcome) {
-  @infants.push(outcome)
-  @test_totals.add(trials)
-}
-
+// A cohort is a group, or the whole study.
 data CohortReply {
   infants: Int,
   habituated_infants: Int,
@@ -71,13 +63,13 @@ data CohortReply {
 
 data TotalsReply is Json { overall: CohortReply, groups: Map<Text, CohortReply> }
 
-fn Cohort.reply(self) -> CohortReply {
+fn cohort_reply(infants: [Outcome]) -> CohortReply {
   CohortReply {
-    infants: @infants.size,
-    habituated_infants: @infants.count(infant => infant.habituation is :habituated(_)),
-    waiting_infants: @infants.count(infant => infant.habituation is :waiting_for_coding(_)),
-    test_totals: @test_totals,
-    preference: preference_of(@infants),
+    infants: infants.size,
+    habituated_infants: infants.count(infant => infant.habituation is :habituated(_)),
+    waiting_infants: infants.count(infant => infant.habituation is :waiting_for_coding(_)),
+    test_totals: totals.pooled(infants.map(infant => infant.test_totals)),
+    preference: preference_of(infants),
   }
 }
 
@@ -86,16 +78,15 @@ fn show_totals(caller: SignedIn<Text>, request: Request, study: Str) -> TotalsRe
 }
 
 fn totals_of(state: State, lead: Lead) -> TotalsReply {
-  var overall = Cohort {}, groups = Map<Text, Cohort>()
+  var overall = List<Outcome>(), groups = Map<Text, List<Outcome>>()
   for row in state.infants_of(lead) {
-    trials = state.results_of(lead, row.key().1).map(trial => trial.judged())
-    outcome = outcomes.assess(lead.protocol, trials)
-    overall.add_infant(trials, outcome)
-    groups.get_or_insert(row.value().group, Cohort {}).add_infant(trials, outcome)
+    outcome = state.assessment_of(lead, row.key().1).outcome
+    overall.push(outcome)
+    groups.get_or_insert(row.value().group, []).push(outcome)
   }
 
   TotalsReply {
-    overall: overall.reply(),
-    groups: Map.of_pairs(groups.map((group, cohort) => (group, cohort.reply()))),
+    overall: cohort_reply(overall),
+    groups: Map.of_pairs(groups.map((group, infants) => (group, cohort_reply(infants)))),
   }
 }

@@ -68,3 +68,23 @@ fn Totals.add_looking(edit self, picture: Picture, ms: Int) {
     :familiar => @familiar_ms += ms
   }
 }
+
+// The totals of several infants together.
+pub fn pooled(parts: [Totals]) -> Totals {
+  claim result.new_ms == parts.sum(part => part.new_ms)
+  claim result.familiar_ms == parts.sum(part => part.familiar_ms)
+  claim result.included_trials == parts.sum(part => part.included_trials)
+  claim result.excluded_trials == parts.sum(part => part.excluded_trials)
+  claim result.unsettled_trials == parts.sum(part => part.unsettled_trials)
+
+  var all = Totals {}
+  for part in parts {
+    all.new_ms += part.new_ms
+    all.familiar_ms += part.familiar_ms
+    all.included_trials += part.included_trials
+    all.excluded_trials += part.excluded_trials
+    all.unsettled_trials += part.unsettled_trials
+  }
+
+  all
+}

@@ -39,3 +39,10 @@ test "excluded and unsettled test trials are counted, but their looking isn't" {
     unsettled_trials: 2,
   }
 }
+
+test "pooling infants' totals gives the totals of all of their trials" {
+  first = [included(:new_left, 10, 1), excluded(:new_left), disputed(:new_left)]
+  second = [included(:new_right, 200, 3000), disputed(:new_both), disputed(:new_left)]
+  expect pooled([totals_of(first), totals_of(second)]) == totals_of(first[..] + second)
+  expect pooled([]) == Totals {}
+}
