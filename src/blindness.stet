@@ -9,9 +9,9 @@ import ./codings { OwnCodingReply }
 import ./looks { Event }
 import ./state { State }
 
-type Outcome<T> = replied(T) | refused(error.Error)
+type Answer<T> = replied(T) | refused(error.Error)
 
-fn outcome<T>(reply: fn() -> T fails error.Error) -> Outcome<T> {
+fn answer_of<T>(reply: fn() -> T fails error.Error) -> Answer<T> {
   :replied(reply() catch refusal { return :refused(refusal) })
 }
 
@@ -33,8 +33,8 @@ pub fn own_coding_is_blind(
   claim if look_alike(one, other, caller.id) { result }
 
   Path { study, infant, trial } = path
-  first = outcome(() => codings.own_reply(one, caller, study, infant, trial))
-  second = outcome(() => codings.own_reply(other, caller, study, infant, trial))
+  first = answer_of(() => codings.own_reply(one, caller, study, infant, trial))
+  second = answer_of(() => codings.own_reply(other, caller, study, infant, trial))
   proof_only(identical(first, second))
 }
 
@@ -48,8 +48,8 @@ pub fn codings_are_blind(
   claim if look_alike(one, other, caller.id) { result }
 
   Path { study, infant, trial } = path
-  first = outcome(() => codings.codings_reply(one, caller, study, infant, trial))
-  second = outcome(() => codings.codings_reply(other, caller, study, infant, trial))
+  first = answer_of(() => codings.codings_reply(one, caller, study, infant, trial))
+  second = answer_of(() => codings.codings_reply(other, caller, study, infant, trial))
   proof_only(identical(first, second))
 }
 
@@ -82,7 +82,7 @@ pub fn writes_are_blind(
 ) -> ProofOnly<Bool> fails nothing {
   claim if look_alike(one, other, tx.user_id) { result }
 
-  first = outcome(() => reply_to(one, tx, path, write))
-  second = outcome(() => reply_to(other, tx, path, write))
+  first = answer_of(() => reply_to(one, tx, path, write))
+  second = answer_of(() => reply_to(other, tx, path, write))
   proof_only(identical(first, second))
 }

@@ -83,22 +83,25 @@ fn State.listed(self, viewer: Viewer, key: TrialKey, trial: Trial) -> ListedTria
 pub data TrialResult { infant: Text, number: Int, shows: Shows, panel: Panel, verdict: Verdict }
 
 // Whether this is the result of the trial that it names, from that trial's own panel.
-pub spec fn State.is_result(self, outcome: TrialResult, lead: Lead) -> Bool {
-  @key_at(lead.study_id, outcome.infant, outcome.number) is some(key)
-    and @trials.row(key)?.shows == outcome.shows
-    and outcome.panel.codings == @summaries(key)
-    and outcome.verdict == verdicts.judge(lead.protocol, outcome.shows, outcome.panel)
+pub spec fn State.is_result(self, trial_result: TrialResult, lead: Lead) -> Bool {
+  @key_at(lead.study_id, trial_result.infant, trial_result.number) is some(key)
+    and @trials.row(key)?.shows == trial_result.shows
+    and trial_result.panel.codings == @summaries(key)
+    and trial_result.verdict
+      == verdicts.judge(lead.protocol, trial_result.shows, trial_result.panel)
 }
 
 // Whether these are all of the infant's results, with trial 1 first, trial 2 second and so on.
 pub spec fn State.are_results_of(self, results: [TrialResult], lead: Lead, infant: Str) -> Bool {
-  every at, outcome in results {
-    outcome.infant == infant and outcome.number == at + 1 and @is_result(outcome, lead)
+  every at, trial_result in results {
+    trial_result.infant == infant
+      and trial_result.number == at + 1
+      and @is_result(trial_result, lead)
   }
     and every slot: Slot {
       key: TrialKey = (lead.study_id, infant, slot)
       if @trials.row(key) is not none {
-        any outcome in results { @key_at(lead.study_id, infant, outcome.number) == key }
+        any trial_result in results { @key_at(lead.study_id, infant, trial_result.number) == key }
       }
     }
 }
@@ -119,7 +122,7 @@ pub fn State.results_page(
   limit: Int,
   is_wanted: fn(Verdict) -> Bool,
 ) -> store.Page<TrialResult> {
-  claim every outcome in result.items { @is_result(outcome, lead) }
+  claim every trial_result in result.items { @is_result(trial_result, lead) }
 
   rows = @page_of_trials(lead.study_id, cursor, limit, (key, trial) => {
     is_wanted(verdicts.judge(lead.protocol, trial.shows, @panel_of(key)))

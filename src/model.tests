@@ -190,12 +190,12 @@ pub fn Trial.result(self, protocol: Protocol) -> Result {
 pub fn habituation_of(protocol: Protocol, results: [Result]) -> Habituation {
   rule = protocol.habituation
   var looking = List<Int>()
-  for outcome in results.filter(each => each.shows == :repeated) {
-    if outcome.needs_coding() {
-      return :waiting_for_coding(Unsettled { trial: outcome.trial })
+  for trial_result in results.filter(each => each.shows == :repeated) {
+    if trial_result.needs_coding() {
+      return :waiting_for_coding(Unsettled { trial: trial_result.trial })
     }
 
-    if outcome.status == "included" and outcome.times is some(times) {
+    if trial_result.status == "included" and trial_result.times is some(times) {
       looking.push(times.left_ms + times.right_ms)
     }
 
@@ -204,7 +204,7 @@ pub fn habituation_of(protocol: Protocol, results: [Result]) -> Habituation {
     if looking.size >= rule.baseline_trials + rule.window_trials
         and 100 * window_ms * rule.baseline_trials
           < rule.share_percent * baseline_ms * rule.window_trials {
-      return :habituated(Drop { trial: outcome.trial, baseline_ms, window_ms })
+      return :habituated(Drop { trial: trial_result.trial, baseline_ms, window_ms })
     }
   }
 
@@ -219,10 +219,10 @@ pub fn totals_of(results: [Result]) -> Totals {
     unsettled_trials: tests.count(each => each.needs_coding()),
   }
 
-  for outcome in tests.filter(each => each.status == "included") {
-    times = outcome.times else panic("an included trial has times")
-    new_ms = Int(outcome.shows is :new_left | :new_both) * times.left_ms
-      + Int(outcome.shows is :new_right | :new_both) * times.right_ms
+  for trial_result in tests.filter(each => each.status == "included") {
+    times = trial_result.times else panic("an included trial has times")
+    new_ms = Int(trial_result.shows is :new_left | :new_both) * times.left_ms
+      + Int(trial_result.shows is :new_right | :new_both) * times.right_ms
     totals.new_ms += new_ms
     totals.familiar_ms += times.left_ms + times.right_ms - new_ms
   }

@@ -43,38 +43,42 @@ data ResultReply {
 
 ResultReply is Json { writes_null = true }
 
-fn result_reply(outcome: TrialResult) -> ResultReply {
-  claim (result.status == :excluded) == (outcome.verdict is :excluded(_, _))
-  claim if outcome.verdict is :excluded(_, reasons) { result.reasons == reasons }
-  claim result.infant == outcome.infant and result.trial == outcome.number
-  claim result.shows == outcome.shows
-  claim (result.status == :included) == (outcome.verdict is :included(_))
-  claim if outcome.verdict is :included(coding) {
+fn result_reply(trial_result: TrialResult) -> ResultReply {
+  claim (result.status == :excluded) == (trial_result.verdict is :excluded(_, _))
+  claim if trial_result.verdict is :excluded(_, reasons) { result.reasons == reasons }
+  claim result.infant == trial_result.infant and result.trial == trial_result.number
+  claim result.shows == trial_result.shows
+  claim (result.status == :included) == (trial_result.verdict is :included(_))
+  claim if trial_result.verdict is :included(coding) {
     result.times == coding.times and result.accepted_observer == coding.observer
   }
 
-  accepted = outcome.verdict.accepted()
+  accepted = trial_result.verdict.accepted()
   ResultReply {
-    infant: outcome.infant,
-    trial: outcome.number,
-    shows: outcome.shows,
-    status: status_of(outcome.verdict),
-    coded_by: outcome.panel.observers(),
-    agreement: if outcome.panel.codings.size >= 2 { outcome.panel.score(0, 1) } else { none },
+    infant: trial_result.infant,
+    trial: trial_result.number,
+    shows: trial_result.shows,
+    status: status_of(trial_result.verdict),
+    coded_by: trial_result.panel.observers(),
+    agreement: if trial_result.panel.codings.size >= 2 {
+      trial_result.panel.score(0, 1)
+    } else {
+      none
+    },
     accepted_observer: accepted?.observer,
     times: accepted?.times,
-    reasons: if outcome.verdict is :excluded(_, reasons) { reasons } else { [] },
+    reasons: if trial_result.verdict is :excluded(_, reasons) { reasons } else { [] },
   }
 }
 
 // Whether this reply is of the trial that its number reaches.
 spec fn is_reply_for_number(state: State, lead: Lead, reply: ResultReply) -> Bool {
-  any outcome: TrialResult {
-    state.is_result(outcome, lead)
-      and reply.infant == outcome.infant
-      and reply.trial == outcome.number
-      and reply.shows == outcome.shows
-      and reply.status == status_of(outcome.verdict)
+  any trial_result: TrialResult {
+    state.is_result(trial_result, lead)
+      and reply.infant == trial_result.infant
+      and reply.trial == trial_result.number
+      and reply.shows == trial_result.shows
+      and reply.status == status_of(trial_result.verdict)
   }
 }
 

@@ -25,8 +25,8 @@ fn show_agreement(caller: SignedIn<Text>, request: Request, study: Str) -> Agree
 fn agreement_of(state: State, lead: Lead) -> AgreementReply {
   var by_pair = Map<(Text, Text), Tally>()
   for row in state.infants_of(lead) {
-    for outcome in state.results_of(lead, row.key().1) {
-      [earlier, later, ..] = outcome.panel.codings else continue
+    for trial_result in state.results_of(lead, row.key().1) {
+      [earlier, later, ..] = trial_result.panel.codings else continue
 
       // Kappa needs each observer on the same side in every trial, whoever finished first.
       (first, second) = if earlier.observer < later.observer {

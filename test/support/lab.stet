@@ -33,8 +33,8 @@ pub fn check_over_quota(client: web.Client, method: Str, path: Url, body: Str = 
 }
 
 pub fn check_refused(client: web.Client, method: Str, path: Url, body: Str, code: Str) {
-  outcome = client.send(path, web.Request { method, body: :bytes("application/json", body) })
-  :response(response) = outcome else panic("there was no response")
+  sent = client.send(path, web.Request { method, body: :bytes("application/json", body) })
+  :response(response) = sent else panic("there was no response")
   check(
     json.parse(response.body).at("error").text() == code,
     "a request is refused as it should be",
