@@ -116,6 +116,9 @@ pub fn overlap_of(first: Timeline, second: Timeline) -> Overlap {
 pub data Score { compared_ms: Int, agreed_ms: Int, percent: F64?, look_percent: F64?, kappa: F64? }
 pub Score is Json { writes_null = true }
 
+// Two observers' names, and how well they agree.
+pub data PairScore { first: Text, second: Text, score: Score }
+
 // Pools one pair of observers' comparisons, over any number of trials.
 pub type Tally {
   agreed_ms: Int = 0,

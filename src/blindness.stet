@@ -33,8 +33,8 @@ pub fn own_coding_is_blind(
   claim if look_alike(one, other, caller.id) { result }
 
   Path { study, infant, trial } = path
-  first = answer_of(() => codings.own_reply(one, caller, study, infant, trial))
-  second = answer_of(() => codings.own_reply(other, caller, study, infant, trial))
+  first = answer_of(() => codings.look_up_own_coding(one, caller, study, infant, trial))
+  second = answer_of(() => codings.look_up_own_coding(other, caller, study, infant, trial))
   proof_only(identical(first, second))
 }
 
@@ -48,8 +48,8 @@ pub fn codings_are_blind(
   claim if look_alike(one, other, caller.id) { result }
 
   Path { study, infant, trial } = path
-  first = answer_of(() => codings.codings_reply(one, caller, study, infant, trial))
-  second = answer_of(() => codings.codings_reply(other, caller, study, infant, trial))
+  first = answer_of(() => codings.look_up_codings(one, caller, study, infant, trial))
+  second = answer_of(() => codings.look_up_codings(other, caller, study, infant, trial))
   proof_only(identical(first, second))
 }
 

@@ -130,7 +130,7 @@ pub fn State.take_back_infant(edit self, lead: Lead, code: InfantCode) {
 }
 
 // Adds an infant's next trial, or corrects an earlier one.
-pub fn State.put_trial(edit self, lead: Lead, code: InfantCode, number: TrialCount, trial: Trial) {
+pub fn State.put_trial(edit self, lead: Lead, code: InfantCode, number: TrialNumber, trial: Trial) {
   // It gets the number that was asked for, and every other trial keeps its own.
   claim if succeeds {
     @key_at(lead.study_id, code, number) is some(named)
@@ -165,7 +165,7 @@ pub fn State.put_trial(edit self, lead: Lead, code: InfantCode, number: TrialCou
 
 // `entered` are the infant's trials so far. The one that has this number, if any, is being
 // replaced.
-fn refuse_if_misplaced(entered: [(TrialKey, Trial)], number: TrialCount, shows: Shows) {
+fn refuse_if_misplaced(entered: [(TrialKey, Trial)], number: TrialNumber, shows: Shows) {
   if number > entered.size + 1 {
     fail error.conflict("trial {number - 1} has to be entered first", code: "trial_skipped")
   }
@@ -182,7 +182,7 @@ fn refuse_if_misplaced(entered: [(TrialKey, Trial)], number: TrialCount, shows: 
 }
 
 // The later trials' numbers fall by one, since those are positions. No other row changes.
-pub fn State.take_back_trial(edit self, lead: Lead, code: InfantCode, number: TrialCount) {
+pub fn State.take_back_trial(edit self, lead: Lead, code: InfantCode, number: TrialNumber) {
   spec named = (old self).key_at(lead.study_id, code, number)
   claim succeeds
     == (named is not none and every other: Int {

@@ -2,10 +2,10 @@
 import json { Json }
 import server/http { Request, Response, SignedIn }
 import server/verbs { Verbs }
-import ./agreement { Score }
+import ./agreement { PairScore }
 import ./bodies { NoBody }
 import ./looks { Event, Look, Times, are_looks_of, are_times_of }
-import ./protocol { TrialCount }
+import ./protocol { TrialNumber }
 import ./state { database, Coder, FinishedCodings, InfantCode, OwnCoding, State }
 import ./verdicts { Panel }
 
@@ -45,12 +45,13 @@ fn show_own(
   request: Request,
   study: Str,
   infant: InfantCode,
-  trial: TrialCount,
+  trial: TrialNumber,
 ) -> OwnCodingReply {
-  database.read(request, state => own_reply(state, caller, study, infant, trial))
+  database.read(request, state => look_up_own_coding(state, caller, study, infant, trial))
 }
 
-pub fn own_reply(
+// All that GET TRIAL/coding does with the State, refusals included. blindness.stet calls it too.
+pub fn look_up_own_coding(
   state: State,
   caller: SignedIn<Text>,
   study: Str,
@@ -74,7 +75,7 @@ fn add_events(
   request: Request,
   study: Str,
   infant: InfantCode,
-  trial: TrialCount,
+  trial: TrialNumber,
   new: NewEvents,
 ) -> Response {
   database.write(request, caller, (state, tx) => {
@@ -88,7 +89,7 @@ fn discard(
   request: Request,
   study: Str,
   infant: InfantCode,
-  trial: TrialCount,
+  trial: TrialNumber,
   _: NoBody,
 ) -> Response {
   database.write(request, caller, (state, tx) => {
@@ -102,7 +103,7 @@ fn finish(
   request: Request,
   study: Str,
   infant: InfantCode,
-  trial: TrialCount,
+  trial: TrialNumber,
   _: NoBody,
 ) -> Response {
   database.write(request, caller, (state, tx) => {
@@ -113,20 +114,20 @@ fn finish(
 }
 
 pub data CodingReply { observer: Text, events: List<Event>, looks: List<Look>, times: Times }
-pub data PairReply { first: Text, second: Text, score: Score }
-pub data CodingsReply is Json { codings: List<CodingReply>, agreement: List<PairReply> }
+pub data CodingsReply is Json { codings: List<CodingReply>, agreement: List<PairScore> }
 
 fn compare(
   caller: SignedIn<Text>,
   request: Request,
   study: Str,
   infant: InfantCode,
-  trial: TrialCount,
+  trial: TrialNumber,
 ) -> CodingsReply {
-  database.read(request, state => codings_reply(state, caller, study, infant, trial))
+  database.read(request, state => look_up_codings(state, caller, study, infant, trial))
 }
 
-pub fn codings_reply(
+// All that GET TRIAL/codings does with the State, like `look_up_own_coding`.
+pub fn look_up_codings(
   state: State,
   caller: SignedIn<Text>,
   study: Str,
@@ -157,11 +158,11 @@ pub fn codings_reply(
   CodingsReply { codings: replies, agreement: pairs(panel) }
 }
 
-fn pairs(panel: Panel) -> List<PairReply> {
-  var found = List<PairReply>()
+fn pairs(panel: Panel) -> List<PairScore> {
+  var found = List<PairScore>()
   for later, second in panel.codings {
     for earlier, first in panel.codings[..later] {
-      found.push(PairReply {
+      found.push(PairScore {
         first: first.observer,
         second: second.observer,
         score: panel.score(earlier, later),

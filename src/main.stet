@@ -43,7 +43,7 @@ import ./export
 import ./results
 import ./state { database }
 import ./studies
-import ./summaries
+import ./study_reports
 import ./trials
 
 fn add_routes(edit router: http.Router<Text>) {
@@ -52,7 +52,7 @@ fn add_routes(edit router: http.Router<Text>) {
   trials.add_routes(edit router)
   codings.add_routes(edit router)
   results.add_routes(edit router)
-  summaries.add_routes(edit router)
+  study_reports.add_routes(edit router)
   export.add_routes(edit router)
   router.health("/healthz", () => true)
 }

@@ -10,6 +10,7 @@ pub type Ms = Int where 0 <= it <= max_trial_ms
 pub type TrialMs = Int where 1 <= it <= max_trial_ms
 pub type Percent = Int where 0 <= it <= 100
 pub type TrialCount = Int where 1 <= it <= max_trials_per_infant
+pub type TrialNumber = Int where 1 <= it <= max_trials_per_infant  // An infant's first trial is 1.
 pub type CodingCount = Int where 2 <= it <= max_codings_per_trial
 
 // An infant has habituated when mean looking over `window_trials` trials in a row is below

@@ -13,7 +13,7 @@ import ./agreement { is_overlap_of }
 import ./looks { Event, Gaze, Timeline, are_times_of, as_coded, by_ms }
 import ./outcomes { Outcome }
 import ./protocol {
-  Protocol, Shows, TrialCount, TrialMs, max_codings_per_trial, max_trials_per_infant,
+  Protocol, Shows, TrialMs, TrialNumber, max_codings_per_trial, max_trials_per_infant,
 }
 import ./verdicts { JudgedTrial, Panel, Summary, Verdict }
 

@@ -4,7 +4,7 @@ import server/http { Request, Response, SignedIn }
 import server/verbs { Verbs }
 import ./bodies { NoBody }
 import ./paging
-import ./protocol { Shows, TrialCount, TrialMs }
+import ./protocol { Shows, TrialMs, TrialNumber }
 import ./state { database, Infant, InfantCode, Label, SimilarGroup, Trial }
 
 pub fn add_routes(edit router: http.Router<Text>) {
@@ -17,7 +17,7 @@ pub fn add_routes(edit router: http.Router<Text>) {
 }
 
 data NewInfant is Json { group: Label }
-data InfantReply is Json { infant: Text, group: Text }
+data ListedInfant is Json { infant: Text, group: Text }
 data Refusal is Json { error: Text, message: Text }  // as `http.coded_errors` writes one
 
 fn put_infant(
@@ -60,7 +60,7 @@ fn list_infants(
   database.read(request, state => {
     infants = state.infants_of(state.viewer_for(caller, study).as_lead())
     paging.respond(infants.page(wanted.from, wanted.limit, ((_, code), infant) => {
-      some(InfantReply { infant: code, group: infant.group })
+      some(ListedInfant { infant: code, group: infant.group })
     }))
   })
 }
@@ -72,7 +72,7 @@ fn put_trial(
   request: Request,
   study: Str,
   infant: InfantCode,
-  trial: TrialCount,
+  trial: TrialNumber,
   new: NewTrial,
 ) -> Response {
   database.write(request, caller, (state, tx) => {
@@ -87,7 +87,7 @@ fn take_back_trial(
   request: Request,
   study: Str,
   infant: InfantCode,
-  trial: TrialCount,
+  trial: TrialNumber,
   _: NoBody,
 ) -> Response {
   database.write(request, caller, (state, tx) => {

@@ -2,7 +2,7 @@
 import json { Json }
 import server/http { Request, SignedIn }
 import server/verbs { Verbs }
-import ./agreement { Score, Tally }
+import ./agreement { PairScore, Score, Tally }
 import ./outcomes { Outcome }
 import ./preference { Preference, preference_of }
 import ./state { database, Lead, State }
@@ -13,8 +13,7 @@ pub fn add_routes(edit router: http.Router<Text>) {
   router.read("GET /studies/:study/totals", show_totals)
 }
 
-data PairReply { first: Text, second: Text, score: Score }
-data AgreementReply is Json { overall: Score, pairs: List<PairReply> }
+data AgreementReply is Json { overall: Score, pairs: List<PairScore> }
 
 fn show_agreement(caller: SignedIn<Text>, request: Request, study: Str) -> AgreementReply {
   database.read(request, state => agreement_of(state, state.viewer_for(caller, study).as_lead()))
@@ -40,7 +39,7 @@ fn agreement_of(state: State, lead: Lead) -> AgreementReply {
     }
   }
 
-  pairs = by_pair.map((names, tally) => PairReply {
+  pairs = by_pair.map((names, tally) => PairScore {
     first: names.0,
     second: names.1,
     score: tally.score(),
