@@ -1,8 +1,16 @@
 # Infant Looking Times
 
-An HTTP service that turns two observers' key presses into looking times, measures their agreement and finds when an infant lost interest in a repeated picture.
+This is an HTTP service for a lab that learns what babies notice by timing how long they look at things. An infant is shown one picture again and again until they lose interest, which is called *habituation*, and is then shown a new picture. Longer looking at the new one suggests that they can tell the two apart.
+
+The service turns observers' key presses into looking times, measures how well the observers agree, and finds when each infant habituated. It reports each infant's preference for the new picture, and exports those for a statistics package.
+
+- A **trial** is one timed showing of pictures to one infant. Habituation trials show the repeated picture, and the test trials come after them.
+- A **coding** is one observer's record of a trial. It's made of key presses, each of which says that the infant is now looking left, right or away, or can't be seen. A coding is a *draft* until its observer finishes it, and after that it never changes.
+- The **lead** is the researcher who creates a study. They set its rules, which are called its *protocol*, choose its observers, enter its infants and trials, and read its results. The lead can't code.
+- An **observer** watches trials and codes them. They aren't told what a trial shows or which group an infant is in, and they can't see another's coding of a trial until they've finished their own. A trial counts only once two codings of it agree.
 
 ## Running it
+Build the server, and start it:
 
     stet build
     tmp/main
@@ -11,35 +19,69 @@ It listens on `HOST` and `PORT` (127.0.0.1:8080), and keeps its data in the fold
 
 **A lab should set `JOIN_CODE`,** and give it only to its own people. Without it, anyone who can reach the server can sign up and fill its memory for good. Choose a long one, such as several random words, since wrong guesses aren't slowed down. Changing it doesn't affect existing accounts.
 
-Back the data up before you upgrade. Builds from before infants had criteria can't open it afterward, and any earlier build would misnumber an infant's trials once one has been taken back. The first start on data from before look agreement works out its stored scores again from the key presses, before it listens. That added 4 s for 200,000 trials, and is safe to interrupt. Fetch any kappa again, since older builds counted time that both observers found uncodable.
-
-On a server with no join code, this enters one trial, has two observers code it, and shows the result:
+## An example
+This takes one infant through habituation and a test trial to the export. Start a server with no data and no join code, and run this in bash or sh. It needs curl 7.82 or later.
 
 ```sh
-api() { curl -s -X "$2" "127.0.0.1:8080$3" -H "Authorization: Bearer $1" ${4:+--json "$4"}; }
+api() { curl -s -X "$2" "127.0.0.1:8080$3" -H "Authorization: Bearer $1" ${4:+--json} ${4:+"$4"}; }
 field() { sed "s/.*\"$1\":\"\([^\"]*\)\".*/\1/"; }
 sign_up() { curl -s 127.0.0.1:8080/join --json "{\"name\": \"$1\", \"password\": \"a long password\"}" | field token; }
 lea=$(sign_up lea) ann=$(sign_up ann) bo=$(sign_up bo)
 
+# Lea creates a study, and adds two observers and an infant.
 study=/studies/$(api $lea POST /studies '{"name": "Faces", "protocol": {
-  "max_glance_ms": 200, "min_agreement_percent": 90,
+  "max_glance_ms": 200, "min_agreement_percent": 90, "min_look_agreement_percent": 70,
   "habituation": {"baseline_trials": 3, "window_trials": 3, "share_percent": 50},
   "exclusion": {"max_uncodable_percent": 25, "min_test_looking_ms": 1000, "max_codings": 3}}}' | field id)
 api $lea PUT $study/observers/ann
 api $lea PUT $study/observers/bo
-api $lea PUT $study/infants/B01 '{"group": "6 months"}'
-trial=$study/infants/B01/trials/1
-api $lea PUT $trial '{"duration_ms": 10000, "shows": "new_left"}'
+infant=$study/infants/B01
+api $lea PUT $infant '{"group": "6 months"}'
 
-api $ann POST $trial/coding/events '{"events": [{"at_ms": 0, "gaze": "left"},
-  {"at_ms": 3000, "gaze": "away"}, {"at_ms": 3150, "gaze": "left"}, {"at_ms": 7000, "gaze": "right"}]}'
-api $ann POST $trial/coding/finish
-api $bo POST $trial/coding/events '{"events": [{"at_ms": 100, "gaze": "left"}, {"at_ms": 7200, "gaze": "right"}]}'
-api $bo POST $trial/coding/finish
+# An observer codes a trial by posting their key presses, and then finishing.
+code_trial() {
+  api $1 POST $infant/trials/$2/coding/events "{\"events\": [$3]}"
+  api $1 POST $infant/trials/$2/coding/finish > /dev/null
+}
+press() { echo "{\"at_ms\": $1, \"gaze\": \"$2\"}"; }
 
-api $lea GET $study/agreement  # 97 percent
-api $lea GET $study/totals     # 7000 ms on the new picture, and 3000 on the familiar one
+# In each of six habituation trials, the infant looks away sooner.
+trial=1
+for ms in 9000 8000 7000 4000 3000 2000; do
+  api $lea PUT $infant/trials/$trial '{"duration_ms": 10000, "shows": "repeated"}'
+  code_trial $ann $trial "$(press 0 left), $(press $ms away)"
+  code_trial $bo $trial "$(press 100 left), $(press $ms away)"
+  trial=$((trial + 1))
+done
+
+# The test trial has the new picture on the left. Only Ann sees a brief glance away.
+api $lea PUT $infant/trials/7 '{"duration_ms": 10000, "shows": "new_left"}'
+code_trial $ann 7 "$(press 0 left), $(press 3000 away), $(press 3150 left), $(press 7000 right)"
+code_trial $bo 7 "$(press 100 left), $(press 7200 right)"
+
+# Lea reads the observers' agreement, the infant's habituation and the export.
+api $lea GET $study/agreement | grep -o '"overall":{[^}]*}'
+api $lea GET $infant | grep -o '"habituation":{[^}]*}'
+api $lea GET $study/export
 ```
+
+It prints these answers:
+
+```text
+"overall":{"compared_ms":70000,"agreed_ms":69100,"percent":98.71,"look_percent":97.9,"kappa":0.975605978471308}
+"habituation":{"status":"habituated","trial":6,"baseline_ms":24000,"window_ms":9000}
+infant,group,status,reasons,habituation_trial,new_ms,new_trials,familiar_ms,familiar_trials,novelty_percent
+B01,6 months,included,,6,7000,1,3000,1,70.00
+```
+
+The observers agreed on 98.71 percent of the milliseconds. The infant habituated at trial 6, since they looked for 9,000 ms in trials 4 to 6, which is less than half of the 24,000 ms in trials 1 to 3. In the test trial they looked at the new picture for 7,000 ms and at the familiar one for 3,000, so their preference is 70 percent. Those times are Ann's, since she finished first and Bo's coding agreed with hers. Her glance away was under 200 ms, so it counts as part of the look.
+
+**Check each trial's duration before its coding begins.** An observer's last key press lasts to the end of the trial, so any extra time is counted as that gaze. Suppose that an infant looks at the familiar picture for 7,000 ms, and then at the new one for 3,000. Entering 100,000 for 10,000 turns their preference of 30 into 93. Once a coding of the trial is finished, that can never be corrected.
+
+**Keep `min_look_agreement_percent` if you copy this protocol.** Without it, two observers who saw a brief look at opposite sides still agree, because both saw the infant look away for the rest of the trial.
+
+## Upgrading
+Back the data up before you upgrade. Builds from before infants had criteria can't open it afterward, and any earlier build would misnumber an infant's trials once one has been taken back. The first start on data from before look agreement works out its stored scores again from the key presses, before it listens. That added 4 s for 200,000 trials, and is safe to interrupt. Fetch any kappa again, since older builds counted time that both observers found uncodable.
 
 ## A study's protocol
 Every setting is required, apart from `min_look_agreement_percent` and those in `infant_exclusion`, and none can be changed later.

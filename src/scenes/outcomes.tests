@@ -3,7 +3,7 @@ import server/scenarios
 import ../main { with_server }
 import ../model
 import ../protocol { InfantCriteria, Ms }
-import ./lab { Lab, Looked, habituates, new_lab, side_biased, sign_up }
+import ./lab { Lab, Looked, expect_refusal, habituates, new_lab, side_biased, sign_up }
 
 const every_criterion = InfantCriteria {
   must_habituate: true,
@@ -56,6 +56,22 @@ test "losing a familiar trial doesn't pass for liking the new picture" with scen
     lab.add_coded_infant("B1", "9 months", habituates + loses_a_trial)
     lab.expect_outcome("B1", "included", "60")
     lab.expect_preference("groups.9 months", 1, "60.0000 null")
+  })
+}
+
+// README.md warns of this.
+test "the last key press lasts to the trial's end, even if its duration was mistyped"
+    with scenarios {
+  with_server(() => {
+    lab = new_lab()
+    for (infant, duration_ms, percent) in [("A1", 10_000, "30"), ("A2", 100_000, "93")] {
+      _ = lab.add_infant(infant, "6 months", [])
+      expect lab.put_trial(infant, 1, :new_left, duration_ms).status() == 204
+      lab.agree_on(lab.trial_path(infant, 1), [(0, :right), (7000, :left)])
+      lab.expect_outcome(infant, "included", percent)
+    }
+
+    expect_refusal(lab.put_trial("A2", 1, :new_left, 10_000), 409, "coding_begun")
   })
 }
 
