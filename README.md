@@ -126,6 +126,9 @@ Whoever creates a study is its lead. Below, STUDY is `/studies/ID`, and TRIAL is
 
 `finish`, adding an observer and every `DELETE` take no body. Send none, or `{}`. Any other gets 400, and changes nothing.
 
+A long list has `items` and `next`. Pass `?from=NEXT` for the next page, and `?limit=` for up to 1,000 items. Send an `idempotency-key` header to make a write safe to retry. NOTES.md has the finer rules and the quotas.
+
+## Mending a mistake
 Another `PUT` corrects a trial, or an infant's group, and a `DELETE` takes the entry back. But while a trial has a draft or a finished coding, neither it nor its infant can be corrected or taken back, and the infant's earlier trials can't be taken back. Each of those gets 409 `coding_begun`. **Send an `idempotency-key` with a trial's `DELETE`,** since a retry without one takes the next trial too. Then have the observers fetch the list of trials again. One who has only fetched the list has no draft to hold its numbers in place, so those may now name other trials.
 
 **To settle a stray trial that can no longer be taken back,** have two observers each post `uncodable` at 0 to it, and finish. It's then excluded by `max_uncodable_percent`, and habituation skips it. It still counts in the study's `percent` of agreement, but not in look agreement or kappa. If only drafts are in the way, their observers can discard them instead, or the lead can remove those observers.
@@ -134,6 +137,7 @@ Don't code a stray that way if `max_uncodable_percent` is 100. Unless it's a tes
 
 In comparing groups, ASCII case and spaces at either end are ignored. A tab, a carriage return, a line feed and a no-break space (U+00A0) count as spaces, and a run of spaces as one. Other look-alikes, such as accents written in two ways, are still different groups, and each gets its own totals. The message of a `similar_group` has the spelling that the study already uses. A spelling that another infant has exactly is never refused, and nor is a `PUT` that changes nothing, so groups that an earlier build let split stay apart.
 
+## Reading the reports
 A score has `percent` (agreement over the whole trial), `look_percent` (look agreement, or null if neither saw a look) and Cohen's `kappa`, which leaves out time that both found uncodable. Look agreement is the milliseconds that both codings give to the same side, as a share of those that either gives to left or right.
 
 An infant's `status` is `unsettled` while any of their trials needs coding. Otherwise it's `included`, or `excluded` with `reasons` that name each criterion failed.
@@ -146,66 +150,30 @@ The export is `text/csv` in UTF-8, with lines that end in CRLF. It has this head
 
     infant,group,status,reasons,habituation_trial,new_ms,new_trials,familiar_ms,familiar_trials,novelty_percent
 
-A long list has `items` and `next`. Pass `?from=NEXT` for the next page, and `?limit=` for up to 1,000 items. Send an `idempotency-key` header to make a write safe to retry. NOTES.md has the finer rules and the quotas.
-
 ## What's proved
-The proofs trust the library's sign-in, store and JSON, and say nothing of timing or of a request that panics. Two gaps are shared by many of the rules below:
-- It's only tested that each route hands the proved code the right caller, study, infant, trial number and key presses.
-- The rules about blindness, times and verdicts rely on the stored times and scores being those that the key presses give. That's proved for a data folder that this build started from empty. For one from an earlier build, the proofs assume it.
+A proved rule holds for every input, while a tested one has only been tried on some. The proofs have three limits:
+- They trust the library's sign-in, storage and JSON. They say nothing about how long a reply takes, or about a request that hits an internal error.
+- They're about the code that the routes call. It's only tested that each route hands that code the right caller, study, infant, trial and key presses, and that the reports gather the right groups and pairs.
+- Many rely on the stored times and scores matching the key presses. That's proved if this build started with no data, and is assumed for data from an earlier build.
 
-Blindness
-- A trial's finished codings are given to the lead and to observers who have finished that trial, and to nobody else. What's given is all of that trial's codings, and no other's. The coding shown as your own is yours.
-- No reply or refusal of the five coding routes, and no item in the list of trials, depends on someone else's draft. For an observer, none depends on what's in the codings of a trial that they haven't finished. They can tell how many there are. For the three routes that write, the proof is of a copy of their steps, so the routes themselves are only tested.
-
-Looks and times
-- Accepted key presses go at the end of the draft, in order.
-- Each millisecond gets the gaze of the latest key press, and a glance away is bridged exactly when it's within the study's limit and between two looks at the same side. Bridging never changes uncodable time, and never takes time from either side.
-- Left, right, away and uncodable milliseconds add up exactly to the trial.
-- The looks and times in `GET TRIAL/coding` and `GET TRIAL/codings` are those that the coding's key presses give, by its own study's limit.
-
-Stored data, for every route
-- No route can change a study's protocol or a finished coding, change or remove an infant or a trial whose coding has begun, or let the lead or an outsider code.
-- No route can change a trial's number while it has a draft or a finished coding.
-- A finished coding is its observer's draft, and is filed under the name that they have in the study.
-- Only the lead enters or takes back an infant or a trial, and an infant's trials leave with them. A new trial goes after its infant's others, and habituation trials come first.
-- Only its observer changes a draft, unless it's discarded as they're removed from the study.
-- Each coding's stored times, and the stored milliseconds that each pair's score comes from, are those that the key presses give.
-
-The first five of those are also checked at each write.
-
-Upgrading data from before look agreement
-- Every trial that's marked as old is found. Its times and scores are worked out again from its key presses, under the same observers' names. This assumes that the earlier build saved each coding, and their order, correctly. That old trials get the mark, and are done before the server listens, is only tested.
-
-Removing an observer
-- It discards all of their drafts in that study. It changes no other draft, and no finished coding.
-
-Taking back an entry
-- For the lead, it succeeds exactly when the entry is there and no draft or finished coding is in the way. For a trial, that's one of it or of the infant's later trials, and for an infant, one of any of their trials. It removes that trial, or that infant and all of their trials, and changes nothing else. A refusal changes nothing.
-- The infant's later trials each move down by one, and the earlier ones keep their numbers. An observer's first key presses, if they're posted afterward under an old number, go to the trial that has that number now, with no warning.
-- An infant's trials are numbered from 1 with no gaps, and a number in a request reaches the trial that has it at that moment.
-- In the list of trials, the results, needs-coding and an infant's report, each trial is listed under the number that reaches it. Which trials are on a page of a list is only tested.
-
-Verdicts and reports
-- A trial is excluded only if it fails the study's criteria. It has one reason for each that it failed, and every number in a reason is true. Taking back an uncoded trial isn't an exclusion, so it needs no criterion and leaves no record.
-- A trial is included only if two codings agree, by both of the study's minimums, and the accepted one meets the criteria. NOTES.md says which is accepted.
-- An infant's results are gathered from all of their trials, in order. Habituation is found at the first window below the set share, counting only included trials and stopping at an unsettled one. The trial that it names has that number, and `baseline_ms` and `window_ms` are the totals of those trials.
-- Given judged trials, totals count each included test trial's looking once, for the picture on that side, and no other looking. Each test trial is counted as included, excluded or unsettled by its verdict.
-
-Infants and their preference
-- Given an infant's judged trials, they're unsettled exactly when one needs coding, and then have no reasons and no preference. Otherwise they're excluded exactly when they fail a criterion, with one reason for each, in order, and every number in a reason is true. With the default criteria nobody is excluded, and with `must_habituate` nobody is included who hasn't habituated.
-- Their preference is N as a share of N + F, from included test trials alone, and is exact until it's rounded down. A settled infant lacks one only if either picture has no such trial, or neither got a look.
-- Given infants' outcomes, each infant is counted under their own status. `n`, and the sums that `mean` and `sd` are worked out from, count each included infant who has a preference once, and nobody else.
+Within those limits, these are proved:
+- **Blindness.** A trial's finished codings go only to the lead and to observers who have finished it. Nothing in the coding routes or in a listed trial depends on someone else's draft, or on codings that the caller may not see yet, apart from how many there are. For the three coding routes that write, the proof is of a copy of their steps.
+- **Times.** Every look and time that's shown for a coding is what its key presses give, once brief glances are bridged. Left, right, away and uncodable time add up exactly to the trial.
+- **Stored data.** No route can change a protocol or a finished coding. None can change, remove or renumber a trial whose coding has begun, or change or remove its infant. Only the lead enters infants and trials, and only an observer codes, as themselves. These rules are also checked at each write.
+- **Trial numbers.** An infant's trials are numbered from 1 with no gaps, with habituation trials first, and each is listed under the number that reaches it.
+- **Removing and taking back.** Removing an observer discards their drafts in that study, and no other coding. The lead can take back any entry that no coding is in the way of, and nothing else goes with it but an infant's own trials. That isn't an exclusion, so it needs no reason and leaves no record. An observer who then starts coding under an old number may reach another trial, with no warning.
+- **Verdicts.** A trial is included only if two codings agree and the accepted one meets the criteria. A trial or an infant is excluded only by the study's criteria, with a true reason for each one failed. An infant is unsettled exactly while one of their trials needs coding.
+- **Habituation.** It's found at the first window below the set share, among included trials, and never past a trial that needs coding.
+- **Totals and preferences.** Totals count each included test trial's looking once, for the picture on that side. An infant's preference comes from those trials alone, and a group's counts each included infant who has one just once.
+- **Upgrades.** Each trial that's marked as old gets its times and scores worked out again, assuming that the earlier build saved its codings correctly. It's only tested that old trials get that mark, and are done before the server listens.
 
 ## What's only tested
-- That the reports pass the right protocol and trials to those proved functions, and gather the right groups and pairs. Also `percent`, `look_percent`, kappa and the counts of infants who have habituated or are waiting. The whole server is compared with a slow model of these, on two studies with generated protocols.
-- Working out `mean` and `sd` from their sums, writing an outcome as JSON or CSV, and that the export, the infants' reports and the totals agree. All three are compared with that model.
-- That `needs-coding` and `results?status=` list just the trials that they should.
-- That the overall numbers don't depend on the observers' names, and that a list's pages add up to the whole of it.
-- That saved studies keep their verdicts, habituation and totals, and report what they would if they were coded today. test/saved_v1 is a data folder from before look agreement, which is opened with and without faults. test/saved_v2 is one from before infants had criteria, and test/saved_v3 from before anything could be taken back. test/saved_v4 has a protocol that needs 120 trials, a split group and a coded trial that had moved.
-- That a study whose slips were taken back reports what the model does without them, and that a retry under one `idempotency-key` takes back nothing more, even through crashes.
-- That no write in a study ignores key presses in its body. The test finds each write by itself.
-- The refusal of similar groups and of too long a baseline and window, and the comparison of join codes. It's proved only that `/join` makes no account unless that comparison has passed.
-- Blindness on the other routes. The test finds each route by itself, and compares its replies as others' codings and drafts vary. It sends no query strings, and no body but events. The lead can tell that a draft exists, from 409 `coding_begun`, but not what's in it.
-- That observers see neither a group nor what a trial shows. It's proved only that the list of trials leaves out the second.
-- That valid requests are accepted, that any new account can be added to a study, that studies are kept apart, and that acknowledged writes survive crashes and races.
-- The quotas, by test/largest.stet. slow/full_study.stet fills a study with 200,000 trials, each coded twice with 20 key presses. With a third observer's draft of each, that took about 110 MB, and the slowest reports, including the export, took 0.2 to 0.3 s. A page of 1,000 trials or results took about 10 ms. Removing that observer took 2.5 s and 150 to 210 MB more, and other writes wait for it. The quotas allow far more than fits in memory.
+- The reports are compared with a slow, separate model, on generated studies. That covers the scores of agreement, `mean` and `sd`, the counts of habituated and waiting infants, which trials a filter lists, the JSON and CSV that's sent, and that the export, the infants' reports and the totals agree.
+- Blindness on the other routes is tested by varying others' codings and comparing the replies. That test sends no query strings, and no body but key presses. The lead can tell that a draft exists, from 409 `coding_begun`, but not what's in it.
+- Observers see neither a group nor what a trial shows. It's proved only that the list of trials leaves out the second.
+- Valid requests are accepted, studies are kept apart, a list's pages add up to the whole, and no write in a study ignores key presses.
+- Similar groups, too long a baseline and window, and wrong join codes are refused. It's proved only that no account is made unless the test of the join code has passed.
+- Acknowledged writes survive crashes and races, and a retry under one `idempotency-key` does nothing twice.
+- Data from four earlier builds, in test/saved_v1 to test/saved_v4, keeps its verdicts, habituation and totals.
+- The example above prints what's shown.
+- The quotas are enforced, but **they allow far more than fits in memory.** slow/full_study.stet fills a study with 200,000 trials, each with two codings and a draft of 20 key presses. That took about 130 MB, and each report under 0.3 s. Removing the observer who had the drafts took up to 2.5 s and 210 MB more, and other writes wait for it.
