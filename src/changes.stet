@@ -62,7 +62,6 @@ pub fn State.remove_observer(edit self, edit tx: Tx, lead: Lead, member: members
 
   @seats.remove((lead.study_id, member.id))
   theirs = @drafts.all_with_key(it => it.seat, (lead.study_id, member.id)).keys()
-  prove every coding_key in theirs { seat_key_of(coding_key) == (lead.study_id, member.id) }
   for done, coding_key in theirs {
     invariant every other: CodingKey {
       @drafts.row(other) == if theirs[..done].has(other) { none } else { (old @drafts).row(other) }
