@@ -128,7 +128,7 @@ Whoever creates a study is its lead. Below, STUDY is `/studies/ID`, and TRIAL is
 
 A long list has `items` and `next`. Pass `?from=NEXT` for the next page, and `?limit=` for up to 1,000 items. Send an `idempotency-key` header to make a write safe to retry. NOTES.md has the finer rules and the quotas.
 
-## Mending a mistake
+## Slips, and how to mend them
 Another `PUT` corrects a trial, or an infant's group, and a `DELETE` takes the entry back. But while a trial has a draft or a finished coding, neither it nor its infant can be corrected or taken back, and the infant's earlier trials can't be taken back. Each of those gets 409 `coding_begun`. **Send an `idempotency-key` with a trial's `DELETE`,** since a retry without one takes the next trial too. Then have the observers fetch the list of trials again. One who has only fetched the list has no draft to hold its numbers in place, so those may now name other trials.
 
 **To settle a stray trial that can no longer be taken back,** have two observers each post `uncodable` at 0 to it, and finish. It's then excluded by `max_uncodable_percent`, and habituation skips it. It still counts in the study's `percent` of agreement, but not in look agreement or kappa. If only drafts are in the way, their observers can discard them instead, or the lead can remove those observers.
@@ -158,7 +158,7 @@ A proved rule holds for every input, while a tested one has only been tried on s
 
 Within those limits, these are proved:
 - **Blindness.** A trial's finished codings go only to the lead and to observers who have finished it. Nothing in the coding routes or in a listed trial depends on someone else's draft, or on codings that the caller may not see yet, apart from how many there are. For the three coding routes that write, the proof is of a copy of their steps.
-- **Times.** Every look and time that's shown for a coding is what its key presses give, once brief glances are bridged. Left, right, away and uncodable time add up exactly to the trial.
+- **Times.** The looks and times in `GET TRIAL/coding` and `GET TRIAL/codings` are what the key presses give, once brief glances away are counted as looking. Left, right, away and uncodable time add up exactly to the trial.
 - **Stored data.** No route can change a protocol or a finished coding. None can change, remove or renumber a trial whose coding has begun, or change or remove its infant. Only the lead enters infants and trials, and only an observer codes, as themselves. These rules are also checked at each write.
 - **Trial numbers.** An infant's trials are numbered from 1 with no gaps, with habituation trials first, and each is listed under the number that reaches it.
 - **Removing and taking back.** Removing an observer discards their drafts in that study, and no other coding. The lead can take back any entry that no coding is in the way of, and nothing else goes with it but an infant's own trials. That isn't an exclusion, so it needs no reason and leaves no record. An observer who then starts coding under an old number may reach another trial, with no warning.
@@ -176,4 +176,4 @@ Within those limits, these are proved:
 - Acknowledged writes survive crashes and races, and a retry under one `idempotency-key` does nothing twice.
 - Data from four earlier builds, in test/saved_v1 to test/saved_v4, keeps its verdicts, habituation and totals.
 - The example above prints what's shown.
-- The quotas are enforced, but **they allow far more than fits in memory.** slow/full_study.stet fills a study with 200,000 trials, each with two codings and a draft of 20 key presses. That took about 130 MB, and each report under 0.3 s. Removing the observer who had the drafts took up to 2.5 s and 210 MB more, and other writes wait for it.
+- The quotas are enforced, but **they allow far more than fits in memory.** slow/full_study.stet fills a study with 200,000 trials, each with two codings and a draft of 20 key presses. That took about 110 MB, and each report under 0.3 s. Removing the observer who had the drafts took up to 2.5 s and 210 MB more, and other writes wait for it.
